@@ -1,0 +1,16 @@
+# Notes
+
+## Open questions about the spec
+- **What are "old" and "new" when requests overlap?** A frame that's on the bus can't be called back. We take "old" as the gain that the channel was last heard at, and "new" as the latest request when a frame leaves. So a request that's corrected while its channel is muted is never heard, and a channel stays muted for as long as it would be louder than both.
+- **Does "in whole half-decibels" round a request?** We round to the nearest half-decibel, and a tie goes down.
+- **How small is a small wiggle?** We say 3 dB from end to end.
+- **What's the hardware?** The spec names none, so we chose relays of 8, 16 and 32 dB, a fine stage from -3 to +10.5 dB, and requests from 0 to 63.5 dB.
+- **What if the drums never leave a gap?** A change waits for one second, and then goes ahead, even if it cuts a hit. Otherwise nobody could turn down a howl.
+
+## Rules that must always hold
+1. While I can hear a channel, it's never louder than the larger of its old and new settings.
+2. A channel ends up at exactly the gain that I last asked for, with the power that I last asked for, and unmuted.
+3. Wiggling a knob around a relay boundary moves the relays at most once.
+4. I never hear a relay bounce or the microphone power thump.
+5. A mute is brief, and falls between drum hits.
+6. A request that I've replaced isn't sent, and no busy or dead channel keeps the others off the bus.
