@@ -1,7 +1,7 @@
 # Notes
 
 ## Open questions about the spec
-- **What are "old" and "new" when requests overlap?** A frame that's on the bus can't be called back. We take "old" as the gain that the channel was last heard at, and "new" as the latest request when a frame leaves. So a request that's corrected while its channel is muted is never heard, and a channel stays muted for as long as it would be louder than both.
+- **What are "old" and "new" when requests overlap?** A frame that's on the bus can't be called back. We take "old" as the gain that the channel was set to when it was last audible, and "new" as the latest request when a frame leaves. So a request that's corrected while its channel is muted is never heard, and a channel stays muted for as long as it would be louder than both.
 - **Does "in whole half-decibels" round a request?** We round to the nearest half-decibel, and a tie goes down.
 - **How small is a small wiggle?** We say 3 dB from end to end.
 - **What's the hardware?** The spec names none, so we chose relays of 8, 16 and 32 dB, a fine stage from -3 to +10.5 dB, and requests from 0 to 63.5 dB.

@@ -1,12 +1,15 @@
-// Simulated preamplifiers, which work on the audio a sample at a time. They do whatever they're
-// told, so a careless driver gets clicks, thumps and bursts of gain in their output.
+// Simulated preamplifiers, and a rack of them on one bus. They work on the audio a sample at a
+// time, and do whatever they're told, so a careless driver gets clicks, thumps and bursts of gain.
 
 pub module
 
 import random
-import ./preamp { Command, Fine, Relays, Timing }
+import ./preamp { Command, Driver, Fine, Frame, Relays, Timing }
 
 pub const sample_rate = 48_000
+
+// A rack works a millisecond at a time.
+pub type Block = [F32; 48]
 
 // Levels are fractions of full scale. The first two are before the relays, and the rest after.
 const input_noise: F32 = 0.000_001
@@ -16,6 +19,42 @@ const contact_spike: F32 = 0.2
 
 // The factor for each half-decibel from 0 to 63.5 dB.
 const factors: List<F32> = List.filled_by(128, half_db => F32(10).pow(F32(half_db) / 40.0))
+
+// What becomes of a frame on the bus.
+pub type Fate = acknowledged | lost | answer_lost
+
+pub type Rack {
+  pub readonly preamps: List<Preamp>,
+  pub readonly now: Duration = 0s,
+  pub readonly frames_sent: Size = 0,
+  pub readonly on_the_bus: Frame? = none,
+  arrives_at: Duration = 0s,
+  timing: Timing,
+}
+
+pub fn Rack.new(channels: Size, timing: Timing = Timing {}) -> Rack {
+  Rack { timing, preamps: List.filled_by(channels, index => Preamp.new(timing, seed: index)) }
+}
+
+// Runs the driver and the rack for a millisecond, and replaces each microphone's block with its
+// channel's output. `fate` applies to a frame that arrives at the end of that time.
+pub fn Rack.run(edit self, edit driver: Driver, edit blocks: [Block], fate: Fate = :acknowledged) {
+  require blocks.size == @preamps.size, driver.channels() == @preamps.size
+
+  if driver.next_frame(@now) is some(frame) {
+    @on_the_bus = frame
+    @arrives_at = @now + @timing.frame
+    @frames_sent += 1
+  }
+
+  @now += 1ms
+  for index, edit block in blocks { @preamps[index].amplify(edit block) }
+
+  if @now >= @arrives_at and @on_the_bus.take() is some(frame) {
+    if fate is not :lost { @preamps[frame.channel].receive(frame.command) }
+    driver.frame_done(@now, fate is :acknowledged)
+  }
+}
 
 pub type Preamp {
   // What it was last told. It starts muted, at 0 dB, with the microphone power off.

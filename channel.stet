@@ -1,0 +1,130 @@
+// Orders the steps for one preamplifier. There's no queue: each step is worked out afresh from the
+// latest request and what's known of the hardware, so a request that was replaced leaves no trace.
+import ./gain { Fine, HalfDb, Relays, choose_relays, nearest_fine, total }
+import ./hardware { Command, Timing }
+
+pub type Channel {
+  pub wanted: HalfDb = 0,
+  pub wants_power: Bool = false,
+
+  // What the hardware has acknowledged. Each is none at first, and from when a command for it
+  // leaves until one is acknowledged, so that it's sent again if a frame or its answer is lost.
+  pub readonly is_muted: Bool? = none,
+  pub readonly is_powered: Bool? = none,
+  pub readonly relays: Relays? = none,
+  pub readonly fine: Fine? = none,
+
+  // The hysteresis starts from here. It's fixed as a mute begins, so that a knob which wiggles
+  // across the edge of the fine stage's reach can't start one mute after another.
+  pub readonly planned_relays: Relays? = none,
+
+  // The gain that it was set to when it was last audible, or the lowest that this may have been.
+  pub readonly old_gain: Int = 0,
+
+  // When the mute will have faded out.
+  pub readonly silent_at: Duration = 0s,
+  // When the bounce, the thump and the wait for a zero crossing will all be over.
+  pub readonly calm_at: Duration = 0s,
+}
+
+pub fn Channel.new() -> Channel { Channel {} }
+
+// Whether the relays or the power have to be switched.
+pub fn Channel.needs_mute(self) -> Bool {
+  @is_powered != @wants_power or @relays != choose_relays(@planned_relays, @wanted)
+}
+
+// Whether the hardware has reached the latest requests, and is unmuted.
+pub fn Channel.is_settled(self, now: Duration) -> Bool {
+  @is_muted == false and not @needs_mute() and @known_gain() == @wanted and now >= @calm_at
+}
+
+fn Channel.known_gain(self) -> Int? { total(try @relays, try @fine) }
+
+// Returns the next command, if it's time for one. `may_mute` says whether this is a good moment to
+// interrupt the sound. The command has to have left the bus before the caller asks again.
+pub fn Channel.start(edit self, now: Duration, may_mute: Bool, timing: Timing) -> Command? {
+  command = try if @is_muted == false { @audible_step(may_mute) } else { @muted_step(now, timing) }
+  match command {
+    :mute => {
+      @is_muted = none
+      @planned_relays = choose_relays(@planned_relays, @wanted)
+    }
+    :unmute => {
+      @is_muted = none
+      @lower_old_gain(@fine)
+    }
+    :relays(relays) => {
+      @relays = none
+      @planned_relays = relays
+    }
+    :fine(fine) => {
+      @fine = none
+      if @is_muted != true { @lower_old_gain(fine) }
+    }
+    :power(_) => @is_powered = none
+  }
+
+  command
+}
+
+// Until it's acknowledged, a command may or may not have made this fine setting audible.
+fn Channel.lower_old_gain(edit self, audible: Fine?) {
+  if @relays is some(relays) and audible is some(fine) {
+    @old_gain = min(@old_gain, total(relays, fine))
+  }
+}
+
+// While a relay change waits for its moment, the fine stage goes as far as it can by itself.
+fn Channel.audible_step(self, may_mute: Bool) -> Command? {
+  if may_mute and @needs_mute() { return :mute }
+  fine = nearest_fine(try @relays, @wanted)
+  if @fine == fine { none } else { :fine(fine) }
+}
+
+// The step for a channel that's muted, or may be. The parts settle side by side, so the power,
+// which is by far the slowest, goes first.
+fn Channel.muted_step(self, now: Duration, timing: Timing) -> Command? {
+  relays = choose_relays(@planned_relays, @wanted)
+  if @needs_mute() {
+    if @is_muted is none { return :mute }
+    if now < @silent_at { return none }
+    return if @is_powered != @wants_power { :power(@wants_power) } else { :relays(relays) }
+  }
+
+  // Any gain between the old and the new will do for unmuting. To insist on the new one would keep
+  // the channel silent for as long as its knob was turning.
+  is_between =
+    @known_gain() is some(gain) and min(@old_gain, @wanted) <= gain <= max(@old_gain, @wanted)
+  has_spare_time = now + timing.frame + timing.zero_crossing < @calm_at
+  if not is_between or (has_spare_time and @known_gain() != @wanted) {
+    return :fine(nearest_fine(relays, @wanted))
+  }
+
+  if now >= @calm_at { :unmute } else { none }
+}
+
+// Records that the hardware has acknowledged a command, and so had acted on it by now.
+pub fn Channel.confirm(edit self, command: Command, now: Duration, timing: Timing) {
+  match command {
+    :mute => {
+      @is_muted = true
+      @silent_at = now + timing.fade
+    }
+    :unmute => @is_muted = false
+    :relays(relays) => {
+      @relays = relays
+      @calm_at = max(@calm_at, now + timing.bounce)
+    }
+    :fine(fine) => {
+      @fine = fine
+      @calm_at = max(@calm_at, now + timing.zero_crossing)
+    }
+    :power(is_on) => {
+      @is_powered = is_on
+      @calm_at = max(@calm_at, now + timing.power)
+    }
+  }
+
+  if @is_muted == false and @known_gain() is some(gain) { @old_gain = gain }
+}

@@ -1,0 +1,97 @@
+// A channel with a bus to itself, on which a frame takes 1 ms.
+type Bench { channel: Channel = Channel {}, now: Duration = 0s }
+
+// Returns each command that's sent in this time, with the millisecond in which it left.
+fn Bench.run(edit self, ms: Int, may_mute: Bool = true) -> List<(Int, Command)> {
+  var sent = List<(Int, Command)>()
+  for at in 0..ms {
+    command = @channel.start(@now, may_mute, Timing {})
+    @now += 1ms
+    if command is some(step) {
+      @channel.confirm(step, @now, Timing {})
+      sent.push((at, step))
+    }
+  }
+
+  sent
+}
+
+fn Bench.request(edit self, half_db: HalfDb, ms: Int = 100) -> List<(Int, Command)> {
+  @channel.wanted = half_db
+  @run(ms)
+}
+
+fn settled_at(half_db: HalfDb) -> Bench {
+  var bench = Bench {}
+  _ = bench.request(half_db, 400)
+  expect bench.channel.is_settled(bench.now)
+  bench
+}
+
+test "at first nothing is known, so everything is set under a mute" {
+  var bench = Bench {}
+  expect bench.request(20, 400)
+    == [(0, :mute), (3, :power(false)), (4, :relays(1)), (5, :fine(4)), (304, :unmute)]
+}
+
+test "a change that the fine stage can reach takes one frame and no mute" {
+  var bench = settled_at(40)
+  expect bench.request(53, 16) == [(0, :fine(21))] and not bench.channel.is_settled(bench.now)
+  expect bench.run(1) == [] and bench.channel.is_settled(bench.now)
+}
+
+test "the relays move after the fade, and the mute lasts until the fine stage has switched" {
+  var bench = settled_at(48)
+  expect bench.request(40) == [(0, :mute), (3, :relays(2)), (4, :fine(8)), (21, :unmute)]
+  expect bench.request(72) == [(0, :mute), (3, :relays(4)), (14, :unmute)]
+}
+
+test "the power is switched under a mute, and the gain changes in the same one" {
+  var bench = settled_at(40)
+  bench.channel.wants_power = true
+  expect bench.request(30, 400) == [(0, :mute), (3, :power(true)), (4, :fine(-2)), (304, :unmute)]
+}
+
+test "the fine stage goes part of the way while a relay change waits" {
+  var bench = settled_at(104)
+  bench.channel.wanted = 40
+  expect bench.run(100, may_mute: false) == [(0, :fine(-6))] and bench.channel.needs_mute()
+}
+
+test "a slip that's corrected during the mute is never heard" {
+  var bench = settled_at(40)
+  expect bench.request(127, 13) == [(0, :mute), (3, :relays(7))]
+  expect bench.request(41) == [(0, :relays(2)), (11, :unmute), (12, :fine(9))]
+}
+
+test "a knob that keeps turning doesn't prolong the mute" {
+  var bench = settled_at(32)
+  _ = bench.request(64, 6)
+  for half_db in 65..=68 { _ = bench.request(half_db, 4) }
+  expect bench.channel.is_muted == false
+}
+
+test "a wiggle across the edge of the fine stage's reach takes one mute" (ms: u8) {
+  var bench = settled_at(40), mutes = 0
+  for turn in 0..40 {
+    sent = bench.request(54 - turn % 2, Int(ms) % 30 + 1)
+    mutes += sent.count(((_, command)) => command is :mute)
+  }
+
+  expect mutes == 1 and bench.channel.relays == 3
+}
+
+test "a command that isn't acknowledged is sent again" {
+  var bench = settled_at(48), sent = List<Command>()
+  bench.channel.wanted = 40
+  for _ in 0..50 {
+    if bench.channel.start(bench.now, true, Timing {}) is some(lost) {
+      sent.push(lost)
+      expect bench.run(1) == [(0, lost)]
+    }
+
+    bench.now += 1ms
+  }
+
+  expect sent == [:mute, :relays(2), :fine(8), :unmute] and bench.channel.is_settled(bench.now)
+}

@@ -1,0 +1,209 @@
+import random
+import ./simulator { Block, Fate, Rack }
+
+// What the audience and the crew know of a channel. It takes nothing from the driver.
+type Watch {
+  wanted: Int = 0,
+  wants_power: Bool = false,
+  // The requests that were the latest in each of the last 20 ms, which is how long a frame and a
+  // zero crossing can take.
+  recent: Deque<Int> = Deque(),
+  old_setting: Int = 0,
+  muted_for: Int = 0,
+  longest_mute: Int = 0,
+}
+
+// Runs a driver and a rack, and checks the first and fourth rules in every millisecond.
+type Show { driver: Driver, rack: Rack, watches: List<Watch> }
+
+fn Show.new(channels: Size, half_db: HalfDb, timing: Timing = Timing {}) -> Show {
+  var show = Show {
+    driver: Driver.new(channels, timing),
+    rack: Rack.new(channels, timing),
+    watches: List.filled(channels, Watch {}),
+  }
+
+  for index in 0..channels { show.set_gain(index, half_db) }
+  _ = show.settle()
+  for edit watch in show.watches { watch.longest_mute = 0 }
+  show
+}
+
+fn Show.set_gain(edit self, index: Size, half_db: HalfDb) {
+  @driver.set_gain(index, Gain { half_db })
+  @watches[index].wanted = half_db
+}
+
+fn Show.set_power(edit self, index: Size, is_on: Bool) {
+  @driver.set_power(index, is_on)
+  @watches[index].wants_power = is_on
+}
+
+fn Show.play(edit self, sound: Block, fate: Fate = :acknowledged) {
+  var blocks = List.filled(@watches.size, sound)
+  @rack.run(edit @driver, edit blocks, fate)
+  for index, edit watch in @watches {
+    watch.recent.push_back(watch.wanted)
+    if watch.recent.size > 20 { _ = watch.recent.pop_front() }
+    var new_setting = 0
+    for wanted in watch.recent { new_setting = max(new_setting, wanted) }
+
+    preamp = @rack.preamps[index]
+    expect preamp.clicks == 0
+    if preamp.loudest is some(loudest) {
+      expect loudest <= max(watch.old_setting, new_setting)
+      watch.old_setting = max(loudest, new_setting)
+    }
+
+    watch.muted_for = if preamp.is_muted { watch.muted_for + 1 } else { 0 }
+    watch.longest_mute = max(watch.longest_mute, watch.muted_for)
+  }
+}
+
+// A level that never crosses zero, so that the fine stage is as late as it can be.
+const offset: Block = [0.0001; 48]
+
+fn Show.wait(edit self, ms: Int, fate: Fate = :acknowledged) {
+  for _ in 0..ms { @play(offset, fate) }
+}
+
+fn Show.is_settled(self) -> Bool {
+  for index in 0..@watches.size {
+    if not @driver.is_settled(index, @rack.now) { return false }
+  }
+
+  true
+}
+
+// Waits for the driver to finish, checks the second rule, and returns how long that took.
+fn Show.settle(edit self) -> Duration {
+  start = @rack.now
+  while not @is_settled() {
+    @wait(1)
+    expect @rack.now - start < 3s
+  }
+
+  @wait(1)
+  for index, watch in @watches {
+    preamp = @rack.preamps[index]
+    expect preamp.half_db() == watch.wanted and preamp.is_powered == watch.wants_power
+    expect not preamp.is_muted
+  }
+
+  @rack.now - start
+}
+
+// A short wait for the power makes the tests cheaper.
+const quick_power = Timing { power: 30ms }
+
+type Index = Int where 0 <= it < 3
+type Pause = Int where 0 <= it <= 25
+type Step = gain(Index, HalfDb) | power(Index, Bool) | wait(Pause, Fate)
+
+test "any requests, on a bus that loses frames, end as asked without a thump" (steps: List<Step>) {
+  var show = Show.new(3, 40, quick_power)
+  for step in steps {
+    match step {
+      :gain(index, half_db) => show.set_gain(index, half_db)
+      :power(index, is_on) => show.set_power(index, is_on)
+      :wait(ms, fate) => show.wait(ms, fate)
+    }
+  }
+
+  _ = show.settle()
+}
+
+test "a change between any two relay steps stays under the larger setting" {
+  var show = Show.new(1, 0, quick_power)
+  from = 16 * each(0..8) + each(0, 15)
+  for step in 0..8 {
+    for half_db in [from, 16 * step, from, 16 * step + 15] {
+      show.set_gain(0, half_db)
+      _ = show.settle()
+      show.wait(20)
+    }
+  }
+
+  expect show.watches[0].longest_mute <= 21
+}
+
+test "a wiggle of 3 dB moves the relays once at most" (start: HalfDb, low: HalfDb, seed: u8) {
+  var show = Show.new(1, start, quick_power), rng = random.new(seed)
+  moves = show.rack.preamps[0].relay_moves
+  for _ in 0..30 {
+    show.set_gain(0, min(low + rng.below(7), 127))
+    show.wait(rng.below(20), if rng.chance(0.2) { :answer_lost } else { :acknowledged })
+  }
+
+  expect show.rack.preamps[0].relay_moves <= moves + 1
+}
+
+test "requests that are replaced never reach the bus" {
+  var show = Show.new(2, 40, quick_power)
+  sent = show.rack.frames_sent
+  for half_db in 0..=127 { show.set_gain(0, half_db) }
+  show.set_gain(0, 41)
+  show.set_gain(1, 100)
+  show.set_power(1, true)
+  show.set_gain(1, 40)
+  show.set_power(1, false)
+  _ = show.settle()
+  expect show.rack.frames_sent == sent + 1
+}
+
+test "48 channels that change at once are each muted only briefly" {
+  var show = Show.new(48, 32, quick_power)
+  for index in 0..48 { show.set_gain(index, 60 + index) }
+  expect show.settle() < 250ms
+  expect show.watches.all(watch => watch.longest_mute <= 26)
+}
+
+test "knobs that are thrown from end to end don't keep another channel off the bus" {
+  var show = Show.new(12, 32, quick_power), rng = random.new(1)
+  show.wait(1)
+  for ms in 0..400 {
+    for index in 0..11 { show.set_gain(index, rng.below(128)) }
+    if ms == 200 { show.set_gain(11, 100) }
+    show.wait(1)
+  }
+
+  expect show.driver.is_settled(11, show.rack.now)
+  _ = show.settle()
+}
+
+test "boards that never answer don't keep another channel off the bus" {
+  var driver = Driver.new(8), now = 0s
+  while not driver.is_settled(7, now) {
+    frame = driver.next_frame(now)
+    now += 1ms
+    if frame is some(sent) { driver.frame_done(now, sent.channel == 7) }
+    expect now < 500ms
+  }
+}
+
+test "a bus that's slower than its data sheet is still safe" {
+  var show = Show.new(2, 47, quick_power)
+  show.rack = Rack.new(2, Timing { ..quick_power, frame: 3ms })
+  show.driver = Driver.new(2, quick_power)
+  for half_db in [64, 9, 127, 0] {
+    for index in 0..2 { show.set_gain(index, half_db) }
+    _ = show.settle()
+  }
+}
+
+test "a driver that takes over a live rack doesn't thump" {
+  var show = Show.new(2, 127, quick_power)
+  show.set_power(0, true)
+  _ = show.settle()
+  show.driver = Driver.new(2, quick_power)
+  for index in 0..2 { show.set_gain(index, 20) }
+  show.set_power(0, false)
+  _ = show.settle()
+}
+
+test "only one frame is on the bus at a time" {
+  var driver = Driver.new(2), empty = Driver.new(0)
+  expect driver.next_frame(0s) == Frame { channel: 0, command: :mute }
+  expect driver.next_frame(1s) is none and driver.is_bus_busy()
+  expect empty.next_frame(0s) is none
+}
