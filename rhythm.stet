@@ -1,0 +1,87 @@
+// Finds the drum hits in a channel's sound, and the gaps between them.
+
+// The level falls by about two thirds in this time. It's long enough to bridge the half-cycles of
+// the lowest surdo.
+const level_release = 40ms
+
+// The background follows the level with this lag. A hit is a level of twice the background.
+const background_lag = 15ms
+
+// Anything below -60 dB of full scale is silence.
+const noise_floor: F32 = 0.001
+
+// The start of a hit, which is never to be muted. A flam within it counts as the same hit.
+const attack = 25ms
+
+// A drummer who has been silent for this long is resting.
+const rest = 1s
+
+// This spans two beats of the busiest drum, so it takes in the shortest note of the swing.
+const remembered_hits = 8
+
+pub type Rhythm {
+  level: F32 = noise_floor,
+  background: F32 = noise_floor,
+  last_hit: Duration? = none,
+  // The times between the latest hits, in a ring.
+  intervals: [Duration; remembered_hits] = [rest; remembered_hits],
+  oldest: Int = 0,
+  shortest_interval: Duration = rest,
+} where 0 <= oldest < remembered_hits
+
+pub fn Rhythm.new() -> Rhythm { Rhythm {} }
+
+// Takes in a block of sound that lasted for `length` and ended at `now`.
+pub fn Rhythm.listen(edit self, samples: [F32], length: Duration, now: Duration) {
+  @level = max(max(peak(samples), noise_floor), @level * decay(level_release, length))
+  if @last_hit is some(hit) and now - hit < attack {
+    @background = @level
+  } else if @level > 2.0 * @background {
+    @background = @level
+    @add_hit(now)
+  } else {
+    @background = @level + (@background - @level) * decay(background_lag, length)
+  }
+}
+
+// Expects the sound to be louder from now on, so that a rise in gain isn't taken for a hit.
+pub fn Rhythm.expect_louder(edit self, half_db: Int) {
+  factor = F32(10).pow(F32(half_db) / 40.0)
+  @level = min(@level * factor, 1.0)
+  @background = min(@background * factor, 1.0)
+}
+
+fn Rhythm.add_hit(edit self, now: Duration) {
+  if @last_hit is some(hit) {
+    @intervals[@oldest] = now - hit
+    @oldest = (@oldest + 1) % remembered_hits
+    @shortest_interval = rest
+    for interval in @intervals { @shortest_interval = min(@shortest_interval, interval) }
+  }
+
+  @last_hit = now
+}
+
+// Whether a mute of this length could start now and be over before the next hit. Samba is too
+// syncopated to predict that hit, so it's only taken to come no sooner than any recent one did. The
+// first half of the gap is left alone, since the drum is still ringing loudly there.
+pub fn Rhythm.is_gap(self, now: Duration, length: Duration) -> Bool {
+  hit = @last_hit else return true
+  elapsed = now - hit
+  latest = @shortest_interval - length
+  elapsed >= rest or max(attack, latest / 2) <= elapsed <= latest
+}
+
+// The fraction that's left after `elapsed`. It's close to an exponential, and much cheaper.
+fn decay(time_constant: Duration, elapsed: Duration) -> F32 {
+  F32(time_constant.micros()) / F32((time_constant + elapsed).micros())
+}
+
+// Returns the largest magnitude, up to full scale. A NaN or an infinity counts as full scale, so it
+// can't leave the levels stuck. Magnitudes are in the same order as their bits, whose maximum is
+// vectorized where that of floats wouldn't be.
+simd fn peak(samples: [F32]) -> F32 {
+  var highest: u32 = 0
+  for sample in samples { highest = max(highest, sample.bits() & 0x7fff_ffff) }
+  F32.from_bits(min(highest, F32(1).bits()))
+}

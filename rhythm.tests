@@ -1,0 +1,70 @@
+import ./drums { Drummer, Instrument }
+
+test "each hit is found within 12 ms, and nothing else is, whatever the block size" {
+  var drummer = Drummer.new(each(Instrument.all), each(110, 150)), rhythm = Rhythm.new()
+  block_ms = each(1, 5)
+  var played = 0, found = 0, samples = List<F32>()
+  for ms in 1..=3400 {
+    for sample in drummer.play() { samples.push(sample * 100.0) }
+    age = drummer.since_hit else panic("each pattern starts with a hit")
+    if age <= 48 { played += 1 }
+    if ms % block_ms != 0 { continue }
+
+    rhythm.listen(samples, block_ms * 1ms, ms * 1ms)
+    samples.clear()
+    if rhythm.last_hit == ms * 1ms { found += 1 }
+    if age > 12 * 48 or found >= played { expect found == played }
+  }
+
+  expect played >= 8
+}
+
+fn hits_at(times: [Int]) -> Rhythm {
+  var rhythm = Rhythm.new()
+  for ms in times { rhythm.add_hit(ms * 1ms) }
+  rhythm
+}
+
+// The times after the last hit, up to a rest, at which a mute of 30 ms may start.
+fn gap(rhythm: Rhythm) -> (Int, Int)? {
+  hit = try rhythm.last_hit
+  var starts = List<Int>()
+  for ms in 0..1000 {
+    if rhythm.is_gap(hit + ms * 1ms, 30ms) { starts.push(ms) }
+  }
+
+  (try starts.first(), try starts.last())
+}
+
+expect gap(hits_at([0, 430, 860])) == (200, 400)
+expect gap(hits_at([0, 430, 530, 860])) == (35, 70)
+expect gap(hits_at([0, 40, 80, 120])) is none
+expect gap(hits_at([0, 40, 240, 440, 640, 840, 1040, 1240, 1440, 1640])) == (85, 170)
+expect hits_at([]).is_gap(0s, 30ms)
+expect hits_at([0, 40]).is_gap(1040ms, 30ms)
+
+test "a steady sound that's turned up isn't a hit" {
+  var rhythm = Rhythm.new()
+  for ms in 1..=100 { rhythm.listen([0.01], 1ms, ms * 1ms) }
+  rhythm.expect_louder(40)
+  for ms in 101..=200 { rhythm.listen([0.1], 1ms, ms * 1ms) }
+  expect rhythm.last_hit == 1ms
+}
+
+test "a sample that isn't a number doesn't deafen it" {
+  var rhythm = Rhythm.new()
+  rhythm.listen([each(F32.nan(), F32.infinity(), -1.0e30)], 1ms, 1ms)
+  for ms in 2..500 { rhythm.listen([], 1ms, ms * 1ms) }
+  rhythm.listen([0.1], 1ms, 500ms)
+  expect rhythm.last_hit == 500ms
+}
+
+test "the peak is the largest magnitude" (numbers: List<i16>) {
+  var plain = F32(0)
+  samples = numbers.map(number => F32(number) / 32768.0)
+  for sample in samples {
+    if sample.abs() > plain { plain = sample.abs() }
+  }
+
+  expect peak(samples) == plain
+}
