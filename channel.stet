@@ -42,9 +42,15 @@ pub fn Channel.is_settled(self, now: Duration) -> Bool {
 fn Channel.known_gain(self) -> Int? { total(try @relays, try @fine) }
 
 // Returns the next command, if it's time for one. `may_mute` says whether this is a good moment to
-// interrupt the sound. The command has to have left the bus before the caller asks again.
+// interrupt the sound.
+pub fn Channel.next_command(self, now: Duration, may_mute: Bool, timing: Timing) -> Command? {
+  if @is_muted == false { @audible_step(may_mute) } else { @muted_step(now, timing) }
+}
+
+// Returns the next command, and records that it's leaving. It has to have left the bus before the
+// caller starts another.
 pub fn Channel.start(edit self, now: Duration, may_mute: Bool, timing: Timing) -> Command? {
-  command = try if @is_muted == false { @audible_step(may_mute) } else { @muted_step(now, timing) }
+  command = try @next_command(now, may_mute, timing)
   match command {
     :mute => {
       @is_muted = none

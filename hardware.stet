@@ -21,3 +21,7 @@ pub data Timing {
   // The bus carries one frame.
   frame: Delay = 1ms,
 }
+
+// How long a relay change interrupts the sound, on a bus that's otherwise idle. It takes frames to
+// mute, move the relays, set the fine stage and unmute.
+pub fn Timing.relay_mute(self) -> Duration { @frame * 4 + @fade * 2 + max(@bounce, @zero_crossing) }

@@ -8,6 +8,7 @@ pub module
 import ./channel { Channel }
 import ./gain
 import ./hardware
+import ./rhythm { Rhythm }
 
 pub type Gain = gain.Gain
 pub type GainOutOfRange = gain.GainOutOfRange
@@ -25,11 +26,24 @@ pub data Frame { channel: Size, command: Command }
 // answering would take the whole bus.
 const priority_frames = 6
 
+// A gap needs this much to spare, since hits are noticed late and drummers come in early.
+const gap_margin = 12ms
+
 // A channel, and what the bus's scheduler knows about it.
-type Strip { channel: Channel = Channel.new(), priority_left: Size = 0 }
+type Strip {
+  channel: Channel = Channel.new(),
+  rhythm: Rhythm = Rhythm.new(),
+  // When the latest block of sound ended, and the highest gain that it may have had.
+  heard_at: Duration = 0s,
+  heard_gain: Int = 0,
+  // When it began to need a mute.
+  waiting_since: Duration? = none,
+  priority_left: Size = 0,
+}
 
 pub type Driver {
   timing: Timing,
+  patience: Delay,
   strips: List<Strip>,
   on_the_bus: Frame? = none,
   // The channels take turns, starting with this one.
@@ -38,8 +52,9 @@ pub type Driver {
 
 // Makes a driver for channels that are numbered from 0. It assumes nothing about their state, so it
 // begins by muting each one and setting it up, at 0 dB with the power off unless asked otherwise.
-pub fn Driver.new(channels: Size, timing: Timing = Timing {}) -> Driver {
-  Driver { timing, strips: List.filled(channels, Strip {}) }
+// A change that needs a mute waits for a gap between hits, but only for as long as `patience`.
+pub fn Driver.new(channels: Size, timing: Timing = Timing {}, patience: Delay = 1s) -> Driver {
+  Driver { timing, patience, strips: List.filled(channels, Strip {}) }
 }
 
 pub fn Driver.channels(self) -> Size { @strips.size }
@@ -56,6 +71,23 @@ pub fn Driver.set_power(edit self, channel: Size, is_on: Bool) {
   require channel < @channels()
 
   @strips[channel].channel.wants_power = is_on
+}
+
+// Takes in a channel's latest block of output, in which 1.0 is full scale, to find its drum hits.
+// `now` is when the block's last sample was captured. Blocks of up to 5 ms work best. A channel
+// that's never listened to is changed without waiting for a gap.
+pub fn Driver.listen(edit self, channel: Size, samples: [F32], now: Duration) {
+  require channel < @channels()
+
+  edit strip = @strips[channel]
+  length = max(now - replace(edit strip.heard_at, now), 0s)
+
+  // The driver's own mutes and rises in gain mustn't be taken for hits.
+  if strip.channel.is_muted != false { return }
+  rise = strip.channel.old_gain - strip.heard_gain
+  if rise > 0 { strip.rhythm.expect_louder(rise) }
+  if rise > 0 or now >= strip.channel.calm_at { strip.heard_gain = strip.channel.old_gain }
+  strip.rhythm.listen(samples, length, now)
 }
 
 // Whether a channel is unmuted, at the gain and the power that were last asked for.
@@ -86,25 +118,43 @@ pub fn Driver.frame_done(edit self, now: Duration, is_acknowledged: Bool) {
   }
 }
 
-// Finishing a mute comes before starting anything else, so a crowded bus doesn't lengthen it.
+// Finishing the oldest mute comes before anything else, so a crowded bus hardly lengthens it.
 fn Driver.start_with_priority(edit self, now: Duration) -> Frame? {
-  for index, edit strip in @strips {
-    if strip.priority_left == 0 or strip.channel.is_muted == false { continue }
-    command = strip.channel.start(now, false, @timing) else continue
-    strip.priority_left -= 1
-    return Frame { channel: index, command }
+  var oldest: Size? = none
+  for index, strip in @strips {
+    if not strip.has_urgent_step(now, @timing) { continue }
+    if oldest is some(other) and @strips[other].channel.silent_at <= strip.channel.silent_at {
+      continue
+    }
+
+    oldest = index
   }
 
-  none
+  index = try oldest
+  edit strip = @strips[index]
+  strip.priority_left -= 1
+  Frame { channel: index, command: try strip.channel.start(now, false, @timing) }
+}
+
+fn Strip.has_urgent_step(self, now: Duration, timing: Timing) -> Bool {
+  @priority_left > 0
+    and @channel.is_muted != false
+    and @channel.next_command(now, false, timing) is not none
 }
 
 fn Driver.start_in_turn(edit self, now: Duration) -> Frame? {
+  gap = @timing.relay_mute() + gap_margin
   var index = @next_turn
   for _ in 0..@strips.size {
     if index >= @strips.size { index = 0 }
     edit strip = @strips[index]
-    if strip.channel.start(now, true, @timing) is some(command) {
-      if command is :mute { strip.priority_left = priority_frames }
+    may_mute = strip.wait_for_gap(now, gap, @patience)
+    if strip.channel.start(now, may_mute, @timing) is some(command) {
+      if command is :mute {
+        strip.priority_left = priority_frames
+        strip.waiting_since = none
+      }
+
       @next_turn = index + 1
       return Frame { channel: index, command }
     }
@@ -113,4 +163,16 @@ fn Driver.start_in_turn(edit self, now: Duration) -> Frame? {
   }
 
   none
+}
+
+// Returns true once an audible channel that needs a mute has come to a gap or waited long enough.
+fn Strip.wait_for_gap(edit self, now: Duration, gap: Duration, patience: Delay) -> Bool {
+  if @channel.is_muted != false or not @channel.needs_mute() {
+    @waiting_since = none
+    return false
+  }
+
+  since = @waiting_since else now
+  @waiting_since = since
+  now - since >= patience or @rhythm.is_gap(now, gap)
 }

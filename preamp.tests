@@ -1,4 +1,5 @@
 import random
+import ./drums { Drummer, Instrument }
 import ./simulator { Block, Fate, Rack }
 
 // What the audience and the crew know of a channel. It takes nothing from the driver.
@@ -39,8 +40,8 @@ fn Show.set_power(edit self, index: Size, is_on: Bool) {
   @watches[index].wants_power = is_on
 }
 
-fn Show.play(edit self, sound: Block, fate: Fate = :acknowledged) {
-  var blocks = List.filled(@watches.size, sound)
+fn Show.play(edit self, take microphones: List<Block>, fate: Fate = :acknowledged) {
+  var blocks = microphones
   @rack.run(edit @driver, edit blocks, fate)
   for index, edit watch in @watches {
     watch.recent.push_back(watch.wanted)
@@ -64,7 +65,7 @@ fn Show.play(edit self, sound: Block, fate: Fate = :acknowledged) {
 const offset: Block = [0.0001; 48]
 
 fn Show.wait(edit self, ms: Int, fate: Fate = :acknowledged) {
-  for _ in 0..ms { @play(offset, fate) }
+  for _ in 0..ms { @play(List.filled(@watches.size, offset), fate) }
 }
 
 fn Show.is_settled(self) -> Bool {
@@ -206,4 +207,82 @@ test "only one frame is on the bus at a time" {
   expect driver.next_frame(0s) == Frame { channel: 0, command: :mute }
   expect driver.next_frame(1s) is none and driver.is_bus_busy()
   expect empty.next_frame(0s) is none
+}
+
+// Plays a drummer into each microphone. Returns for how many milliseconds, in all, a channel was
+// muted or fading during the first 20 ms of a hit.
+fn Show.drum(edit self, edit drummers: [Drummer], ms: Int) -> Int {
+  var cut = 0
+  for _ in 0..ms {
+    var microphones = List<Block>()
+    for edit drummer in drummers { microphones.push(drummer.play()) }
+    @play(microphones)
+    for index, drummer in drummers {
+      is_attack = drummer.since_hit is some(age) and age < 20 * 48
+      if is_attack and not @rack.preamps[index].is_fully_open() { cut += 1 }
+    }
+  }
+
+  cut
+}
+
+test "relay changes fall between the hits of every drum" {
+  seed = each(0..3)
+  var show = Show.new(1, 64, quick_power), rng = random.new(seed)
+  var drummers = [Drummer.new(each(Instrument.all), each(110, 140, 155), seed)]
+  _ = show.drum(edit drummers, 2500)
+  for turn in 1..=6 {
+    show.set_gain(0, 50 + 40 * (turn % 2) + rng.below(8))
+    expect show.drum(edit drummers, 600 + rng.below(200)) == 0
+    expect show.is_settled()
+  }
+
+  expect show.rack.preamps[0].relay_moves == 7
+}
+
+test "48 channels change at once while the band plays, and no hit is cut" {
+  var show = Show.new(48, 56, quick_power)
+  var drummers = List.filled_by(48, index => Drummer.new(Instrument.all[index % 4], seed: index))
+  _ = show.drum(edit drummers, 2000 + each(0, 330))
+  for index in 0..48 { show.set_gain(index, 72 + index / 2) }
+  expect show.drum(edit drummers, 1000) == 0 and show.is_settled()
+  expect show.watches.all(watch => watch.longest_mute <= 26)
+}
+
+test "a wiggling knob doesn't hide the hits" {
+  var show = Show.new(1, 64, quick_power), drummers = [Drummer.new(:caixa)]
+  for turn in 0..each(500, 510, 520, 530, 540) {
+    show.set_gain(0, 64 + 6 * (turn % 2))
+    _ = show.drum(edit drummers, 2)
+  }
+
+  show.set_gain(0, 96)
+  expect show.drum(edit drummers, 200) == 0 and show.is_settled()
+}
+
+// Plays a hit every 40 ms, which leaves no gap.
+fn Show.roll(edit self, ms: Int) {
+  for _ in 0..ms {
+    level: F32 = if @rack.now.ms() % 40 < 2 { 0.003 } else { 0.0 }
+    @play([[level; 48]])
+  }
+}
+
+test "during a roll, a cut starts at once, and is finished after a second" {
+  var show = Show.new(1, 96, quick_power)
+  show.roll(200)
+  show.set_gain(0, 40)
+  show.roll(1000)
+  expect show.rack.preamps[0].half_db() == 90 and show.watches[0].longest_mute == 0
+  show.roll(25)
+  expect show.is_settled()
+}
+
+test "with no patience, a change doesn't wait for a gap" {
+  var show = Show.new(1, 96, quick_power)
+  show.driver.patience = 0s
+  show.roll(200)
+  show.set_gain(0, 40)
+  show.roll(25)
+  expect show.is_settled()
 }

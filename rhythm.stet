@@ -4,8 +4,12 @@
 // the lowest surdo.
 const level_release = 40ms
 
-// The background follows the level with this lag. A hit is a level of twice the background.
+// The background follows the level with this lag.
 const background_lag = 15ms
+
+// A hit is a level of this many times the background. It's low enough to catch the strokes of a
+// roll.
+const hit_ratio: F32 = 1.6
 
 // Anything below -60 dB of full scale is silence.
 const noise_floor: F32 = 0.001
@@ -36,7 +40,7 @@ pub fn Rhythm.listen(edit self, samples: [F32], length: Duration, now: Duration)
   @level = max(max(peak(samples), noise_floor), @level * decay(level_release, length))
   if @last_hit is some(hit) and now - hit < attack {
     @background = @level
-  } else if @level > 2.0 * @background {
+  } else if @level > hit_ratio * @background {
     @background = @level
     @add_hit(now)
   } else {

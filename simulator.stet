@@ -48,7 +48,10 @@ pub fn Rack.run(edit self, edit driver: Driver, edit blocks: [Block], fate: Fate
   }
 
   @now += 1ms
-  for index, edit block in blocks { @preamps[index].amplify(edit block) }
+  for index, edit block in blocks {
+    @preamps[index].amplify(edit block)
+    driver.listen(index, block, @now)
+  }
 
   if @now >= @arrives_at and @on_the_bus.take() is some(frame) {
     if fate is not :lost { @preamps[frame.channel].receive(frame.command) }
@@ -92,6 +95,9 @@ pub fn Preamp.new(timing: Timing = Timing {}, seed: Int = 0) -> Preamp {
 
 // The gain in half-decibels, once the relays have stopped bouncing.
 pub fn Preamp.half_db(self) -> Int { 16 * @relays + @fine }
+
+// Whether it's unmuted, and has finished fading in.
+pub fn Preamp.is_fully_open(self) -> Bool { @fade_position == @fade_length }
 
 pub fn Preamp.receive(edit self, command: Command) {
   match command {
