@@ -1,6 +1,6 @@
 // Orders the steps for one preamplifier. There's no queue: each step is worked out afresh from the
 // latest request and what's known of the hardware, so a request that was replaced leaves no trace.
-import ./gain { Fine, HalfDb, Relays, choose_relays, nearest_fine, total }
+import ./gain { Fine, HalfDb, Relays, Total, choose_relays, nearest_fine, total }
 import ./hardware { Command, Timing }
 
 pub type Channel {
@@ -19,7 +19,7 @@ pub type Channel {
   pub readonly planned_relays: Relays? = none,
 
   // The gain that it was set to when it was last audible, or the lowest that this may have been.
-  pub readonly old_gain: Int = 0,
+  pub readonly old_gain: Total = 0,
 
   // When the mute will have faded out.
   pub readonly silent_at: Duration = 0s,
@@ -39,7 +39,7 @@ pub fn Channel.is_settled(self, now: Duration) -> Bool {
   @is_muted == false and not @needs_mute() and @known_gain() == @wanted and now >= @calm_at
 }
 
-fn Channel.known_gain(self) -> Int? { total(try @relays, try @fine) }
+fn Channel.known_gain(self) -> Total? { total(try @relays, try @fine) }
 
 // Returns the next command, if it's time for one. `may_mute` says whether this is a good moment to
 // interrupt the sound.

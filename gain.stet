@@ -1,7 +1,7 @@
 // Gains, and how one is divided between the relays and the fine stage. Every whole number of gain
 // here counts half-decibels.
 
-// A total gain, from 0 to 63.5 dB.
+// A gain that can be asked for, from 0 to 63.5 dB.
 pub type HalfDb = Int where 0 <= it <= max_half_db
 
 // A bit for each relay. They add 8, 16 and 32 dB.
@@ -9,6 +9,9 @@ pub type Relays = Int where 0 <= it <= 7
 
 // The fine stage's gain, from -3 to +10.5 dB.
 pub type Fine = Int where min_fine <= it <= max_fine
+
+// What the two stages can add up to, which goes a little past each end of what can be asked for.
+pub type Total = Int where min_fine <= it <= 7 * relay_step + max_fine
 
 const max_half_db = 127
 const relay_step = 16
@@ -36,7 +39,7 @@ pub fn Gain.from_db(db: F64) -> Gain fails GainOutOfRange {
   Gain { half_db }
 }
 
-pub fn total(relays: Relays, fine: Fine) -> Int { relays * relay_step + fine }
+pub fn total(relays: Relays, fine: Fine) -> Total { relays * relay_step + fine }
 
 // Returns the fine setting that comes closest to a gain without moving the relays.
 pub fn nearest_fine(relays: Relays, wanted: HalfDb) -> Fine {

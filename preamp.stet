@@ -5,6 +5,8 @@
 
 pub module
 
+must only panic explicitly
+
 import ./channel { Channel }
 import ./gain
 import ./hardware
@@ -35,7 +37,7 @@ type Strip {
   rhythm: Rhythm = Rhythm.new(),
   // When the latest block of sound ended, and the highest gain that it may have had.
   heard_at: Duration = 0s,
-  heard_gain: Int = 0,
+  heard_gain: gain.Total = 0,
   // When it began to need a mute.
   waiting_since: Duration? = none,
   priority_left: Size = 0,
@@ -49,6 +51,7 @@ pub type Driver {
   // The channels take turns, starting with this one.
   next_turn: Size = 0,
 }
+  claim if @on_the_bus is some(frame) { frame.channel < @strips.size }
 
 // Makes a driver for channels that are numbered from 0. It assumes nothing about their state, so it
 // begins by muting each one and setting it up, at 0 dB with the power off unless asked otherwise.
@@ -62,6 +65,8 @@ pub fn Driver.channels(self) -> Size { @strips.size }
 // Asks for a gain, in place of any that was asked for earlier.
 pub fn Driver.set_gain(edit self, channel: Size, wanted: Gain) {
   require channel < @channels()
+  claim never allocates
+  claim @strips[channel].channel.wanted == wanted.half_db
 
   @strips[channel].channel.wanted = wanted.half_db
 }
@@ -69,6 +74,8 @@ pub fn Driver.set_gain(edit self, channel: Size, wanted: Gain) {
 // Asks for the microphone's power to be on or off, in place of any earlier request.
 pub fn Driver.set_power(edit self, channel: Size, is_on: Bool) {
   require channel < @channels()
+  claim never allocates
+  claim @strips[channel].channel.wants_power == is_on
 
   @strips[channel].channel.wants_power = is_on
 }
@@ -78,6 +85,7 @@ pub fn Driver.set_power(edit self, channel: Size, is_on: Bool) {
 // that's never listened to is changed without waiting for a gap.
 pub fn Driver.listen(edit self, channel: Size, samples: [F32], now: Duration) {
   require channel < @channels()
+  claim never allocates
 
   edit strip = @strips[channel]
   length = max(now - replace(edit strip.heard_at, now), 0s)
@@ -93,6 +101,7 @@ pub fn Driver.listen(edit self, channel: Size, samples: [F32], now: Duration) {
 // Whether a channel is unmuted, at the gain and the power that were last asked for.
 pub fn Driver.is_settled(self, channel: Size, now: Duration) -> Bool {
   require channel < @channels()
+  claim never allocates
 
   @strips[channel].channel.is_settled(now)
 }
@@ -100,6 +109,8 @@ pub fn Driver.is_settled(self, channel: Size, now: Duration) -> Bool {
 // Returns the frame to put on the bus now. Returns none if there's nothing to send yet, or if the
 // previous frame hasn't been reported to `frame_done`. Call it at least once in each frame's time.
 pub fn Driver.next_frame(edit self, now: Duration) -> Frame? {
+  claim never allocates
+
   if @is_bus_busy() { return none }
   @on_the_bus = @start_with_priority(now) else @start_in_turn(now)
   @on_the_bus
@@ -111,6 +122,7 @@ pub fn Driver.is_bus_busy(self) -> Bool { @on_the_bus is not none }
 // not have acted on it, but it mustn't act on it after this call.
 pub fn Driver.frame_done(edit self, now: Duration, is_acknowledged: Bool) {
   require @is_bus_busy()
+  claim never allocates
 
   frame = @on_the_bus.take() else panic("the bus is busy")
   if is_acknowledged {
