@@ -27,7 +27,8 @@ pub type Rack {
   pub readonly preamps: List<Preamp>,
   pub readonly now: Duration = 0s,
   pub readonly frames_sent: Size = 0,
-  pub readonly on_the_bus: Frame? = none,
+  pub readonly latest_frame: Frame? = none,
+  on_the_bus: Frame? = none,
   arrives_at: Duration = 0s,
   timing: Timing,
 }
@@ -43,6 +44,7 @@ pub fn Rack.run(edit self, edit driver: Driver, edit blocks: [Block], fate: Fate
 
   if driver.next_frame(@now) is some(frame) {
     @on_the_bus = frame
+    @latest_frame = frame
     @arrives_at = @now + @timing.frame
     @frames_sent += 1
   }
