@@ -28,8 +28,9 @@ pub data Frame { channel: Size, command: Command }
 // answering would take the whole bus.
 const priority_frames = 6
 
-// A gap needs this much to spare, since hits are noticed late and drummers come in early.
-const gap_margin = 12ms
+// A gap needs this much to spare, since hits are noticed late, drummers come in early, and a step
+// may have to wait for the bus.
+const gap_margin = 16ms
 
 // A channel, and what the bus's scheduler knows about it.
 type Strip {

@@ -243,7 +243,7 @@ test "relay changes fall between the hits of every drum" {
 test "48 channels change at once while the band plays, and no hit is cut" {
   var show = Show.new(48, 56, quick_power)
   var drummers = List.filled_by(48, index => Drummer.new(Instrument.all[index % 4], seed: index))
-  _ = show.drum(edit drummers, 2000 + each(0, 330))
+  _ = show.drum(edit drummers, 2000 + each(0, 330, 1000))
   for index in 0..48 { show.set_gain(index, 72 + index / 2) }
   expect show.drum(edit drummers, 1000) == 0 and show.is_settled()
   expect show.watches.all(watch => watch.longest_mute <= 26)

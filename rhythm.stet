@@ -20,18 +20,26 @@ const attack = 25ms
 // A drummer who has been silent for this long is resting.
 const rest = 1s
 
-// This spans two beats of the busiest drum, so it takes in the shortest note of the swing.
-const remembered_hits = 8
+// Strokes that are closer than this belong to a roll or a drag. They aren't part of the pattern,
+// or one flourish would hide all the gaps for several bars.
+const roll = 65ms
+
+// A roll is only over after this long without such a stroke, since some of them go unnoticed.
+const roll_end = 200ms
+
+// The time between two hits is remembered for at least this long, which is two bars of samba.
+const phrase = 4s
 
 pub type Rhythm {
   level: F32 = noise_floor,
   background: F32 = noise_floor,
   last_hit: Duration? = none,
-  // The times between the latest hits, in a ring.
-  intervals: [Duration; remembered_hits] = [rest; remembered_hits],
-  oldest: Int = 0,
-  shortest_interval: Duration = rest,
-} where 0 <= oldest < remembered_hits
+  last_roll: Duration? = none,
+  // The shortest times between hits in this phrase and in the one before.
+  phrase_start: Duration = 0s,
+  shortest: Duration = rest,
+  previous_shortest: Duration = rest,
+}
 
 pub fn Rhythm.new() -> Rhythm { Rhythm {} }
 
@@ -56,11 +64,13 @@ pub fn Rhythm.expect_louder(edit self, half_db: Int) {
 }
 
 fn Rhythm.add_hit(edit self, now: Duration) {
+  if now - @phrase_start >= phrase {
+    @phrase_start = now
+    @previous_shortest = replace(edit @shortest, rest)
+  }
+
   if @last_hit is some(hit) {
-    @intervals[@oldest] = now - hit
-    @oldest = (@oldest + 1) % remembered_hits
-    @shortest_interval = rest
-    for interval in @intervals { @shortest_interval = min(@shortest_interval, interval) }
+    if now - hit < roll { @last_roll = now } else { @shortest = min(@shortest, now - hit) }
   }
 
   @last_hit = now
@@ -71,8 +81,10 @@ fn Rhythm.add_hit(edit self, now: Duration) {
 // first half of the gap is left alone, since the drum is still ringing loudly there.
 pub fn Rhythm.is_gap(self, now: Duration, length: Duration) -> Bool {
   hit = @last_hit else return true
+  if @last_roll is some(stroke) and now - stroke < roll_end { return false }
+
   elapsed = now - hit
-  latest = @shortest_interval - length
+  latest = min(@shortest, @previous_shortest) - length
   elapsed >= rest or max(attack, latest / 2) <= elapsed <= latest
 }
 

@@ -38,8 +38,11 @@ fn gap(rhythm: Rhythm) -> (Int, Int)? {
 
 expect gap(hits_at([0, 430, 860])) == (200, 400)
 expect gap(hits_at([0, 430, 530, 860])) == (35, 70)
-expect gap(hits_at([0, 40, 80, 120])) is none
-expect gap(hits_at([0, 40, 240, 440, 640, 840, 1040, 1240, 1440, 1640])) == (85, 170)
+expect gap(hits_at([0, 100, 140, 180])) is none
+expect gap(hits_at([0, 40, 80, 160])) is none
+expect gap(hits_at([0, 40, 240])) == (85, 170)
+expect gap(hits_at([0, 100, 4000, 4430])) == (35, 70)
+expect gap(hits_at([0, 100, 4000, 4430, 8000])) == (200, 400)
 expect hits_at([]).is_gap(0s, 30ms)
 expect hits_at([0, 40]).is_gap(1040ms, 30ms)
 
@@ -67,4 +70,25 @@ test "the peak is the largest magnitude" (numbers: List<i16>) {
   }
 
   expect peak(samples) == plain
+}
+
+// The driver asks for 40 ms, and on a crowded bus its mute and fades can take 30.
+test "no gap, anywhere in the bar, runs into a hit" {
+  var drummer = Drummer.new(each(Instrument.all), each(100, 125, 140, 155)), rhythm = Rhythm.new()
+  var last_gap = 0s, gaps = 0
+  for ms in 1..=12_000 {
+    now = ms * 1ms
+    rhythm.listen(drummer.play().map(sample => sample * 100.0), 1ms, now)
+    if drummer.since_hit is some(age) and age < 20 * 48 and last_gap > 0s {
+      expect now - last_gap > 30ms
+    }
+
+    // The first bar is for learning the pattern.
+    if now > 2500ms and rhythm.is_gap(now, 40ms) {
+      last_gap = now
+      gaps += 1
+    }
+  }
+
+  expect gaps > 500
 }
