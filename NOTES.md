@@ -5,12 +5,22 @@
 - **Does "in whole half-decibels" round a request?** We round to the nearest half-decibel, and a tie goes down.
 - **How small is a small wiggle?** We say 3 dB from end to end.
 - **What's the hardware?** The spec names none, so we chose relays of 8, 16 and 32 dB, a fine stage from -3 to +10.5 dB, and requests from 0 to 63.5 dB.
-- **What if the drums never leave a gap?** A change waits for one second, and then goes ahead, even if it cuts a hit. Otherwise nobody could turn down a howl.
+- **What if the drums never leave a gap?** A change waits for one second at most, and then goes ahead, even if it cuts a hit. Otherwise nobody could turn down a howl.
 
 ## Rules that must always hold
 1. While I can hear a channel, it's never louder than the larger of its old and new settings.
 2. A channel ends up at exactly the gain that I last asked for, with the power that I last asked for, and unmuted.
 3. Wiggling a knob around a relay boundary moves the relays at most once.
 4. I never hear a relay bounce or the microphone power thump.
-5. A mute is brief, and falls between drum hits.
+5. A mute for a gain change is brief, and falls between the hits of a steady pattern.
 6. A request that I've replaced isn't sent, and no busy or dead channel keeps the others off the bus.
+
+## Other rules
+- While a relay change waits for its gap, the fine stage goes as far toward the new gain as it can, at once.
+- A channel may come out of its mute at a gain between the old and the new, and the fine stage then finishes the change.
+- Relays stay where they are while the fine stage can reach the request. So the first one closes at 11 dB on the way up and opens at 4.5 dB on the way down, and each step after it is 8 dB higher.
+- A power switch starts in a gap, but its mute is longer than most gaps, so it does cut hits.
+- A new driver mutes every channel at once, for as long as a power switch takes, since it doesn't know their state.
+- The next hit is taken to come no sooner than the shortest interval of the last 4 to 8 s. Strokes less than 65 ms apart are a roll, and there's no gap until 200 ms after it.
+- A channel with no hit in the last second, such as a voice or a howl, is changed without waiting. Sound below -60 dB of full scale counts as silence.
+- A board that doesn't answer is tried again for ever, in its turn, and its channel isn't settled until it does.
