@@ -70,6 +70,7 @@ pub fn is_always_safe(edit board: Board, timing: Timing, turns: [Turn]) -> Bool 
 
   var channel = Channel.new(), now = 0s
   for turn in turns {
+    // This holds at first because a new channel believes nothing, and every turn keeps it true.
     invariant knows(channel, board)
 
     if not take_turn(edit channel, edit board, edit now, timing, turn) { return false }
