@@ -1,17 +1,43 @@
 import random
 import ./drums { Drummer, Instrument }
-import ./simulator { Block, Fate, Rack }
+import ./simulator { Block, Fate, Preamp, Rack }
 
 // What the audience and the crew know of a channel. It takes nothing from the driver.
 type Watch {
   wanted: Int = 0,
   wants_power: Bool = false,
-  // The requests that were the latest in each of the last 20 ms, which is how long a frame and a
-  // zero crossing can take.
-  recent: Deque<Int> = Deque(),
+  // The gain that it was set to when it was last unmuted, or changed while unmuted.
   old_setting: Int = 0,
+  // The request that was the latest when its last frame left.
+  new_setting: Int = 0,
+  // The gain in the previous millisecond, which may last until the signal crosses zero.
+  heard: Int? = none,
   muted_for: Int = 0,
   longest_mute: Int = 0,
+}
+
+// Takes in a millisecond of a preamplifier, and returns whether it kept to the first rule.
+fn Watch.observe(edit self, preamp: Preamp) -> Bool {
+  limit = max(@old_setting, @new_setting)
+  if preamp.loudest is some(loudest) and loudest > max(limit, @heard else limit) { return false }
+  @heard = preamp.loudest
+
+  @muted_for = if preamp.is_muted { @muted_for + 1 } else { 0 }
+  @longest_mute = max(@longest_mute, @muted_for)
+  if not preamp.is_muted {
+    @old_setting = 16 * preamp.relays + (preamp.next_fine else preamp.fine)
+  }
+
+  @old_setting <= limit
+}
+
+test "the watch catches a slip that was corrected during the mute, if it's heard" {
+  var preamp = Preamp.new(), watch = Watch { old_setting: 40, new_setting: 127 }
+  preamp.receive(:relays(7))
+  expect watch.observe(preamp)
+  watch.new_setting = 41
+  preamp.receive(:unmute)
+  expect not watch.observe(preamp)
 }
 
 // Runs a driver and a rack, and checks the first and fourth rules in every millisecond.
@@ -42,22 +68,15 @@ fn Show.set_power(edit self, index: Size, is_on: Bool) {
 
 fn Show.play(edit self, take microphones: List<Block>, fate: Fate = :acknowledged) {
   var blocks = microphones
+  sent = @rack.frames_sent
   @rack.run(edit @driver, edit blocks, fate)
+  if @rack.frames_sent > sent and @rack.latest_frame is some(frame) {
+    @watches[frame.channel].new_setting = @watches[frame.channel].wanted
+  }
+
   for index, edit watch in @watches {
-    watch.recent.push_back(watch.wanted)
-    if watch.recent.size > 20 { _ = watch.recent.pop_front() }
-    var new_setting = 0
-    for wanted in watch.recent { new_setting = max(new_setting, wanted) }
-
-    preamp = @rack.preamps[index]
-    expect preamp.clicks == 0
-    if preamp.loudest is some(loudest) {
-      expect loudest <= max(watch.old_setting, new_setting)
-      watch.old_setting = max(loudest, new_setting)
-    }
-
-    watch.muted_for = if preamp.is_muted { watch.muted_for + 1 } else { 0 }
-    watch.longest_mute = max(watch.longest_mute, watch.muted_for)
+    expect @rack.preamps[index].clicks == 0
+    expect watch.observe(@rack.preamps[index])
   }
 }
 
@@ -126,6 +145,21 @@ test "a change between any two relay steps stays under the larger setting" {
   }
 
   expect show.watches[0].longest_mute <= 21
+}
+
+test "a slip that's corrected at any point in its mute is never heard" {
+  var show = Show.new(1, each(0, 40, 47), quick_power)
+  before = show.watches[0].wanted
+  show.wait(100)
+  show.set_gain(0, each(112, 127))
+  show.wait(each(1..=14))
+  show.set_gain(0, before + 1)
+  for _ in 0..150 {
+    show.wait(1)
+    expect (show.rack.preamps[0].loudest else 0) <= before + 1
+  }
+
+  expect show.is_settled()
 }
 
 test "a wiggle of 3 dB moves the relays once at most" (start: HalfDb, low: HalfDb, seed: u8) {

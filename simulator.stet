@@ -67,8 +67,9 @@ pub type Preamp {
   pub readonly is_powered: Bool = false,
   pub readonly relays: Relays = 0,
 
-  // The setting that the fine stage has switched to.
+  // The setting that the fine stage has switched to, and any that's waiting for a zero crossing.
   pub readonly fine: Fine = 0,
+  pub readonly next_fine: Fine? = none,
 
   // The highest gain that got past the mute in the latest block, in half-decibels.
   pub readonly loudest: Int? = none,
@@ -76,7 +77,6 @@ pub type Preamp {
   pub readonly clicks: Size = 0,
   pub readonly relay_moves: Size = 0,
 
-  next_fine: Fine? = none,
   bouncing_relays: Relays = 0,
   previous_input: F32 = 0.0,
 
