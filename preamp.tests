@@ -120,17 +120,53 @@ type Index = Int where 0 <= it < 3
 type Pause = Int where 0 <= it <= 25
 type Step = gain(Index, HalfDb) | power(Index, Bool) | wait(Pause, Fate)
 
-test "any requests, on a bus that loses frames, end as asked without a thump" (steps: List<Step>) {
-  var show = Show.new(3, 40, quick_power)
+fn Show.follow(edit self, steps: [Step]) {
   for step in steps {
     match step {
-      :gain(index, half_db) => show.set_gain(index, half_db)
-      :power(index, is_on) => show.set_power(index, is_on)
-      :wait(ms, fate) => show.wait(ms, fate)
+      :gain(index, half_db) => @set_gain(index, half_db)
+      :power(index, is_on) => @set_power(index, is_on)
+      :wait(ms, fate) => @wait(ms, fate)
     }
   }
 
-  _ = show.settle()
+  _ = @settle()
+}
+
+test "any requests, on a bus that loses frames, end as asked without a thump" (steps: List<Step>) {
+  var show = Show.new(3, 40, quick_power)
+  show.follow(steps)
+}
+
+type Millis = Int where 0 <= it <= 50
+type DataSheet { fade: Millis, bounce: Millis, zero_crossing: Millis, power: Millis, frame: Index }
+
+test "the same goes for hardware of any speed" (sheet: DataSheet, steps: List<Step>) {
+  timing = Timing {
+    fade: sheet.fade * 1ms,
+    bounce: sheet.bounce * 1ms,
+    zero_crossing: sheet.zero_crossing * 1ms,
+    power: sheet.power * 1ms,
+    frame: (sheet.frame + 1) * 1ms,
+  }
+
+  var show = Show.new(3, 40, timing)
+  show.follow(steps)
+}
+
+// Each has one part that's much slower than the default.
+const slow_hardware = [
+  Timing { ..quick_power, fade: 20ms },
+  Timing { ..quick_power, bounce: 60ms },
+  Timing { ..quick_power, zero_crossing: 60ms },
+  Timing { ..quick_power, frame: 10ms },
+  Timing { power: 500ms },
+]
+
+test "the driver waits for a part that's slower than the default" {
+  var show = Show.new(1, 47, each(slow_hardware))
+  show.follow([:gain(0, 64)])
+  show.follow([:gain(0, 9)])
+  show.follow([:power(0, true)])
 }
 
 test "a change between any two relay steps stays under the larger setting" {
@@ -292,6 +328,26 @@ test "a wiggling knob doesn't hide the hits" {
 
   show.set_gain(0, 96)
   expect show.drum(edit drummers, 200) == 0 and show.is_settled()
+}
+
+// Plays a short hit into the only channel, at each multiple of `period` ms. The sound never crosses
+// zero. Returns for how many milliseconds the channel was muted or fading during a hit.
+fn Show.beat(edit self, period: Int, ms: Int) -> Int {
+  var cut = 0
+  for _ in 0..ms {
+    is_hit = @rack.now.ms() % period < 2
+    @play([if is_hit { [0.003; 48] } else { offset }])
+    if is_hit and not @rack.preamps[0].is_fully_open() { cut += 1 }
+  }
+
+  cut
+}
+
+test "slower hardware waits for a longer gap" {
+  var show = Show.new(1, 47, each(slow_hardware))
+  _ = show.beat(200, 1200 + each(0..10) * 20)
+  show.set_gain(0, 64)
+  expect show.beat(200, 400) == 0 and show.is_settled()
 }
 
 // Plays a hit every 40 ms, which leaves no gap.
