@@ -242,6 +242,41 @@ test "knobs that are thrown from end to end don't keep another channel off the b
   _ = show.settle()
 }
 
+// Plays for a millisecond in which every channel but the first has a small change to send.
+fn Show.crowd(edit self, fate: Fate = :acknowledged) {
+  for index in 1..@watches.size { @set_gain(index, 32 + @rack.now.ms() % 13) }
+  @wait(1, fate)
+}
+
+test "a crowded bus doesn't lengthen a mute, even one that loses two frames" {
+  var show = Show.new(48, 47, quick_power)
+  show.wait(100)
+  show.set_gain(0, 64)
+  show.set_power(0, true)
+  while not show.rack.preamps[0].is_muted { show.crowd() }
+
+  // The power, the relays and the fine stage are set from the 2 ms mark, with the two retries.
+  first_loss = each(2..5)
+  for ms in 0..100 {
+    show.crowd(if first_loss <= ms < first_loss + 2 { :lost } else { :acknowledged })
+  }
+
+  expect show.watches[0].longest_mute == if first_loss == 2 { 36 } else { 34 }
+}
+
+test "a power switch that's flicked all through its mute gets a small share of the bus" {
+  var show = Show.new(12, 32, quick_power), frames = 0
+  show.wait(100)
+  for _ in 0..120 {
+    show.set_power(0, not show.rack.preamps[0].is_powered)
+    show.crowd()
+    if show.rack.latest_frame?.channel == 0 { frames += 1 }
+  }
+
+  // That's one turn in twelve, and the frames that follow a mute.
+  expect 10 <= frames <= 17
+}
+
 test "boards that never answer don't keep another channel off the bus" {
   var driver = Driver.new(8), now = 0s
   while not driver.is_settled(7, now) {
@@ -350,6 +385,22 @@ test "slower hardware waits for a longer gap" {
   expect show.beat(200, 400) == 0 and show.is_settled()
 }
 
+test "a power switch starts in a gap" {
+  var show = Show.new(1, 47, quick_power)
+  _ = show.beat(200, 1200 + each(0..10) * 20)
+  show.set_power(0, true)
+  expect show.beat(200, 400) == 0 and show.is_settled()
+}
+
+test "the end of a mute isn't taken for a hit" {
+  var show = Show.new(1, 64)
+  show.wait(1100)
+  show.follow([:power(0, true)])
+  show.wait(100)
+  show.set_gain(0, 30)
+  expect show.settle() == 23ms
+}
+
 // Plays a hit every 40 ms, which leaves no gap.
 fn Show.roll(edit self, ms: Int) {
   for _ in 0..ms {
@@ -364,6 +415,20 @@ test "during a roll, a cut starts at once, and is finished after a second" {
   show.set_gain(0, 40)
   show.roll(1000)
   expect show.rack.preamps[0].half_db() == 90 and show.watches[0].longest_mute == 0
+  show.roll(25)
+  expect show.is_settled()
+}
+
+test "a request that was withdrawn doesn't use up the next one's patience" {
+  var show = Show.new(1, 96, quick_power)
+  show.roll(200)
+  show.set_gain(0, 40)
+  show.roll(900)
+  show.set_gain(0, 96)
+  show.roll(200)
+  show.set_gain(0, 40)
+  show.roll(1000)
+  expect show.watches[0].longest_mute == 0
   show.roll(25)
   expect show.is_settled()
 }
