@@ -24,9 +24,13 @@ pub type Delay = hardware.Delay
 pub data Frame { channel: Size, command: Command }
 
 // After its mute, a channel gets this many frames ahead of the others. That's enough for the power,
-// the relays, the fine stage, the unmute and two retries. Without a limit, a board that had stopped
-// answering would take the whole bus.
+// the relays, the fine stage, the unmute and two retries. Without a limit, a switch that was being
+// flicked would take the whole bus.
 const priority_frames = 6
+
+// A board that misses a frame and then this many retries is taken to be dead. Until it answers
+// again it has no priority, and no turn of its own.
+const max_retries = 2
 
 // A gap needs this much to spare, since hits are noticed late, drummers come in early, and a step
 // may have to wait for the bus.
@@ -42,6 +46,8 @@ type Strip {
   // When it began to need a mute.
   waiting_since: Duration? = none,
   priority_left: Size = 0,
+  // How many frames in a row its board hasn't acknowledged.
+  misses: Size = 0,
 }
 
 pub type Driver {
@@ -49,8 +55,11 @@ pub type Driver {
   patience: Delay,
   strips: List<Strip>,
   on_the_bus: Frame? = none,
-  // The channels take turns, starting with this one.
+  // The channels take turns, starting with this one. The turn after the last is for dead boards.
   next_turn: Size = 0,
+  // They share that turn, starting with this one. If each had its own, the others would be asked so
+  // seldom that they'd miss their gaps.
+  next_dead_turn: Size = 0,
 }
   claim if @on_the_bus is some(frame) { frame.channel < @strips.size }
 
@@ -126,56 +135,96 @@ pub fn Driver.frame_done(edit self, now: Duration, is_acknowledged: Bool) {
   claim never allocates
 
   frame = @on_the_bus.take() else panic("the bus is busy")
+  edit strip = @strips[frame.channel]
   if is_acknowledged {
-    @strips[frame.channel].channel.confirm(frame.command, now, @timing)
+    strip.channel.confirm(frame.command, now, @timing)
+    strip.misses = 0
+  } else if not strip.is_dead() {
+    strip.misses += 1
   }
 }
 
-// Finishing the oldest mute comes before anything else, so a crowded bus hardly lengthens it.
+// Finishing a mute comes before anything else, so a crowded bus hardly lengthens it.
 fn Driver.start_with_priority(edit self, now: Duration) -> Frame? {
-  var oldest: Size? = none
+  var first: Size? = none
   for index, strip in @strips {
     if not strip.has_urgent_step(now, @timing) { continue }
-    if oldest is some(other) and @strips[other].channel.silent_at <= strip.channel.silent_at {
-      continue
-    }
-
-    oldest = index
+    if first is some(other) and not strip.goes_before(@strips[other]) { continue }
+    first = index
   }
 
-  index = try oldest
+  index = try first
   edit strip = @strips[index]
   strip.priority_left -= 1
   Frame { channel: index, command: try strip.channel.start(now, false, @timing) }
 }
 
+fn Strip.is_dead(self) -> Bool { @misses > max_retries }
+
 fn Strip.has_urgent_step(self, now: Duration, timing: Timing) -> Bool {
   @priority_left > 0
+    and not @is_dead()
     and @channel.is_muted != false
     and @channel.next_command(now, false, timing) is not none
+}
+
+// The oldest mute goes first, but a retry goes after every board that's answering. Otherwise a
+// stage box that had just been unplugged would hold up the mutes of all the others.
+fn Strip.goes_before(self, other: Strip) -> Bool {
+  if @misses != other.misses { return @misses < other.misses }
+  @channel.silent_at < other.channel.silent_at
 }
 
 fn Driver.start_in_turn(edit self, now: Duration) -> Frame? {
   gap = @timing.relay_mute() + gap_margin
   var index = @next_turn
+  for _ in 0..@strips.size + 1 {
+    if index > @strips.size { index = 0 }
+    frame = if index == @strips.size {
+      @start_dead_board(now, gap)
+    } else if @strips[index].is_dead() {
+      none
+    } else {
+      @start_channel(index, now, gap)
+    }
+
+    index += 1
+    if frame is not none {
+      @next_turn = index
+      return frame
+    }
+  }
+
+  none
+}
+
+fn Driver.start_dead_board(edit self, now: Duration, gap: Duration) -> Frame? {
+  var index = @next_dead_turn
   for _ in 0..@strips.size {
     if index >= @strips.size { index = 0 }
-    edit strip = @strips[index]
-    may_mute = strip.wait_for_gap(now, gap, @patience)
-    if strip.channel.start(now, may_mute, @timing) is some(command) {
-      if command is :mute {
-        strip.priority_left = priority_frames
-        strip.waiting_since = none
-      }
-
-      @next_turn = index + 1
-      return Frame { channel: index, command }
+    if @strips[index].is_dead() and @start_channel(index, now, gap) is some(frame) {
+      @next_dead_turn = index + 1
+      return frame
     }
 
     index += 1
   }
 
   none
+}
+
+fn Driver.start_channel(edit self, index: Size, now: Duration, gap: Duration) -> Frame? {
+  require index < @strips.size
+
+  edit strip = @strips[index]
+  may_mute = strip.wait_for_gap(now, gap, @patience)
+  command = try strip.channel.start(now, may_mute, @timing)
+  if command is :mute {
+    strip.priority_left = priority_frames
+    strip.waiting_since = none
+  }
+
+  Frame { channel: index, command }
 }
 
 // Returns true once an audible channel that needs a mute has come to a gap or waited long enough.

@@ -287,6 +287,32 @@ test "boards that never answer don't keep another channel off the bus" {
   }
 }
 
+test "a board that's plugged back in catches up, however busy the bus is" {
+  var show = Show.new(12, 32, quick_power)
+  for index in [0, 5, 6] { show.rack.set_plugged_in(index, false) }
+  show.set_gain(0, 100)
+  for _ in 0..each(200..212) { show.crowd() }
+  show.rack.set_plugged_in(0, true)
+
+  // It waits for up to three rounds to be tried, and one more for its fine stage.
+  for _ in 0..80 { show.crowd() }
+  expect show.driver.is_settled(0, show.rack.now) and show.watches[0].longest_mute <= 26
+  for index in [5, 6] { show.rack.set_plugged_in(index, true) }
+  _ = show.settle()
+}
+
+test "boards that are unplugged in the middle of their mutes hardly lengthen another's" {
+  var show = Show.new(9, 47, quick_power)
+  show.wait(100)
+  for index in 0..9 { show.set_gain(index, 64) }
+  show.wait(each(1..40))
+  survivor = each(0, 4, 8)
+  for index in 0..9 { show.rack.set_plugged_in(index, index == survivor) }
+  show.wait(100)
+  expect show.driver.is_settled(survivor, show.rack.now)
+  expect show.watches[survivor].longest_mute <= 26
+}
+
 test "a bus that's slower than its data sheet is still safe" {
   var show = Show.new(2, 47, quick_power)
   show.rack = Rack.new(2, Timing { ..quick_power, frame: 3ms })
@@ -351,6 +377,21 @@ test "48 channels change at once while the band plays, and no hit is cut" {
   _ = show.drum(edit drummers, 2000 + each(0, 330, 1000))
   for index in 0..48 { show.set_gain(index, 72 + index / 2) }
   expect show.drum(edit drummers, 1000) == 0 and show.is_settled()
+  expect show.watches.all(watch => watch.longest_mute <= 26)
+}
+
+test "dead boards don't lengthen the others' mutes, or make them miss their gaps" {
+  (dead, tempo) = each((1, 145), (16, 145), (40, 160))
+  var show = Show.new(48, 56, quick_power)
+  var drummers = List.filled_by(48, index => Drummer.new(Instrument.all[index % 4], tempo, index))
+  _ = show.drum(edit drummers, 2000)
+  for index in 0..dead { show.rack.set_plugged_in(index, false) }
+  for half_db in [92, 56] {
+    for index in 0..48 { show.set_gain(index, half_db) }
+    expect show.drum(edit drummers, 900) == 0
+    for index in dead..48 { expect show.driver.is_settled(index, show.rack.now) }
+  }
+
   expect show.watches.all(watch => watch.longest_mute <= 26)
 }
 

@@ -28,6 +28,7 @@ pub type Rack {
   pub readonly now: Duration = 0s,
   pub readonly frames_sent: Size = 0,
   pub readonly latest_frame: Frame? = none,
+  unplugged: Set<Size> = Set(),
   on_the_bus: Frame? = none,
   arrives_at: Duration = 0s,
   timing: Timing,
@@ -35,6 +36,14 @@ pub type Rack {
 
 pub fn Rack.new(channels: Size, timing: Timing = Timing {}) -> Rack {
   Rack { timing, preamps: List.filled_by(channels, index => Preamp.new(timing, seed: index)) }
+}
+
+// Takes a preamplifier off the bus, or puts it back. While it's off, every frame for it is lost,
+// and it goes on amplifying as it was last told to.
+pub fn Rack.set_plugged_in(edit self, channel: Size, is_plugged_in: Bool) {
+  require channel < @preamps.size
+
+  if is_plugged_in { _ = @unplugged.swap_remove(channel) } else { _ = @unplugged.add(channel) }
 }
 
 // Runs the driver and the rack for a millisecond, and replaces each microphone's block with its
@@ -56,8 +65,9 @@ pub fn Rack.run(edit self, edit driver: Driver, edit blocks: [Block], fate: Fate
   }
 
   if @now >= @arrives_at and @on_the_bus.take() is some(frame) {
-    if fate is not :lost { @preamps[frame.channel].receive(frame.command) }
-    driver.frame_done(@now, fate is :acknowledged)
+    has_arrived = fate is not :lost and not @unplugged.has(frame.channel)
+    if has_arrived { @preamps[frame.channel].receive(frame.command) }
+    driver.frame_done(@now, has_arrived and fate is :acknowledged)
   }
 }
 
