@@ -53,7 +53,7 @@ Naming a channel that doesn't exist, or calling `frame_done` with no frame on th
 These are proved of the code that orders one channel's steps (proved.stet), for any requests, timing and lost frames. They take it that the hardware keeps to its `Timing`, and never acts on a frame after `frame_done`.
 - No command takes an audible channel above the larger of its old setting and the latest request when that command left. NOTES.md says what "old" means when requests overlap.
 - The relays and the power are only switched once the mute has faded out, and it isn't lifted until they and the fine stage have settled.
-- A channel that's said to be settled is unmuted, at exactly the gain and power last asked for. Once the requests stop and it may mute, five acknowledged frames get it there.
+- A channel that's said to be settled is unmuted, at exactly the gain and power last asked for. Once the requests stop and it may mute, five acknowledged frames get it there, after up to three to end a mute that was under way.
 - Requests that stay within 3 dB of each other move the relays once at most, after any change that was under way.
 
 It's also proved that the relays are chosen to be at most one step below the highest that can make the gain, and that the driver's calls in the table, after `new`, never allocate.

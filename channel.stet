@@ -1,7 +1,22 @@
 // Orders the steps for one preamplifier. There's no queue: each step is worked out afresh from the
 // latest request and what's known of the hardware, so a request that was replaced leaves no trace.
-import ./gain { Fine, HalfDb, Relays, Total, choose_relays, nearest_fine, total }
+import ./gain {
+  Fine, HalfDb, Relays, Total, choose_relays, highest_relays, max_half_db, min_fine, nearest_fine,
+  total,
+}
 import ./hardware { Command, Timing }
+
+// How far a mute has got. The relays and the fine stage each take a while to settle, so a mute that
+// followed the knob all the way would last for as long as the knob was turning.
+pub type Stage =
+  // Each step goes for the latest request.
+  | following
+  // The same, but the relays are next even if the request is withdrawn, so they can't be left late.
+  | moving_relays
+  // The relays have moved, and the fine stage is next.
+  | trimming
+  // Nothing more is changed, unless the channel would come out too loud.
+  | ending
 
 pub type Channel {
   pub wanted: HalfDb = 0,
@@ -17,6 +32,9 @@ pub type Channel {
   // The hysteresis starts from here. It's fixed as a mute begins, so that a knob which wiggles
   // across the edge of the fine stage's reach can't start one mute after another.
   pub readonly planned_relays: Relays? = none,
+
+  // This means nothing while the channel is audible.
+  pub readonly stage: Stage = :following,
 
   // The gain that it was set to when it was last audible, or the lowest that this may have been.
   pub readonly old_gain: Total = 0,
@@ -54,6 +72,7 @@ pub fn Channel.start(edit self, now: Duration, may_mute: Bool, timing: Timing) -
   match command {
     :mute => {
       @is_muted = none
+      @stage = :following
       @planned_relays = choose_relays(@planned_relays, @wanted)
     }
     :unmute => {
@@ -91,23 +110,44 @@ fn Channel.audible_step(self, may_mute: Bool) -> Command? {
 // The step for a channel that's muted, or may be. The parts settle side by side, so the power,
 // which is by far the slowest, goes first.
 fn Channel.muted_step(self, now: Duration, timing: Timing) -> Command? {
-  relays = choose_relays(@planned_relays, @wanted)
-  if @needs_mute() {
+  relays = @next_relays()
+  if @is_powered != @wants_power or @relays != relays or @stage is :moving_relays {
     if @is_muted is none { return :mute }
     if now < @silent_at { return none }
     return if @is_powered != @wants_power { :power(@wants_power) } else { :relays(relays) }
   }
 
-  // Any gain between the old and the new will do for unmuting. To insist on the new one would keep
-  // the channel silent for as long as its knob was turning.
-  is_between =
-    @known_gain() is some(gain) and min(@old_gain, @wanted) <= gain <= max(@old_gain, @wanted)
-  has_spare_time = now + timing.frame + timing.zero_crossing < @calm_at
-  if not is_between or (has_spare_time and @known_gain() != @wanted) {
+  if @fine is none or @stage is :trimming or (@stage is :following and @needs_trim(now, timing)) {
     return :fine(nearest_fine(relays, @wanted))
   }
 
+  // The old gain is allowed whatever is asked for next, so this isn't needed twice.
+  if @known_gain() is some(gain) and gain > max(@old_gain, @wanted) {
+    return :fine(nearest_fine(relays, @old_gain.clamp(0, max_half_db)))
+  }
+
   if now >= @calm_at { :unmute } else { none }
+}
+
+// Where the relays should be when this mute ends.
+fn Channel.next_relays(self) -> Relays {
+  if @stage is :following | :moving_relays { return choose_relays(@planned_relays, @wanted) }
+  relays = (@relays else @planned_relays) else return choose_relays(none, @wanted)
+  if total(relays, min_fine) <= max(@old_gain, @wanted) { return relays }
+
+  // A rise has been taken back, further than the fine stage can follow. The relays go back to no
+  // more than the old gain, so that they don't have to chase a knob that's still on its way down.
+  highest = highest_relays(@fine else min_fine, @old_gain)
+  min(highest, choose_relays(highest, @wanted))
+}
+
+// Any gain between the old and the new will do for unmuting. To insist on the new one would keep
+// the channel silent for longer, unless it's waiting for something slower anyway.
+fn Channel.needs_trim(self, now: Duration, timing: Timing) -> Bool {
+  gain = @known_gain() else return true
+  is_between = min(@old_gain, @wanted) <= gain <= max(@old_gain, @wanted)
+  has_spare_time = now + timing.frame + timing.zero_crossing < @calm_at
+  not is_between or (has_spare_time and gain != @wanted)
 }
 
 // Records that the hardware has acknowledged a command, and so had acted on it by now.
@@ -116,21 +156,34 @@ pub fn Channel.confirm(edit self, command: Command, now: Duration, timing: Timin
     :mute => {
       @is_muted = true
       @silent_at = now + timing.fade
+      if @relays != @planned_relays { @stage = :moving_relays }
     }
-    :unmute => @is_muted = false
+    :unmute => {
+      @is_muted = false
+      @planned_relays = @relays
+    }
     :relays(relays) => {
       @relays = relays
       @calm_at = max(@calm_at, now + timing.bounce)
+      needs_trim = @stage is not :ending and @needs_trim(now, timing)
+      @move_on(if needs_trim { :trimming } else { :ending }, now, timing)
     }
     :fine(fine) => {
       @fine = fine
       @calm_at = max(@calm_at, now + timing.zero_crossing)
+      @move_on(:ending, now, timing)
     }
     :power(is_on) => {
       @is_powered = is_on
       @calm_at = max(@calm_at, now + timing.power)
+      @stage = :following
     }
   }
 
   if @is_muted == false and @known_gain() is some(gain) { @old_gain = gain }
+}
+
+// While a thump has longer to go than a whole relay change takes, following the knob costs nothing.
+fn Channel.move_on(edit self, next: Stage, now: Duration, timing: Timing) {
+  @stage = if now + timing.relay_mute() < @calm_at { :following } else { next }
 }

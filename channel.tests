@@ -71,6 +71,53 @@ test "a knob that keeps turning doesn't prolong the mute" {
   expect bench.channel.is_muted == false
 }
 
+test "a knob that crosses more relay steps waits for another mute" {
+  var bench = settled_at(32)
+  expect bench.request(64, 6) == [(0, :mute), (3, :relays(4))]
+  expect bench.request(90, 6) == []
+  expect bench.request(120, 5) == [(2, :unmute), (3, :mute)]
+}
+
+test "a rise that's partly taken back is corrected once by each stage" {
+  var bench = settled_at(45)
+  expect bench.request(104, 21) == [(0, :mute), (3, :relays(6)), (4, :fine(8))]
+  expect bench.request(103, 5) == [(0, :fine(-6))]
+  expect bench.request(90, 12) == []
+  expect bench.request(89, 5) == [(0, :relays(3))]
+  expect bench.request(70, 7) == [(6, :unmute)] and bench.channel.old_gain == 42
+}
+
+test "relays that go back go no higher than the request" {
+  var bench = settled_at(72)
+  _ = bench.request(127, 13)
+  expect bench.request(8) == [(0, :relays(0)), (11, :unmute)]
+}
+
+test "a request that's withdrawn as its mute begins leaves the hysteresis where it was" {
+  var bench = settled_at(40)
+  bench.channel.wanted = 127
+  expect bench.channel.start(bench.now, true, Timing {}) == :mute
+  if each(false, true) { bench.channel.confirm(:mute, bench.now, Timing {}) }
+  _ = bench.request(40)
+  expect bench.request(53) == [(0, :fine(21))]
+}
+
+test "a gain that's withdrawn early in a power switch isn't sent at its end" {
+  var bench = settled_at(127)
+  bench.channel.wants_power = true
+  expect bench.request(40, 4) == [(0, :mute), (3, :power(true))]
+  expect bench.request(127, 280) == []
+  expect bench.request(126, 100) == [(0, :fine(14)), (20, :unmute)]
+}
+
+test "the gain follows the knob while the power settles" {
+  var bench = settled_at(40)
+  bench.channel.wants_power = true
+  _ = bench.request(127, 100)
+  expect bench.request(70, 100) == [(0, :relays(4)), (1, :fine(6))]
+  expect bench.request(99, 200) == [(0, :relays(6)), (1, :fine(3)), (104, :unmute)]
+}
+
 test "a wiggle across the edge of the fine stage's reach takes one mute" (ms: u8) {
   var bench = settled_at(40), mutes = 0
   for turn in 0..40 {

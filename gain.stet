@@ -13,12 +13,12 @@ pub type Fine = Int where min_fine <= it <= max_fine
 // What the two stages can add up to, which goes a little past each end of what can be asked for.
 pub type Total = Int where min_fine <= it <= 7 * relay_step + max_fine
 
-const max_half_db = 127
+pub const max_half_db = 127
 const relay_step = 16
 
 // The fine stage reaches 3 dB past each end of a relay step. That overlap is the hysteresis.
 const overlap = 6
-const min_fine = -overlap
+pub const min_fine = -overlap
 const max_fine = relay_step - 1 + overlap
 
 pub data Gain { half_db: HalfDb }
@@ -48,6 +48,11 @@ pub fn nearest_fine(relays: Relays, wanted: HalfDb) -> Fine {
   }
 
   (wanted - relays * relay_step).clamp(min_fine, max_fine)
+}
+
+// Returns the highest relays that keep this fine setting within a limit, or the lowest if none do.
+pub fn highest_relays(fine: Fine, limit: Total) -> Relays {
+  ((limit - fine) / relay_step).clamp(0, 7)
 }
 
 // The fine stage amplifies the first stage's output and adds noise of its own, so the more of the

@@ -24,8 +24,8 @@ pub type Delay = hardware.Delay
 pub data Frame { channel: Size, command: Command }
 
 // After its mute, a channel gets this many frames ahead of the others. That's enough for the power,
-// the relays, the fine stage, the unmute and two retries. Without a limit, a switch that was being
-// flicked would take the whole bus.
+// the relays, the fine stage, the unmute and two retries or corrections. Without a limit, a switch
+// that was being flicked would take the whole bus.
 const priority_frames = 6
 
 // A board that misses a frame and then this many retries is taken to be dead. Until it answers

@@ -229,6 +229,35 @@ test "48 channels that change at once are each muted only briefly" {
   expect show.watches.all(watch => watch.longest_mute <= 26)
 }
 
+test "knobs that sweep across the relay steps are each muted only briefly" {
+  (from, to) = each((20, 120), (120, 20))
+  ms = each(30, 100, 400)
+  var show = Show.new(8, from, quick_power)
+  for at in 0..=ms {
+    for index in 0..8 { show.set_gain(index, from + (to - from) * at / ms) }
+    show.wait(1)
+  }
+
+  // A mute takes 21 ms, and the youngest waits for the steps of the older ones.
+  _ = show.settle()
+  expect show.watches.all(watch => watch.longest_mute <= 27)
+}
+
+test "a knob that overshoots and is swept back doesn't hold its mute" {
+  var show = Show.new(1, 20, quick_power)
+  show.wait(100)
+  show.set_gain(0, each(113, 127))
+  show.wait(each(1..=22))
+  pace = each(1, 3)
+  while show.watches[0].wanted > 20 {
+    show.set_gain(0, show.watches[0].wanted - 1)
+    show.wait(pace)
+  }
+
+  _ = show.settle()
+  expect show.watches[0].longest_mute <= 49
+}
+
 test "knobs that are thrown from end to end don't keep another channel off the bus" {
   var show = Show.new(12, 32, quick_power), rng = random.new(1)
   show.wait(1)
@@ -239,6 +268,7 @@ test "knobs that are thrown from end to end don't keep another channel off the b
   }
 
   expect show.driver.is_settled(11, show.rack.now)
+  expect show.watches.all(watch => watch.longest_mute <= 49)
   _ = show.settle()
 }
 

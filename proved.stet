@@ -127,12 +127,35 @@ spec fn knows(channel: Channel, board: Board) -> Bool {
     and channel.old_gain <= max(board.old_setting, 0)
 }
 
-// From any state, once the requests stop and the bus answers, five frames are enough to settle.
+// From any state, once the requests stop and the bus answers, five frames are enough to settle. A
+// mute that has stopped following the knob takes up to three more to end first.
 pub fn always_settles(edit channel: Channel, start: Duration, timing: Timing) -> Bool {
   claim result
   claim channel.wanted == old channel.wanted and channel.wants_power == old channel.wants_power
 
   var now = start
+  finish_mute(edit channel, edit now, timing)
+  settles_in_five(edit channel, edit now, timing)
+}
+
+fn finish_mute(edit channel: Channel, edit now: Duration, timing: Timing) {
+  claim not is_past_following(channel)
+  claim channel.wanted == old channel.wanted and channel.wants_power == old channel.wants_power
+
+  if is_past_following(channel) { send_when_ready(edit channel, edit now, timing) }
+  if is_past_following(channel) { send_when_ready(edit channel, edit now, timing) }
+  if is_past_following(channel) { send_when_ready(edit channel, edit now, timing) }
+}
+
+fn is_past_following(channel: Channel) -> Bool {
+  channel.is_muted != false and channel.stage is :trimming | :ending
+}
+
+fn settles_in_five(edit channel: Channel, edit now: Duration, timing: Timing) -> Bool {
+  proved require not is_past_following(channel)
+  claim result
+  claim channel.wanted == old channel.wanted and channel.wants_power == old channel.wants_power
+
   send_when_ready(edit channel, edit now, timing)
   send_when_ready(edit channel, edit now, timing)
   send_when_ready(edit channel, edit now, timing)
@@ -149,18 +172,22 @@ fn send_when_ready(edit channel: Channel, edit now: Duration, timing: Timing) {
 }
 
 // While the requests stay within 3 dB of each other, the relays are only ever sent to one position,
-// so they move once at most. The channel mustn't be in the middle of an earlier relay change.
+// so they move once at most. The channel mustn't be in the middle of an earlier relay change,
+// which includes a rise that hasn't been heard yet and so may have to be taken back.
 pub fn never_chatters(edit channel: Channel, low: HalfDb, timing: Timing, turns: [Turn]) -> Bool {
-  proved require channel.relays == channel.planned_relays
+  proved require has_relays_at_rest(channel)
   proved require every turn in turns { low <= turn.wanted <= low + 6 }
   claim result
 
   var position: Relays? = none, now = 0s
   for turn in turns {
-    invariant (position is none and channel.relays == channel.planned_relays)
+    invariant (position is none and has_relays_at_rest(channel))
       or (channel.planned_relays is some(relays)
         and (position is none or position == relays)
-        and 16 * relays - 6 <= low <= 16 * relays + 15)
+        and 16 * relays - 6 <= low <= 16 * relays + 15
+        and (channel.relays is none
+          or channel.relays == relays
+          or (channel.is_muted != false and not is_past_following(channel))))
 
     now += turn.wait
     (channel.wanted, channel.wants_power) = (turn.wanted, turn.wants_power)
@@ -175,4 +202,10 @@ pub fn never_chatters(edit channel: Channel, low: HalfDb, timing: Timing, turns:
   }
 
   true
+}
+
+spec fn has_relays_at_rest(channel: Channel) -> Bool {
+  channel.relays == channel.planned_relays
+    and (channel.is_muted == false or channel.stage is not :moving_relays)
+    and (if channel.relays is some(relays) { 16 * relays - 6 <= channel.old_gain })
 }
