@@ -20,6 +20,7 @@
 - While a relay change waits for its gap, the fine stage goes as far toward the new gain as it can, at once.
 - A channel may come out of its mute at a gain between the old and the new, and the fine stage then finishes the change.
 - Once the relays have moved, a mute doesn't follow the knob any further, and the rest of a sweep waits for another mute. If a rise is taken back meanwhile, the channel goes back toward its old gain, and may come out a few decibels below both until its next step. A power switch's mute follows the knob until its last 24 ms.
+- A channel is heard for at least 50 ms between two mutes, however little patience the driver has.
 - Relays stay where they are while the fine stage can reach the request. So the first one closes at 11 dB on the way up and opens at 4.5 dB on the way down, and each step after it is 8 dB higher.
 - A power switch starts in a gap, but its mute is longer than most gaps, so it does cut hits.
 - A new driver mutes every channel at once, for as long as a power switch takes, since it doesn't know their state.

@@ -36,6 +36,9 @@ const max_retries = 2
 // may have to wait for the bus.
 const gap_margin = 16ms
 
+// A channel is heard for this long between two mutes. Otherwise a sweep's mutes would run together.
+const min_audible = 50ms
+
 // A channel, and what the bus's scheduler knows about it.
 type Strip {
   channel: Channel = Channel.new(),
@@ -45,6 +48,8 @@ type Strip {
   heard_gain: gain.Total = 0,
   // When it began to need a mute.
   waiting_since: Duration? = none,
+  // When it will have been heard for long enough since its last mute.
+  rested_at: Duration = 0s,
   priority_left: Size = 0,
   // How many frames in a row its board hasn't acknowledged.
   misses: Size = 0,
@@ -139,6 +144,7 @@ pub fn Driver.frame_done(edit self, now: Duration, is_acknowledged: Bool) {
   if is_acknowledged {
     strip.channel.confirm(frame.command, now, @timing)
     strip.misses = 0
+    if frame.command is :unmute { strip.rested_at = now + @timing.fade + min_audible }
   } else if not strip.is_dead() {
     strip.misses += 1
   }
@@ -227,7 +233,8 @@ fn Driver.start_channel(edit self, index: Size, now: Duration, gap: Duration) ->
   Frame { channel: index, command }
 }
 
-// Returns true once an audible channel that needs a mute has come to a gap or waited long enough.
+// Returns true once an audible channel that needs a mute has rested from its last one, and has come
+// to a gap or waited long enough.
 fn Strip.wait_for_gap(edit self, now: Duration, gap: Duration, patience: Delay) -> Bool {
   if @channel.is_muted != false or not @channel.needs_mute() {
     @waiting_since = none
@@ -236,5 +243,5 @@ fn Strip.wait_for_gap(edit self, now: Duration, gap: Duration, patience: Delay) 
 
   since = @waiting_since else now
   @waiting_since = since
-  now - since >= patience or @rhythm.is_gap(now, gap)
+  now >= @rested_at and (now - since >= patience or @rhythm.is_gap(now, gap))
 }

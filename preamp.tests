@@ -52,6 +52,7 @@ fn Show.new(channels: Size, half_db: HalfDb, timing: Timing = Timing {}) -> Show
 
   for index in 0..channels { show.set_gain(index, half_db) }
   _ = show.settle()
+  show.wait(timing.fade.ms() + 50)  // From here on, each channel may be muted at once.
   for edit watch in show.watches { watch.longest_mute = 0 }
   show
 }
@@ -137,6 +138,25 @@ test "any requests, on a bus that loses frames, end as asked without a thump" (s
   show.follow(steps)
 }
 
+// Generated lists are short, and seldom reach a correction in a second mute.
+test "the same goes for a long run of fidgeting" (seed: u16) {
+  var show = Show.new(3, 40, quick_power), rng = random.new(seed), steps = List<Step>()
+  for _ in 0..150 {
+    index = rng.below(3)
+    steps.push(match rng.below(10) {
+      0 => :power(index, rng.chance(0.5))
+      1..=5 => :gain(index, rng.below(128))
+      else => :gain(index, 50 + rng.below(16))
+    })
+
+    steps.push(:wait(rng.below(12), :acknowledged))
+    steps.push(:wait(rng.below(3), Fate.all[rng.below(3)]))
+  }
+
+  show.driver.patience = 0s
+  show.follow(steps)
+}
+
 type Millis = Int where 0 <= it <= 50
 type DataSheet { fade: Millis, bounce: Millis, zero_crossing: Millis, power: Millis, frame: Index }
 
@@ -186,7 +206,6 @@ test "a change between any two relay steps stays under the larger setting" {
 test "a slip that's corrected at any point in its mute is never heard" {
   var show = Show.new(1, each(0, 40, 47), quick_power)
   before = show.watches[0].wanted
-  show.wait(100)
   show.set_gain(0, each(112, 127))
   show.wait(each(1..=14))
   show.set_gain(0, before + 1)
@@ -243,9 +262,26 @@ test "knobs that sweep across the relay steps are each muted only briefly" {
   expect show.watches.all(watch => watch.longest_mute <= 27)
 }
 
+test "a channel is heard for 50 ms between the mutes of a sweep" {
+  var show = Show.new(1, 0, each(quick_power, slow_hardware[0]))
+  var stretches = List<Int>(), heard_for = 0
+  show.wait(1100)
+  for ms in 0..400 {
+    show.set_gain(0, ms * 127 / 400)
+    show.wait(1)
+    if show.rack.preamps[0].is_fully_open() {
+      heard_for += 1
+      continue
+    }
+
+    if heard_for > 0 { stretches.push(replace(edit heard_for, 0)) }
+  }
+
+  expect stretches.size >= 3 and stretches[1..].all(ms => 50 <= ms <= 53)
+}
+
 test "a knob that overshoots and is swept back doesn't hold its mute" {
   var show = Show.new(1, 20, quick_power)
-  show.wait(100)
   show.set_gain(0, each(113, 127))
   show.wait(each(1..=22))
   pace = each(1, 3)
@@ -280,7 +316,6 @@ fn Show.crowd(edit self, fate: Fate = :acknowledged) {
 
 test "a crowded bus doesn't lengthen a mute, even one that loses two frames" {
   var show = Show.new(48, 47, quick_power)
-  show.wait(100)
   show.set_gain(0, 64)
   show.set_power(0, true)
   while not show.rack.preamps[0].is_muted { show.crowd() }
@@ -296,7 +331,6 @@ test "a crowded bus doesn't lengthen a mute, even one that loses two frames" {
 
 test "a power switch that's flicked all through its mute gets a small share of the bus" {
   var show = Show.new(12, 32, quick_power), frames = 0
-  show.wait(100)
   for _ in 0..120 {
     show.set_power(0, not show.rack.preamps[0].is_powered)
     show.crowd()
@@ -333,7 +367,6 @@ test "a board that's plugged back in catches up, however busy the bus is" {
 
 test "boards that are unplugged in the middle of their mutes hardly lengthen another's" {
   var show = Show.new(9, 47, quick_power)
-  show.wait(100)
   for index in 0..9 { show.set_gain(index, 64) }
   show.wait(each(1..40))
   survivor = each(0, 4, 8)
