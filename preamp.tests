@@ -308,9 +308,12 @@ test "knobs that are thrown from end to end don't keep another channel off the b
   _ = show.settle()
 }
 
-// Plays for a millisecond in which every channel but the first has a small change to send.
-fn Show.crowd(edit self, fate: Fate = :acknowledged) {
-  for index in 1..@watches.size { @set_gain(index, 32 + @rack.now.ms() % 13) }
+// Plays for a millisecond in which every channel but one has a small change to send.
+fn Show.crowd(edit self, spared: Size, fate: Fate = :acknowledged) {
+  for index in 0..@watches.size {
+    if index != spared { @set_gain(index, 32 + @rack.now.ms() % 13) }
+  }
+
   @wait(1, fate)
 }
 
@@ -318,12 +321,12 @@ test "a crowded bus doesn't lengthen a mute, even one that loses two frames" {
   var show = Show.new(48, 47, quick_power)
   show.set_gain(0, 64)
   show.set_power(0, true)
-  while not show.rack.preamps[0].is_muted { show.crowd() }
+  while not show.rack.preamps[0].is_muted { show.crowd(0) }
 
   // The power, the relays and the fine stage are set from the 2 ms mark, with the two retries.
   first_loss = each(2..5)
   for ms in 0..100 {
-    show.crowd(if first_loss <= ms < first_loss + 2 { :lost } else { :acknowledged })
+    show.crowd(0, if first_loss <= ms < first_loss + 2 { :lost } else { :acknowledged })
   }
 
   expect show.watches[0].longest_mute == if first_loss == 2 { 36 } else { 34 }
@@ -333,7 +336,7 @@ test "a power switch that's flicked all through its mute gets a small share of t
   var show = Show.new(12, 32, quick_power), frames = 0
   for _ in 0..120 {
     show.set_power(0, not show.rack.preamps[0].is_powered)
-    show.crowd()
+    show.crowd(0)
     if show.rack.latest_frame?.channel == 0 { frames += 1 }
   }
 
@@ -354,15 +357,34 @@ test "boards that never answer don't keep another channel off the bus" {
 test "a board that's plugged back in catches up, however busy the bus is" {
   var show = Show.new(12, 32, quick_power)
   for index in [0, 5, 6] { show.rack.set_plugged_in(index, false) }
-  show.set_gain(0, 100)
-  for _ in 0..each(200..212) { show.crowd() }
-  show.rack.set_plugged_in(0, true)
+  returning = each(0, 5, 6)
+  show.set_gain(returning, 100)
+  for _ in 0..each(200..212) { show.crowd(returning) }
+  show.rack.set_plugged_in(returning, true)
 
   // It waits for up to three rounds to be tried, and one more for its fine stage.
-  for _ in 0..80 { show.crowd() }
-  expect show.driver.is_settled(0, show.rack.now) and show.watches[0].longest_mute <= 26
-  for index in [5, 6] { show.rack.set_plugged_in(index, true) }
+  for _ in 0..80 { show.crowd(returning) }
+  expect show.driver.is_settled(returning, show.rack.now)
+  expect show.watches[returning].longest_mute <= 26
+  for index in [0, 5, 6] { show.rack.set_plugged_in(index, true) }
   _ = show.settle()
+}
+
+test "dead boards take one frame in each round between them" {
+  var show = Show.new(12, 32, quick_power), frames = [0; 12]
+  for index in 4..12 {
+    show.rack.set_plugged_in(index, false)
+    show.set_power(index, true)
+  }
+
+  show.wait(100)
+  for ms in 0..200 {
+    for index in 0..4 { show.set_gain(index, 33 + ms % 13) }
+    show.wait(1)
+    if show.rack.latest_frame is some(frame) { frames[frame.channel] += 1 }
+  }
+
+  expect frames == [40, 40, 40, 40, 5, 5, 5, 5, 5, 5, 5, 5]
 }
 
 test "boards that are unplugged in the middle of their mutes hardly lengthen another's" {
