@@ -50,16 +50,16 @@ The driver does no input or output, and never waits. To put it on a bus of your 
 Naming a channel that doesn't exist, or calling `frame_done` with no frame on the bus, panics.
 
 ## What's proved
-These are proved of the code that orders one channel's steps (proved.stet), for any requests, timing and lost frames. They take it that the hardware keeps to its `Timing`, and never acts on a frame after `frame_done`.
+These are proved of `Driver` (proved.stet), for any number of channels, requests, sound, timing and lost frames. They take it that the hardware keeps to its `Timing`, and never acts on a frame after `frame_done`.
 - No command takes an audible channel above the larger of its old setting and the latest request when that command left. NOTES.md says what "old" means when requests overlap.
 - The relays and the power are only switched once the mute has faded out, and it isn't lifted until they and the fine stage have settled.
-- A channel that's said to be settled is unmuted, at exactly the gain and power last asked for. Once the requests stop and it may mute, five acknowledged frames get it there, after up to three to end a mute that was under way.
+- A channel that's said to be settled is unmuted, at exactly the gain and power last asked for. Of one channel's sequencing alone: once the requests stop and it may mute, five acknowledged frames get it there, after up to three to end a mute that was under way.
 - Requests that stay within 3 dB of each other move the relays once at most, after any change that was under way.
 
 It's also proved that the relays are chosen to be at most one step below the highest that can make the gain, and that the driver's calls in the table, after `new`, never allocate.
 
 ## What's only tested
-- Sharing the bus: that each frame gets to the right channel, replaced requests aren't sent, and no channel starves the others. The four rules above are tested again through the whole driver, on simulated audio.
+- Sharing the bus: that replaced requests aren't sent, and no channel starves the others. The four rules above are tested again through the whole driver, on simulated audio.
 - That mutes are brief: 26 ms at most in the tests where 48 channels change at once.
 - Finding hits and gaps, on synthetic drums only. It's a guess from the last few bars, so a hit that breaks the pattern, or that it failed to hear in those bars, can be cut. That a change goes ahead when its patience runs out is tested too.
 - Rounding to half-decibels, and that gain from the relays has less noise in the simulator.

@@ -69,6 +69,18 @@ pub fn Channel.next_command(self, now: Duration, may_mute: Bool, timing: Timing)
 // caller starts another.
 pub fn Channel.start(edit self, now: Duration, may_mute: Bool, timing: Timing) -> Command? {
   command = try @next_command(now, may_mute, timing)
+  @record_leaving(command)
+  command
+}
+
+// The channel as it is once this command has left, for claims.
+pub fn Channel.after_sending(self, command: Command) -> Channel {
+  var channel = self
+  channel.record_leaving(command)
+  channel
+}
+
+fn Channel.record_leaving(edit self, command: Command) {
   match command {
     :mute => {
       @is_muted = none
@@ -89,8 +101,6 @@ pub fn Channel.start(edit self, now: Duration, may_mute: Bool, timing: Timing) -
     }
     :power(_) => @is_powered = none
   }
-
-  command
 }
 
 // Until it's acknowledged, a command may or may not have made this fine setting audible.

@@ -40,8 +40,8 @@ const gap_margin = 16ms
 const min_audible = 50ms
 
 // A channel, and what the bus's scheduler knows about it.
-type Strip {
-  channel: Channel = Channel.new(),
+internal type Strip {
+  internal readonly channel: Channel = Channel.new(),
   rhythm: Rhythm = Rhythm.new(),
   // When the latest block of sound ended, and the highest gain that it may have had.
   heard_at: Duration = 0s,
@@ -56,10 +56,10 @@ type Strip {
 }
 
 pub type Driver {
-  timing: Timing,
+  internal readonly timing: Timing,
   patience: Delay,
-  strips: List<Strip>,
-  on_the_bus: Frame? = none,
+  internal readonly strips: List<Strip>,
+  internal readonly on_the_bus: Frame? = none,
   // The channels take turns, starting with this one. The turn after the last is for dead boards.
   next_turn: Size = 0,
   // They share that turn, starting with this one. If each had its own, the others would be asked so
@@ -125,10 +125,32 @@ pub fn Driver.is_settled(self, channel: Size, now: Duration) -> Bool {
 // previous frame hasn't been reported to `frame_done`. Call it at least once in each frame's time.
 pub fn Driver.next_frame(edit self, now: Duration) -> Frame? {
   claim never allocates
+  claim if old @is_bus_busy() {
+    result is none and identical(self, old self)
+  } else {
+    @on_the_bus == result and @has_started(old self, result, now)
+  }
 
   if @is_bus_busy() { return none }
   @on_the_bus = @start_with_priority(now) else @start_in_turn(now)
   @on_the_bus
+}
+
+// The frame is its own channel's next step, and no other channel has changed.
+internal spec fn Driver.has_started(self, before: Driver, frame: Frame?, now: Duration) -> Bool {
+  @timing == before.timing
+    and @strips.size == before.strips.size
+    and (if frame is some(sent) { sent.channel < @strips.size })
+    and every index in 0..@strips.size {
+      was = before.strips[index].channel
+      if frame is some(sent) and sent.channel == index {
+        @strips[index].channel == was.after_sending(sent.command)
+          and (was.next_command(now, false, @timing) == sent.command
+            or was.next_command(now, true, @timing) == sent.command)
+      } else {
+        @strips[index].channel == was
+      }
+    }
 }
 
 pub fn Driver.is_bus_busy(self) -> Bool { @on_the_bus is not none }
@@ -152,6 +174,8 @@ pub fn Driver.frame_done(edit self, now: Duration, is_acknowledged: Bool) {
 
 // Finishing a mute comes before anything else, so a crowded bus hardly lengthens it.
 fn Driver.start_with_priority(edit self, now: Duration) -> Frame? {
+  claim @has_started(old self, result, now)
+
   var first: Size? = none
   for index, strip in @strips {
     if not strip.has_urgent_step(now, @timing) { continue }
@@ -182,9 +206,13 @@ fn Strip.goes_before(self, other: Strip) -> Bool {
 }
 
 fn Driver.start_in_turn(edit self, now: Duration) -> Frame? {
+  claim @has_started(old self, result, now)
+
   gap = @timing.relay_mute() + gap_margin
   var index = @next_turn
   for _ in 0..@strips.size + 1 {
+    invariant @has_started(old self, none, now)
+
     if index > @strips.size { index = 0 }
     frame = if index == @strips.size {
       @start_dead_board(now, gap)
@@ -205,8 +233,12 @@ fn Driver.start_in_turn(edit self, now: Duration) -> Frame? {
 }
 
 fn Driver.start_dead_board(edit self, now: Duration, gap: Duration) -> Frame? {
+  claim @has_started(old self, result, now)
+
   var index = @next_dead_turn
   for _ in 0..@strips.size {
+    invariant @has_started(old self, none, now)
+
     if index >= @strips.size { index = 0 }
     if @strips[index].is_dead() and @start_channel(index, now, gap) is some(frame) {
       @next_dead_turn = index + 1
@@ -221,6 +253,7 @@ fn Driver.start_dead_board(edit self, now: Duration, gap: Duration) -> Frame? {
 
 fn Driver.start_channel(edit self, index: Size, now: Duration, gap: Duration) -> Frame? {
   require index < @strips.size
+  claim @has_started(old self, result, now)
 
   edit strip = @strips[index]
   may_mute = strip.wait_for_gap(now, gap, @patience)

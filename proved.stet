@@ -1,8 +1,10 @@
-// Laws about any run of one channel. This file is only here for its proofs, and users can't import
-// it. Its model of the hardware shares no code with the driver or the simulator.
+// Laws about any run of the driver. This file is only here for its proofs, and users can't import
+// it. Its model of the hardware shares no code with the driver or the simulator. Each law watches
+// one channel, which may be any of them, while the others do anything at all.
 import ./channel { Channel }
-import ./gain { Fine, HalfDb, Relays }
+import ./gain { Fine, Gain, HalfDb, Relays }
 import ./hardware { Command, Delay, Timing }
+import ./preamp { Driver }
 
 // A preamplifier whose every part is as slow as its data sheet allows.
 pub data Board {
@@ -49,33 +51,92 @@ fn Board.receive(edit self, command: Command, now: Duration, timing: Timing) {
   if not @is_muted { @old_setting = @gain() }
 }
 
+// What the crew and the drums can do to any channel, at any time.
+pub type Call = set_gain(Size, HalfDb) | set_power(Size, Bool) | listen(Size, List<F32>, Duration)
+
+// What the crew last asked of the watched channel.
+data Request { half_db: HalfDb, is_powered: Bool }
+
+fn make_calls(edit driver: Driver, watched: Size, edit request: Request, calls: [Call]) {
+  proved require watched < driver.channels()
+  proved require has_request(driver.strips[watched].channel, request)
+  claim only_has_new_request(driver, old driver, watched, request)
+
+  for call in calls {
+    invariant only_has_new_request(driver, old driver, watched, request)
+
+    match call {
+      :set_gain(channel, half_db) => {
+        driver.set_gain(channel, Gain { half_db })
+        if channel == watched { request.half_db = half_db }
+      }
+      :set_power(channel, is_on) => {
+        driver.set_power(channel, is_on)
+        if channel == watched { request.is_powered = is_on }
+      }
+      :listen(channel, samples, now) => driver.listen(channel, samples, now)
+    }
+  }
+}
+
+spec fn only_has_new_request(
+  after: Driver,
+  before: Driver,
+  watched: Size,
+  request: Request,
+) -> Bool {
+  after.timing == before.timing
+    and after.on_the_bus == before.on_the_bus
+    and watched < after.strips.size == before.strips.size
+    and after.strips[watched].channel == with_request(before.strips[watched].channel, request)
+}
+
+spec fn has_request(channel: Channel, request: Request) -> Bool {
+  channel.wanted == request.half_db and channel.wants_power == request.is_powered
+}
+
+fn with_request(channel: Channel, request: Request) -> Channel {
+  var changed = channel
+  (changed.wanted, changed.wants_power) = (request.half_db, request.is_powered)
+  changed
+}
+
 // One chance to send a frame, with all that the crew, the drums and the bus can do to it.
 pub data Turn {
   wait: Delay,
-  wanted: HalfDb,
-  wants_power: Bool,
-  may_mute: Bool,
-  // The latest requests when the frame has left the bus.
-  later_wanted: HalfDb,
-  later_wants_power: Bool,
+  // These come before the frame leaves, and then while it's on the bus.
+  calls: List<Call>,
+  later_calls: List<Call>,
   // How long the frame takes to arrive, unless it's lost, and then the same for its answer.
   travel: Delay?,
   answer: Delay?,
 }
 
-// Whatever state the board starts in, no command does harm, and a channel that's said to be settled
+// Whatever state a board starts in, no frame does it harm, and a channel that's said to be settled
 // is unmuted at exactly what was last asked for.
-pub fn is_always_safe(edit board: Board, timing: Timing, turns: [Turn]) -> Bool {
+pub fn is_always_safe(
+  channels: Size,
+  timing: Timing,
+  patience: Delay,
+  watched: Size,
+  edit board: Board,
+  turns: [Turn],
+) -> Bool {
+  require watched < channels
   claim result
 
-  var channel = Channel.new(), now = 0s
+  var driver = Driver.new(channels, timing, patience), now = 0s
+  var request = Request { half_db: 0, is_powered: false }
   for turn in turns {
-    // This holds at first because a new channel believes nothing, and every turn keeps it true.
-    invariant knows(channel, board)
+    // This holds at first because a new driver believes nothing, and every turn keeps it true.
+    invariant is_in_step(driver, watched, board, request, timing)
 
-    if not take_turn(edit channel, edit board, edit now, timing, turn) { return false }
-    is_as_asked = board.gain() == turn.later_wanted and board.is_powered == turn.later_wants_power
-    if channel.is_settled(now) and not (is_as_asked and board.is_calm(now) and not board.is_muted) {
+    now += turn.wait
+    make_calls(edit driver, watched, edit request, turn.calls)
+    is_as_asked = board.gain() == request.half_db and board.is_powered == request.is_powered
+    is_done = is_as_asked and board.is_calm(now) and not board.is_muted
+    if driver.is_settled(watched, now) and not is_done { return false }
+    if not carry_frame(edit driver, watched, edit board, edit request, edit now, timing, turn) {
       return false
     }
   }
@@ -83,32 +144,54 @@ pub fn is_always_safe(edit board: Board, timing: Timing, turns: [Turn]) -> Bool 
   true
 }
 
-fn take_turn(
-  edit channel: Channel,
+fn carry_frame(
+  edit driver: Driver,
+  watched: Size,
   edit board: Board,
+  edit request: Request,
   edit now: Duration,
   timing: Timing,
   turn: Turn,
 ) -> Bool {
-  proved require knows(channel, board)
-  claim result and knows(channel, board)
-  claim channel.wanted == turn.later_wanted and channel.wants_power == turn.later_wants_power
+  proved require is_in_step(driver, watched, board, request, timing)
+  claim result and is_in_step(driver, watched, board, request, timing)
 
-  now += turn.wait
-  (channel.wanted, channel.wants_power) = (turn.wanted, turn.wants_power)
-  sent = channel.start(now, turn.may_mute, timing)
-  (channel.wanted, channel.wants_power) = (turn.later_wanted, turn.later_wants_power)
-  command = sent else return true
-  travel = turn.travel else return true
+  frame = driver.next_frame(now) else return true
+  is_watched = frame.channel == watched
+  new_setting = request.half_db
+  if is_watched and frame.command is :power(is_on) and is_on != request.is_powered { return false }
 
-  now += travel
-  if not board.is_harmless(command, now, turn.wanted) { return false }
-  board.receive(command, now, timing)
-  answer = turn.answer else return true
+  make_calls(edit driver, watched, edit request, turn.later_calls)
+  if is_watched and driver.is_settled(watched, now) { return false }
+  if turn.travel is some(travel) {
+    now += travel
+    if is_watched {
+      if not board.is_harmless(frame.command, now, new_setting) { return false }
+      board.receive(frame.command, now, timing)
+    }
+  }
 
-  now += answer
-  channel.confirm(command, now, timing)
+  now += turn.answer else 0s
+  driver.frame_done(now, turn.travel is not none and turn.answer is not none)
   true
+}
+
+spec fn is_in_step(
+  driver: Driver,
+  watched: Size,
+  board: Board,
+  request: Request,
+  timing: Timing,
+) -> Bool {
+  driver.timing == timing
+    and driver.on_the_bus is none
+    and watched < driver.strips.size
+    and has_request(driver.strips[watched].channel, request)
+    and knows(driver.strips[watched].channel, board)
+    // So never_chatters can start from any channel that's audible.
+    and (if driver.strips[watched].channel.is_muted == false {
+      has_relays_at_rest(driver.strips[watched].channel)
+    })
 }
 
 // All that a channel believes about its board is true.
@@ -174,34 +257,47 @@ fn send_when_ready(edit channel: Channel, edit now: Duration, timing: Timing) {
 // While the requests stay within 3 dB of each other, the relays are only ever sent to one position,
 // so they move once at most. The channel mustn't be in the middle of an earlier relay change,
 // which includes a rise that hasn't been heard yet and so may have to be taken back.
-pub fn never_chatters(edit channel: Channel, low: HalfDb, timing: Timing, turns: [Turn]) -> Bool {
-  proved require has_relays_at_rest(channel)
-  proved require every turn in turns { low <= turn.wanted <= low + 6 }
+pub fn never_chatters(edit driver: Driver, watched: Size, low: HalfDb, turns: [Turn]) -> Bool {
+  require watched < driver.channels(), not driver.is_bus_busy()
+  proved require has_relays_at_rest(driver.strips[watched].channel)
   claim result
 
+  first = driver.strips[watched].channel
+  var request = Request { half_db: first.wanted, is_powered: first.wants_power }
   var position: Relays? = none, now = 0s
   for turn in turns {
-    invariant (position is none and has_relays_at_rest(channel))
-      or (channel.planned_relays is some(relays)
-        and (position is none or position == relays)
-        and 16 * relays - 6 <= low <= 16 * relays + 15
-        and (channel.relays is none
-          or channel.relays == relays
-          or (channel.is_muted != false and not is_past_following(channel))))
+    invariant watched < driver.channels() and not driver.is_bus_busy()
+    invariant has_request(driver.strips[watched].channel, request)
+    invariant holds_position(driver.strips[watched].channel, position, low)
 
     now += turn.wait
-    (channel.wanted, channel.wants_power) = (turn.wanted, turn.wants_power)
-    command = channel.start(now, turn.may_mute, timing) else continue
-    if command is :relays(relays) {
+    make_calls(edit driver, watched, edit request, turn.calls)
+    is_wiggle = low <= request.half_db <= low + 6
+    if not is_wiggle { return true }
+    frame = driver.next_frame(now) else continue
+    if frame.channel == watched and frame.command is :relays(relays) {
       if position is not none and position != relays { return false }
       position = relays
     }
 
-    (channel.wanted, channel.wants_power) = (turn.later_wanted, turn.later_wants_power)
-    if turn.answer is some(answer) { channel.confirm(command, now + answer, timing) }
+    make_calls(edit driver, watched, edit request, turn.later_calls)
+    now += turn.answer else 0s
+    driver.frame_done(now, turn.answer is not none)
   }
 
   true
+}
+
+// The relays haven't been asked to move, or they're bound for a position that reaches the whole
+// wiggle.
+spec fn holds_position(channel: Channel, position: Relays?, low: HalfDb) -> Bool {
+  (position is none and has_relays_at_rest(channel))
+    or (channel.planned_relays is some(relays)
+      and (position is none or position == relays)
+      and 16 * relays - 6 <= low <= 16 * relays + 15
+      and (channel.relays is none
+        or channel.relays == relays
+        or (channel.is_muted != false and not is_past_following(channel))))
 }
 
 spec fn has_relays_at_rest(channel: Channel) -> Bool {
