@@ -28,6 +28,8 @@ pub data Frame { channel: Size, command: Command }
 // that was being flicked would take the whole bus.
 const priority_frames = 6
 
+internal type Priority = Int where 0 <= it <= priority_frames
+
 // A board that misses a frame and then this many retries is taken to be dead. Until it answers
 // again it has no priority, and no turn of its own.
 const max_retries = 2
@@ -50,9 +52,9 @@ internal type Strip {
   waiting_since: Duration? = none,
   // When it will have been heard for long enough since its last mute.
   rested_at: Duration = 0s,
-  priority_left: Size = 0,
+  internal readonly priority_left: Priority = 0,
   // How many frames in a row its board hasn't acknowledged.
-  misses: Size = 0,
+  internal readonly misses: Size = 0,
 }
 
 pub type Driver {
@@ -128,7 +130,9 @@ pub fn Driver.next_frame(edit self, now: Duration) -> Frame? {
   claim if old @is_bus_busy() {
     result is none and identical(self, old self)
   } else {
-    @on_the_bus == result and @has_started(old self, result, now)
+    @on_the_bus == result
+      and @has_started(old self, result, now)
+      and (old self).puts_mutes_first(result, now)
   }
 
   if @is_bus_busy() { return none }
@@ -142,15 +146,46 @@ internal spec fn Driver.has_started(self, before: Driver, frame: Frame?, now: Du
     and @strips.size == before.strips.size
     and (if frame is some(sent) { sent.channel < @strips.size })
     and every index in 0..@strips.size {
-      was = before.strips[index].channel
       if frame is some(sent) and sent.channel == index {
-        @strips[index].channel == was.after_sending(sent.command)
-          and (was.next_command(now, false, @timing) == sent.command
-            or was.next_command(now, true, @timing) == sent.command)
+        @strips[index].has_sent(before.strips[index], sent.command, now, @timing)
       } else {
-        @strips[index].channel == was
+        @strips[index].channel == before.strips[index].channel
+          and @strips[index].misses == before.strips[index].misses
+          and @strips[index].priority_left == before.strips[index].priority_left
       }
     }
+}
+
+internal spec fn Strip.has_sent(
+  self,
+  before: Strip,
+  command: Command,
+  now: Duration,
+  timing: Timing,
+) -> Bool {
+  (before.channel.next_command(now, false, timing) == command
+      or before.channel.next_command(now, true, timing) == command)
+    and @channel == before.channel.after_sending(command)
+    and @misses == before.misses
+    and @priority_left >= before.priority_left - 1
+    and (if command is :mute and before.channel.is_muted == false {
+      @priority_left == priority_frames
+    })
+}
+
+// If a board that's answering has a step to take in its mute, the frame is for such a board.
+internal spec fn Driver.puts_mutes_first(self, frame: Frame?, now: Duration) -> Bool {
+  every strip in @strips {
+    if strip.is_in_live_mute() and strip.channel.next_command(now, false, @timing) is not none {
+      frame is some(sent)
+        and sent.channel < @strips.size
+        and @strips[sent.channel].is_in_live_mute()
+    }
+  }
+}
+
+internal spec fn Strip.is_in_live_mute(self) -> Bool {
+  @channel.is_muted != false and @misses == 0 and @priority_left > 0
 }
 
 pub fn Driver.is_bus_busy(self) -> Bool { @on_the_bus is not none }
@@ -174,10 +209,20 @@ pub fn Driver.frame_done(edit self, now: Duration, is_acknowledged: Bool) {
 
 // Finishing a mute comes before anything else, so a crowded bus hardly lengthens it.
 fn Driver.start_with_priority(edit self, now: Duration) -> Frame? {
-  claim @has_started(old self, result, now)
+  claim @has_started(old self, result, now) and (old self).puts_mutes_first(result, now)
 
   var first: Size? = none
   for index, strip in @strips {
+    invariant if first is some(best) {
+      best < index and @strips[best].has_urgent_step(now, @timing)
+    }
+
+    invariant every earlier in 0..index {
+      if @strips[earlier].has_urgent_step(now, @timing) {
+        first is some(best) and @strips[best].misses <= @strips[earlier].misses
+      }
+    }
+
     if not strip.has_urgent_step(now, @timing) { continue }
     if first is some(other) and not strip.goes_before(@strips[other]) { continue }
     first = index

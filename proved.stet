@@ -1,10 +1,13 @@
 // Laws about any run of the driver. This file is only here for its proofs, and users can't import
 // it. Its model of the hardware shares no code with the driver or the simulator. Each law watches
 // one channel, which may be any of them, while the others do anything at all.
+
+part proofs/mutes
+
 import ./channel { Channel }
 import ./gain { Fine, Gain, HalfDb, Relays }
 import ./hardware { Command, Delay, Timing }
-import ./preamp { Driver }
+import ./preamp { Driver, Strip }
 
 // A preamplifier whose every part is as slow as its data sheet allows.
 pub data Board {
@@ -89,6 +92,11 @@ spec fn only_has_new_request(
     and after.on_the_bus == before.on_the_bus
     and watched < after.strips.size == before.strips.size
     and after.strips[watched].channel == with_request(before.strips[watched].channel, request)
+    and every index in 0..after.strips.size {
+      after.strips[index].channel.is_muted == before.strips[index].channel.is_muted
+        and after.strips[index].misses == before.strips[index].misses
+        and after.strips[index].priority_left == before.strips[index].priority_left
+    }
 }
 
 spec fn has_request(channel: Channel, request: Request) -> Bool {
