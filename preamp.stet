@@ -7,6 +7,8 @@ pub module
 
 must only panic explicitly
 
+part proofs/scheduler
+
 import ./channel { Channel }
 import ./gain
 import ./hardware
@@ -69,6 +71,7 @@ pub type Driver {
   next_dead_turn: Size = 0,
 }
   claim if @on_the_bus is some(frame) { frame.channel < @strips.size }
+  claim @next_turn <= @strips.size + 1
 
 // Makes a driver for channels that are numbered from 0. It assumes nothing about their state, so it
 // begins by muting each one and setting it up, at 0 dB with the power off unless asked otherwise.
@@ -133,59 +136,12 @@ pub fn Driver.next_frame(edit self, now: Duration) -> Frame? {
     @on_the_bus == result
       and @has_started(old self, result, now)
       and (old self).puts_mutes_first(result, now)
+      and @is_fair(old self, result, now)
   }
 
   if @is_bus_busy() { return none }
   @on_the_bus = @start_with_priority(now) else @start_in_turn(now)
   @on_the_bus
-}
-
-// The frame is its own channel's next step, and no other channel has changed.
-internal spec fn Driver.has_started(self, before: Driver, frame: Frame?, now: Duration) -> Bool {
-  @timing == before.timing
-    and @strips.size == before.strips.size
-    and (if frame is some(sent) { sent.channel < @strips.size })
-    and every index in 0..@strips.size {
-      if frame is some(sent) and sent.channel == index {
-        @strips[index].has_sent(before.strips[index], sent.command, now, @timing)
-      } else {
-        @strips[index].channel == before.strips[index].channel
-          and @strips[index].misses == before.strips[index].misses
-          and @strips[index].priority_left == before.strips[index].priority_left
-      }
-    }
-}
-
-internal spec fn Strip.has_sent(
-  self,
-  before: Strip,
-  command: Command,
-  now: Duration,
-  timing: Timing,
-) -> Bool {
-  (before.channel.next_command(now, false, timing) == command
-      or before.channel.next_command(now, true, timing) == command)
-    and @channel == before.channel.after_sending(command)
-    and @misses == before.misses
-    and @priority_left >= before.priority_left - 1
-    and (if command is :mute and before.channel.is_muted == false {
-      @priority_left == priority_frames
-    })
-}
-
-// If a board that's answering has a step to take in its mute, the frame is for such a board.
-internal spec fn Driver.puts_mutes_first(self, frame: Frame?, now: Duration) -> Bool {
-  every strip in @strips {
-    if strip.is_in_live_mute() and strip.channel.next_command(now, false, @timing) is not none {
-      frame is some(sent)
-        and sent.channel < @strips.size
-        and @strips[sent.channel].is_in_live_mute()
-    }
-  }
-}
-
-internal spec fn Strip.is_in_live_mute(self) -> Bool {
-  @channel.is_muted != false and @misses == 0 and @priority_left > 0
 }
 
 pub fn Driver.is_bus_busy(self) -> Bool { @on_the_bus is not none }
@@ -210,6 +166,8 @@ pub fn Driver.frame_done(edit self, now: Duration, is_acknowledged: Bool) {
 // Finishing a mute comes before anything else, so a crowded bus hardly lengthens it.
 fn Driver.start_with_priority(edit self, now: Duration) -> Frame? {
   claim @has_started(old self, result, now) and (old self).puts_mutes_first(result, now)
+  claim @next_turn == old @next_turn
+  claim @total_priority() == (old self).total_priority() - if result is none { 0 } else { 1 }
 
   var first: Size? = none
   for index, strip in @strips {
@@ -234,7 +192,7 @@ fn Driver.start_with_priority(edit self, now: Duration) -> Frame? {
   Frame { channel: index, command: try strip.channel.start(now, false, @timing) }
 }
 
-fn Strip.is_dead(self) -> Bool { @misses > max_retries }
+internal fn Strip.is_dead(self) -> Bool { @misses > max_retries }
 
 fn Strip.has_urgent_step(self, now: Duration, timing: Timing) -> Bool {
   @priority_left > 0
@@ -251,12 +209,20 @@ fn Strip.goes_before(self, other: Strip) -> Bool {
 }
 
 fn Driver.start_in_turn(edit self, now: Duration) -> Frame? {
-  claim @has_started(old self, result, now)
+  claim @has_started(old self, result, now) and @is_fair(old self, result, now)
 
   gap = @timing.relay_mute() + gap_margin
   var index = @next_turn
-  for _ in 0..@strips.size + 1 {
-    invariant @has_started(old self, none, now)
+  for turn in 0..@strips.size + 1 {
+    invariant @has_started(old self, none, now) and @next_turn == old @next_turn
+    invariant @total_priority() <= (old self).total_priority()
+    invariant 0 <= index <= @strips.size + 1
+    invariant index == @next_turn + turn or index == @next_turn + turn - (@strips.size + 1)
+    invariant every passed in 0..@strips.size {
+      if turns_between(@next_turn, passed, @strips.size) < turn {
+        not (old @strips)[passed].is_ready(now, @timing)
+      }
+    }
 
     if index > @strips.size { index = 0 }
     frame = if index == @strips.size {
@@ -279,10 +245,14 @@ fn Driver.start_in_turn(edit self, now: Duration) -> Frame? {
 
 fn Driver.start_dead_board(edit self, now: Duration, gap: Duration) -> Frame? {
   claim @has_started(old self, result, now)
+  claim @next_turn == old @next_turn
+  claim @total_priority()
+    <= (old self).total_priority() + if result is none { 0 } else { priority_frames }
 
   var index = @next_dead_turn
   for _ in 0..@strips.size {
-    invariant @has_started(old self, none, now)
+    invariant @has_started(old self, none, now) and @next_turn == old @next_turn
+    invariant @total_priority() <= (old self).total_priority()
 
     if index >= @strips.size { index = 0 }
     if @strips[index].is_dead() and @start_channel(index, now, gap) is some(frame) {
@@ -299,6 +269,15 @@ fn Driver.start_dead_board(edit self, now: Duration, gap: Duration) -> Frame? {
 fn Driver.start_channel(edit self, index: Size, now: Duration, gap: Duration) -> Frame? {
   require index < @strips.size
   claim @has_started(old self, result, now)
+  claim if result is some(frame) {
+    frame.channel == index
+  } else {
+    not (old @strips)[index].is_ready(now, @timing)
+  }
+
+  claim @next_turn == old @next_turn
+  claim @total_priority()
+    <= (old self).total_priority() + if result is none { 0 } else { priority_frames }
 
   edit strip = @strips[index]
   may_mute = strip.wait_for_gap(now, gap, @patience)

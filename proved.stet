@@ -2,7 +2,7 @@
 // it. Its model of the hardware shares no code with the driver or the simulator. Each law watches
 // one channel, which may be any of them, while the others do anything at all.
 
-part proofs/mutes
+part proofs/bus, proofs/mutes
 
 import ./channel { Channel }
 import ./gain { Fine, Gain, HalfDb, Relays }
@@ -58,7 +58,7 @@ fn Board.receive(edit self, command: Command, now: Duration, timing: Timing) {
 pub type Call = set_gain(Size, HalfDb) | set_power(Size, Bool) | listen(Size, List<F32>, Duration)
 
 // What the crew last asked of the watched channel.
-data Request { half_db: HalfDb, is_powered: Bool }
+pub data Request { half_db: HalfDb, is_powered: Bool }
 
 fn make_calls(edit driver: Driver, watched: Size, edit request: Request, calls: [Call]) {
   proved require watched < driver.channels()
@@ -90,6 +90,7 @@ spec fn only_has_new_request(
 ) -> Bool {
   after.timing == before.timing
     and after.on_the_bus == before.on_the_bus
+    and after.frames_ahead_of(watched) == before.frames_ahead_of(watched)
     and watched < after.strips.size == before.strips.size
     and after.strips[watched].channel == with_request(before.strips[watched].channel, request)
     and every index in 0..after.strips.size {

@@ -1,0 +1,75 @@
+// The terms that the scheduler's claims use. The laws in proved.stet follow from those claims.
+part of preamp
+
+// The frame is its own channel's next step, and no other channel has changed.
+internal spec fn Driver.has_started(self, before: Driver, frame: Frame?, now: Duration) -> Bool {
+  @timing == before.timing
+    and @strips.size == before.strips.size
+    and (if frame is some(sent) { sent.channel < @strips.size })
+    and every index in 0..@strips.size {
+      if frame is some(sent) and sent.channel == index {
+        @strips[index].has_sent(before.strips[index], sent.command, now, @timing)
+      } else {
+        @strips[index].channel == before.strips[index].channel
+          and @strips[index].misses == before.strips[index].misses
+          and @strips[index].priority_left == before.strips[index].priority_left
+      }
+    }
+}
+
+internal spec fn Strip.has_sent(
+  self,
+  before: Strip,
+  command: Command,
+  now: Duration,
+  timing: Timing,
+) -> Bool {
+  (before.channel.next_command(now, false, timing) == command
+      or before.channel.next_command(now, true, timing) == command)
+    and @channel == before.channel.after_sending(command)
+    and @misses == before.misses
+    and @priority_left >= before.priority_left - 1
+    and (if command is :mute and before.channel.is_muted == false {
+      @priority_left == priority_frames
+    })
+}
+
+// If a board that's answering has a step to take in its mute, the frame is for such a board.
+internal spec fn Driver.puts_mutes_first(self, frame: Frame?, now: Duration) -> Bool {
+  every strip in @strips {
+    if strip.is_in_live_mute() and strip.channel.next_command(now, false, @timing) is not none {
+      frame is some(sent)
+        and sent.channel < @strips.size
+        and @strips[sent.channel].is_in_live_mute()
+    }
+  }
+}
+
+internal spec fn Strip.is_in_live_mute(self) -> Bool {
+  @channel.is_muted != false and @misses == 0 and @priority_left > 0
+}
+
+// Each channel that has a step ready either gets the frame, or has fewer frames ahead of it.
+internal spec fn Driver.is_fair(self, before: Driver, frame: Frame?, now: Duration) -> Bool {
+  every index in 0..before.strips.size {
+    if before.strips[index].is_ready(now, @timing) {
+      frame is some(sent)
+        and (sent.channel == index or @frames_ahead_of(index) < before.frames_ahead_of(index))
+    }
+  }
+}
+
+internal spec fn Strip.is_ready(self, now: Duration, timing: Timing) -> Bool {
+  not @is_dead() and @channel.next_command(now, false, timing) is not none
+}
+
+// The most that can go before a channel's turn, if each turn before it starts a mute.
+internal spec fn Driver.frames_ahead_of(self, index: Int) -> Int {
+  (1 + priority_frames) * turns_between(@next_turn, index, @strips.size) + @total_priority()
+}
+
+internal spec fn Driver.total_priority(self) -> Int { @strips.sum(strip => strip.priority_left) }
+
+internal spec fn turns_between(from: Int, to: Int, channels: Int) -> Int {
+  if from <= to { to - from } else { channels + 1 - from + to }
+}
