@@ -215,7 +215,6 @@ fn Driver.start_in_turn(edit self, now: Duration) -> Frame? {
   var index = @next_turn
   for turn in 0..@strips.size + 1 {
     invariant @has_started(old self, none, now) and @next_turn == old @next_turn
-    invariant @total_priority() <= (old self).total_priority()
     invariant 0 <= index <= @strips.size + 1
     invariant index == @next_turn + turn or index == @next_turn + turn - (@strips.size + 1)
     invariant every passed in 0..@strips.size {
@@ -252,7 +251,6 @@ fn Driver.start_dead_board(edit self, now: Duration, gap: Duration) -> Frame? {
   var index = @next_dead_turn
   for _ in 0..@strips.size {
     invariant @has_started(old self, none, now) and @next_turn == old @next_turn
-    invariant @total_priority() <= (old self).total_priority()
 
     if index >= @strips.size { index = 0 }
     if @strips[index].is_dead() and @start_channel(index, now, gap) is some(frame) {

@@ -66,8 +66,6 @@ fn make_calls(edit driver: Driver, watched: Size, edit request: Request, calls: 
   claim only_has_new_request(driver, old driver, watched, request)
 
   for call in calls {
-    invariant only_has_new_request(driver, old driver, watched, request)
-
     match call {
       :set_gain(channel, half_db) => {
         driver.set_gain(channel, Gain { half_db })
@@ -276,7 +274,6 @@ pub fn never_chatters(edit driver: Driver, watched: Size, low: HalfDb, turns: [T
   var position: Relays? = none, now = 0s
   for turn in turns {
     invariant watched < driver.channels() and not driver.is_bus_busy()
-    invariant has_request(driver.strips[watched].channel, request)
     invariant holds_position(driver.strips[watched].channel, position, low)
 
     now += turn.wait

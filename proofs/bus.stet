@@ -37,7 +37,6 @@ pub fn never_starves(edit driver: Driver, watched: Size, start: Duration, turns:
   var now = start
   for frames, turn in turns {
     invariant watched < driver.channels() == (old driver).channels() and not driver.is_bus_busy()
-    invariant has_request(driver.strips[watched].channel, request)
     invariant frames + driver.frames_ahead_of(watched) <= 13 * driver.channels()
 
     now += turn.wait

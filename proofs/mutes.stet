@@ -40,6 +40,7 @@ pub fn mutes_are_brief(edit driver: Driver, watched: Size, start: Delay, turns: 
   var request = Request { half_db: first.wanted, is_powered: first.wants_power }
   var mute: Mute? = none, now: Duration = start
   for turn in turns {
+    // This holds while the channel is audible, and every turn keeps it true.
     invariant is_on_schedule(driver, watched, request, mute, now)
 
     match take_timed_turn(edit driver, watched, edit request, edit mute, edit now, turn) {
