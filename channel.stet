@@ -57,6 +57,20 @@ pub fn Channel.is_settled(self, now: Duration) -> Bool {
   @is_muted == false and not @needs_mute() and @known_gain() == @wanted and now >= @calm_at
 }
 
+// A quick test for the usual case, in which there's nothing to send.
+pub fn Channel.is_idle(self) -> Bool {
+  claim if result {
+    not @needs_mute() and every now: Duration, may_mute: Bool, timing: Timing {
+      @next_command(now, may_mute, timing) is none
+    }
+  }
+
+  @is_muted == false
+    and @is_powered == @wants_power
+    and @relays == @planned_relays
+    and @known_gain() == @wanted
+}
+
 fn Channel.known_gain(self) -> Total? { total(try @relays, try @fine) }
 
 // Returns the next command, if it's time for one. `may_mute` says whether this is a good moment to

@@ -278,6 +278,7 @@ fn Driver.start_channel(edit self, index: Size, now: Duration, gap: Duration) ->
     <= (old self).total_priority() + if result is none { 0 } else { priority_frames }
 
   edit strip = @strips[index]
+  if strip.waiting_since is none and strip.channel.is_idle() { return none }
   may_mute = strip.wait_for_gap(now, gap, @patience)
   command = try strip.channel.start(now, may_mute, @timing)
   if command is :mute {

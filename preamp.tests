@@ -550,7 +550,7 @@ test "a request that was withdrawn doesn't use up the next one's patience" {
   show.roll(200)
   show.set_gain(0, 40)
   show.roll(900)
-  show.set_gain(0, 96)
+  show.set_gain(0, each(96, 90))  // The fine stage has already reached the second.
   show.roll(200)
   show.set_gain(0, 40)
   show.roll(1000)
