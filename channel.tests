@@ -87,6 +87,12 @@ test "a rise that's partly taken back is corrected once by each stage" {
   expect bench.request(70, 7) == [(6, :unmute)] and bench.channel.old_gain == 42
 }
 
+test "relays that go back leave the fine stage alone, since it's the slower" {
+  var bench = settled_at(47)
+  _ = bench.request(127, 13)
+  expect bench.request(47) == [(0, :relays(2)), (11, :unmute)]
+}
+
 test "relays that go back go no higher than the request" {
   var bench = settled_at(72)
   _ = bench.request(127, 13)

@@ -527,6 +527,18 @@ test "the end of a mute isn't taken for a hit" {
   expect show.settle() == 23ms
 }
 
+test "a steady sound that's turned down and up again is still changed at once" {
+  var show = Show.new(1, 79, quick_power)
+  show.wait(1100)
+  for half_db in [58, 79] {
+    show.set_gain(0, half_db)
+    show.wait(200)
+  }
+
+  show.set_gain(0, 30)
+  expect show.settle() == 33ms  // The mute takes 15 ms, and the fine stage then finishes.
+}
+
 // Plays a hit every 40 ms, which leaves no gap.
 fn Show.roll(edit self, ms: Int) {
   for _ in 0..ms {

@@ -46,6 +46,19 @@ expect gap(hits_at([0, 100, 4000, 4430, 8000])) == (200, 400)
 expect hits_at([]).is_gap(0s, 30ms)
 expect hits_at([0, 40]).is_gap(1040ms, 30ms)
 
+// A drummer is resting after 1 s, and a roll is strokes under 65 ms apart and the 200 ms after.
+expect hits_at([0, 100]).is_gap(1100ms, 30ms) and not hits_at([0, 100]).is_gap(1099ms, 30ms)
+expect gap(hits_at([0, 65])) == (25, 35)
+expect gap(hits_at([0, 400, 464])) == (200, 370)
+
+test "sound below -60 dB of full scale is silence" {
+  (level, is_hit) = each((F32(0.001), false), (F32(0.002), true))
+  var rhythm = Rhythm.new()
+  for ms in 1..=100 { rhythm.listen([0.0], 1ms, ms * 1ms) }
+  rhythm.listen([level], 1ms, 101ms)
+  expect (rhythm.last_hit is not none) == is_hit
+}
+
 test "a steady sound that's turned up isn't a hit" {
   var rhythm = Rhythm.new()
   for ms in 1..=100 { rhythm.listen([0.01], 1ms, ms * 1ms) }
