@@ -2,7 +2,7 @@
 
 ## Open questions about the spec
 - **What are "old" and "new" when requests overlap?** A frame that's on the bus can't be called back. We take "old" as the gain that the channel was set to when it was last audible, and "new" as the latest request when a frame leaves. So a request that's corrected while its channel is muted is never heard, and a channel doesn't come out of its mute louder than both.
-- **Which comes first, the limit on gain or a brief mute?** The limit. If a rise is taken back while its channel is muted, undoing it can stretch the mute to about 50 ms, which is longer than the gap that was found for it, so it may cut a hit.
+- **Which comes first, the limit on gain or a brief mute?** The limit. If a rise is taken back while its channel is muted, undoing it can stretch the mute to about 50 ms, which is longer than the gap that was found for it, so it may cut a hit. It could be held to about 35 ms if every rise came out of its mute up to 10 dB short, and took one more frame.
 - **Does "in whole half-decibels" round a request?** We round to the nearest half-decibel, and a tie goes down.
 - **How small is a small wiggle?** We say 3 dB from end to end.
 - **What's the hardware?** The spec names none, so we chose relays of 8, 16 and 32 dB, a fine stage from -3 to +10.5 dB, and requests from 0 to 63.5 dB.
@@ -19,8 +19,8 @@
 ## Other rules
 - While a relay change waits for its gap, the fine stage goes as far toward the new gain as it can, at once.
 - A channel may come out of its mute at a gain between the old and the new, and the fine stage then finishes the change.
-- Once the relays have moved, a mute doesn't follow the knob any further, and the rest of a sweep waits for another mute. If a rise is taken back meanwhile, the channel goes back toward its old gain, and may come out a few decibels below both until its next step. A power switch's mute follows the knob until its last 24 ms.
-- A channel is heard for at least 50 ms between two mutes, however little patience the driver has.
+- Once the relays have moved, a mute doesn't follow the knob any further, and the rest of a sweep waits for another mute. If a rise is taken back meanwhile, the channel goes back toward its old gain, and may come out up to about 10 dB below both until its next step. A power switch's mute follows the knob until its last 24 ms.
+- A channel is heard for at least 50 ms between two mutes, however little patience the driver has, unless the answer to its unmute is lost.
 - Relays stay where they are while the fine stage can reach the request. So the first one closes at 11 dB on the way up and opens at 4.5 dB on the way down, and each step after it is 8 dB higher.
 - A power switch starts in a gap, but its mute is longer than most gaps, so it does cut hits.
 - A new driver mutes every channel at once, for as long as a power switch takes, since it doesn't know their state.

@@ -50,18 +50,35 @@ The driver does no input or output, and never waits. To put it on a bus of your 
 Naming a channel that doesn't exist, or calling `frame_done` with no frame on the bus, panics.
 
 ## What's proved
-These are proved of `Driver` (proved.stet), for any number of channels, requests, sound, timing and lost frames. They take it that the hardware keeps to its `Timing`, and never acts on a frame after `frame_done`.
-- No command takes an audible channel above the larger of its old setting and the latest request when that command left. NOTES.md says what "old" means when requests overlap.
-- The relays and the power are only switched once the mute has faded out, and it isn't lifted until they and the fine stage have settled.
-- A channel that's said to be settled is unmuted, at exactly the gain and power last asked for. Of one channel's sequencing alone: once the requests stop and it may mute, five acknowledged frames get it there, after up to three to end a mute that was under way.
-- Requests that stay within 3 dB of each other move the relays once at most, after any change that was under way.
+These are proved of `Driver`, through the calls that you make, for any number of channels and any requests, sound and `Timing`. The laws are in proved.stet and proofs/. They take it that the hardware keeps to its `Timing`, and never acts on a frame after `frame_done`.
 
-It's also proved that the relays are chosen to be at most one step below the highest that can make the gain, and that the driver's calls in the table, after `new`, never allocate.
+Whichever frames and answers are lost:
+- No frame takes an audible channel above the larger of its old setting and the latest request when that frame left. NOTES.md says what "old" means when requests overlap.
+- The relays and the power are only switched once the mute has faded out, and it isn't lifted until they and the fine stage have settled.
+- A channel that's said to be settled is unmuted, at exactly the gain and power last asked for.
+- Once a channel is audible, requests that stay within 3 dB of each other move its relays once at most.
+- A request that's replaced before the next frame leaves has no effect at all.
+- A channel with a step ready to send gets the bus before the others have had 13 frames for each channel in the driver, however busy or dead they are. This leaves out a mute that has yet to start, and a channel whose own board is dead.
+- A board that's answering takes the steps of its mute, up to six, ahead of any new mute, retry or audible change.
+
+For a board that answers every frame, beside any number that answer none:
+- A mute for a gain change lasts 26 ms at most, however the knob is turned, or 56 ms if a rise is taken back during it. That's with the default `Timing`, from the mute's frame to the end of the fade back in, and proofs/mutes.stet has the sum for any other. It takes it that a frame takes no longer than `Timing` says, and that `next_frame` is called that often.
+
+Of one channel's sequencing, without the bus or the wait for a gap:
+- Once the requests stop, five acknowledged frames settle it, after up to three to end a mute that was under way.
+
+It's also proved that the relays for a request are at most one step below the highest that can make its gain, and that the driver's calls in the table, after `new`, never allocate.
 
 ## What's only tested
-- Sharing the bus: that replaced requests aren't sent, and no channel starves the others. The four rules above are tested again through the whole driver, on simulated audio.
-- That mutes are brief: 26 ms at most in the tests where 48 channels change at once.
-- Finding hits and gaps, on synthetic drums only. It's a guess from the last few bars, so a hit that breaks the pattern, or that it failed to hear in those bars, can be cut. That a change goes ahead when its patience runs out is tested too.
+- That mutes are brief when several boards are answering: 26 ms at most when 48 channels change at once, with up to 40 of them dead, 27 ms when 8 are swept together, and 49 ms when 11 are thrown about at random. Those figures leave out the fade back in.
+- That a mute starts: in a gap that's long enough for the hardware, or when its patience runs out, and 50 ms after the last at the soonest. So it's only tested that the whole driver reaches every request in the end.
+- Finding hits and gaps, on synthetic drums only. It's a guess from the last few bars, so a hit that breaks the pattern, or that it failed to hear in those bars, can be cut. So can one that follows a rise that was taken back.
+- That dead boards share one turn, and that one catches up when it's plugged back in.
 - Rounding to half-decibels, and that gain from the relays has less noise in the simulator.
+
+The rules on loudness, clicks, the final gain and chatter are also tested on simulated audio, and the first three on hardware of other speeds.
+
+## What's checked at run time
+That a channel exists, and that `frame_done` has a frame to report.
 
 bench/main.stet runs an hour of 64 channels through the driver, which takes about 4 s and 3 MB.
