@@ -59,10 +59,10 @@ Whichever frames and answers are lost:
 - Once a channel is audible, requests that stay within 3 dB of each other move its relays once at most.
 - A request that's replaced before the next frame leaves has no effect at all.
 - A channel with a step ready to send gets the bus before the others have had 13 frames for each channel in the driver, however busy or dead they are. This leaves out a mute that has yet to start, and a channel whose own board is dead.
-- A board that's answering takes the steps of its mute, up to six, ahead of any new mute, retry or audible change.
+- A board that answered its last frame takes the first steps of its mute ahead of any new mute, retry or audible change.
 
 For a board that answers every frame, beside any number that answer none:
-- A mute for a gain change lasts 26 ms at most, however the knob is turned, or 56 ms if a rise is taken back during it. That's with the default `Timing`, from the mute's frame to the end of the fade back in, and proofs/mutes.stet has the sum for any other. It takes it that a frame takes no longer than `Timing` says, and that `next_frame` is called that often.
+- A mute for a gain change lasts 26 ms at most, however the knob is turned, or 56 ms if a rise is taken back during it. That's with the default `Timing`, from the mute's frame to the end of the fade back in, and proofs/mutes.stet has the sum for any other. It takes it that a frame takes no longer than `Timing` says, and that `next_frame` is called that often, and right after `frame_done`.
 
 Of one channel's sequencing, without the bus or the wait for a gap:
 - Once the requests stop, five acknowledged frames settle it, after up to three to end a mute that was under way.
