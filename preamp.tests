@@ -418,6 +418,18 @@ test "a driver that takes over a live rack doesn't thump" {
   _ = show.settle()
 }
 
+test "a sound check half an hour before the clock's zero is heard as soon as any other" {
+  start = each(0s, -30m)
+  var driver = Driver.new(1), now = start
+  while now - start < 305ms {
+    frame = driver.next_frame(now)
+    now += 1ms
+    if frame is not none { driver.frame_done(now, true) }
+  }
+
+  expect driver.is_settled(0, now)
+}
+
 test "only one frame is on the bus at a time" {
   var driver = Driver.new(2), empty = Driver.new(0)
   expect driver.next_frame(0s) == Frame { channel: 0, command: :mute }
