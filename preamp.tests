@@ -430,6 +430,30 @@ test "a sound check half an hour before the clock's zero is heard as soon as any
   expect driver.is_settled(0, now)
 }
 
+// Plays 12 s of drumming that keeps changing its pace, with requests and lost frames, on a clock
+// that starts at `origin`. Returns each frame, with the millisecond in which it left.
+fn frames_from(origin: Duration, seed: Int) -> List<(Int, Frame)> {
+  var driver = Driver.new(1), rng = random.new(seed), sent = List<(Int, Frame)>(), period = 100
+  for ms in 0..12_000 {
+    now = origin + ms * 1ms
+    if ms % 3000 == 0 { period = 70 + rng.below(600) }
+    if rng.chance(0.004) { driver.set_gain(0, Gain { half_db: rng.below(128) }) }
+    if rng.chance(0.0003) { driver.set_power(0, rng.chance(0.5)) }
+    is_answered = rng.chance(0.9)
+    if driver.is_bus_busy() { driver.frame_done(now, is_answered) }
+    driver.listen(0, [if ms % period < 2 { 0.5 } else { 0.0 }], now)
+    if driver.next_frame(now) is some(frame) { sent.push((ms, frame)) }
+  }
+
+  sent
+}
+
+test "it makes no difference where the clock started" (origin_ms: i32, seed: u8) {
+  origin = Int(origin_ms) * each(1ms, 1s)
+  sent = frames_from(0s, seed)
+  expect sent.size > 20 and frames_from(origin, seed) == sent
+}
+
 test "only one frame is on the bus at a time" {
   var driver = Driver.new(2), empty = Driver.new(0)
   expect driver.next_frame(0s) == Frame { channel: 0, command: :mute }
