@@ -1,5 +1,6 @@
 // Orders the steps for one preamplifier. There's no queue: each step is worked out afresh from the
 // latest request and what's known of the hardware, so a request that was replaced leaves no trace.
+import ./clock { long_ago }
 import ./gain {
   Fine, HalfDb, Relays, Total, choose_relays, highest_relays, max_half_db, min_fine, nearest_fine,
   total,
@@ -40,9 +41,9 @@ pub type Channel {
   pub readonly old_gain: Total = 0,
 
   // When the mute will have faded out.
-  pub readonly silent_at: Duration = 0s,
+  pub readonly silent_at: Duration = long_ago,
   // When the bounce, the thump and the wait for a zero crossing will all be over.
-  pub readonly calm_at: Duration = 0s,
+  pub readonly calm_at: Duration = long_ago,
 }
 
 pub fn Channel.new() -> Channel { Channel {} }

@@ -10,6 +10,7 @@ must only panic explicitly
 part proofs/scheduler
 
 import ./channel { Channel }
+import ./clock { long_ago }
 import ./gain
 import ./hardware
 import ./rhythm { Rhythm }
@@ -48,12 +49,12 @@ internal type Strip {
   internal readonly channel: Channel = Channel.new(),
   rhythm: Rhythm = Rhythm.new(),
   // When the latest block of sound ended, and the highest gain that it may have had.
-  heard_at: Duration = 0s,
+  heard_at: Duration = long_ago,
   heard_gain: gain.Total = 0,
   // When it began to need a mute.
   waiting_since: Duration? = none,
   // When it will have been heard for long enough since its last mute.
-  rested_at: Duration = 0s,
+  rested_at: Duration = long_ago,
   internal readonly priority_left: Priority = 0,
   // How many frames in a row its board hasn't acknowledged.
   internal readonly misses: Size = 0,

@@ -1,4 +1,5 @@
 // Finds the drum hits in a channel's sound, and the gaps between them.
+import ./clock { long_ago }
 
 // The level falls by about two thirds in this time. It's long enough to bridge the half-cycles of
 // the lowest surdo.
@@ -36,7 +37,7 @@ pub type Rhythm {
   last_hit: Duration? = none,
   last_roll: Duration? = none,
   // The shortest times between hits in this phrase and in the one before.
-  phrase_start: Duration = 0s,
+  phrase_start: Duration = long_ago,
   shortest: Duration = rest,
   previous_shortest: Duration = rest,
 }

@@ -30,7 +30,7 @@ pub proof fn default_limits() {
 // However a knob is turned, and however many other boards are dead, every mute ends within its
 // limit. The watched board answers each frame, and no other does. The run starts when the watched
 // channel is audible and no other board is answering in a mute, and it stops at a power switch.
-pub fn mutes_are_brief(edit driver: Driver, watched: Size, start: Delay, turns: [Turn]) -> Bool {
+pub fn mutes_are_brief(edit driver: Driver, watched: Size, start: Duration, turns: [Turn]) -> Bool {
   require watched < driver.channels(), not driver.is_bus_busy()
   proved require is_audible(driver.strips[watched].channel, start, driver.timing)
   proved require has_bus_to_itself(driver, watched)
@@ -38,7 +38,7 @@ pub fn mutes_are_brief(edit driver: Driver, watched: Size, start: Delay, turns: 
 
   first = driver.strips[watched].channel
   var request = Request { half_db: first.wanted, is_powered: first.wants_power }
-  var mute: Mute? = none, now: Duration = start
+  var mute: Mute? = none, now = start
   for turn in turns {
     // This holds while the channel is audible, and every turn keeps it true.
     invariant is_on_schedule(driver, watched, request, mute, now)
@@ -111,7 +111,6 @@ spec fn is_on_schedule(
 ) -> Bool {
   watched < driver.strips.size
     and driver.on_the_bus is none
-    and now >= 0s
     and has_bus_to_itself(driver, watched)
     and has_request(driver.strips[watched].channel, request)
     and if mute is some(current) {
@@ -161,7 +160,7 @@ spec fn has_time_to_finish(strip: Strip, mute: Mute, now: Duration, timing: Timi
     and channel.is_powered == channel.wants_power
     and channel.old_gain == mute.old_setting
     and strip.misses == 0
-    and 0s <= mute.began <= now
+    and mute.began <= now
     and calm <= elapsed + settling
     and match channel.stage {
       :following => false
