@@ -547,6 +547,14 @@ test "slower hardware waits for a longer gap" {
   expect show.beat(200, 400) == 0 and show.is_settled()
 }
 
+test "a drum that's hit once in a slow bar isn't cut" {
+  period = each(1010, 1090, 2000)
+  var show = Show.new(1, 47, quick_power)
+  _ = show.beat(period, 4 * period - show.rack.now.ms() - each(5, 15, 30))
+  show.set_gain(0, 64)
+  expect show.beat(period, 700) == 0 and show.is_settled()
+}
+
 test "a power switch starts in a gap" {
   var show = Show.new(1, 47, quick_power)
   _ = show.beat(200, 1200 + each(0..10) * 20)
