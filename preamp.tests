@@ -527,12 +527,12 @@ test "a wiggling knob doesn't hide the hits" {
   expect show.drum(edit drummers, 200) == 0 and show.is_settled()
 }
 
-// Plays a short hit into the only channel, at each multiple of `period` ms. The sound never crosses
-// zero. Returns for how many milliseconds the channel was muted or fading during a hit.
-fn Show.beat(edit self, period: Int, ms: Int) -> Int {
+// Plays short hits into the only channel, at these times in every `period` ms. The sound never
+// crosses zero. Returns for how many milliseconds the channel was muted or fading during a hit.
+fn Show.beat(edit self, period: Int, ms: Int, hits: [Int] = [0]) -> Int {
   var cut = 0
   for _ in 0..ms {
-    is_hit = @rack.now.ms() % period < 2
+    is_hit = hits.any(hit => (@rack.now.ms() - hit).floor_mod(period) < 2)
     @play([if is_hit { [0.003; 48] } else { offset }])
     if is_hit and not @rack.preamps[0].is_fully_open() { cut += 1 }
   }
@@ -553,6 +553,36 @@ test "a drum that's hit once in a slow bar isn't cut" {
   _ = show.beat(period, 4 * period - show.rack.now.ms() - each(5, 15, 30))
   show.set_gain(0, 64)
   expect show.beat(period, 700) == 0 and show.is_settled()
+}
+
+// Draws a phrase of up to 4 s, with no roll in it. Returns its length, and the times of its hits.
+fn draw_phrase(edit rng: random.Rng) -> (Int, List<Int>) {
+  var length = 0, hits = List<Int>()
+  for _ in 0..=rng.below(6) {
+    interval = match rng.below(3) {
+      0 => 65 + rng.below(400)
+      1 => 900 + rng.below(200)
+      else => 65 + rng.below(3900)
+    }
+
+    if length + interval > 4000 { break }
+    hits.push(length)
+    length += interval
+  }
+
+  (length, hits)
+}
+
+test "no hit of any steady phrase is cut, even by a request that comes just before it" (seed: u16) {
+  var show = Show.new(1, 47, quick_power), rng = random.new(seed)
+  (period, hits) = draw_phrase(edit rng)
+  show.driver.patience = 1h
+  _ = show.beat(period, 2 * period + 100, hits)
+  for turn, hit in hits {
+    _ = show.beat(period, (hit - rng.below(40) - show.rack.now.ms()).floor_mod(period), hits)
+    show.set_gain(0, if turn % 2 == 0 { 64 } else { 47 })
+    expect show.beat(period, 1200, hits) == 0 and show.is_settled()
+  }
 }
 
 test "a power switch starts in a gap" {
