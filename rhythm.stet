@@ -21,6 +21,9 @@ const attack = 25ms
 // A drummer who has been silent for this long is resting.
 const rest = 1s
 
+// A rest that's part of the pattern ends about when it did before, by this much either way.
+const rest_leeway = 50ms
+
 // Strokes that are closer than this belong to a roll or a drag. They aren't part of the pattern,
 // or one flourish would hide all the gaps for several bars.
 const roll = 65ms
@@ -40,6 +43,8 @@ pub type Rhythm {
   phrase_start: Duration = long_ago,
   shortest: Duration = rest,
   previous_shortest: Duration = rest,
+  // How long the latest rests were, newest first. A phrase has room for four.
+  rests: [Duration; 4] = [0s; 4],
 }
 
 pub fn Rhythm.new() -> Rhythm { Rhythm {} }
@@ -72,6 +77,7 @@ fn Rhythm.add_hit(edit self, now: Duration) {
 
   if @last_hit is some(hit) {
     if now - hit < roll { @last_roll = now } else { @shortest = min(@shortest, now - hit) }
+    if now - hit + rest_leeway >= rest { @rests = [now - hit, @rests[0], @rests[1], @rests[2]] }
   }
 
   @last_hit = now
@@ -85,8 +91,14 @@ pub fn Rhythm.is_gap(self, now: Duration, length: Duration) -> Bool {
   if @last_roll is some(stroke) and now - stroke < roll_end { return false }
 
   elapsed = now - hit
+  if elapsed >= rest { return not @may_end_rest(elapsed, elapsed + length) }
   latest = min(@shortest, @previous_shortest) - length
-  elapsed >= rest or max(attack, latest / 2) <= elapsed <= latest
+  max(attack, latest / 2) <= elapsed <= latest
+}
+
+// Whether a recent rest ended about this long after its hit. A slow beat is all such rests.
+fn Rhythm.may_end_rest(self, from: Duration, to: Duration) -> Bool {
+  @rests.any(length => from - rest_leeway <= length <= to + rest_leeway)
 }
 
 // The fraction that's left after `elapsed`. It's close to an exponential, and much cheaper.

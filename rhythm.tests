@@ -51,6 +51,13 @@ expect hits_at([0, 100]).is_gap(1100ms, 30ms) and not hits_at([0, 100]).is_gap(1
 expect gap(hits_at([0, 65])) == (25, 35)
 expect gap(hits_at([0, 400, 464])) == (200, 370)
 
+// A mute of 30 ms keeps 50 ms clear of where each of the last four rests ended.
+expect hits_at([0, 1500]).is_gap(2919ms, 30ms) and not hits_at([0, 1500]).is_gap(2920ms, 30ms)
+expect hits_at([0, 1500]).is_gap(3051ms, 30ms) and not hits_at([0, 1500]).is_gap(3050ms, 30ms)
+expect not hits_at([0, 980]).is_gap(1990ms, 30ms)
+expect not hits_at([0, 1500, 2500, 3500, 4500]).is_gap(6000ms, 30ms)
+expect hits_at([0, 1500, 2500, 3500, 4500, 5500]).is_gap(7000ms, 30ms)
+
 test "sound below -60 dB of full scale is silence" {
   (level, is_hit) = each((F32(0.001), false), (F32(0.002), true))
   var rhythm = Rhythm.new()
