@@ -332,6 +332,17 @@ test "a crowded bus doesn't lengthen a mute, even one that loses two frames" {
   expect show.watches[0].longest_mute == if first_loss == 2 { 36 } else { 34 }
 }
 
+test "a scene that's recalled while microphones power up doesn't lengthen another's mute" {
+  var show = Show.new(48, 32)
+  for index in 0..47 { show.set_power(index, true) }
+  show.wait(150)
+  show.set_gain(47, 100)
+  show.wait(1)
+  for index in 0..47 { show.set_gain(index, 100) }
+  _ = show.settle()
+  expect show.watches[47].longest_mute <= 21
+}
+
 test "a power switch that's flicked all through its mute gets a small share of the bus" {
   var show = Show.new(12, 32, quick_power), frames = 0
   for _ in 0..120 {
