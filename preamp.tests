@@ -343,6 +343,32 @@ test "a scene that's recalled while microphones power up doesn't lengthen anothe
   expect show.watches[47].longest_mute <= 21
 }
 
+// Asks for a new gain, or switches the power, on a group of the channels below `limit`.
+fn move_a_group(edit driver: Driver, limit: Size, edit rng: random.Rng) {
+  (is_power, is_on, half_db) = (rng.chance(0.3), rng.chance(0.5), rng.below(128))
+  for index in rng.below(limit)..limit {
+    if is_power { driver.set_power(index, is_on) } else { driver.set_gain(index, Gain { half_db }) }
+  }
+}
+
+test "a gain mute is brief, whatever is done to the other 47 channels" (seed: u16) {
+  var driver = Driver.new(48), rng = random.new(seed), muted_at = 0s, mutes = 0
+  for ms in 0..5000 {
+    now = ms * 1ms
+    if driver.is_bus_busy() { driver.frame_done(now, true) }
+    if rng.chance(0.01) { move_a_group(edit driver, 47, edit rng) }
+    if driver.is_settled(47, now) { driver.set_gain(47, Gain { half_db: rng.below(128) }) }
+    frame = driver.next_frame(now) else continue
+    if frame.channel != 47 { continue }
+    if frame.command is :mute { (muted_at, mutes) = (now, mutes + 1) }
+
+    // The first mute sets the channel up, and so switches its power.
+    if frame.command is :unmute and mutes > 1 { expect now - muted_at <= 34ms }
+  }
+
+  expect mutes > 10
+}
+
 test "a power switch that's flicked all through its mute gets a small share of the bus" {
   var show = Show.new(12, 32, quick_power), frames = 0
   for _ in 0..120 {
