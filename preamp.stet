@@ -56,6 +56,8 @@ internal type Strip {
   // When it will have been heard for long enough since its last mute.
   rested_at: Duration = long_ago,
   internal readonly priority_left: Priority = 0,
+  // Whether the mute that it's in has switched the power, and so is a long one anyway.
+  is_in_power_mute: Bool = false,
   // How many frames in a row its board hasn't acknowledged.
   internal readonly misses: Size = 0,
 }
@@ -158,7 +160,11 @@ pub fn Driver.frame_done(edit self, now: Duration, is_acknowledged: Bool) {
   if is_acknowledged {
     strip.channel.confirm(frame.command, now, @timing)
     strip.misses = 0
-    if frame.command is :unmute { strip.rested_at = now + @timing.fade + min_audible }
+    if frame.command is :power(_) { strip.is_in_power_mute = true }
+    if frame.command is :unmute {
+      strip.is_in_power_mute = false
+      strip.rested_at = now + @timing.fade + min_audible
+    }
   } else if not strip.is_dead() {
     strip.misses += 1
   }
@@ -203,9 +209,11 @@ fn Strip.has_urgent_step(self, now: Duration, timing: Timing) -> Bool {
 }
 
 // The oldest mute goes first, but a retry goes after every board that's answering. Otherwise a
-// stage box that had just been unplugged would hold up the mutes of all the others.
+// stage box that had just been unplugged would hold up the mutes of all the others. And a power
+// switch goes after the gain changes, which have to fit in their gaps.
 fn Strip.goes_before(self, other: Strip) -> Bool {
   if @misses != other.misses { return @misses < other.misses }
+  if @is_in_power_mute != other.is_in_power_mute { return other.is_in_power_mute }
   @channel.silent_at < other.channel.silent_at
 }
 
