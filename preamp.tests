@@ -592,6 +592,16 @@ test "a drum that's hit once in a slow bar isn't cut" {
   expect show.beat(period, 700) == 0 and show.is_settled()
 }
 
+test "a hit that came just after a cut in gain is still expected in the next phrase" {
+  (period, hits) = (3844, [0, 1385, 1674, 2611, 2686, 3705])
+  var show = Show.new(1, 64, quick_power)
+  _ = show.beat(period, each(2..8) * period + 2580 - show.rack.now.ms(), hits)
+  show.set_gain(0, 47)
+  expect show.beat(period, period + 90, hits) == 0
+  show.set_gain(0, 64)
+  expect show.beat(period, 1200, hits) == 0 and show.is_settled()
+}
+
 // Draws a phrase of up to 4 s, with no roll in it. Returns its length, and the times of its hits.
 fn draw_phrase(edit rng: random.Rng) -> (Int, List<Int>) {
   var length = 0, hits = List<Int>()
