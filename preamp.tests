@@ -648,6 +648,37 @@ test "the end of a mute isn't taken for a hit" {
   expect show.settle() == 23ms
 }
 
+// What the driver expects of the coming second, in which nothing is played.
+fn Show.gaps(self) -> List<Bool> {
+  List.filled_by(1000, ms => @driver.strips[0].rhythm.is_gap(@rack.now + ms * 1ms, 40ms))
+}
+
+// Any higher, and `beat` clips, which flattens its hits.
+type Unclipped = Int where 0 <= it <= 100
+
+test "a hit is heard soon after any change of gain" (from: Unclipped, to: Unclipped) {
+  var changed = Show.new(1, from, quick_power), unchanged = Show.new(1, from, quick_power)
+  _ = changed.beat(80, 1220 - changed.rack.now.ms())
+  _ = unchanged.beat(80, 1220 - unchanged.rack.now.ms())
+  changed.set_gain(0, to)
+  expect changed.beat(80, 70) == 0 and unchanged.beat(80, 70) == 0
+  expect changed.gaps() == unchanged.gaps()
+}
+
+test "no change is taken for a hit, even of a clipped sound" (from: HalfDb, to: HalfDb, ms: u8) {
+  var show = Show.new(1, from, each(quick_power, slow_hardware[0]))
+  level: F32 = each(0.0001, 0.01, 0.5)
+  var howl: Block = [level; 48]
+  for at in 24..48 { howl[at] = -level }
+  for _ in 0..1100 { show.play([howl]) }
+  for at in 0..600 {
+    show.set_gain(0, from + (to - from) * min(at, Int(ms)) / max(Int(ms), 1))
+    show.play([howl])
+  }
+
+  expect show.is_settled() and show.gaps().all(is_gap => is_gap)
+}
+
 test "a steady sound that's turned down and up again is still changed at once" {
   var show = Show.new(1, 79, quick_power)
   show.wait(1100)
