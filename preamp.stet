@@ -53,8 +53,8 @@ internal type Strip {
   heard_gain: gain.Total = 0,
   // When it began to need a mute.
   waiting_since: Duration? = none,
-  // When it will have been heard for long enough since its last mute.
-  rested_at: Duration = long_ago,
+  // When the sound will have faded back in from its last mute.
+  faded_in_at: Duration = long_ago,
   internal readonly priority_left: Priority = 0,
   // Whether the mute that it's in has switched the power, and so is a long one anyway.
   is_in_power_mute: Bool = false,
@@ -113,11 +113,13 @@ pub fn Driver.listen(edit self, channel: Size, samples: [F32], now: Duration) {
   edit strip = @strips[channel]
   length = max(now - replace(edit strip.heard_at, now), 0s)
 
-  // The driver's own mutes and rises in gain mustn't be taken for hits.
+  // The driver's own mutes and rises in gain mustn't be taken for hits, nor its cuts hide them.
   if strip.channel.is_muted != false { return }
   rise = strip.channel.old_gain - strip.heard_gain
+  has_fallen = rise < 0 and now >= max(strip.channel.calm_at, strip.faded_in_at)
   if rise > 0 { strip.rhythm.expect_louder(rise) }
-  if rise > 0 or now >= strip.channel.calm_at { strip.heard_gain = strip.channel.old_gain }
+  if has_fallen { strip.rhythm.expect_quieter(now) }
+  if rise > 0 or has_fallen { strip.heard_gain = strip.channel.old_gain }
   strip.rhythm.listen(samples, length, now)
 }
 
@@ -163,7 +165,7 @@ pub fn Driver.frame_done(edit self, now: Duration, is_acknowledged: Bool) {
     if frame.command is :power(_) { strip.is_in_power_mute = true }
     if frame.command is :unmute {
       strip.is_in_power_mute = false
-      strip.rested_at = now + @timing.fade + min_audible
+      strip.faded_in_at = now + @timing.fade
     }
   } else if not strip.is_dead() {
     strip.misses += 1
@@ -308,5 +310,5 @@ fn Strip.wait_for_gap(edit self, now: Duration, gap: Duration, patience: Delay) 
 
   since = @waiting_since else now
   @waiting_since = since
-  now >= @rested_at and (now - since >= patience or @rhythm.is_gap(now, gap))
+  now >= @faded_in_at + min_audible and (now - since >= patience or @rhythm.is_gap(now, gap))
 }

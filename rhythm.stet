@@ -15,6 +15,9 @@ const hit_ratio: F32 = 1.6
 // Anything below -60 dB of full scale is silence.
 const noise_floor: F32 = 0.001
 
+// It takes this long to measure a level afresh, which is a half-cycle of the lowest surdo.
+const measuring_time = 10ms
+
 // The start of a hit, which is never to be muted. A flam within it counts as the same hit.
 const attack = 25ms
 
@@ -34,9 +37,13 @@ const roll_end = 200ms
 // The time between two hits is remembered for at least this long, which is two bars of samba.
 const phrase = 4s
 
+// The highest peak since a cut in gain.
+type Measurement { ends_at: Duration, highest: F32 = noise_floor }
+
 pub type Rhythm {
   level: F32 = noise_floor,
   background: F32 = noise_floor,
+  measurement: Measurement? = none,
   last_hit: Duration? = none,
   last_roll: Duration? = none,
   // The shortest times between hits in this phrase and in the one before.
@@ -51,7 +58,8 @@ pub fn Rhythm.new() -> Rhythm { Rhythm {} }
 
 // Takes in a block of sound that lasted for `length` and ended at `now`.
 pub fn Rhythm.listen(edit self, samples: [F32], length: Duration, now: Duration) {
-  @level = max(max(peak(samples), noise_floor), @level * decay(level_release, length))
+  highest = max(peak(samples), noise_floor)
+  @level = max(highest, @level * decay(level_release, length))
   if @last_hit is some(hit) and now - hit < attack {
     @background = @level
   } else if @level > hit_ratio * @background {
@@ -60,6 +68,8 @@ pub fn Rhythm.listen(edit self, samples: [F32], length: Duration, now: Duration)
   } else {
     @background = @level + (@background - @level) * decay(background_lag, length)
   }
+
+  @measure(highest, now)
 }
 
 // Expects the sound to be louder from now on, so that a rise in gain isn't taken for a hit.
@@ -67,6 +77,21 @@ pub fn Rhythm.expect_louder(edit self, half_db: Int) {
   factor = F32(10).pow(F32(half_db) / 40.0)
   @level = min(@level * factor, 1.0)
   @background = min(@background * factor, 1.0)
+}
+
+// Measures the level afresh, so that the sound from before a cut in gain doesn't hide the next hit.
+// It can't be worked out from the size of the cut, since the sound may have been clipping.
+pub fn Rhythm.expect_quieter(edit self, now: Duration) {
+  @measurement = Measurement { ends_at: now + measuring_time }
+}
+
+fn Rhythm.measure(edit self, highest: F32, now: Duration) {
+  edit measurement = @measurement else return
+  measurement.highest = max(measurement.highest, highest)
+  if now < measurement.ends_at { return }
+  @level = min(@level, measurement.highest)
+  @background = min(@background, measurement.highest)
+  @measurement = none
 }
 
 fn Rhythm.add_hit(edit self, now: Duration) {
