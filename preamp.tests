@@ -538,6 +538,19 @@ test "48 channels change at once while the band plays, and no hit is cut" {
   expect show.watches.all(watch => watch.longest_mute <= 26)
 }
 
+test "48 channels fade together while the band plays, and no hit is cut" {
+  (from, to) = each((30, 100), (100, 30))
+  var show = Show.new(48, from, quick_power)
+  var drummers = List.filled_by(48, index => Drummer.new(Instrument.all[index % 4], 156, index))
+  _ = show.drum(edit drummers, 2000)
+  for ms in 1..=2000 {
+    for index in 0..48 { show.set_gain(index, from + (to - from) * ms / 2000) }
+    expect show.drum(edit drummers, 1) == 0
+  }
+
+  expect show.drum(edit drummers, 1000) == 0 and show.is_settled()
+}
+
 test "dead boards don't lengthen the others' mutes, or make them miss their gaps" {
   (dead, tempo) = each((1, 145), (16, 145), (40, 160))
   var show = Show.new(48, 56, quick_power)
