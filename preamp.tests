@@ -645,6 +645,31 @@ test "no hit of any steady phrase is cut, even by a request that comes just befo
   }
 }
 
+type Crowd = Int where 0 <= it < 64
+type Period = Int where 65 <= it <= 500
+
+test "a crowded bus doesn't make a mute miss its gap" (others: Crowd, period: Period, delay: u8) {
+  var driver = Driver.new(others + 1), muted_at: Int? = none, fine = 0
+  asked_at = 2000 + Int(delay)
+  for ms in 0..asked_at + 1100 {
+    now = ms * 1ms
+    if driver.is_bus_busy() { driver.frame_done(now, true) }
+    hit = F32(10).pow(F32(fine) / 40.0) / 10.0
+    driver.listen(others, [if ms % period < 2 { hit } else { 0.0 }], now)
+    for index in 0..others { driver.set_gain(index, Gain { half_db: ms % 13 }) }
+    if ms == asked_at { driver.set_gain(others, Gain { half_db: 64 }) }
+    frame = driver.next_frame(now) else continue
+    if frame.channel != others { continue }
+    if frame.command is :mute { muted_at = ms }
+    if frame.command is :fine(setting) { fine = setting }
+  }
+
+  // It takes one turn to move its fine stage and one to ask for a mute, and then the next gap.
+  start = muted_at else panic("the channel is muted as it's set up")
+  expect asked_at <= start <= asked_at + 2 * (others + 1) + period
+  expect 25 <= start % period <= period - 40
+}
+
 test "a power switch starts in a gap" {
   var show = Show.new(1, 47, quick_power)
   _ = show.beat(200, 1200 + each(0..10) * 20)
