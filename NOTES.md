@@ -18,6 +18,7 @@
 
 ## Other rules
 - While a relay change waits for its gap, the fine stage goes as far toward the new gain as it can, at once.
+- A mute whose gap has come goes ahead of other channels' small changes, and the channel that has waited longest goes first. The steps of a gain mute go ahead of those of a power switch.
 - A channel may come out of its mute at a gain between the old and the new, and the fine stage then finishes the change.
 - Once the relays have moved, a mute doesn't follow the knob any further, and the rest of a sweep waits for another mute. If a rise is taken back meanwhile, the channel goes back toward its old gain, and may come out up to about 10 dB below both until its next step. A power switch's mute follows the knob until its last 24 ms.
 - A channel is heard for at least 50 ms between two mutes, however little patience the driver has, unless the answer to its unmute is lost.

@@ -58,7 +58,7 @@ Whichever frames and answers are lost:
 - A channel that's said to be settled is unmuted, at exactly the gain and power last asked for.
 - Once a channel is audible, requests that stay within 3 dB of each other move its relays once at most.
 - A request that's replaced before the next frame leaves has no effect at all.
-- A channel with a step ready to send gets the bus before the others have had 13 frames for each channel in the driver, however busy or dead they are. This leaves out a mute that has yet to start, and a channel whose own board is dead.
+- A channel with a step ready to send gets the bus before the others have had 14 frames for each channel in the driver, however busy or dead they are. This leaves out a mute that has yet to start, and a channel whose own board is dead.
 - A board that answered its last frame takes the first steps of its mute ahead of any new mute, retry or audible change.
 
 For a board that answers every frame, beside any number that answer none:

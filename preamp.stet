@@ -31,7 +31,11 @@ pub data Frame { channel: Size, command: Command }
 // that was being flicked would take the whole bus.
 const priority_frames = 6
 
-internal type Priority = Int where 0 <= it <= priority_frames
+// A channel that's waiting for a gap keeps its turn, which is worth the mute and those frames. On a
+// busy bus, its next turn would seldom fall in a gap.
+const kept_turn = 1 + priority_frames
+
+internal type Priority = Int where 0 <= it <= kept_turn
 
 // A board that misses a frame and then this many retries is taken to be dead. Until it answers
 // again it has no priority, and no turn of its own.
@@ -172,7 +176,8 @@ pub fn Driver.frame_done(edit self, now: Duration, is_acknowledged: Bool) {
   }
 }
 
-// Finishing a mute comes before anything else, so a crowded bus hardly lengthens it.
+// Finishing a mute comes before anything else, and then starting one whose gap has come. So a
+// crowded bus hardly lengthens a mute, or moves it.
 fn Driver.start_with_priority(edit self, now: Duration) -> Frame? {
   claim @has_started(old self, result, now) and (old self).puts_mutes_first(result, now)
   claim @next_turn == old @next_turn
@@ -181,16 +186,19 @@ fn Driver.start_with_priority(edit self, now: Duration) -> Frame? {
   var first: Size? = none
   for index, strip in @strips {
     invariant if first is some(best) {
-      best < index and @strips[best].has_urgent_step(now, @timing)
+      best < index and @strips[best].has_urgent_step(now, @timing, @patience)
     }
 
     invariant every earlier in 0..index {
-      if @strips[earlier].has_urgent_step(now, @timing) {
-        first is some(best) and @strips[best].misses <= @strips[earlier].misses
+      if @strips[earlier].has_urgent_step(now, @timing, @patience)
+          and not @strips[earlier].is_audible() {
+        first is some(best)
+          and not @strips[best].is_audible()
+          and @strips[best].misses <= @strips[earlier].misses
       }
     }
 
-    if not strip.has_urgent_step(now, @timing) { continue }
+    if not strip.has_urgent_step(now, @timing, @patience) { continue }
     if first is some(other) and not strip.goes_before(@strips[other]) { continue }
     first = index
   }
@@ -198,23 +206,31 @@ fn Driver.start_with_priority(edit self, now: Duration) -> Frame? {
   index = try first
   edit strip = @strips[index]
   strip.priority_left -= 1
-  Frame { channel: index, command: try strip.channel.start(now, false, @timing) }
+  strip.waiting_since = none
+  Frame { channel: index, command: try strip.channel.start(now, true, @timing) }
 }
 
 internal fn Strip.is_dead(self) -> Bool { @misses > max_retries }
 
-fn Strip.has_urgent_step(self, now: Duration, timing: Timing) -> Bool {
-  @priority_left > 0
-    and not @is_dead()
-    and @channel.is_muted != false
-    and @channel.next_command(now, false, timing) is not none
+fn Strip.is_audible(self) -> Bool { @channel.is_muted == false }
+
+fn Strip.has_urgent_step(self, now: Duration, timing: Timing, patience: Delay) -> Bool {
+  if @priority_left == 0 or @is_dead() { return false }
+  if @is_audible() {
+    return @priority_left == kept_turn and @may_mute(now, timing, patience)
+  }
+
+  @channel.next_command(now, false, timing) is not none
 }
 
 // The oldest mute goes first, but a retry goes after every board that's answering. Otherwise a
 // stage box that had just been unplugged would hold up the mutes of all the others. And a power
-// switch goes after the gain changes, which have to fit in their gaps.
+// switch goes after the gain changes, which have to fit in their gaps. New mutes go last, starting
+// with the one that has waited longest.
 fn Strip.goes_before(self, other: Strip) -> Bool {
+  if @is_audible() != other.is_audible() { return other.is_audible() }
   if @misses != other.misses { return @misses < other.misses }
+  if @waiting_since is some(since) and other.waiting_since is some(rival) { return since < rival }
   if @is_in_power_mute != other.is_in_power_mute { return other.is_in_power_mute }
   @channel.silent_at < other.channel.silent_at
 }
@@ -222,10 +238,10 @@ fn Strip.goes_before(self, other: Strip) -> Bool {
 fn Driver.start_in_turn(edit self, now: Duration) -> Frame? {
   claim @has_started(old self, result, now) and @is_fair(old self, result, now)
 
-  gap = @timing.relay_mute() + gap_margin
   var index = @next_turn
   for turn in 0..@strips.size + 1 {
     invariant @has_started(old self, none, now) and @next_turn == old @next_turn
+    invariant @total_priority() <= (old self).total_priority() + kept_turn * turn
     invariant 0 <= index <= @strips.size + 1
     invariant index == @next_turn + turn or index == @next_turn + turn - (@strips.size + 1)
     invariant every passed in 0..@strips.size {
@@ -236,11 +252,11 @@ fn Driver.start_in_turn(edit self, now: Duration) -> Frame? {
 
     if index > @strips.size { index = 0 }
     frame = if index == @strips.size {
-      @start_dead_board(now, gap)
+      @start_dead_board(now)
     } else if @strips[index].is_dead() {
       none
     } else {
-      @start_channel(index, now, gap)
+      @start_channel(index, now)
     }
 
     index += 1
@@ -253,7 +269,7 @@ fn Driver.start_in_turn(edit self, now: Duration) -> Frame? {
   none
 }
 
-fn Driver.start_dead_board(edit self, now: Duration, gap: Duration) -> Frame? {
+fn Driver.start_dead_board(edit self, now: Duration) -> Frame? {
   claim @has_started(old self, result, now)
   claim @next_turn == old @next_turn
   claim @total_priority()
@@ -262,9 +278,10 @@ fn Driver.start_dead_board(edit self, now: Duration, gap: Duration) -> Frame? {
   var index = @next_dead_turn
   for _ in 0..@strips.size {
     invariant @has_started(old self, none, now) and @next_turn == old @next_turn
+    invariant @total_priority() <= (old self).total_priority()
 
     if index >= @strips.size { index = 0 }
-    if @strips[index].is_dead() and @start_channel(index, now, gap) is some(frame) {
+    if @strips[index].is_dead() and @start_channel(index, now) is some(frame) {
       @next_dead_turn = index + 1
       return frame
     }
@@ -275,7 +292,7 @@ fn Driver.start_dead_board(edit self, now: Duration, gap: Duration) -> Frame? {
   none
 }
 
-fn Driver.start_channel(edit self, index: Size, now: Duration, gap: Duration) -> Frame? {
+fn Driver.start_channel(edit self, index: Size, now: Duration) -> Frame? {
   require index < @strips.size
   claim @has_started(old self, result, now)
   claim if result is some(frame) {
@@ -285,13 +302,24 @@ fn Driver.start_channel(edit self, index: Size, now: Duration, gap: Duration) ->
   }
 
   claim @next_turn == old @next_turn
-  claim @total_priority()
-    <= (old self).total_priority() + if result is none { 0 } else { priority_frames }
+  claim @total_priority() - (old self).total_priority()
+    <= if result is not none {
+      priority_frames
+    } else if @strips[index].is_dead() {
+      0
+    } else {
+      kept_turn
+    }
 
   edit strip = @strips[index]
   if strip.waiting_since is none and strip.channel.is_idle() { return none }
-  may_mute = strip.wait_for_gap(now, gap, @patience)
-  command = try strip.channel.start(now, may_mute, @timing)
+  is_waiting = strip.is_audible() and strip.channel.needs_mute()
+  strip.waiting_since = if is_waiting { strip.waiting_since else now } else { none }
+  command = strip.channel.start(now, strip.may_mute(now, @timing, @patience), @timing) else {
+    if is_waiting and not strip.is_dead() { strip.priority_left = kept_turn }
+    return none
+  }
+
   if command is :mute {
     strip.priority_left = priority_frames
     strip.waiting_since = none
@@ -300,15 +328,11 @@ fn Driver.start_channel(edit self, index: Size, now: Duration, gap: Duration) ->
   Frame { channel: index, command }
 }
 
-// Returns true once an audible channel that needs a mute has rested from its last one, and has come
-// to a gap or waited long enough.
-fn Strip.wait_for_gap(edit self, now: Duration, gap: Duration, patience: Delay) -> Bool {
-  if @channel.is_muted != false or not @channel.needs_mute() {
-    @waiting_since = none
-    return false
-  }
-
-  since = @waiting_since else now
-  @waiting_since = since
-  now >= @faded_in_at + min_audible and (now - since >= patience or @rhythm.is_gap(now, gap))
+// Whether a channel that's waiting for a mute has rested from its last one, and has come to a gap
+// or waited long enough.
+fn Strip.may_mute(self, now: Duration, timing: Timing, patience: Delay) -> Bool {
+  since = @waiting_since else return false
+  @channel.needs_mute()
+    and now >= @faded_in_at + min_audible
+    and (now - since >= patience or @rhythm.is_gap(now, timing.relay_mute() + gap_margin))
 }

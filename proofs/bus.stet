@@ -25,7 +25,7 @@ fn ask(edit driver: Driver, channel: Size, request: Request) {
 }
 
 // While a channel has a step that's ready to go, the bus is never idle, and it gets a frame before
-// the others have had 13 for each channel. That's from any state, whatever the others ask for and
+// the others have had 14 for each channel. That's from any state, whatever the others ask for and
 // whether or not they answer. Its own board mustn't be dead, and a mute's wait for a gap is left
 // out.
 pub fn never_starves(edit driver: Driver, watched: Size, start: Duration, turns: [Turn]) -> Bool {
@@ -37,7 +37,7 @@ pub fn never_starves(edit driver: Driver, watched: Size, start: Duration, turns:
   var now = start
   for frames, turn in turns {
     invariant watched < driver.channels() == (old driver).channels() and not driver.is_bus_busy()
-    invariant frames + driver.frames_ahead_of(watched) <= 13 * driver.channels()
+    invariant frames + driver.frames_ahead_of(watched) <= 14 * driver.channels()
 
     now += turn.wait
     make_calls(edit driver, watched, edit request, turn.calls)
@@ -48,7 +48,7 @@ pub fn never_starves(edit driver: Driver, watched: Size, start: Duration, turns:
 
     frame = driver.next_frame(now) else return false
     if frame.channel == watched { return true }
-    if frames >= 13 * driver.channels() { return false }
+    if frames >= 14 * driver.channels() { return false }
 
     make_calls(edit driver, watched, edit request, turn.later_calls)
     now += turn.answer else 0s

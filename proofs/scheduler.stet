@@ -1,7 +1,8 @@
 // The terms that the scheduler's claims use. The laws in proved.stet follow from those claims.
 part of preamp
 
-// The frame is its own channel's next step, and no other channel has changed.
+// The frame is its own channel's next step, and no other channel has changed, except that an
+// audible one may have kept its turn.
 internal spec fn Driver.has_started(self, before: Driver, frame: Frame?, now: Duration) -> Bool {
   @timing == before.timing
     and @strips.size == before.strips.size
@@ -12,7 +13,8 @@ internal spec fn Driver.has_started(self, before: Driver, frame: Frame?, now: Du
       } else {
         @strips[index].channel == before.strips[index].channel
           and @strips[index].misses == before.strips[index].misses
-          and @strips[index].priority_left == before.strips[index].priority_left
+          and (@strips[index].priority_left == before.strips[index].priority_left
+            or (@strips[index].is_audible() and @strips[index].priority_left == kept_turn))
       }
     }
 }
@@ -65,7 +67,7 @@ internal spec fn Strip.is_ready(self, now: Duration, timing: Timing) -> Bool {
 
 // The most that can go before a channel's turn, if each turn before it starts a mute.
 internal spec fn Driver.frames_ahead_of(self, index: Int) -> Int {
-  (1 + priority_frames) * turns_between(@next_turn, index, @strips.size) + @total_priority()
+  kept_turn * turns_between(@next_turn, index, @strips.size) + @total_priority()
 }
 
 internal spec fn Driver.total_priority(self) -> Int { @strips.sum(strip => strip.priority_left) }
