@@ -55,6 +55,8 @@ internal type Strip {
   // When the latest block of sound ended, and the highest gain that it may have had.
   heard_at: Duration = long_ago,
   heard_gain: gain.Total = 0,
+  // Whether the rhythm's level is still the one from before a cut in gain.
+  has_unmeasured_cut: Bool = false,
   // When it began to need a mute.
   waiting_since: Duration? = none,
   // When the sound will have faded back in from its last mute.
@@ -118,13 +120,26 @@ pub fn Driver.listen(edit self, channel: Size, samples: [F32], now: Duration) {
   length = max(now - replace(edit strip.heard_at, now), 0s)
 
   // The driver's own mutes and rises in gain mustn't be taken for hits, nor its cuts hide them.
-  if strip.channel.is_muted != false { return }
+  is_steady = strip.has_steady_gain(now)
+  if not is_steady { strip.rhythm.stop_measuring() }
+  if not strip.is_audible() { return }
+
   rise = strip.channel.old_gain - strip.heard_gain
-  has_fallen = rise < 0 and now >= max(strip.channel.calm_at, strip.faded_in_at)
   if rise > 0 { strip.rhythm.expect_louder(rise) }
-  if has_fallen { strip.rhythm.expect_quieter(now) }
-  if rise > 0 or has_fallen { strip.heard_gain = strip.channel.old_gain }
+  if rise < 0 { strip.has_unmeasured_cut = true }
+  if rise > 0 or now >= strip.channel.calm_at { strip.heard_gain = strip.channel.old_gain }
   strip.rhythm.listen(samples, length, now)
+
+  // This block may have begun before the cut took effect, so only the next is sure to be quieter.
+  if strip.has_unmeasured_cut and is_steady {
+    strip.has_unmeasured_cut = false
+    strip.rhythm.start_measuring(now)
+  }
+}
+
+// Whether the fine stage has surely switched, and the sound has faded in.
+fn Strip.has_steady_gain(self, now: Duration) -> Bool {
+  @is_audible() and @channel.fine is not none and now >= max(@channel.calm_at, @faded_in_at)
 }
 
 // Whether a channel is unmuted, at the gain and the power that were last asked for.

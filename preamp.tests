@@ -717,6 +717,44 @@ test "no change is taken for a hit, even of a clipped sound" (from: HalfDb, to: 
   expect show.is_settled() and show.gaps().all(is_gap => is_gap)
 }
 
+test "a soft hit is heard 30 ms after a cut, even if the fine stage switched late" {
+  var show = Show.new(1, 79, quick_power)
+  show.wait(1100)
+  show.set_gain(0, 58)
+  show.wait(30)
+  show.play([[0.0002; 48]])
+  expect not show.gaps()[0]
+}
+
+test "a change isn't taken for a hit, however soon it follows a cut" {
+  var show = Show.new(1, 111, Timing { ..quick_power, fade: each(2ms, 20ms, 100ms) })
+  show.wait(1100)
+  show.set_gain(0, 90)
+  show.wait(each(1..50))
+  show.set_gain(0, each(117, 89, 127))
+  show.wait(400)
+  expect show.gaps().all(is_gap => is_gap)
+}
+
+test "a rise isn't taken for a hit, even if the knob has wiggled ever since a cut" {
+  var show = Show.new(1, 96, quick_power)
+  var tone: Block = [0.001; 48]
+  for at in 24..48 { tone[at] = -0.001 }
+  for ms in 0..1700 {
+    show.set_gain(
+      0,
+      if ms < 1100 {
+        96
+      } else {
+        ms % 3 + if ms < 1500 { 48 } else { 66 }
+      },
+    )
+    show.play([tone])
+  }
+
+  expect show.gaps().all(is_gap => is_gap)
+}
+
 test "a steady sound that's turned down and up again is still changed at once" {
   var show = Show.new(1, 79, quick_power)
   show.wait(1100)

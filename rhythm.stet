@@ -81,9 +81,12 @@ pub fn Rhythm.expect_louder(edit self, half_db: Int) {
 
 // Measures the level afresh, so that the sound from before a cut in gain doesn't hide the next hit.
 // It can't be worked out from the size of the cut, since the sound may have been clipping.
-pub fn Rhythm.expect_quieter(edit self, now: Duration) {
+pub fn Rhythm.start_measuring(edit self, now: Duration) {
   @measurement = Measurement { ends_at: now + measuring_time }
 }
+
+// Gives up a measurement that a mute or a change of gain has spoiled. It may be too low.
+pub fn Rhythm.stop_measuring(edit self) { @measurement = none }
 
 fn Rhythm.measure(edit self, highest: F32, now: Duration) {
   edit measurement = @measurement else return
