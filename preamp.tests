@@ -351,7 +351,7 @@ fn move_a_group(edit driver: Driver, limit: Size, edit rng: random.Rng) {
   }
 }
 
-test "a gain mute is brief, whatever is done to the other 47 channels" (seed: u16) {
+test "a gain mute fits its gap, whatever is done to the other 47 channels" (seed: u16) {
   var driver = Driver.new(48), rng = random.new(seed), muted_at = 0s, mutes = 0
   for ms in 0..5000 {
     now = ms * 1ms
@@ -362,8 +362,9 @@ test "a gain mute is brief, whatever is done to the other 47 channels" (seed: u1
     if frame.channel != 47 { continue }
     if frame.command is :mute { (muted_at, mutes) = (now, mutes + 1) }
 
-    // The first mute sets the channel up, and so switches its power.
-    if frame.command is :unmute and mutes > 1 { expect now - muted_at <= 34ms }
+    // The first mute sets the channel up, and so switches its power. Each later one has a gap of
+    // 40 ms, in which its last frame has to arrive and the sound has to fade back in.
+    if frame.command is :unmute and mutes > 1 { expect now + 1ms + 2ms - muted_at <= 40ms }
   }
 
   expect mutes > 10
