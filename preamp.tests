@@ -671,6 +671,19 @@ test "a crowded bus doesn't make a mute miss its gap" (others: Crowd, period: Pe
   expect 25 <= start % period <= period - 40
 }
 
+test "of two channels that come to a gap together, the one that has waited longer goes first" {
+  (first, second) = each((0, 1), (1, 0))
+  var show = Show.new(2, 47, quick_power)
+  while show.rack.now < 1s or not show.rack.preamps.any(preamp => preamp.is_muted) {
+    ms = show.rack.now.ms()
+    if ms == 1000 { show.set_gain(first, 64) }
+    if ms == 1010 { show.set_gain(second, 64) }
+    show.play(List.filled(2, if ms % 200 < 2 { [0.003; 48] } else { offset }))
+  }
+
+  expect show.rack.preamps[first].is_muted and not show.rack.preamps[second].is_muted
+}
+
 test "a power switch starts in a gap" {
   var show = Show.new(1, 47, quick_power)
   _ = show.beat(200, 1200 + each(0..10) * 20)
