@@ -1,12 +1,14 @@
 # Notes
 
 ## Open questions about the spec
+- **Can a board restart, as when a stage box loses its mains?** We assume not. Its answers don't say so, and the driver goes on calling it settled, at whatever gain and power it came back with. Today the caller has to make a new driver, which mutes every channel for 300 ms. The alternative is a call that sets one channel up again, or doing that to any board that was dead, at the cost of a 300 ms mute after each loose cable.
+- **Is a drag part of a steady pattern?** We say no, so two strokes less than 65 ms apart don't narrow the gaps. If the drum also plays sixteenths, a mute can then fall on the second stroke: it did for a third of all request times, with one drag in each bar. Counting drags would leave such a drum no gap at all.
 - **What are "old" and "new" when requests overlap?** A frame that's on the bus can't be called back. We take "old" as the gain that the channel was set to when it was last audible, and "new" as the latest request when a frame leaves. So a request that's corrected while its channel is muted is never heard, and a channel doesn't come out of its mute louder than both.
-- **Which comes first, the limit on gain or a brief mute?** The limit. If a rise is taken back while its channel is muted, undoing it can stretch the mute to about 50 ms, which is longer than the gap that was found for it, so it may cut a hit. It could be held to about 35 ms if every rise came out of its mute up to 10 dB short, and took one more frame.
+- **Which comes first, the limit on gain or a brief mute?** The limit. If a rise is taken back while its channel is muted, undoing it can stretch the mute to about 50 ms, which is longer than the gap that was found for it, so it may cut a hit. A knob that jitters by half a decibel is enough, and with 48 of those, up to 2 mutes in 1,600 cut a hit. It could be held to about 35 ms if every rise came out of its mute up to 10 dB short, and took one more frame.
 - **Does "in whole half-decibels" round a request?** We round to the nearest half-decibel, and a tie goes down.
 - **How small is a small wiggle?** We say 3 dB from end to end.
 - **What's the hardware?** The spec names none, so we chose relays of 8, 16 and 32 dB, a fine stage from -3 to +10.5 dB, and requests from 0 to 63.5 dB.
-- **What if the drums never leave a gap?** A change waits for one second at most, and then goes ahead, even if it cuts a hit. Otherwise nobody could turn down a howl.
+- **What if no gap comes in time?** A change waits for about one second at most, and then goes ahead, even if it cuts a hit. Otherwise nobody could turn down a howl. A steady pattern can run into this too: if it has a rest of just over a second, or if the bus is too slow, as when 48 channels change at once and a frame takes 3 ms. More `patience` gives those time to find a gap.
 
 ## Rules that must always hold
 1. While I can hear a channel, it's never louder than the larger of its old and new settings.
@@ -26,5 +28,6 @@
 - A power switch starts in a gap, but its mute is longer than most gaps, so it does cut hits.
 - A new driver mutes every channel at once, for as long as a power switch takes, since it doesn't know their state.
 - The next hit is taken to come no sooner than the shortest interval of the last 4 to 8 s. Strokes less than 65 ms apart are a roll, and there's no gap until 200 ms after it.
-- A channel with no hit in the last second, such as a voice or a howl, is changed without waiting, unless its mute would come within 50 ms of where one of its last four such silences ended. So a slow beat isn't cut either. Sound below -60 dB of full scale counts as silence.
+- A channel with no hit in the last second, such as a held note or a howl, is changed without waiting, unless its mute would come within 50 ms of where one of its last four such silences ended. So a slow beat isn't cut either. Sound below -60 dB of full scale counts as silence.
+- A hit may go unheard if the sound is clipping, or if it comes within about 30 ms of a cut in gain.
 - A board that misses three frames in a row is taken to be dead. It's tried again for ever, and its channel isn't settled until it answers. All the dead boards share one turn on the bus, and one that comes back may be muted without waiting for a gap.

@@ -35,7 +35,7 @@ fn main() {
 }
 ```
 
-The driver does no input or output, and never waits. To put it on a bus of your own, make the last three calls below, as `Rack.run` in simulator.stet does. `now` is a Duration since any fixed moment.
+The driver does no input or output, and never waits. To put it on a bus of your own, make the last three calls below, as `Rack.run` in simulator.stet does. `now` is a Duration since any fixed moment, and may be negative.
 
 | Call | What it does |
 |-|-|
@@ -50,7 +50,7 @@ The driver does no input or output, and never waits. To put it on a bus of your 
 Naming a channel that doesn't exist, or calling `frame_done` with no frame on the bus, panics.
 
 ## What's proved
-These are proved of `Driver`, through the calls that you make, for any number of channels and any requests, sound and `Timing`. The laws are in proved.stet and proofs/. They take it that the hardware keeps to its `Timing`, and never acts on a frame after `frame_done`.
+These are proved of `Driver`, through the calls that you make, for any number of channels and any requests, sound and `Timing`. The laws are in proved.stet and proofs/. They take it that the hardware keeps to its `Timing`, never acts on a frame after `frame_done`, and never forgets its settings. The driver can't tell when a board has restarted, so make a new driver if one does.
 
 Whichever frames and answers are lost:
 - No frame takes an audible channel above the larger of its old setting and the latest request when that frame left. NOTES.md says what "old" means when requests overlap.
@@ -65,20 +65,24 @@ For a board that answers every frame, beside any number that answer none:
 - A mute for a gain change lasts 26 ms at most, however the knob is turned, or 56 ms if a rise is taken back during it. That's with the default `Timing`, from the mute's frame to the end of the fade back in, and proofs/mutes.stet has the sum for any other. It takes it that a frame takes no longer than `Timing` says, and that `next_frame` is called that often, and right after `frame_done`.
 
 Of one channel's sequencing, without the bus or the wait for a gap:
-- Once the requests stop, five acknowledged frames settle it, after up to three to end a mute that was under way.
+- Once the requests stop, five acknowledged frames settle it, after up to three to end a mute that was under way. How long it waits between them is only tested.
 
-It's also proved that the relays for a request are at most one step below the highest that can make its gain, and that the driver's calls in the table, after `new`, never allocate.
+Of the choice of relays, apart from the driver that sends it:
+- They stay where they are if the fine stage can reach the request. Otherwise they go to the highest step that leaves 3 dB to wiggle in, either way.
+
+It's also proved that the driver's calls in the table, after `new`, never allocate.
 
 ## What's only tested
-- That mutes are brief when several boards are answering: 26 ms at most when 48 channels change at once, with up to 40 of them dead, 27 ms when 8 are swept together, and 49 ms when 11 are thrown about at random. Those figures leave out the fade back in.
-- That a mute starts: in a gap that's long enough for the hardware, or when its patience runs out, and 50 ms after the last at the soonest. So it's only tested that the whole driver reaches every request in the end.
-- Finding hits and gaps, on synthetic drums only. It's a guess from the last few bars, so a hit that breaks the pattern, or that it failed to hear in those bars, can be cut. So can one that follows a rise that was taken back.
+- That mutes are brief when several boards are answering: 26 ms at most when 48 channels change at once, with up to 40 of them dead, 27 ms when 8 are swept together, and 49 ms when 11 are thrown about at random. Those figures leave out the fade back in. With it, a mute fits its 40 ms gap while 47 other channels' gains and power are changed in groups. Lost frames make it longer.
+- That a mute starts: in a gap that's long enough for the hardware, even on a crowded bus, or when its patience runs out, and 50 ms after the last at the soonest. So it's only tested that the whole driver reaches every request in the end.
+- Finding hits and gaps, on synthetic drums only. It's a guess from the last few bars, so a hit that breaks the pattern, or that it failed to hear in those bars, can be cut. So can the second stroke of a drag, and a hit that follows a rise that was taken back.
 - That dead boards share one turn, and that one catches up when it's plugged back in.
-- Rounding to half-decibels, and that gain from the relays has less noise in the simulator.
+- That it makes no difference where the clock started.
+- Rounding to half-decibels, that the driver sends the relays that were chosen, and that gain from the relays has less noise in the simulator.
 
 The rules on loudness, clicks, the final gain and chatter are also tested on simulated audio, and the first three on hardware of other speeds.
 
 ## What's checked at run time
 That a channel exists, and that `frame_done` has a frame to report.
 
-bench/main.stet runs an hour of 64 channels through the driver, which takes about 4 s and 3 MB.
+bench/main.stet runs an hour of 64 channels through the driver, which takes about 5 s and 3 MB.
