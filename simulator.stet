@@ -46,6 +46,13 @@ pub fn Rack.set_plugged_in(edit self, channel: Size, is_plugged_in: Bool) {
   if is_plugged_in { _ = @unplugged.swap_remove(channel) } else { _ = @unplugged.add(channel) }
 }
 
+// Restarts a preamplifier, as when its stage box loses the mains. The driver isn't told.
+pub fn Rack.restart(edit self, channel: Size) {
+  require channel < @preamps.size
+
+  @preamps[channel].restart()
+}
+
 // Runs the driver and the rack for a millisecond, and replaces each microphone's block with its
 // channel's output. `fate` applies to a frame that arrives at the end of that time.
 pub fn Rack.run(edit self, edit driver: Driver, edit blocks: [Block], fate: Fate = :acknowledged) {
@@ -103,6 +110,11 @@ pub type Preamp {
 
 pub fn Preamp.new(timing: Timing = Timing {}, seed: Int = 0) -> Preamp {
   Preamp { timing, fade_length: max(samples_in(timing.fade), 1), rng: random.new(seed) }
+}
+
+// Comes back at once as it started, and forgets all that it was told. Only its counts go on.
+pub fn Preamp.restart(edit self) {
+  self = Preamp { ..Preamp.new(@timing), clicks: @clicks, relay_moves: @relay_moves, rng: @rng }
 }
 
 // The gain in half-decibels, once the relays have stopped bouncing.

@@ -64,3 +64,21 @@ test "the same gain has less noise when it comes from the relays" {
   noisy = by_fine.hold(0.0, 50ms).sum(sample => sample * sample)
   expect noisy > 4.0 * quiet
 }
+
+test "a board that restarts comes back muted, at 0 dB, with the power off" {
+  var preamp = open_preamp(5, 3)
+  preamp.receive(:power(true))
+  preamp.receive(:fine(9))
+  _ = preamp.hold(0.001, 1ms)
+  preamp.restart()
+  expect preamp.hold(0.001, 20ms).all(sample => sample == 0.0)
+  expect preamp.is_muted and preamp.half_db() == 0 and not preamp.is_powered
+  expect preamp.clicks == 48 and preamp.relay_moves == 1
+}
+
+test "a rack restarts just the board that's named" {
+  var rack = Rack.new(2)
+  for edit preamp in rack.preamps { preamp.receive(:unmute) }
+  rack.restart(1)
+  expect not rack.preamps[0].is_muted and rack.preamps[1].is_muted
+}
