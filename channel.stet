@@ -48,6 +48,11 @@ pub type Channel {
 
 pub fn Channel.new() -> Channel { Channel {} }
 
+// Forgets all that's known of the hardware, and keeps the requests.
+pub fn Channel.forget(edit self) {
+  self = Channel { wanted: @wanted, wants_power: @wants_power }
+}
+
 // Whether the relays or the power have to be switched.
 pub fn Channel.needs_mute(self) -> Bool {
   @is_powered != @wants_power or @relays != choose_relays(@planned_relays, @wanted)

@@ -62,7 +62,7 @@ internal type Strip {
   // When the sound will have faded back in from its last mute.
   faded_in_at: Duration = long_ago,
   internal readonly priority_left: Priority = 0,
-  // Whether the mute that it's in has switched the power, and so is a long one anyway.
+  // Whether the mute that it's in switches the power, and so is a long one anyway.
   is_in_power_mute: Bool = false,
   // How many frames in a row its board hasn't acknowledged.
   internal readonly misses: Size = 0,
@@ -73,6 +73,8 @@ pub type Driver {
   patience: Delay,
   internal readonly strips: List<Strip>,
   internal readonly on_the_bus: Frame? = none,
+  // Whether that frame's channel has been set up again since it left.
+  internal readonly is_frame_stale: Bool = false,
   // The channels take turns, starting with this one. The turn after the last is for dead boards.
   next_turn: Size = 0,
   // They share that turn, starting with this one. If each had its own, the others would be asked so
@@ -80,6 +82,7 @@ pub type Driver {
   next_dead_turn: Size = 0,
 }
   claim if @on_the_bus is some(frame) { frame.channel < @strips.size }
+  claim if @is_frame_stale { @on_the_bus is not none }
   claim @next_turn <= @strips.size + 1
 
 // Makes a driver for channels that are numbered from 0. It assumes nothing about their state, so it
@@ -107,6 +110,23 @@ pub fn Driver.set_power(edit self, channel: Size, is_on: Bool) {
   claim @strips[channel].channel.wants_power == is_on
 
   @strips[channel].channel.wants_power = is_on
+}
+
+// Sets a channel up as a new driver would, at the gain and the power that were last asked for. Call
+// it when a board has restarted, which the driver never notices by itself. It's safe at any moment,
+// and mutes the channel for as long as a power switch does, without waiting for a gap.
+pub fn Driver.set_up_again(edit self, channel: Size) {
+  require channel < @channels()
+  claim never allocates
+  claim every now: Duration { not @is_settled(channel, now) }
+
+  if @on_the_bus?.channel == channel { @is_frame_stale = true }
+  edit strip = @strips[channel]
+  strip.channel.forget()
+
+  // It waits for its turn, and then lets the other channels' gain changes go first.
+  strip.priority_left = 0
+  strip.is_in_power_mute = true
 }
 
 // Takes in a channel's latest block of output, in which 1.0 is full scale, to find its drum hits.
@@ -177,10 +197,12 @@ pub fn Driver.frame_done(edit self, now: Duration, is_acknowledged: Bool) {
   claim never allocates
 
   frame = @on_the_bus.take() else panic("the bus is busy")
+  is_stale = replace(edit @is_frame_stale, false)
   edit strip = @strips[frame.channel]
   if is_acknowledged {
-    strip.channel.confirm(frame.command, now, @timing)
     strip.misses = 0
+    if is_stale { return }  // The board may have restarted since it answered.
+    strip.channel.confirm(frame.command, now, @timing)
     if frame.command is :power(_) { strip.is_in_power_mute = true }
     if frame.command is :unmute {
       strip.is_in_power_mute = false
