@@ -815,6 +815,20 @@ test "a request that was withdrawn doesn't use up the next one's patience" {
   expect show.is_settled()
 }
 
+test "during a roll, a mute starts exactly when the caller's patience runs out" {
+  patience = each(3s, 100ms, 1020ms, 10s)
+  var show = Show.new(1, 92)
+  show.driver.patience = patience
+  _ = show.beat(50, 4000 - show.rack.now.ms())
+  show.set_gain(0, 40)
+  _ = show.beat(50, 20)
+  expect show.rack.preamps[0].half_db() == 74
+  _ = show.beat(50, patience.ms() - 20)
+  expect show.rack.now == 4s + patience and show.watches[0].longest_mute == 0
+  _ = show.beat(50, 1)
+  expect show.rack.preamps[0].is_muted
+}
+
 test "with no patience, a change doesn't wait for a gap" {
   var show = Show.new(1, 96, quick_power)
   show.driver.patience = 0s
