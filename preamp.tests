@@ -581,13 +581,15 @@ test "a wiggling knob doesn't hide the hits" {
 }
 
 // Plays short hits into the only channel, at these times in every `period` ms. The sound never
-// crosses zero. Returns for how many milliseconds the channel was muted or fading during a hit.
+// crosses zero. Returns for how many milliseconds the channel was muted or fading during the first
+// 20 ms of a hit.
 fn Show.beat(edit self, period: Int, ms: Int, hits: [Int] = [0]) -> Int {
   var cut = 0
   for _ in 0..ms {
-    is_hit = hits.any(hit => (@rack.now.ms() - hit).floor_mod(period) < 2)
-    @play([if is_hit { [0.003; 48] } else { offset }])
-    if is_hit and not @rack.preamps[0].is_fully_open() { cut += 1 }
+    var age = period
+    for hit in hits { age = min(age, (@rack.now.ms() - hit).floor_mod(period)) }
+    @play([if age < 2 { [0.003; 48] } else { offset }])
+    if age < 20 and not @rack.preamps[0].is_fully_open() { cut += 1 }
   }
 
   cut
@@ -645,6 +647,35 @@ test "no hit of any steady phrase is cut, even by a request that comes just befo
     _ = show.beat(period, (hit - rng.below(40) - show.rack.now.ms()).floor_mod(period), hits)
     show.set_gain(0, if turn % 2 == 0 { 64 } else { 47 })
     expect show.beat(period, 1200, hits) == 0 and show.is_settled()
+  }
+}
+
+// Plays on until the only channel has settled, and expects that no hit is cut. Returns how many
+// milliseconds passed before its mute started, and how many in all.
+fn Show.finish_between_hits(edit self, period: Int, hits: [Int] = [0]) -> (Int, Int) {
+  var waited: Int? = none, ms = 0
+  while not @is_settled() or not @rack.preamps[0].is_fully_open() {
+    expect @beat(period, 1, hits) == 0 and ms < 5000
+    if @rack.preamps[0].is_muted { waited = waited else ms }
+    ms += 1
+  }
+
+  _ = @settle()
+  (waited else panic("the change takes a mute"), ms)
+}
+
+const eight_hits = [0, 100, 200, 300, 400, 500, 600, 700]
+
+test "the first hit after a break isn't cut, whenever in the phrase a change is asked for" {
+  period = each(1780, 1760, 1770, 1790)
+  var show = Show.new(1, 56)
+  _ = show.beat(period, 5 * period - show.rack.now.ms(), eight_hits)
+  for _ in 0..period {
+    var asked = copy show
+    asked.set_gain(0, 92)
+    (waited, _) = asked.finish_between_hits(period, eight_hits)
+    expect waited <= 1200
+    _ = show.beat(period, 1, eight_hits)
   }
 }
 
