@@ -679,6 +679,39 @@ test "the first hit after a break isn't cut, whenever in the phrase a change is 
   }
 }
 
+// Draws a phrase of up to 4 s with up to three breaks. Their lengths are near a second and near
+// each other, which leaves a mute the least room.
+fn draw_breaks(edit rng: random.Rng) -> (Int, List<Int>) {
+  var length = 0, hits = List<Int>(), pause = 900 + rng.below(200)
+  for _ in 0..=rng.below(3) {
+    for interval in [65 + rng.below(if rng.chance(0.7) { 50 } else { 400 }), pause] {
+      if length + interval > 4000 { break }
+      hits.push(length)
+      length += interval
+    }
+
+    pause += rng.below(150)
+  }
+
+  (length, hits)
+}
+
+test "no hit of a steady phrase is cut by patience that runs out near it" (seed: u16) {
+  var show = Show.new(1, 47, quick_power), rng = random.new(seed)
+  (period, hits) = if rng.chance(0.7) { draw_breaks(edit rng) } else { draw_phrase(edit rng) }
+  _ = show.beat(period, 2 * period + 100, hits)
+  for hit in hits {
+    _ = show.beat(period, (hit - 1180 - show.rack.now.ms()).floor_mod(period), hits)
+    for _ in 0..10 {
+      _ = show.beat(period, 10 + rng.below(25), hits)
+      var asked = copy show
+      asked.set_gain(0, 64)
+      (waited, _) = asked.finish_between_hits(period, hits)
+      expect waited <= 1200
+    }
+  }
+}
+
 type Crowd = Int where 0 <= it < 64
 type Period = Int where 65 <= it <= 500
 
