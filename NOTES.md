@@ -5,7 +5,7 @@
 2. A channel ends up at exactly the gain that I last asked for, with the power that I last asked for, and unmuted.
 3. Wiggling a knob around a relay boundary moves the relays at most once.
 4. I never hear a relay bounce or the microphone power thump.
-5. A mute for a gain change is brief, and falls between the hits of a steady pattern.
+5. A mute for a gain change is brief, and falls between the hits of a steady pattern, also after a break.
 6. A request that I've replaced isn't sent, and no busy or dead channel keeps the others off the bus.
 7. Once I've had a channel set up again, it ends up unmuted at the gain and power that I last asked for, whatever state its board was in.
 8. Setting a channel up again never lets me hear a bounce, a thump, or more gain than the larger of its old and new settings.
@@ -17,7 +17,7 @@
 - The limit on gain comes before a brief mute. Undoing a rise that was taken back can stretch a mute to about 50 ms, which is longer than its gap.
 - A drag, which is two strokes less than 65 ms apart, isn't part of a steady pattern, and doesn't narrow the gaps.
 - Drags, clipping, a jittering knob and an overloaded bus may cost a hit.
-- If no gap comes, a change goes ahead when the caller's patience runs out, even if it cuts a hit. Otherwise nobody could turn down a howl.
+- If no gap comes, a change goes ahead when the caller's patience runs out, even if it cuts a hit. Otherwise nobody could turn down a howl. In a roll it goes ahead at once. At other times it first waits out a hit that has just come, or that's expected to end a break. That takes 180 ms at most, and never longer than the patience itself, so by default the mute starts within 1.2 s.
 - While a relay change waits for its gap, the fine stage goes as far toward the new gain as it can, at once.
 - A mute whose gap has come goes ahead of other channels' small changes, and the channel that has waited longest goes first. The steps of a gain mute go ahead of those of a power switch.
 - A channel may come out of its mute at a gain between the old and the new, and the fine stage then finishes the change.

@@ -45,6 +45,10 @@ const max_retries = 2
 // may have to wait for the bus.
 const gap_margin = 16ms
 
+// A mute may be this much later than its patience allows, to spare the hit that ends a break. It's
+// never more than the patience itself. With the default, the mute still starts within 1.2 s.
+const max_overtime = 180ms
+
 // A channel is heard for this long between two mutes. Otherwise a sweep's mutes would run together.
 const min_audible = 50ms
 
@@ -87,7 +91,8 @@ pub type Driver {
 
 // Makes a driver for channels that are numbered from 0. It assumes nothing about their state, so it
 // begins by muting each one and setting it up, at 0 dB with the power off unless asked otherwise.
-// A change that needs a mute waits for a gap between hits, but only for as long as `patience`.
+// A change that needs a mute waits for a gap between hits, but only for as long as `patience`, and
+// then for up to 180 ms more if a hit is near.
 pub fn Driver.new(channels: Size, timing: Timing = Timing {}, patience: Delay = 1s) -> Driver {
   Driver { timing, patience, strips: List.filled(channels, Strip {}) }
 }
@@ -369,7 +374,11 @@ fn Driver.start_channel(edit self, index: Size, now: Duration) -> Frame? {
 // or waited long enough.
 fn Strip.may_mute(self, now: Duration, timing: Timing, patience: Delay) -> Bool {
   since = @waiting_since else return false
-  @channel.needs_mute()
-    and now >= @faded_in_at + min_audible
-    and (now - since >= patience or @rhythm.is_gap(now, timing.relay_mute() + gap_margin))
+  if not @channel.needs_mute() or now < @faded_in_at + min_audible { return false }
+  length = timing.relay_mute() + gap_margin
+  if @rhythm.is_gap(now, length) { return true }
+
+  overtime = now - since - patience
+  time_left = min(patience, max_overtime) - overtime
+  overtime >= 0s and (time_left <= 0s or not @rhythm.is_hit_near(now, length, time_left))
 }

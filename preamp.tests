@@ -712,6 +712,25 @@ test "no hit of a steady phrase is cut by patience that runs out near it" (seed:
   }
 }
 
+test "a band that comes back 40 ms early or late is spared too" {
+  var show = Show.new(1, 56)
+  _ = show.beat(1780, 4 * 1780 + 780 + each(-15, 0, 15, 40) - show.rack.now.ms(), eight_hits)
+  show.set_gain(0, 92)
+  shift = each(-40, 40)
+  _ = show.beat(1780, 200, eight_hits)
+  (waited, _) = show.finish_between_hits(1780, eight_hits.map(hit => hit + shift))
+  expect 200 + waited <= 1200
+}
+
+test "with no patience, a change doesn't wait for the end of a break" {
+  var show = Show.new(1, 56)
+  show.driver.patience = 0s
+  _ = show.beat(1780, 5 * 1780 - 10 - show.rack.now.ms(), eight_hits)
+  show.set_gain(0, 92)
+  _ = show.beat(1780, 1, eight_hits)
+  expect show.rack.preamps[0].is_muted
+}
+
 type Crowd = Int where 0 <= it < 64
 type Period = Int where 65 <= it <= 500
 

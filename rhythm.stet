@@ -27,6 +27,9 @@ const rest = 1s
 // A rest that's part of the pattern ends about when it did before, by this much either way.
 const rest_leeway = 50ms
 
+// The leeway when time is short. A mute can wait out three rests' ends and a hit in 170 ms.
+const tight_leeway = 5ms
+
 // Strokes that are closer than this belong to a roll or a drag. They aren't part of the pattern,
 // or one flourish would hide all the gaps for several bars.
 const roll = 65ms
@@ -51,7 +54,7 @@ pub type Rhythm {
   shortest: Duration = rest,
   previous_shortest: Duration = rest,
   // How long the latest rests were, newest first. A phrase has room for four.
-  rests: [Duration; 4] = [0s; 4],
+  rests: [Duration?; 4] = [none; 4],
 }
 
 pub fn Rhythm.new() -> Rhythm { Rhythm {} }
@@ -116,17 +119,40 @@ fn Rhythm.add_hit(edit self, now: Duration) {
 // first half of the gap is left alone, since the drum is still ringing loudly there.
 pub fn Rhythm.is_gap(self, now: Duration, length: Duration) -> Bool {
   hit = @last_hit else return true
-  if @last_roll is some(stroke) and now - stroke < roll_end { return false }
+  if @is_rolling(now) { return false }
 
   elapsed = now - hit
-  if elapsed >= rest { return not @may_end_rest(elapsed, elapsed + length) }
+  if elapsed >= rest { return not @may_end_rest(elapsed, length, rest_leeway) }
   latest = min(@shortest, @previous_shortest) - length
   max(attack, latest / 2) <= elapsed <= latest
 }
 
-// Whether a recent rest ended about this long after its hit. A slow beat is all such rests.
-fn Rhythm.may_end_rest(self, from: Duration, to: Duration) -> Bool {
-  @rests.any(length => from - rest_leeway <= length <= to + rest_leeway)
+// Whether a mute that can't wait for a gap should still wait a little, for a hit that has just come
+// or for the one that will end a rest. It has `time_left` to do so. A roll isn't worth waiting for.
+pub fn Rhythm.is_hit_near(self, now: Duration, length: Duration, time_left: Duration) -> Bool {
+  hit = @last_hit else return false
+  if @is_rolling(now) { return false }
+
+  // The full leeways of several rests can run together for longer than that.
+  elapsed = now - hit
+  has_time = @rests.any(recent => {
+    clear = (recent else return false) + rest_leeway + 1ms
+    elapsed <= clear <= elapsed + time_left - attack
+      and not @may_end_rest(clear, length, rest_leeway)
+  })
+
+  elapsed < attack
+    or @may_end_rest(elapsed, length, if has_time { rest_leeway } else { tight_leeway })
+}
+
+fn Rhythm.is_rolling(self, now: Duration) -> Bool {
+  @last_roll is some(stroke) and now - stroke < roll_end
+}
+
+// Whether a recent rest ended during a mute that starts this long after its hit, or within `leeway`
+// of it. A slow beat is all such rests.
+fn Rhythm.may_end_rest(self, start: Duration, length: Duration, leeway: Duration) -> Bool {
+  @rests.any(recent => recent is some(end) and start - leeway <= end <= start + length + leeway)
 }
 
 // The fraction that's left after `elapsed`. It's close to an exponential, and much cheaper.
