@@ -731,6 +731,20 @@ test "with no patience, a change doesn't wait for the end of a break" {
   expect show.rack.preamps[0].is_muted
 }
 
+test "a change that follows a mute which a loose cable drew out doesn't cut a hit" {
+  var show = Show.new(1, 56)
+  _ = show.beat(100, 5000 - show.rack.now.ms())
+  show.set_gain(0, 92)
+  while show.rack.preamps[0].relays != 5 { _ = show.beat(100, 1) }
+  show.rack.set_plugged_in(0, false)
+  show.set_gain(0, 110)
+  _ = show.beat(100, 2000 + each(0..100))
+  show.rack.set_plugged_in(0, true)
+  while not show.rack.preamps[0].is_fully_open() { _ = show.beat(100, 1) }
+  (_, ms) = show.finish_between_hits(100)
+  expect ms <= 500
+}
+
 type Crowd = Int where 0 <= it < 64
 type Period = Int where 65 <= it <= 500
 
