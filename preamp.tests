@@ -638,6 +638,17 @@ fn draw_phrase(edit rng: random.Rng) -> (Int, List<Int>) {
   (length, hits)
 }
 
+// The same, for a short phrase with no break in it.
+fn draw_beat(edit rng: random.Rng) -> (Int, List<Int>) {
+  var length = 0, hits = List<Int>()
+  for _ in 0..=rng.below(3) {
+    hits.push(length)
+    length += 65 + rng.below(230)
+  }
+
+  (length, hits)
+}
+
 test "no hit of any steady phrase is cut, even by a request that comes just before it" (seed: u16) {
   var show = Show.new(1, 47, quick_power), rng = random.new(seed)
   (period, hits) = draw_phrase(edit rng)
@@ -743,6 +754,56 @@ test "a change that follows a mute which a loose cable drew out doesn't cut a hi
   while not show.rack.preamps[0].is_fully_open() { _ = show.beat(100, 1) }
   (_, ms) = show.finish_between_hits(100)
   expect ms <= 500
+}
+
+type Silence = power_switch | restart | loose_cable
+
+// Has the only channel fall silent, for as long as the power takes or until `end_silence`.
+fn Show.begin_silence(edit self, silence: Silence) {
+  match silence {
+    :power_switch => @set_power(0, true)
+    :restart => @rack.restart(0)
+    :loose_cable => @set_gain(0, 80)
+  }
+}
+
+fn Show.end_silence(edit self, silence: Silence) {
+  @rack.set_plugged_in(0, true)
+  if silence is :restart { @driver.set_up_again(0) }
+}
+
+// A phrase with a break of over 900 ms can take more than the default patience to find again.
+test "no hit of a steady phrase is cut after any long silence" (silence: Silence, seed: u16) {
+  var show = Show.new(1, 47), rng = random.new(seed)
+  (period, hits) = if rng.chance(0.5) { draw_phrase(edit rng) } else { draw_beat(edit rng) }
+  if period >= 900 { show.driver.patience = 1h }
+  _ = show.beat(period, 2 * period + 100 + rng.below(4000), hits)
+  show.begin_silence(silence)
+  while show.rack.preamps[0].is_fully_open() { _ = show.beat(period, 1, hits) }
+  show.rack.set_plugged_in(0, silence is :power_switch)
+  if silence is not :power_switch { _ = show.beat(period, rng.below(6000), hits) }
+  show.end_silence(silence)
+  while not show.rack.preamps[0].is_fully_open() { _ = show.beat(period, 1, hits) }
+  for _ in 0..20 {
+    var asked = copy show
+    asked.set_gain(0, 20)
+    _ = asked.finish_between_hits(period, hits)
+    _ = show.beat(period, rng.below(40), hits)
+  }
+}
+
+test "nor is a hit of a drum that's ringing when the silence ends" (silence: Silence, seed: u16) {
+  var show = Show.new(1, 56), rng = random.new(seed)
+  var drummers = [Drummer.new(Instrument.all[rng.below(4)], 110 + rng.below(45), seed)]
+  _ = show.drum(edit drummers, 2500 + rng.below(1000))
+  show.begin_silence(silence)
+  while show.rack.preamps[0].is_fully_open() { _ = show.drum(edit drummers, 1) }
+  show.rack.set_plugged_in(0, silence is :power_switch)
+  if silence is not :power_switch { _ = show.drum(edit drummers, rng.below(2000)) }
+  show.end_silence(silence)
+  while not show.rack.preamps[0].is_fully_open() { _ = show.drum(edit drummers, 1) }
+  show.set_gain(0, 100)
+  expect show.drum(edit drummers, 1200) == 0 and show.is_settled()
 }
 
 type Crowd = Int where 0 <= it < 64
