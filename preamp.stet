@@ -128,6 +128,7 @@ pub fn Driver.set_up_again(edit self, channel: Size) {
   if @on_the_bus?.channel == channel { @is_frame_stale = true }
   edit strip = @strips[channel]
   strip.channel.forget()
+  strip.rhythm.lose_beat(strip.heard_at)  // A board that restarted has been silent ever since.
 
   // It waits for its turn, and then lets the other channels' gain changes go first.
   strip.priority_left = 0
@@ -147,7 +148,10 @@ pub fn Driver.listen(edit self, channel: Size, samples: [F32], now: Duration) {
   // The driver's own mutes and rises in gain mustn't be taken for hits, nor its cuts hide them.
   is_steady = strip.has_steady_gain(now)
   if not is_steady { strip.rhythm.stop_measuring() }
-  if not strip.is_audible() { return }
+  if not strip.is_audible() {
+    strip.rhythm.skip(now)
+    return
+  }
 
   rise = strip.channel.old_gain - strip.heard_gain
   if rise > 0 { strip.rhythm.expect_louder(rise) }

@@ -49,6 +49,8 @@ pub type Rhythm {
   measurement: Measurement? = none,
   last_hit: Duration? = none,
   last_roll: Duration? = none,
+  // When a hit may last have come without being heard.
+  lost_at: Duration = long_ago,
   // The shortest times between hits in this phrase and in the one before.
   phrase_start: Duration = long_ago,
   shortest: Duration = rest,
@@ -74,6 +76,32 @@ pub fn Rhythm.listen(edit self, samples: [F32], length: Duration, now: Duration)
 
   @measure(highest, now)
 }
+
+// Lets time pass in which the drum couldn't be heard. That's no loss unless a hit was due.
+pub fn Rhythm.skip(edit self, now: Duration) {
+  if @is_lost(now) or @is_hit_due(now) { @lose_beat(now) }
+}
+
+// Takes it that hits may have gone unheard until now. The pattern is kept for another whole phrase.
+pub fn Rhythm.lose_beat(edit self, now: Duration) { (@lost_at, @phrase_start) = (now, now) }
+
+fn Rhythm.is_hit_due(self, now: Duration) -> Bool {
+  elapsed = now - (@last_hit else return false)
+  if elapsed >= rest { return @may_end_rest(elapsed, 0s, rest_leeway) }
+  elapsed >= min(@shortest, @previous_shortest)
+}
+
+// Whether it's unknown when the last hit really was, and too soon to say that the drummer has
+// stopped.
+fn Rhythm.is_lost(self, now: Duration) -> Bool {
+  quiet = now - @lost_at
+  @is_last_hit_unsure()
+    and (quiet < rest
+      or @rests.any(recent => recent is some(end) and quiet - rest_leeway <= end <= phrase))
+}
+
+// What's heard as the sound comes back may be the ring of an earlier hit.
+fn Rhythm.is_last_hit_unsure(self) -> Bool { @last_hit is some(hit) and hit < @lost_at + attack }
 
 // Expects the sound to be louder from now on, so that a rise in gain isn't taken for a hit.
 pub fn Rhythm.expect_louder(edit self, half_db: Int) {
@@ -108,7 +136,9 @@ fn Rhythm.add_hit(edit self, now: Duration) {
 
   if @last_hit is some(hit) {
     if now - hit < roll { @last_roll = now } else { @shortest = min(@shortest, now - hit) }
-    if now - hit + rest_leeway >= rest { @rests = [now - hit, @rests[0], @rests[1], @rests[2]] }
+    if now - hit + rest_leeway >= rest and not @is_last_hit_unsure() {
+      @rests = [now - hit, @rests[0], @rests[1], @rests[2]]
+    }
   }
 
   @last_hit = now
@@ -119,7 +149,7 @@ fn Rhythm.add_hit(edit self, now: Duration) {
 // first half of the gap is left alone, since the drum is still ringing loudly there.
 pub fn Rhythm.is_gap(self, now: Duration, length: Duration) -> Bool {
   hit = @last_hit else return true
-  if @is_rolling(now) { return false }
+  if @is_rolling(now) or @is_lost(now) { return false }
 
   elapsed = now - hit
   if elapsed >= rest { return not @may_end_rest(elapsed, length, rest_leeway) }

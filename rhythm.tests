@@ -112,3 +112,22 @@ test "no gap, anywhere in the bar, runs into a hit" {
 
   expect gaps > 500
 }
+
+// Eight hits 100 ms apart, and then a mute between these times.
+fn muted(from: Int, to: Int) -> Rhythm {
+  var rhythm = hits_at([0, 100, 200, 300, 400, 500, 600, 700])
+  for ms in from..=to { rhythm.skip(ms * 1ms) }
+  rhythm
+}
+
+// A second of silence counts from the end of a mute that may have hidden a hit, and only then.
+expect muted(740, 799).is_gap(1700ms, 30ms) and muted(1700, 2000).is_gap(2001ms, 30ms)
+expect muted(740, 3000).is_gap(4000ms, 30ms) and not muted(740, 3000).is_gap(3999ms, 30ms)
+
+test "what's heard in the 25 ms after such a mute isn't trusted as a hit" {
+  (ms, is_trusted) = each((3024, false), (3025, true))
+  var rhythm = muted(740, 3000)
+  rhythm.add_hit(ms * 1ms)
+  expect rhythm.is_gap((ms + 50) * 1ms, 30ms) == is_trusted
+  expect rhythm.rests.all(length => length is none)
+}
