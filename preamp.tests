@@ -583,12 +583,18 @@ test "a wiggling knob doesn't hide the hits" {
 // Plays short hits into the only channel, at these times in every `period` ms. The sound never
 // crosses zero. Returns for how many milliseconds the channel was muted or fading during the first
 // 20 ms of a hit.
-fn Show.beat(edit self, period: Int, ms: Int, hits: [Int] = [0]) -> Int {
+fn Show.beat(
+  edit self,
+  period: Int,
+  ms: Int,
+  hits: [Int] = [0],
+  fate: Fate = :acknowledged,
+) -> Int {
   var cut = 0
   for _ in 0..ms {
     var age = period
     for hit in hits { age = min(age, (@rack.now.ms() - hit).floor_mod(period)) }
-    @play([if age < 2 { [0.003; 48] } else { offset }])
+    @play([if age < 2 { [0.003; 48] } else { offset }], fate)
     if age < 20 and not @rack.preamps[0].is_fully_open() { cut += 1 }
   }
 
@@ -804,6 +810,30 @@ test "nor is a hit of a drum that's ringing when the silence ends" (silence: Sil
   while not show.rack.preamps[0].is_fully_open() { _ = show.drum(edit drummers, 1) }
   show.set_gain(0, 100)
   expect show.drum(edit drummers, 1200) == 0 and show.is_settled()
+}
+
+test "a board that's plugged back in waits for a gap, whenever that is" {
+  var show = Show.new(1, 56)
+  _ = show.beat(100, 4900 - show.rack.now.ms())
+  show.rack.set_plugged_in(0, false)
+  _ = show.beat(100, 100)
+  show.set_gain(0, 92)
+  expect show.beat(100, 2000 + each(0..=100)) == 0
+  show.rack.set_plugged_in(0, true)
+  (_, ms) = show.finish_between_hits(100)
+  expect ms <= 500
+}
+
+// At 34.5 dB the fine stage can go no further, so the first frame that's obeyed is the mute.
+test "a board whose answers were all lost isn't kept silent" {
+  var show = Show.new(1, 56)
+  show.follow([:gain(0, each(56, 69))])
+  _ = show.beat(100, 5000 - show.rack.now.ms())
+  show.set_gain(0, 92)
+  _ = show.beat(100, 2000 + each(0..10) * 10, fate: :answer_lost)
+  (show.watches[0].muted_for, show.watches[0].longest_mute) = (0, 0)
+  _ = show.beat(100, 1300)
+  expect show.is_settled() and show.settle() == 1ms and show.watches[0].longest_mute <= 48
 }
 
 type Crowd = Int where 0 <= it < 64
