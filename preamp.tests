@@ -836,6 +836,60 @@ test "a board whose answers were all lost isn't kept silent" {
   expect show.is_settled() and show.settle() == 1ms and show.watches[0].longest_mute <= 48
 }
 
+// Plays as `beat` does, and expects that any mute of a playing board starts with time to end before
+// the next hit. A loose cable may still draw it out.
+fn Show.beat_through_faults(edit self, period: Int, ms: Int, hits: [Int], fate: Fate) {
+  for _ in 0..ms {
+    was_playing = not @rack.preamps[0].is_muted and @rack.preamps[0].is_fully_open()
+    _ = @beat(period, 1, hits, fate)
+    if was_playing and @rack.preamps[0].is_muted {
+      expect hits.all(hit => 20 <= (@rack.now.ms() - hit).floor_mod(period) <= period - 24)
+    }
+  }
+}
+
+// Frames or answers are lost from any step of a change on, and the crew may ask for more meanwhile.
+// At 10 dB, the sound between the hits counts as silence.
+test "a mute starts in a gap wherever a cable comes loose, and ends once it's back" (seed: u16) {
+  var rng = random.new(seed)
+  var show = Show.new(1, if rng.chance(0.5) { 47 } else { 20 }, quick_power)
+  (period, hits) = if rng.chance(0.5) { draw_phrase(edit rng) } else { draw_beat(edit rng) }
+  _ = show.beat(period, 2 * period + 100 + rng.below(period), hits)
+  show.set_gain(0, 64 + rng.below(20))
+  last_frame = show.rack.frames_sent + rng.below(5)
+  while show.rack.frames_sent < last_frame and not show.is_settled() {
+    show.beat_through_faults(period, 1, hits, :acknowledged)
+  }
+
+  // The first frame that goes unanswered may be obeyed, whatever becomes of the rest.
+  (first_fate, fate) = (Fate.all[1 + rng.below(2)], Fate.all[1 + rng.below(2)])
+  while show.rack.frames_sent <= last_frame and not show.is_settled() {
+    show.beat_through_faults(period, 1, hits, first_fate)
+  }
+
+  show.beat_through_faults(period, 5, hits, fate)
+  if rng.chance(0.2) { show.set_power(0, true) }
+  if rng.chance(0.5) { show.set_gain(0, 20 + rng.below(80)) }
+  show.beat_through_faults(period, rng.below(if rng.chance(0.5) { 200 } else { 5000 }), hits, fate)
+
+  for _ in 0..20 {
+    var back = copy show
+
+    // If it's silent, a phrase with a long break can take more than the default patience to find.
+    if back.watches[0].longest_mute > 24 and period >= 900 { back.driver.patience = 1h }
+    (back.watches[0].muted_for, back.watches[0].longest_mute) = (0, 0)
+    start = back.rack.now
+    while not back.is_settled() {
+      back.beat_through_faults(period, 1, hits, :acknowledged)
+      expect back.rack.now - start < 6s
+    }
+
+    _ = back.settle()
+    expect back.watches[0].longest_mute <= 48
+    show.beat_through_faults(period, rng.below(20), hits, fate)
+  }
+}
+
 type Crowd = Int where 0 <= it < 64
 type Period = Int where 65 <= it <= 500
 
