@@ -77,7 +77,12 @@ pub fn Channel.is_idle(self) -> Bool {
     and @known_gain() == @wanted
 }
 
-fn Channel.known_gain(self) -> Total? { total(try @relays, try @fine) }
+pub fn Channel.known_gain(self) -> Total? { total(try @relays, try @fine) }
+
+// Whether it's coming out of a mute that its board may have ended already, or never have begun.
+pub fn Channel.may_be_playing(self) -> Bool {
+  @is_muted is none and @stage is :ending and @is_powered is not none
+}
 
 // Returns the next command, if it's time for one. `may_mute` says whether this is a good moment to
 // interrupt the sound.
@@ -109,6 +114,7 @@ fn Channel.record_leaving(edit self, command: Command) {
     }
     :unmute => {
       @is_muted = none
+      @stage = :ending
       @lower_old_gain(@fine)
     }
     :relays(relays) => {
@@ -141,10 +147,11 @@ fn Channel.audible_step(self, may_mute: Bool) -> Command? {
 // which is by far the slowest, goes first.
 fn Channel.muted_step(self, now: Duration, timing: Timing) -> Command? {
   relays = @next_relays()
-  if @is_powered != @wants_power or @relays != relays or @stage is :moving_relays {
+  needs_power = @is_powered != @wants_power and not @may_be_playing()
+  if needs_power or @relays != relays or @stage is :moving_relays {
     if @is_muted is none { return :mute }
     if now < @silent_at { return none }
-    return if @is_powered != @wants_power { :power(@wants_power) } else { :relays(relays) }
+    return if needs_power { :power(@wants_power) } else { :relays(relays) }
   }
 
   if @fine is none or @stage is :trimming or (@stage is :following and @needs_trim(now, timing)) {
@@ -178,6 +185,15 @@ fn Channel.needs_trim(self, now: Duration, timing: Timing) -> Bool {
   is_between = min(@old_gain, @wanted) <= gain <= max(@old_gain, @wanted)
   has_spare_time = now + timing.frame + timing.zero_crossing < @calm_at
   not is_between or (has_spare_time and gain != @wanted)
+}
+
+// Calls off a mute that has gone unanswered, unless the board has yet to be set up. An unmute ends
+// the doubt without a sound if the board is playing, and the change then waits for another gap.
+pub fn Channel.call_off_mute(edit self, now: Duration, timing: Timing) {
+  if @is_muted is not none or @relays is none { return }
+  @stage = :ending
+  @planned_relays = @relays
+  @silent_at = now + timing.fade
 }
 
 // Records that the hardware has acknowledged a command, and so had acted on it by now.

@@ -148,3 +148,19 @@ test "a command that isn't acknowledged is sent again" {
 
   expect sent == [:mute, :relays(2), :fine(8), :unmute] and bench.channel.is_settled(bench.now)
 }
+
+test "a mute that's called off ends in an unmute, and the change takes another" {
+  var bench = settled_at(48)
+  (bench.channel.wanted, bench.channel.wants_power) = (40, each(false, true))
+  expect bench.channel.start(bench.now, true, Timing {}) == :mute
+  bench.channel.call_off_mute(bench.now, Timing {})
+  expect bench.run(100, may_mute: false) == [(0, :unmute), (1, :fine(-6))]
+  expect bench.run(1) == [(0, :mute)]
+}
+
+test "the mute that sets a channel up isn't called off" {
+  var bench = Bench {}
+  expect bench.channel.start(bench.now, true, Timing {}) == :mute
+  bench.channel.call_off_mute(bench.now, Timing {})
+  expect bench.run(1, may_mute: false) == [(0, :mute)]
+}

@@ -13,7 +13,7 @@ import ./channel { Channel }
 import ./clock { long_ago }
 import ./gain
 import ./hardware
-import ./rhythm { Rhythm }
+import ./rhythm { Rhythm, is_silence }
 
 pub type Gain = gain.Gain
 pub type GainOutOfRange = gain.GainOutOfRange
@@ -52,6 +52,10 @@ const max_overtime = 180ms
 // A channel is heard for this long between two mutes. Otherwise a sweep's mutes would run together.
 const min_audible = 50ms
 
+// Sound has stopped once there has been none for this long. It's a block, and a half-cycle of the
+// lowest surdo.
+const sound_hold = 15ms
+
 // A channel, and what the bus's scheduler knows about it.
 internal type Strip {
   internal readonly channel: Channel = Channel.new(),
@@ -61,7 +65,9 @@ internal type Strip {
   heard_gain: gain.Total = 0,
   // Whether the rhythm's level is still the one from before a cut in gain.
   has_unmeasured_cut: Bool = false,
-  // When it began to need a mute.
+  // When the latest block with sound in it began, of those heard while its mute was in doubt.
+  sound_at: Duration? = none,
+  // When it began to need a mute, or its board came back.
   waiting_since: Duration? = none,
   // When the sound will have faded back in from its last mute.
   faded_in_at: Duration = long_ago,
@@ -145,18 +151,23 @@ pub fn Driver.listen(edit self, channel: Size, samples: [F32], now: Duration) {
   edit strip = @strips[channel]
   length = max(now - replace(edit strip.heard_at, now), 0s)
 
+  if strip.misses > 0 and strip.channel.is_muted is none and not is_silence(samples) {
+    strip.sound_at = now - length
+  }
+
   // The driver's own mutes and rises in gain mustn't be taken for hits, nor its cuts hide them.
   is_steady = strip.has_steady_gain(now)
   if not is_steady { strip.rhythm.stop_measuring() }
-  if not strip.is_audible() {
+  if not strip.is_playing() {
     strip.rhythm.skip(now)
     return
   }
 
-  rise = strip.channel.old_gain - strip.heard_gain
+  half_db = strip.channel.known_gain() else strip.channel.old_gain
+  rise = half_db - strip.heard_gain
   if rise > 0 { strip.rhythm.expect_louder(rise) }
   if rise < 0 { strip.has_unmeasured_cut = true }
-  if rise > 0 or now >= strip.channel.calm_at { strip.heard_gain = strip.channel.old_gain }
+  if rise > 0 or now >= strip.channel.calm_at { strip.heard_gain = half_db }
   strip.rhythm.listen(samples, length, now)
 
   // This block may have begun before the cut took effect, so only the next is sure to be quieter.
@@ -168,7 +179,17 @@ pub fn Driver.listen(edit self, channel: Size, samples: [F32], now: Duration) {
 
 // Whether the fine stage has surely switched, and the sound has faded in.
 fn Strip.has_steady_gain(self, now: Duration) -> Bool {
-  @is_audible() and @channel.fine is not none and now >= max(@channel.calm_at, @faded_in_at)
+  @is_playing() and @channel.fine is not none and now >= max(@channel.calm_at, @faded_in_at)
+}
+
+// Whether its board has said that it's unmuted, or has been heard since it was last told to mute.
+// The sound only ever decides when a step is taken, and never whether it's safe.
+fn Strip.is_playing(self) -> Bool {
+  @is_audible() or (@channel.may_be_playing() and @is_heard_since_mute())
+}
+
+fn Strip.is_heard_since_mute(self) -> Bool {
+  @sound_at is some(sound) and sound >= @channel.silent_at
 }
 
 // Whether a channel is unmuted, at the gain and the power that were last asked for.
@@ -217,8 +238,15 @@ pub fn Driver.frame_done(edit self, now: Duration, is_acknowledged: Bool) {
       strip.is_in_power_mute = false
       strip.faded_in_at = now + @timing.fade
     }
-  } else if not strip.is_dead() {
-    strip.misses += 1
+  } else {
+    if not strip.is_dead() { strip.misses += 1 }
+
+    // The board may come back at any moment, which only suits a mute if there's nothing to cut.
+    if strip.is_dead()
+        and frame.command is :mute
+        and (strip.is_heard_since_mute() or strip.rhythm.has_beat(now)) {
+      strip.channel.call_off_mute(now, @timing)
+    }
   }
 }
 
@@ -359,9 +387,11 @@ fn Driver.start_channel(edit self, index: Size, now: Duration) -> Frame? {
 
   edit strip = @strips[index]
   if strip.waiting_since is none and strip.channel.is_idle() { return none }
-  is_waiting = strip.is_audible() and strip.channel.needs_mute()
+  is_waiting = strip.needs_gap(now, @timing)
   strip.waiting_since = if is_waiting { strip.waiting_since else now } else { none }
-  command = strip.channel.start(now, strip.may_mute(now, @timing, @patience), @timing) else {
+  may_mute = strip.may_mute(now, @timing, @patience)
+  if strip.is_dead() and is_waiting and not may_mute { return none }
+  command = strip.channel.start(now, may_mute, @timing) else {
     if is_waiting and not strip.is_dead() { strip.priority_left = kept_turn }
     return none
   }
@@ -372,6 +402,17 @@ fn Driver.start_channel(edit self, index: Size, now: Duration) -> Frame? {
   }
 
   Frame { channel: index, command }
+}
+
+// A dead board is tried with frames that don't interrupt it, and only waits for a gap once it's
+// back. The exception is one that can't be unmuted, because a rise was taken back after its unmute
+// went unanswered. It's tried with a mute, which needs a gap for as long as it's making a sound.
+fn Strip.needs_gap(self, now: Duration, timing: Timing) -> Bool {
+  if not @is_dead() { return @is_audible() and @channel.needs_mute() }
+  @channel.may_be_playing()
+    and @sound_at is some(sound)
+    and @heard_at - sound < sound_hold
+    and @channel.next_command(now, false, timing) == :mute
 }
 
 // Whether a channel that's waiting for a mute has rested from its last one, and has come to a gap

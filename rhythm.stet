@@ -175,6 +175,11 @@ pub fn Rhythm.is_hit_near(self, now: Duration, length: Duration, time_left: Dura
     or @may_end_rest(elapsed, length, if has_time { rest_leeway } else { tight_leeway })
 }
 
+// Whether a hit has come recently enough that the drummer may be in the middle of a phrase.
+pub fn Rhythm.has_beat(self, now: Duration) -> Bool {
+  @last_hit is some(hit) and now - max(hit, @lost_at) <= phrase + rest_leeway
+}
+
 fn Rhythm.is_rolling(self, now: Duration) -> Bool {
   @last_roll is some(stroke) and now - stroke < roll_end
 }
@@ -184,6 +189,8 @@ fn Rhythm.is_rolling(self, now: Duration) -> Bool {
 fn Rhythm.may_end_rest(self, start: Duration, length: Duration, leeway: Duration) -> Bool {
   @rests.any(recent => recent is some(end) and start - leeway <= end <= start + length + leeway)
 }
+
+pub fn is_silence(samples: [F32]) -> Bool { peak(samples) <= noise_floor }
 
 // The fraction that's left after `elapsed`. It's close to an exponential, and much cheaper.
 fn decay(time_constant: Duration, elapsed: Duration) -> F32 {
