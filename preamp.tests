@@ -729,6 +729,16 @@ test "no hit of a steady phrase is cut by patience that runs out near it" (seed:
   }
 }
 
+test "the hit after a break isn't cut when the change itself hid the hit before it" {
+  (from, to) = each((20, 64), (79, 20))
+  (period, hits) = (each(1037, 1000), [0, 71])
+  var show = Show.new(1, from, quick_power)
+  _ = show.beat(period, 3 * period + each(55..72) - show.rack.now.ms(), hits)
+  show.set_gain(0, to)
+  (waited, _) = show.finish_between_hits(period, hits)
+  expect waited <= 1200
+}
+
 test "a band that comes back 40 ms early or late is spared too" {
   var show = Show.new(1, 56)
   _ = show.beat(1780, 4 * 1780 + 780 + each(-15, 0, 15, 40) - show.rack.now.ms(), eight_hits)
