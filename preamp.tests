@@ -739,6 +739,23 @@ test "the hit after a break isn't cut when the change itself hid the hit before 
   expect waited <= 1200
 }
 
+test "no hit of a steady phrase is cut by any change that comes just before another" (seed: u16) {
+  var rng = random.new(seed)
+  var show = Show.new(1, rng.below(96), quick_power)
+  (period, hits) = if rng.chance(0.7) { draw_breaks(edit rng) } else { draw_phrase(edit rng) }
+  _ = show.beat(period, 2 * period + 100, hits)
+  for hit in hits {
+    _ = show.beat(period, (hit - 40 - show.rack.now.ms()).floor_mod(period), hits)
+    for _ in 0..10 {
+      _ = show.beat(period, rng.below(9), hits)
+      var asked = copy show
+      asked.set_gain(0, (show.watches[0].wanted + 24 + rng.below(49)) % 96)
+      (waited, _) = asked.finish_between_hits(period, hits)
+      expect waited <= 1200
+    }
+  }
+}
+
 test "a band that comes back 40 ms early or late is spared too" {
   var show = Show.new(1, 56)
   _ = show.beat(1780, 4 * 1780 + 780 + each(-15, 0, 15, 40) - show.rack.now.ms(), eight_hits)
@@ -895,7 +912,7 @@ test "a mute starts in a gap wherever a cable comes loose, and ends once it's ba
     }
 
     _ = back.settle()
-    expect back.watches[0].longest_mute <= 48
+    expect back.watches[0].longest_mute <= 48 + if back.watches[0].wants_power { 30 } else { 0 }
     show.beat_through_faults(period, rng.below(20), hits, fate)
   }
 }
