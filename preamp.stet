@@ -179,7 +179,12 @@ pub fn Driver.listen(edit self, channel: Size, samples: [F32], now: Duration) {
 
 // Whether the fine stage has surely switched, and the sound has faded in.
 fn Strip.has_steady_gain(self, now: Duration) -> Bool {
-  @is_playing() and @channel.fine is not none and now >= max(@channel.calm_at, @faded_in_at)
+  @channel.fine is not none and @is_calm(now)
+}
+
+// The same, but leaving out a step that has yet to be acknowledged.
+fn Strip.is_calm(self, now: Duration) -> Bool {
+  @is_playing() and now >= max(@channel.calm_at, @faded_in_at)
 }
 
 // Whether its board has said that it's unmuted, or has been heard since it was last told to mute.
@@ -232,6 +237,7 @@ pub fn Driver.frame_done(edit self, now: Duration, is_acknowledged: Bool) {
   if is_acknowledged {
     strip.misses = 0
     if is_stale { return }  // The board may have restarted since it answered.
+    if frame.command is :fine(_) and strip.is_calm(now) { strip.rhythm.expect_change() }
     strip.channel.confirm(frame.command, now, @timing)
     if frame.command is :power(_) { strip.is_in_power_mute = true }
     if frame.command is :unmute {

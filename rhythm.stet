@@ -15,6 +15,9 @@ const hit_ratio: F32 = 1.6
 // Anything below -60 dB of full scale is silence.
 const noise_floor: F32 = 0.001
 
+// Levels are followed this far down, so that the fine stage can't raise a true silence above that.
+const lowest_level: F32 = noise_floor / 8.0
+
 // It takes this long to measure a level afresh, which is a half-cycle of the lowest surdo.
 const measuring_time = 10ms
 
@@ -45,6 +48,8 @@ type Measurement { ends_at: Duration, highest: F32 = noise_floor }
 
 pub type Rhythm {
   level: F32 = noise_floor,
+  // This falls twice as fast, which only just bridges a surdo's half-cycles.
+  quick_level: F32 = noise_floor,
   background: F32 = noise_floor,
   measurement: Measurement? = none,
   last_hit: Duration? = none,
@@ -63,11 +68,13 @@ pub fn Rhythm.new() -> Rhythm { Rhythm {} }
 
 // Takes in a block of sound that lasted for `length` and ended at `now`.
 pub fn Rhythm.listen(edit self, samples: [F32], length: Duration, now: Duration) {
-  highest = max(peak(samples), noise_floor)
-  @level = max(highest, @level * decay(level_release, length))
+  highest = max(peak(samples), lowest_level)
+  fall = decay(level_release, length)
+  @level = max(highest, @level * fall)
+  @quick_level = max(highest, @quick_level * fall * fall)
   if @last_hit is some(hit) and now - hit < attack {
     @background = @level
-  } else if @level > hit_ratio * @background {
+  } else if @level > hit_ratio * max(@background, noise_floor) {
     @background = @level
     @add_hit(now)
   } else {
@@ -103,10 +110,17 @@ fn Rhythm.is_lost(self, now: Duration) -> Bool {
 // What's heard as the sound comes back may be the ring of an earlier hit.
 fn Rhythm.is_last_hit_unsure(self) -> Bool { @last_hit is some(hit) and hit < @lost_at + attack }
 
+// Lets go of what's left of the last hit, so that it and a change of gain don't hide the next.
+pub fn Rhythm.expect_change(edit self) {
+  @level = min(@level, @quick_level)
+  @background = min(@background, @quick_level)
+}
+
 // Expects the sound to be louder from now on, so that a rise in gain isn't taken for a hit.
 pub fn Rhythm.expect_louder(edit self, half_db: Int) {
   factor = F32(10).pow(F32(half_db) / 40.0)
   @level = min(@level * factor, 1.0)
+  @quick_level = min(@quick_level * factor, 1.0)
   @background = min(@background * factor, 1.0)
 }
 
