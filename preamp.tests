@@ -503,12 +503,12 @@ test "only one frame is on the bus at a time" {
 
 // Plays a drummer into each microphone. Returns for how many milliseconds, in all, a channel was
 // muted or fading during the first 20 ms of a hit.
-fn Show.drum(edit self, edit drummers: [Drummer], ms: Int) -> Int {
+fn Show.drum(edit self, edit drummers: [Drummer], ms: Int, fate: Fate = :acknowledged) -> Int {
   var cut = 0
   for _ in 0..ms {
     var microphones = List<Block>()
     for edit drummer in drummers { microphones.push(drummer.play()) }
-    @play(microphones)
+    @play(microphones, fate)
     for index, drummer in drummers {
       is_attack = drummer.since_hit is some(age) and age < 20 * 48
       if is_attack and not @rack.preamps[index].is_fully_open() { cut += 1 }
@@ -915,6 +915,15 @@ test "a mute starts in a gap wherever a cable comes loose, and ends once it's ba
     expect back.watches[0].longest_mute <= 48 + if back.watches[0].wants_power { 30 } else { 0 }
     show.beat_through_faults(period, rng.below(20), hits, fate)
   }
+}
+
+test "a rise whose answer is lost isn't taken for a hit" {
+  var show = Show.new(1, 64, quick_power)
+  hits = [0, 100]
+  _ = show.beat(600, 4 * 600 + 545 - show.rack.now.ms(), hits)
+  show.set_gain(0, 100)
+  expect show.beat(600, 1, hits, :answer_lost) + show.beat(600, 20, hits, :lost) == 0
+  _ = show.finish_between_hits(600, hits)
 }
 
 type Crowd = Int where 0 <= it < 64
