@@ -926,6 +926,26 @@ test "a rise whose answer is lost isn't taken for a hit" {
   _ = show.finish_between_hits(600, hits)
 }
 
+// A surdo rings on, so a rise can sound like a hit at any time. It also crosses zero, so the rise
+// comes with whichever frame is first obeyed.
+test "no hit is cut, however a cable loses the frames of a rise and their answers" (seed: u16) {
+  var show = Show.new(1, 48, quick_power), rng = random.new(seed)
+  var drummers = [Drummer.new(:surdo, 110 + rng.below(45), seed)]
+  _ = show.drum(edit drummers, 3000 + rng.below(2000))
+  for _ in 0..20 {
+    var asked = copy show, players = copy drummers
+    asked.set_gain(0, 92)
+    _ = asked.drum(edit players, rng.below(2) * rng.below(100), :lost)
+    _ = asked.drum(edit players, 1 + rng.below(2) * rng.below(30), :answer_lost)
+    _ = asked.drum(edit players, rng.below(2) * rng.below(30), :lost)
+
+    // A mute that the cable drew out can't be helped.
+    while not asked.rack.preamps[0].is_fully_open() { _ = asked.drum(edit players, 1) }
+    expect asked.drum(edit players, 1000) == 0 and asked.is_settled()
+    _ = show.drum(edit drummers, rng.below(40))
+  }
+}
+
 type Crowd = Int where 0 <= it < 64
 type Period = Int where 65 <= it <= 500
 
