@@ -79,6 +79,12 @@ pub fn Channel.is_idle(self) -> Bool {
 
 pub fn Channel.known_gain(self) -> Total? { total(try @relays, try @fine) }
 
+// The closest that the fine stage can come to the request by itself.
+pub fn Channel.nearest_gain(self) -> Total? {
+  relays = try @relays
+  total(relays, nearest_fine(relays, @wanted))
+}
+
 // Whether it's coming out of a mute that its board may have ended already, or never have begun.
 pub fn Channel.may_be_playing(self) -> Bool {
   @is_muted is none and @stage is :ending and @is_powered is not none

@@ -163,7 +163,7 @@ pub fn Driver.listen(edit self, channel: Size, samples: [F32], now: Duration) {
     return
   }
 
-  half_db = strip.channel.known_gain() else strip.channel.old_gain
+  half_db = strip.likely_gain()
   rise = half_db - strip.heard_gain
   if rise > 0 { strip.rhythm.expect_louder(rise) }
   if rise < 0 { strip.has_unmeasured_cut = true }
@@ -175,6 +175,14 @@ pub fn Driver.listen(edit self, channel: Size, samples: [F32], now: Duration) {
     strip.has_unmeasured_cut = false
     strip.rhythm.start_measuring(now)
   }
+}
+
+// A rise that's being retried has probably been obeyed, or is about to be, unless the board is
+// dead.
+fn Strip.likely_gain(self) -> gain.Total {
+  if @channel.known_gain() is some(known) { return known }
+  if @misses == 0 or @is_dead() { return @channel.old_gain }
+  max(@channel.old_gain, @channel.nearest_gain() else 0)
 }
 
 // Whether the fine stage has surely switched, and the sound has faded in.
@@ -234,10 +242,10 @@ pub fn Driver.frame_done(edit self, now: Duration, is_acknowledged: Bool) {
   frame = @on_the_bus.take() else panic("the bus is busy")
   is_stale = replace(edit @is_frame_stale, false)
   edit strip = @strips[frame.channel]
+  if frame.command is :fine(_) { strip.note_fine_step(now, is_acknowledged) }
   if is_acknowledged {
     strip.misses = 0
     if is_stale { return }  // The board may have restarted since it answered.
-    if frame.command is :fine(_) and strip.is_calm(now) { strip.rhythm.expect_change() }
     strip.channel.confirm(frame.command, now, @timing)
     if frame.command is :power(_) { strip.is_in_power_mute = true }
     if frame.command is :unmute {
@@ -254,6 +262,14 @@ pub fn Driver.frame_done(edit self, now: Duration, is_acknowledged: Bool) {
       strip.channel.call_off_mute(now, @timing)
     }
   }
+}
+
+// The fine stage moves on the first try, or else when a dead board comes back. But that board may
+// have obeyed a rise at any time since it died, which could have been taken for a hit.
+fn Strip.note_fine_step(edit self, now: Duration, is_acknowledged: Bool) {
+  is_back = is_acknowledged and @is_dead()
+  if (@misses == 0 or is_back) and @is_calm(now) { @rhythm.expect_change() }
+  if is_back and @rhythm.has_beat(now) { @rhythm.lose_beat(now) }
 }
 
 // Finishing a mute comes before anything else, and then starting one whose gap has come. So a
