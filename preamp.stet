@@ -388,7 +388,8 @@ fn Driver.start_dead_board(edit self, now: Duration) -> Frame? {
   none
 }
 
-fn Driver.start_channel(edit self, index: Size, now: Duration) -> Frame? {
+// It's inlined since most channels are idle, and a call costs more than finding that out.
+inline fn Driver.start_channel(edit self, index: Size, now: Duration) -> Frame? {
   require index < @strips.size
   claim @has_started(old self, result, now)
   claim if result is some(frame) {

@@ -68,13 +68,13 @@ pub fn Rhythm.new() -> Rhythm { Rhythm {} }
 
 // Takes in a block of sound that lasted for `length` and ended at `now`.
 pub fn Rhythm.listen(edit self, samples: [F32], length: Duration, now: Duration) {
-  highest = max(peak(samples), lowest_level)
+  highest = louder(peak(samples), lowest_level)
   fall = decay(level_release, length)
-  @level = max(highest, @level * fall)
-  @quick_level = max(highest, @quick_level * fall * fall)
+  @level = louder(highest, @level * fall)
+  @quick_level = louder(highest, @quick_level * fall * fall)
   if @last_hit is some(hit) and now - hit < attack {
     @background = @level
-  } else if @level > hit_ratio * max(@background, noise_floor) {
+  } else if @level > hit_ratio * louder(@background, noise_floor) {
     @background = @level
     @add_hit(now)
   } else {
@@ -205,6 +205,11 @@ fn Rhythm.may_end_rest(self, start: Duration, length: Duration, leeway: Duration
 }
 
 pub fn is_silence(samples: [F32]) -> Bool { peak(samples) <= noise_floor }
+
+// A level is never a NaN, and this is faster than `max`, which allows for one.
+fn louder(a: F32, b: F32) -> F32 {
+  if a > b { a } else { b }
+}
 
 // The fraction that's left after `elapsed`. It's close to an exponential, and much cheaper.
 fn decay(time_constant: Duration, elapsed: Duration) -> F32 {
