@@ -295,7 +295,7 @@ pub fn never_chatters(edit driver: Driver, watched: Size, low: HalfDb, turns: [T
 }
 
 // The relays haven't been asked to move, or they're bound for a position that reaches the whole
-// wiggle.
+// wiggle. Until they've moved, the mute may be called off, which leaves them at rest.
 spec fn holds_position(channel: Channel, position: Relays?, low: HalfDb) -> Bool {
   (position is none and has_relays_at_rest(channel))
     or (channel.planned_relays is some(relays)
@@ -303,11 +303,19 @@ spec fn holds_position(channel: Channel, position: Relays?, low: HalfDb) -> Bool
       and 16 * relays - 6 <= low <= 16 * relays + 15
       and (channel.relays is none
         or channel.relays == relays
-        or (channel.is_muted != false and not is_past_following(channel))))
+        or (position is none
+          and channel.is_muted != false
+          and not is_past_following(channel)
+          and can_stay(channel))))
 }
 
 spec fn has_relays_at_rest(channel: Channel) -> Bool {
   channel.relays == channel.planned_relays
     and (channel.is_muted == false or channel.stage is not :moving_relays)
-    and (if channel.relays is some(relays) { 16 * relays - 6 <= channel.old_gain })
+    and can_stay(channel)
+}
+
+// The relays needn't go back to keep the gain within its limit.
+spec fn can_stay(channel: Channel) -> Bool {
+  if channel.relays is some(relays) { 16 * relays - 6 <= channel.old_gain }
 }
