@@ -55,17 +55,25 @@ fn Board.receive(edit self, command: Command, now: Duration, timing: Timing) {
 }
 
 // What the crew and the drums can do to any channel, at any time.
-pub type Call = set_gain(Size, HalfDb) | set_power(Size, Bool) | listen(Size, List<F32>, Duration)
+pub type Call =
+  | set_gain(Size, HalfDb)
+  | set_power(Size, Bool)
+  | set_up_again(Size)
+  | listen(Size, List<F32>, Duration)
 
 // What the crew last asked of the watched channel.
 pub data Request { half_db: HalfDb, is_powered: Bool }
 
-fn make_calls(edit driver: Driver, watched: Size, edit request: Request, calls: [Call]) {
+// Returns whether the watched channel was set up again.
+fn make_calls(edit driver: Driver, watched: Size, edit request: Request, calls: [Call]) -> Bool {
   proved require watched < driver.channels()
   proved require has_request(driver.strips[watched].channel, request)
-  claim only_has_new_request(driver, old driver, watched, request)
+  claim only_has_new_request(driver, old driver, watched, request, result)
 
+  var is_set_up = false
   for call in calls {
+    invariant only_has_new_request(driver, old driver, watched, request, is_set_up)
+
     match call {
       :set_gain(channel, half_db) => {
         driver.set_gain(channel, Gain { half_db })
@@ -75,9 +83,15 @@ fn make_calls(edit driver: Driver, watched: Size, edit request: Request, calls: 
         driver.set_power(channel, is_on)
         if channel == watched { request.is_powered = is_on }
       }
+      :set_up_again(channel) => {
+        driver.set_up_again(channel)
+        if channel == watched { is_set_up = true }
+      }
       :listen(channel, samples, now) => driver.listen(channel, samples, now)
     }
   }
+
+  is_set_up
 }
 
 spec fn only_has_new_request(
@@ -85,16 +99,24 @@ spec fn only_has_new_request(
   before: Driver,
   watched: Size,
   request: Request,
+  is_set_up: Bool,
 ) -> Bool {
   after.timing == before.timing
     and after.on_the_bus == before.on_the_bus
-    and after.frames_ahead_of(watched) == before.frames_ahead_of(watched)
+    and (if after.on_the_bus?.channel == watched {
+      after.is_frame_stale == (before.is_frame_stale or is_set_up)
+    })
+    and after.frames_ahead_of(watched) <= before.frames_ahead_of(watched)
     and watched < after.strips.size == before.strips.size
-    and after.strips[watched].channel == with_request(before.strips[watched].channel, request)
+    and after.strips[watched].channel == with_request(
+      if is_set_up { Channel.new() } else { before.strips[watched].channel },
+      request,
+    )
     and every index in 0..after.strips.size {
-      after.strips[index].channel.is_muted == before.strips[index].channel.is_muted
-        and after.strips[index].misses == before.strips[index].misses
-        and after.strips[index].priority_left == before.strips[index].priority_left
+      after.strips[index].misses == before.strips[index].misses
+        and ((after.strips[index].channel.is_muted == before.strips[index].channel.is_muted
+            and after.strips[index].priority_left == before.strips[index].priority_left)
+          or (after.strips[index].priority_left == 0 and (index != watched or is_set_up)))
     }
 }
 
@@ -117,10 +139,13 @@ pub data Turn {
   // How long the frame takes to arrive, unless it's lost, and then the same for its answer.
   travel: Delay?,
   answer: Delay?,
+  // Where those calls set the watched channel up again, its board may first have come to be in any
+  // state at all, as by a restart.
+  restarted: Board?,
 }
 
-// Whatever state a board starts in, no frame does it harm, and a channel that's said to be settled
-// is unmuted at exactly what was last asked for.
+// Whatever state a board starts in, or is in when it's set up again, no frame does it harm, and a
+// channel that's said to be settled is unmuted at exactly what was last asked for.
 pub fn is_always_safe(
   channels: Size,
   timing: Timing,
@@ -139,7 +164,10 @@ pub fn is_always_safe(
     invariant is_in_step(driver, watched, board, request, timing)
 
     now += turn.wait
-    make_calls(edit driver, watched, edit request, turn.calls)
+    if make_calls(edit driver, watched, edit request, turn.calls) {
+      board = turn.restarted else board
+    }
+
     is_as_asked = board.gain() == request.half_db and board.is_powered == request.is_powered
     is_done = is_as_asked and board.is_calm(now) and not board.is_muted
     if driver.is_settled(watched, now) and not is_done { return false }
@@ -168,7 +196,7 @@ fn carry_frame(
   new_setting = request.half_db
   if is_watched and frame.command is :power(is_on) and is_on != request.is_powered { return false }
 
-  make_calls(edit driver, watched, edit request, turn.later_calls)
+  is_set_up = make_calls(edit driver, watched, edit request, turn.later_calls)
   if is_watched and driver.is_settled(watched, now) { return false }
   if turn.travel is some(travel) {
     now += travel
@@ -178,6 +206,8 @@ fn carry_frame(
     }
   }
 
+  // The answer may be from before the restart.
+  if is_set_up { board = turn.restarted else board }
   now += turn.answer else 0s
   driver.frame_done(now, turn.travel is not none and turn.answer is not none)
   true
@@ -263,7 +293,8 @@ fn send_when_ready(edit channel: Channel, edit now: Duration, timing: Timing) {
 
 // While the requests stay within 3 dB of each other, the relays are only ever sent to one position,
 // so they move once at most. The channel mustn't be in the middle of an earlier relay change,
-// which includes a rise that hasn't been heard yet and so may have to be taken back.
+// which includes a rise that hasn't been heard yet and so may have to be taken back. The run stops
+// if the channel is set up again, which chooses its relays afresh.
 pub fn never_chatters(edit driver: Driver, watched: Size, low: HalfDb, turns: [Turn]) -> Bool {
   require watched < driver.channels(), not driver.is_bus_busy()
   proved require has_relays_at_rest(driver.strips[watched].channel)
@@ -277,7 +308,7 @@ pub fn never_chatters(edit driver: Driver, watched: Size, low: HalfDb, turns: [T
     invariant holds_position(driver.strips[watched].channel, position, low)
 
     now += turn.wait
-    make_calls(edit driver, watched, edit request, turn.calls)
+    if make_calls(edit driver, watched, edit request, turn.calls) { return true }
     is_wiggle = low <= request.half_db <= low + 6
     if not is_wiggle { return true }
     frame = driver.next_frame(now) else continue
@@ -286,7 +317,7 @@ pub fn never_chatters(edit driver: Driver, watched: Size, low: HalfDb, turns: [T
       position = relays
     }
 
-    make_calls(edit driver, watched, edit request, turn.later_calls)
+    if make_calls(edit driver, watched, edit request, turn.later_calls) { return true }
     now += turn.answer else 0s
     driver.frame_done(now, turn.answer is not none)
   }

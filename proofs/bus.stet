@@ -40,7 +40,7 @@ pub fn never_starves(edit driver: Driver, watched: Size, start: Duration, turns:
     invariant frames + driver.frames_ahead_of(watched) <= 14 * driver.channels()
 
     now += turn.wait
-    make_calls(edit driver, watched, edit request, turn.calls)
+    _ = make_calls(edit driver, watched, edit request, turn.calls)
     strip = driver.strips[watched]
     if strip.is_dead() or strip.channel.next_command(now, false, driver.timing) is none {
       return true
@@ -50,7 +50,7 @@ pub fn never_starves(edit driver: Driver, watched: Size, start: Duration, turns:
     if frame.channel == watched { return true }
     if frames >= 14 * driver.channels() { return false }
 
-    make_calls(edit driver, watched, edit request, turn.later_calls)
+    _ = make_calls(edit driver, watched, edit request, turn.later_calls)
     now += turn.answer else 0s
     driver.frame_done(now, turn.answer is not none)
   }

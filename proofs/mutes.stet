@@ -29,7 +29,8 @@ pub proof fn default_limits() {
 
 // However a knob is turned, and however many other boards are dead, every mute ends within its
 // limit. The watched board answers each frame, and no other does. The run starts when the watched
-// channel is audible and no other board is answering in a mute, and it stops at a power switch.
+// channel is audible and no other board is answering in a mute, and it stops if that channel's
+// power is switched or it's set up again.
 pub fn mutes_are_brief(edit driver: Driver, watched: Size, start: Duration, turns: [Turn]) -> Bool {
   require watched < driver.channels(), not driver.is_bus_busy()
   proved require is_audible(driver.strips[watched].channel, start, driver.timing)
@@ -46,14 +47,14 @@ pub fn mutes_are_brief(edit driver: Driver, watched: Size, start: Duration, turn
     match take_timed_turn(edit driver, watched, edit request, edit mute, edit now, turn) {
       :on_time => {}
       :late => return false
-      :power_switched => return true
+      :long_mute => return true
     }
   }
 
   true
 }
 
-type Outcome = on_time | late | power_switched
+type Outcome = on_time | late | long_mute
 
 fn take_timed_turn(
   edit driver: Driver,
@@ -68,8 +69,8 @@ fn take_timed_turn(
   claim if result is :on_time { is_on_schedule(driver, watched, request, mute, now) }
 
   earlier = request
-  make_calls(edit driver, watched, edit request, turn.calls)
-  if request.is_powered != earlier.is_powered { return :power_switched }
+  if make_calls(edit driver, watched, edit request, turn.calls) { return :long_mute }
+  if request.is_powered != earlier.is_powered { return :long_mute }
   if edit mute is some(current) { current.note_request(earlier.half_db, request.half_db) }
 
   old_setting = driver.strips[watched].channel.old_gain
@@ -86,8 +87,8 @@ fn take_timed_turn(
   }
 
   leaving = request
-  make_calls(edit driver, watched, edit request, turn.later_calls)
-  if request.is_powered != leaving.is_powered { return :power_switched }
+  if make_calls(edit driver, watched, edit request, turn.later_calls) { return :long_mute }
+  if request.is_powered != leaving.is_powered { return :long_mute }
   if edit mute is some(current) { current.note_request(leaving.half_db, request.half_db) }
 
   now += min(turn.wait, driver.timing.frame)
