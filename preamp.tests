@@ -219,6 +219,16 @@ test "a slip that's corrected at any point in its mute is never heard" {
   expect show.is_settled()
 }
 
+test "a cut that's taken back during its mute may be heard, until the next mute" {
+  var show = Show.new(1, 120, quick_power)
+  show.set_gain(0, 20)
+  while show.rack.preamps[0].relays == 7 { show.wait(1) }
+  show.wait(5)
+  show.set_gain(0, 120)
+  show.wait(50)
+  expect show.rack.preamps[0].loudest == 37 and show.settle() <= 100ms
+}
+
 test "a wiggle of 3 dB moves the relays once at most" (start: HalfDb, low: HalfDb, seed: u8) {
   var show = Show.new(1, start, quick_power), rng = random.new(seed)
   moves = show.rack.preamps[0].relay_moves
