@@ -17,7 +17,7 @@
 - The limit on gain comes before a brief mute. Undoing a rise that was taken back can stretch a mute to about 50 ms, which is longer than its gap.
 - A drag, which is two strokes less than 65 ms apart, isn't part of a steady pattern, and doesn't narrow the gaps.
 - Drags, clipping, a jittering knob and an overloaded bus may cost a hit.
-- If no gap comes, a change goes ahead when the caller's patience runs out, even if it cuts a hit. Otherwise nobody could turn down a howl. In a roll it goes ahead at once. At other times it first waits out a hit that has just come, or that's expected to end a break. That takes 180 ms at most, and never longer than the patience itself, so by default the mute starts within 1.2 s.
+- If no gap comes, a change goes ahead when the caller's patience runs out, even if it cuts a hit. Otherwise nobody could turn down a howl. In a roll it goes ahead at once. At other times it first waits out a hit that has just come, or that's expected to end a break. That takes 180 ms at most, and never longer than the patience itself, so by default the mute starts within 1.2 s of the request, or of its board's return.
 - While a relay change waits for its gap, the fine stage goes as far toward the new gain as it can, at once.
 - A mute whose gap has come goes ahead of other channels' small changes, and the channel that has waited longest goes first. The steps of a gain mute go ahead of those of a power switch.
 - A channel may come out of its mute at a gain between the old and the new, and the fine stage then finishes the change.
@@ -26,11 +26,11 @@
 - Relays stay where they are while the fine stage can reach the request. So the first one closes at 11 dB on the way up and opens at 4.5 dB on the way down, and each step after it is 8 dB higher.
 - A power switch starts in a gap, but its mute is longer than most gaps, so it does cut hits.
 - A new driver mutes every channel at once, for as long as a power switch takes, since it doesn't know their state.
-- The driver never notices that a board has restarted. When I have a channel set up again, it keeps its requests and is set up as by a new driver, without waiting for a gap, and it isn't settled until that's done. That's safe at any moment. Other channels get no mute from it, and their gain mutes still fit their gaps.
+- The driver never notices that a board has restarted. When I have a channel set up again, it keeps its requests and is set up as by a new driver, which chooses its relays afresh, without waiting for a gap, and it isn't settled until that's done. That's safe at any moment. Other channels get no mute from it, and their gain mutes still fit their gaps.
 - The next hit is taken to come no sooner than the shortest interval of the last 4 to 8 s. Strokes less than 65 ms apart are a roll, and there's no gap until 200 ms after it.
 - A channel with no hit in the last second, such as a held note or a howl, is changed without waiting, unless its mute would come within 50 ms of where one of its last four such silences ended. So a slow beat isn't cut either. Sound below -60 dB of full scale counts as silence.
 - After a mute that may have hidden a hit, after a channel is set up again, or when a dead board that was drumming comes back to a step of its fine stage, there's no gap until a hit has been heard, or a whole second of silence, or as long as a recent break of up to 4 s. If the patience runs out first, the mute may fall on that hit.
 - A hit may go unheard if the sound is clipping, or if it comes within about 30 ms of a cut in gain while the last one is still ringing.
 - A board that misses three frames in a row is taken to be dead. It's tried again for ever, and its channel isn't settled until it answers. All the dead boards share one turn on the bus.
 - A change on a dead board waits for a gap once the board is back, and its patience counts from then. A mute that went unanswered is called off by an unmute, so the board isn't kept silent meanwhile. If the channel has made no sound and had no hit for 4 s, the mute is just tried again.
-- If a board dies just as it's unmuted after a rise, and I take that rise back, it can't be unmuted, since it might be too loud. It's muted in a gap while it's making a sound, and otherwise as soon as it's back. So a drum that's silent between its hits may lose one.
+- If a board dies just as it's unmuted after a rise, and I take that rise back, it can't be unmuted, since it might be too loud. It's muted in a gap while it's making a sound, and otherwise as soon as it's back. So a drum that's silent between its hits may lose one, since rule 1 comes first.

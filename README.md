@@ -39,9 +39,10 @@ The driver does no input or output, and never waits. To put it on a bus of your 
 
 | Call | What it does |
 |-|-|
-| `Driver.new(channels, timing, patience)` | Makes a driver. `Timing` holds the hardware's delays, and `patience` is how long a change may wait for a gap, which is 1 s by default. Every channel is set up from scratch, so ask for its gain and power first. |
+| `Driver.new(channels, timing, patience)` | Makes a driver. `Timing` holds the hardware's delays, and `patience` is how long a change may wait for a gap, which is 1 s by default. It may wait up to 180 ms more, to spare the hit that ends a break. Every channel is set up from scratch, so ask for its gain and power first. |
 | `Gain.from_db(db)` | Rounds to a whole half-decibel, and fails if that's out of range. |
 | `set_gain(channel, gain)`, `set_power(channel, is_on)` | Replaces a channel's request. |
+| `set_up_again(channel)` | Sets one channel up from scratch, at its latest requests, under a mute of about 300 ms that doesn't wait for a gap. It's safe at any moment. |
 | `is_settled(channel, now)` | Says whether the channel is unmuted, at what was last asked for. |
 | `listen(channel, samples, now)` | Takes a block of the channel's output, to find its hits. |
 | `next_frame(now)` | Returns the frame to send, if there is one. Call it about once a millisecond. |
@@ -49,17 +50,19 @@ The driver does no input or output, and never waits. To put it on a bus of your 
 
 Naming a channel that doesn't exist, or calling `frame_done` with no frame on the bus, panics.
 
+**The driver never notices a restart by itself.** A board that has lost its mains comes back muted, at 0 dB, with the power off, and its channel is still called settled. Call `set_up_again` for it once it's back. To rehearse that, `rack.restart(channel)` restarts a simulated board, and `rack.set_plugged_in(channel, false)` pulls its cable.
+
 ## What's proved
-These are proved of `Driver`, through the calls that you make, for any number of channels and any requests, sound and `Timing`. The laws are in proved.stet and proofs/. They take it that the hardware keeps to its `Timing`, never acts on a frame after `frame_done`, and never forgets its settings. The driver can't tell when a board has restarted, so make a new driver if one does.
+These are proved of `Driver`, through the calls that you make, for any number of channels and any requests, sound and `Timing`. The laws are in proved.stet and proofs/. They take it that the hardware keeps to its `Timing`, never acts on a frame after `frame_done`, and keeps its settings. But when its channel is set up again, at any moment, a board may be in any state at all. They promise nothing for that channel between a restart and that call, or for a frame that was on the bus in that time.
 
 Whichever frames and answers are lost:
 - No frame takes an audible channel above the larger of its old setting and the latest request when that frame left. NOTES.md says what "old" means when requests overlap.
 - The relays and the power are only switched once the mute has faded out, and it isn't lifted until they and the fine stage have settled.
-- A channel that's said to be settled is unmuted, at exactly the gain and power last asked for.
-- Once a channel is audible, requests that stay within 3 dB of each other move its relays once at most.
+- A channel that's said to be settled is unmuted, at exactly the gain and power last asked for. One that has just been set up again isn't said to be.
+- Once a channel is audible, requests that stay within 3 dB of each other move its relays once at most, unless it's set up again.
 - A request that's replaced before the next frame leaves has no effect at all.
 - A channel with a step ready to send gets the bus before the others have had 14 frames for each channel in the driver, however busy or dead they are. This leaves out a mute that has yet to start, and a channel whose own board is dead.
-- A board that answered its last frame takes the first steps of its mute ahead of any new mute, retry or audible change.
+- A board that answered its last frame takes the first steps after its mute frame ahead of any new mute, retry or audible change.
 
 For a board that answers every frame, beside any number that answer none:
 - A mute for a gain change lasts 26 ms at most, however the knob is turned, or 56 ms if a rise is taken back during it. That's with the default `Timing`, from the mute's frame to the end of the fade back in, and proofs/mutes.stet has the sum for any other. It takes it that a frame takes no longer than `Timing` says, and that `next_frame` is called that often, and right after `frame_done`.
@@ -73,8 +76,10 @@ Of the choice of relays, apart from the driver that sends it:
 It's also proved that the driver's calls in the table, after `new`, never allocate.
 
 ## What's only tested
-- That mutes are brief when several boards are answering: 26 ms at most when 48 channels change at once, with up to 40 of them dead, 27 ms when 8 are swept together, and 49 ms when 11 are thrown about at random. Those figures leave out the fade back in. With it, a mute fits its 40 ms gap while 47 other channels' gains and power are changed in groups. Lost frames make it longer.
-- That a mute starts: in a gap that's long enough for the hardware, even on a crowded bus, or when its patience runs out, and 50 ms after the last at the soonest. So it's only tested that the whole driver reaches every request in the end.
+- That mutes are brief when several boards are answering: 26 ms at most when 48 channels change at once, with up to 40 of them dead, 27 ms when 8 are swept together, and 49 ms when 11 are thrown about at random. Those figures leave out the fade back in. With it, a mute fits its 40 ms gap while 47 other channels' gains and power are changed in groups, or they're set up again. Lost frames make it longer.
+- That a mute starts: in a gap that's long enough for the hardware, even on a crowded bus, or when its patience runs out, and 50 ms after the last at the soonest. So it's only tested that the whole driver reaches every request in the end, and that setting a channel up again takes under 400 ms and sends nothing to the others.
+- That the hit after a break is spared, in steady phrases of up to 4 s, and that the mute still starts within 1.2 s.
+- That a board which was dead is muted in a gap, and that any silence it's in is over within 50 ms of its answers getting through. NOTES.md has the exceptions.
 - Finding hits and gaps, on synthetic drums only. It's a guess from the last few bars, so a hit that breaks the pattern, or that it failed to hear in those bars, can be cut. So can the second stroke of a drag, and a hit that follows a rise that was taken back.
 - That dead boards share one turn, and that one catches up when it's plugged back in.
 - That it makes no difference where the clock started.
