@@ -65,7 +65,7 @@ Whichever frames and answers are lost:
 - A board that answered its last frame takes the first steps after its mute frame ahead of any new mute, retry or audible change.
 
 For a board that answers every frame, beside any number that answer none:
-- A mute for a gain change lasts 26 ms at most, however the knob is turned, or 56 ms if a rise is taken back during it. That's with the default `Timing`, from the mute's frame to the end of the fade back in, and proofs/mutes.stet has the sum for any other. It takes it that a frame takes no longer than `Timing` says, and that `next_frame` is called that often, and right after `frame_done`.
+- A mute for a gain change lasts 26 ms at most, however the knob is turned, or 56 ms if a rise is taken back during it, unless its power is switched or it's set up again. That's with the default `Timing`, from the mute's frame to the end of the fade back in, and proofs/mutes.stet has the sum for any other. It takes it that a frame takes no longer than `Timing` says, and that `next_frame` is called that often, and right after `frame_done`.
 
 Of one channel's sequencing, without the bus or the wait for a gap:
 - Once the requests stop, five acknowledged frames settle it, after up to three to end a mute that was under way. How long it waits between them is only tested.
@@ -79,7 +79,7 @@ It's also proved that the driver's calls in the table, after `new`, never alloca
 - That mutes are brief when several boards are answering: 26 ms at most when 48 channels change at once, with up to 40 of them dead, 27 ms when 8 are swept together, and 49 ms when 11 are thrown about at random. Those figures leave out the fade back in. With it, a mute fits its 40 ms gap while 47 other channels' gains and power are changed in groups, or they're set up again. Lost frames make it longer.
 - That a mute starts: in a gap that's long enough for the hardware, even on a crowded bus, or when its patience runs out, and 50 ms after the last at the soonest. So it's only tested that the whole driver reaches every request in the end, and that setting a channel up again takes under 400 ms and sends nothing to the others.
 - That the hit after a break is spared, in steady phrases of up to 4 s, and that the mute still starts within 1.2 s.
-- That a board which was dead is muted in a gap, and that any silence it's in is over within 50 ms of its answers getting through. NOTES.md has the exceptions.
+- That a board which was dead is muted in a gap, and that any silence it's in is over within 50 ms of its answers getting through, unless the power is being switched. That's with one board on the bus, and NOTES.md has two cases that may still cost a hit.
 - Finding hits and gaps, on synthetic drums only. It's a guess from the last few bars, so a hit that breaks the pattern, or that it failed to hear in those bars, can be cut. So can the second stroke of a drag, and a hit that follows a rise that was taken back.
 - That dead boards share one turn, and that one catches up when it's plugged back in.
 - That it makes no difference where the clock started.
