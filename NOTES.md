@@ -2,13 +2,18 @@
 
 ## Rules that must always hold
 1. While I can hear a channel, it's never louder than the larger of its old and new settings.
-2. A channel ends up at exactly the gain that I last asked for, with the power that I last asked for, and unmuted.
+2. A channel ends up at exactly its target, with the power that I last asked for, and unmuted.
 3. Wiggling a knob around a relay boundary moves the relays at most once.
 4. I never hear a relay bounce or the microphone power thump.
 5. A mute for a gain change is brief, and falls between the hits of a steady pattern, also after a break or a loose cable.
 6. A request that I've replaced isn't sent, and no busy or dead channel keeps the others off the bus.
-7. Once I've had a channel set up again, it ends up unmuted at the gain and power that I last asked for, whatever state its board was in.
+7. Once I've had a channel set up again, it ends up unmuted at its target and the power that I last asked for, whatever state its board was in.
 8. Setting a channel up again never lets me hear a bounce, a thump, or more gain than the larger of its old and new settings.
+9. A guard never raises a gain, nor takes off more than its limit. Every member of a section ends up with the same amount taken off, unless it has reached 0 dB.
+10. Each step of a guard answers hot sound that a member made at its present target. A long wait for a gap, or a dead board, never runs the gain down.
+11. A guard's changes keep every rule that mine do.
+
+A channel's target is my request, less its section's trim if it's guarded, and never below 0 dB. Where a rule speaks of a request, a setting or the knob, it means the target.
 
 ## Other rules
 - The hardware has relays of 8, 16 and 32 dB and a fine stage from -3 to +10.5 dB. Requests go from 0 to 63.5 dB, and are rounded to the nearest half-decibel, and down in a tie.
@@ -34,3 +39,9 @@
 - A board that misses three frames in a row is taken to be dead. It's tried again for ever, and its channel isn't settled until it answers. All the dead boards share one turn on the bus.
 - A change on a dead board waits for a gap once the board is back, and its patience counts from then. A mute that went unanswered is called off by an unmute, so the board isn't kept silent meanwhile. If the channel has made no sound and had no hit for 4 s, the mute is just tried again.
 - If a board dies just as it's unmuted after a rise, and I take that rise back, it can't be unmuted, since it might be too loud. It's muted in a gap while it's making a sound, and otherwise as soon as it's back. So a drum that's silent between its hits may lose one, since rule 1 comes first.
+- A guard's limit is in whole half-decibels, like a request. With a limit of 0 dB, it never takes anything off.
+- A block lasts from the end of that channel's previous block until its own last sample. Spells are timed by the ends of their blocks, so one block is never enough for a step, however long it is.
+- A sample that isn't a number counts as full scale, so it's hot.
+- A spell goes on through guarding, releasing, a mute and setting up again. So a channel that's guarded in the middle of one may be trimmed on its next hot block.
+- The driver isn't told when in a block I turned the knob. So if I turn it to the gain that the board has had all through that block, the channel counts as settled for the whole of it. A step of the guard never has that effect.
+- A member that isn't settled causes no step, however hot it is. So the guard doesn't hear a member while I keep turning its knob.
