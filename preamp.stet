@@ -13,7 +13,8 @@ import ./channel { Channel }
 import ./clock { long_ago }
 import ./gain
 import ./hardware
-import ./rhythm { Rhythm, is_silence }
+import ./rhythm { Rhythm, is_silence, peak }
+import ./spell { Spell, after_hot_block, is_hot }
 
 pub type Gain = gain.Gain
 pub type GainOutOfRange = gain.GainOutOfRange
@@ -25,6 +26,16 @@ pub type Timing = hardware.Timing
 pub type Delay = hardware.Delay
 
 pub data Frame { channel: Size, command: Command }
+
+// What the driver can tell of one channel.
+pub data Status {
+  // The gain that was last asked for.
+  request: Gain,
+  // Whether its output has reached 0.9 of full scale in the last 4 s.
+  is_in_spell: Bool,
+  // Whether its board has missed three frames in a row, and has answered none since.
+  is_dead: Bool,
+}
 
 // After its mute, a channel gets this many frames ahead of the others. That's enough for the power,
 // the relays, the fine stage, the unmute and two retries or corrections. Without a limit, a switch
@@ -60,6 +71,8 @@ const sound_hold = 15ms
 internal type Strip {
   internal readonly channel: Channel = Channel.new(),
   rhythm: Rhythm = Rhythm.new(),
+  // Its latest spell of hot sound, which may be over.
+  spell: Spell? = none,
   // When the latest block of sound ended, and the highest gain that it may have had.
   heard_at: Duration = long_ago,
   heard_gain: gain.Total = 0,
@@ -141,39 +154,45 @@ pub fn Driver.set_up_again(edit self, channel: Size) {
   strip.is_in_power_mute = true
 }
 
-// Takes in a channel's latest block of output, in which 1.0 is full scale, to find its drum hits.
-// `now` is when the block's last sample was captured. Blocks of up to 5 ms work best. A channel
-// that's never listened to is changed without waiting for a gap.
+// Takes in a channel's latest block of output, in which 1.0 is full scale, to find its drum hits
+// and its hot sound. `now` is when the block's last sample was captured. Blocks of up to 5 ms work
+// best. A channel that's never listened to is changed without waiting for a gap.
 pub fn Driver.listen(edit self, channel: Size, samples: [F32], now: Duration) {
   require channel < @channels()
   claim never allocates
 
   edit strip = @strips[channel]
-  length = max(now - replace(edit strip.heard_at, now), 0s)
+  block_peak = peak(samples)
+  strip.find_hits(block_peak, now)
+  if is_hot(block_peak) { strip.spell = after_hot_block(strip.spell, now) }
+}
 
-  if strip.misses > 0 and strip.channel.is_muted is none and not is_silence(samples) {
-    strip.sound_at = now - length
+fn Strip.find_hits(edit self, block_peak: F32, now: Duration) {
+  length = max(now - replace(edit @heard_at, now), 0s)
+
+  if @misses > 0 and @channel.is_muted is none and not is_silence(block_peak) {
+    @sound_at = now - length
   }
 
   // The driver's own mutes and rises in gain mustn't be taken for hits, nor its cuts hide them.
-  is_steady = strip.has_steady_gain(now)
-  if not is_steady { strip.rhythm.stop_measuring() }
-  if not strip.is_playing() {
-    strip.rhythm.skip(now)
+  is_steady = @has_steady_gain(now)
+  if not is_steady { @rhythm.stop_measuring() }
+  if not @is_playing() {
+    @rhythm.skip(now)
     return
   }
 
-  half_db = strip.likely_gain()
-  rise = half_db - strip.heard_gain
-  if rise > 0 { strip.rhythm.expect_louder(rise) }
-  if rise < 0 { strip.has_unmeasured_cut = true }
-  if rise > 0 or now >= strip.channel.calm_at { strip.heard_gain = half_db }
-  strip.rhythm.listen(samples, length, now)
+  half_db = @likely_gain()
+  rise = half_db - @heard_gain
+  if rise > 0 { @rhythm.expect_louder(rise) }
+  if rise < 0 { @has_unmeasured_cut = true }
+  if rise > 0 or now >= @channel.calm_at { @heard_gain = half_db }
+  @rhythm.listen(block_peak, length, now)
 
   // This block may have begun before the cut took effect, so only the next is sure to be quieter.
-  if strip.has_unmeasured_cut and is_steady {
-    strip.has_unmeasured_cut = false
-    strip.rhythm.start_measuring(now)
+  if @has_unmeasured_cut and is_steady {
+    @has_unmeasured_cut = false
+    @rhythm.start_measuring(now)
   }
 }
 
@@ -211,6 +230,18 @@ pub fn Driver.is_settled(self, channel: Size, now: Duration) -> Bool {
   claim never allocates
 
   @strips[channel].channel.is_settled(now)
+}
+
+pub fn Driver.status(self, channel: Size, now: Duration) -> Status {
+  require channel < @channels()
+  claim never allocates
+
+  strip = @strips[channel]
+  Status {
+    request: Gain { half_db: strip.channel.wanted },
+    is_in_spell: strip.spell is some(spell) and spell.is_going_on(now),
+    is_dead: strip.is_dead(),
+  }
 }
 
 // Returns the frame to put on the bus now. Returns none if there's nothing to send yet, or if the

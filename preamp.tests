@@ -1291,3 +1291,44 @@ test "a gain mute is no longer while the other 47 channels are set up, again and
 
   expect mutes > 10
 }
+
+test "a block is hot if any sample's magnitude is 0.9 or more, even on a muted channel" {
+  (sample, is_in_spell) = each(
+    (F32(0.9), true),
+    (F32(-0.9), true),
+    (F32(7), true),
+    (F32.nan(), true),
+    (F32(0.899_999_9), false),
+    (F32(-0.899_999_9), false),
+  )
+
+  var driver = Driver.new(2), block: Block = [0.0; 48]
+  block[each(0, 20, 47)] = sample
+  driver.listen(1, block, 1ms)
+  expect driver.status(1, 1ms).is_in_spell == is_in_spell
+  expect not driver.status(0, 1ms).is_in_spell
+}
+
+test "a spell ends 4 s after its last hot block, wherever the clock started" {
+  origin = each(0s, -30m)
+  var driver = Driver.new(1)
+  expect not driver.status(0, origin).is_in_spell
+  driver.listen(0, [1.0], origin)
+  driver.listen(0, [1.0], origin + 3s)
+  driver.listen(0, [0.5], origin + 4s)
+  expect driver.status(0, origin + 6999ms).is_in_spell
+  expect not driver.status(0, origin + 7s).is_in_spell
+}
+
+fn Show.status(self, index: Size) -> Status { @driver.status(index, @rack.now) }
+
+test "a board reads back as dead from its third missed frame until it answers" {
+  var show = Show.new(1, 80, quick_power)
+  show.set_gain(0, 81)
+  show.wait(2, :lost)
+  expect not show.status(0).is_dead
+  show.wait(1, :lost)
+  expect show.status(0).is_dead and show.status(0).request == Gain.from_db(40.5)
+  show.wait(1)
+  expect not show.status(0).is_dead
+}

@@ -66,9 +66,9 @@ pub type Rhythm {
 
 pub fn Rhythm.new() -> Rhythm { Rhythm {} }
 
-// Takes in a block of sound that lasted for `length` and ended at `now`.
-pub fn Rhythm.listen(edit self, samples: [F32], length: Duration, now: Duration) {
-  highest = louder(peak(samples), lowest_level)
+// Takes in the peak of a block of sound that lasted for `length` and ended at `now`.
+pub fn Rhythm.listen(edit self, block_peak: F32, length: Duration, now: Duration) {
+  highest = louder(block_peak, lowest_level)
   fall = decay(level_release, length)
   @level = louder(highest, @level * fall)
   @quick_level = louder(highest, @quick_level * fall * fall)
@@ -204,7 +204,7 @@ fn Rhythm.may_end_rest(self, start: Duration, length: Duration, leeway: Duration
   @rests.any(recent => recent is some(end) and start - leeway <= end <= start + length + leeway)
 }
 
-pub fn is_silence(samples: [F32]) -> Bool { peak(samples) <= noise_floor }
+pub fn is_silence(block_peak: F32) -> Bool { block_peak <= noise_floor }
 
 // A level is never a NaN, and this is faster than `max`, which allows for one.
 fn louder(a: F32, b: F32) -> F32 {
@@ -219,7 +219,7 @@ fn decay(time_constant: Duration, elapsed: Duration) -> F32 {
 // Returns the largest magnitude, up to full scale. A NaN or an infinity counts as full scale, so it
 // can't leave the levels stuck. Magnitudes are in the same order as their bits, whose maximum is
 // vectorized where that of floats wouldn't be.
-simd fn peak(samples: [F32]) -> F32 {
+pub simd fn peak(samples: [F32]) -> F32 {
   var highest: u32 = 0
   for sample in samples { highest = max(highest, sample.bits() & 0x7fff_ffff) }
   F32.from_bits(min(highest, F32(1).bits()))

@@ -10,7 +10,7 @@ test "each hit is found within 12 ms, and nothing else is, whatever the block si
     if age <= 48 { played += 1 }
     if ms % block_ms != 0 { continue }
 
-    rhythm.listen(samples, block_ms * 1ms, ms * 1ms)
+    rhythm.listen(peak(samples), block_ms * 1ms, ms * 1ms)
     samples.clear()
     if rhythm.last_hit == ms * 1ms { found += 1 }
     if age > 12 * 48 or found >= played { expect found == played }
@@ -61,24 +61,24 @@ expect hits_at([0, 1500, 2500, 3500, 4500, 5500]).is_gap(7000ms, 30ms)
 test "sound below -60 dB of full scale is silence" {
   (level, is_hit) = each((F32(0.001), false), (F32(0.002), true))
   var rhythm = Rhythm.new()
-  for ms in 1..=100 { rhythm.listen([0.0], 1ms, ms * 1ms) }
-  rhythm.listen([level], 1ms, 101ms)
+  for ms in 1..=100 { rhythm.listen(peak([0.0]), 1ms, ms * 1ms) }
+  rhythm.listen(peak([level]), 1ms, 101ms)
   expect (rhythm.last_hit is not none) == is_hit
 }
 
 test "a steady sound that's turned up isn't a hit" {
   var rhythm = Rhythm.new()
-  for ms in 1..=100 { rhythm.listen([0.01], 1ms, ms * 1ms) }
+  for ms in 1..=100 { rhythm.listen(peak([0.01]), 1ms, ms * 1ms) }
   rhythm.expect_louder(40)
-  for ms in 101..=200 { rhythm.listen([0.1], 1ms, ms * 1ms) }
+  for ms in 101..=200 { rhythm.listen(peak([0.1]), 1ms, ms * 1ms) }
   expect rhythm.last_hit == 1ms
 }
 
 test "a sample that isn't a number doesn't deafen it" {
   var rhythm = Rhythm.new()
-  rhythm.listen([each(F32.nan(), F32.infinity(), -1.0e30)], 1ms, 1ms)
-  for ms in 2..500 { rhythm.listen([], 1ms, ms * 1ms) }
-  rhythm.listen([0.1], 1ms, 500ms)
+  rhythm.listen(peak([each(F32.nan(), F32.infinity(), -1.0e30)]), 1ms, 1ms)
+  for ms in 2..500 { rhythm.listen(peak([]), 1ms, ms * 1ms) }
+  rhythm.listen(peak([0.1]), 1ms, 500ms)
   expect rhythm.last_hit == 500ms
 }
 
@@ -98,7 +98,7 @@ test "no gap, anywhere in the bar, runs into a hit" {
   var last_gap = 0s, gaps = 0
   for ms in 1..=12_000 {
     now = ms * 1ms
-    rhythm.listen(drummer.play().map(sample => sample * 100.0), 1ms, now)
+    rhythm.listen(peak(drummer.play().map(sample => sample * 100.0)), 1ms, now)
     if drummer.since_hit is some(age) and age < 20 * 48 and last_gap > 0s {
       expect now - last_gap > 30ms
     }
