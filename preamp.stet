@@ -12,6 +12,7 @@ part proofs/scheduler
 import ./channel { Channel }
 import ./clock { long_ago }
 import ./gain
+import ./guard { Guard }
 import ./hardware
 import ./rhythm { Rhythm, is_silence, peak }
 import ./spell { Spell, after_hot_block, is_hot }
@@ -21,6 +22,7 @@ pub type GainOutOfRange = gain.GainOutOfRange
 pub type HalfDb = gain.HalfDb
 pub type Relays = gain.Relays
 pub type Fine = gain.Fine
+pub type GuardError = guard.GuardError
 pub type Command = hardware.Command
 pub type Timing = hardware.Timing
 pub type Delay = hardware.Delay
@@ -31,6 +33,8 @@ pub data Frame { channel: Size, command: Command }
 pub data Status {
   // The gain that was last asked for.
   request: Gain,
+  // What its section's guard has taken off, or none if it's unguarded.
+  trim: Gain?,
   // Whether its output has reached 0.9 of full scale in the last 4 s.
   is_in_spell: Bool,
   // Whether its board has missed three frames in a row, and has answered none since.
@@ -70,6 +74,7 @@ const sound_hold = 15ms
 // A channel, and what the bus's scheduler knows about it.
 internal type Strip {
   internal readonly channel: Channel = Channel.new(),
+  internal readonly guard: Guard? = none,
   rhythm: Rhythm = Rhythm.new(),
   // Its latest spell of hot sound, which may be over.
   spell: Spell? = none,
@@ -152,6 +157,22 @@ pub fn Driver.set_up_again(edit self, channel: Size) {
   // It waits for its turn, and then lets the other channels' gain changes go first.
   strip.priority_left = 0
   strip.is_in_power_mute = true
+}
+
+// Puts a section of channels under one guard, which may take up to `limit` off their gains.
+pub fn Driver.guard(edit self, section: [Size], limit: Gain) fails GuardError {
+  require section.all(member => member < @channels())
+  claim never allocates
+
+  first_member = section.first() else fail :empty_section
+  for at, member in section {
+    if section[..at].has(member) { fail :named_twice(member) }
+    if @strips[member].guard is not none { fail :already_guarded(member) }
+  }
+
+  for member in section {
+    @strips[member].guard = Guard { first_member, limit: limit.half_db }
+  }
 }
 
 // Takes in a channel's latest block of output, in which 1.0 is full scale, to find its drum hits
@@ -239,6 +260,7 @@ pub fn Driver.status(self, channel: Size, now: Duration) -> Status {
   strip = @strips[channel]
   Status {
     request: Gain { half_db: strip.channel.wanted },
+    trim: strip.guard.map(held => Gain { half_db: held.trim }),
     is_in_spell: strip.spell is some(spell) and spell.is_going_on(now),
     is_dead: strip.is_dead(),
   }

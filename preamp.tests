@@ -1332,3 +1332,37 @@ test "a board reads back as dead from its third missed frame until it answers" {
   show.wait(1)
   expect not show.status(0).is_dead
 }
+
+const usual_limit = Gain.from_db(18.0)
+
+// Each channel's trim, in half-decibels.
+fn Driver.trims(self) -> List<Int?> {
+  List.filled_by(@channels(), index => @status(index, 0s).trim?.half_db)
+}
+
+test "a section that's empty, repeats a channel or overlaps another is refused" {
+  var driver = Driver.new(3)
+  expect driver.trims() == [none, none, none]
+  driver.guard([0, 1], usual_limit)
+  expect driver.guard([2, 1], usual_limit) fails :already_guarded(1)
+  expect driver.guard([2, 2], usual_limit) fails :named_twice(2)
+  expect driver.guard([], usual_limit) fails :empty_section
+  expect driver.trims() == [0, 0, none]
+}
+
+expect "{GuardError.empty_section}" == "a section needs at least one channel"
+expect "{GuardError.named_twice(2)}" == "channel 2 is named twice"
+expect "{GuardError.already_guarded(1)}" == "channel 1 is already guarded"
+
+test "guarding or reading back a channel that doesn't exist panics" {
+  sim.allow_panics(1)
+  section: List<Size>? = each([2], [0, 2], [0, 0, 2], none)
+  expect tasks.isolated(() => {
+    var driver = Driver.new(2)
+    if section is some(members) {
+      driver.guard(members, usual_limit) catch _ {}
+    } else {
+      _ = driver.status(2, 0s)
+    }
+  }) fails tasks.StopReport { .. }
+}
