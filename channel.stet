@@ -20,6 +20,7 @@ pub type Stage =
   | ending
 
 pub type Channel {
+  // The gain to reach. What's called the request here has had any guard's trim taken off.
   pub wanted: HalfDb = 0,
   pub wants_power: Bool = false,
 

@@ -1,6 +1,9 @@
 // How much a guard against clipping takes off its section.
 import ./gain { HalfDb }
 
+// Each step takes off 3 dB.
+const step = 6
+
 // Every member of a section holds the same guard, so that making one doesn't allocate.
 pub data Guard {
   // The member that was named first. It's in no other section, so it tells this one from the rest.
@@ -8,6 +11,11 @@ pub data Guard {
   limit: HalfDb,
   trim: HalfDb = 0,
 } where trim <= limit
+
+pub fn Guard.after_step(self) -> Guard { Guard { ..self, trim: min(@trim + step, @limit) } }
+
+// The gain that a channel should have.
+pub fn target(request: HalfDb, guard: Guard?) -> HalfDb { max(request - (guard?.trim else 0), 0) }
 
 pub type GuardError = empty_section | named_twice(Size) | already_guarded(Size)
 

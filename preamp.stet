@@ -12,7 +12,7 @@ part proofs/scheduler
 import ./channel { Channel }
 import ./clock { long_ago }
 import ./gain
-import ./guard { Guard }
+import ./guard { Guard, target }
 import ./hardware
 import ./rhythm { Rhythm, is_silence, peak }
 import ./spell { Spell, after_hot_block, is_hot }
@@ -33,6 +33,8 @@ pub data Frame { channel: Size, command: Command }
 pub data Status {
   // The gain that was last asked for.
   request: Gain,
+  // The gain that the driver is aiming for, which is the request less any trim, down to 0 dB.
+  target: Gain,
   // What its section's guard has taken off, or none if it's unguarded.
   trim: Gain?,
   // Whether its output has reached 0.9 of full scale in the last 4 s.
@@ -71,10 +73,13 @@ const min_audible = 50ms
 // lowest surdo.
 const sound_hold = 15ms
 
-// A channel, and what the bus's scheduler knows about it.
+// A channel, and what its guard and the bus's scheduler know about it.
 internal type Strip {
   internal readonly channel: Channel = Channel.new(),
+  internal readonly request: HalfDb = 0,
   internal readonly guard: Guard? = none,
+  // When it was last unmuted or trimmed. Either can leave it settled at once, in mid-block.
+  changed_at: Duration = long_ago,
   rhythm: Rhythm = Rhythm.new(),
   // Its latest spell of hot sound, which may be over.
   spell: Spell? = none,
@@ -94,6 +99,11 @@ internal type Strip {
   is_in_power_mute: Bool = false,
   // How many frames in a row its board hasn't acknowledged.
   internal readonly misses: Size = 0,
+}
+  claim @channel.wanted == target(@request, @guard)
+
+fn Strip.aim(edit self, request: HalfDb, guard: Guard?) {
+  (@request, @guard, @channel.wanted) = (request, guard, target(request, guard))
 }
 
 pub type Driver {
@@ -123,13 +133,14 @@ pub fn Driver.new(channels: Size, timing: Timing = Timing {}, patience: Delay = 
 
 pub fn Driver.channels(self) -> Size { @strips.size }
 
-// Asks for a gain, in place of any that was asked for earlier.
+// Asks for a gain, in place of any that was asked for earlier. A guard's trim still comes off it.
 pub fn Driver.set_gain(edit self, channel: Size, wanted: Gain) {
   require channel < @channels()
   claim never allocates
-  claim @strips[channel].channel.wanted == wanted.half_db
+  claim @strips[channel].request == wanted.half_db
 
-  @strips[channel].channel.wanted = wanted.half_db
+  edit strip = @strips[channel]
+  strip.aim(wanted.half_db, strip.guard)
 }
 
 // Asks for the microphone's power to be on or off, in place of any earlier request.
@@ -141,9 +152,9 @@ pub fn Driver.set_power(edit self, channel: Size, is_on: Bool) {
   @strips[channel].channel.wants_power = is_on
 }
 
-// Sets a channel up as a new driver would, at the gain and the power that were last asked for. Call
-// it when a board has restarted, which the driver never notices by itself. It's safe at any moment,
-// and mutes the channel for as long as a power switch does, without waiting for a gap.
+// Sets a channel up as a new driver would, at its target and the power that was last asked for.
+// Call it when a board has restarted, which the driver never notices by itself. It's safe at any
+// moment, and mutes the channel for as long as a power switch does, without waiting for a gap.
 pub fn Driver.set_up_again(edit self, channel: Size) {
   require channel < @channels()
   claim never allocates
@@ -159,7 +170,8 @@ pub fn Driver.set_up_again(edit self, channel: Size) {
   strip.is_in_power_mute = true
 }
 
-// Puts a section of channels under one guard, which may take up to `limit` off their gains.
+// Puts a section of channels under one guard. While a member's sound stays hot, the guard takes
+// 3 dB at a time off them all, up to `limit`, and never gives any back by itself.
 pub fn Driver.guard(edit self, section: [Size], limit: Gain) fails GuardError {
   require section.all(member => member < @channels())
   claim never allocates
@@ -183,9 +195,31 @@ pub fn Driver.listen(edit self, channel: Size, samples: [F32], now: Duration) {
   claim never allocates
 
   edit strip = @strips[channel]
-  block_peak = peak(samples)
+  (block_peak, began) = (peak(samples), min(strip.heard_at, now))
   strip.find_hits(block_peak, now)
-  if is_hot(block_peak) { strip.spell = after_hot_block(strip.spell, now) }
+  if not is_hot(block_peak) { return }
+
+  spell = after_hot_block(strip.spell, now)
+  strip.spell = spell
+  held = strip.guard else return
+  if spell.is_more_than_a_knock() and strip.is_settled_since(began) and strip.channel.wanted > 0 {
+    @take_step(held, now)
+  }
+}
+
+// Whether it has been settled at its present target from that time on. Sound from before then may
+// have been made at a gain that the guard has already answered.
+fn Strip.is_settled_since(self, time: Duration) -> Bool {
+  time >= @changed_at and @channel.is_settled(time)
+}
+
+fn Driver.take_step(edit self, held: Guard, now: Duration) {
+  if held.trim == held.limit { return }
+  for edit strip in @strips {
+    if strip.guard != held { continue }
+    strip.aim(strip.request, held.after_step())
+    strip.changed_at = now
+  }
 }
 
 fn Strip.find_hits(edit self, block_peak: F32, now: Duration) {
@@ -245,7 +279,7 @@ fn Strip.is_heard_since_mute(self) -> Bool {
   @sound_at is some(sound) and sound >= @channel.silent_at
 }
 
-// Whether a channel is unmuted, at the gain and the power that were last asked for.
+// Whether a channel is unmuted, at its target and the power that was last asked for.
 pub fn Driver.is_settled(self, channel: Size, now: Duration) -> Bool {
   require channel < @channels()
   claim never allocates
@@ -259,7 +293,8 @@ pub fn Driver.status(self, channel: Size, now: Duration) -> Status {
 
   strip = @strips[channel]
   Status {
-    request: Gain { half_db: strip.channel.wanted },
+    request: Gain { half_db: strip.request },
+    target: Gain { half_db: strip.channel.wanted },
     trim: strip.guard.map(held => Gain { half_db: held.trim }),
     is_in_spell: strip.spell is some(spell) and spell.is_going_on(now),
     is_dead: strip.is_dead(),
@@ -304,6 +339,7 @@ pub fn Driver.frame_done(edit self, now: Duration, is_acknowledged: Bool) {
     if frame.command is :unmute {
       strip.is_in_power_mute = false
       strip.faded_in_at = now + @timing.fade
+      strip.changed_at = now
     }
   } else {
     if not strip.is_dead() { strip.misses += 1 }

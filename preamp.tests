@@ -1,3 +1,4 @@
+import math { tau }
 import random
 import sim
 import tasks
@@ -43,7 +44,7 @@ test "the watch catches a slip that was corrected during the mute, if it's heard
 }
 
 // Runs a driver and a rack, and checks the first and fourth rules in every millisecond.
-type Show { driver: Driver, rack: Rack, watches: List<Watch> }
+type Show { driver: Driver, rack: Rack, watches: List<Watch>, outputs: List<Block> = [] }
 
 fn Show.new(channels: Size, half_db: HalfDb, timing: Timing = Timing {}) -> Show {
   var show = Show {
@@ -81,6 +82,8 @@ fn Show.play(edit self, take microphones: List<Block>, fate: Fate = :acknowledge
     expect @rack.preamps[index].clicks == 0
     expect watch.observe(@rack.preamps[index])
   }
+
+  @outputs = blocks
 }
 
 // A level that never crosses zero, so that the fine stage is as late as it can be.
@@ -1365,4 +1368,224 @@ test "guarding or reading back a channel that doesn't exist panics" {
       _ = driver.status(2, 0s)
     }
   }) fails tasks.StopReport { .. }
+}
+
+// A plain model of the guards, from the ticket's words. Gains count half-decibels, and times count
+// milliseconds.
+type Section { limit: Int, trim: Int = 0 }
+type Member { request: Int, section: Size? = none, spell_began: Int = 0, last_hot: Int = -4000 }
+
+// A show whose driver has to agree with that model in every millisecond. The watches take their
+// targets from the model, so they hold a guard's changes to the same rules as the crew's.
+type Parade { show: Show, members: List<Member>, sections: List<Section> = [] }
+
+// Starts with each channel settled, at these gains in decibels.
+fn Parade.new(gains: [Int], timing: Timing = Timing {}) -> Parade {
+  var show = Show.new(gains.size, 2 * gains[0], timing)
+  for index, db in gains {
+    show.set_gain(index, 2 * db)
+    if db != gains[0] { show.driver.set_up_again(index) }  // It gets the relays of a new driver.
+  }
+
+  _ = show.settle()
+  for edit watch in show.watches { watch.longest_mute = 0 }
+  Parade { show, members: gains.map(db => Member { request: 2 * db }) }
+}
+
+fn Parade.trim(self, index: Size) -> Int? { @sections[try @members[index].section].trim }
+
+fn Parade.target(self, index: Size) -> Int {
+  max(@members[index].request - (@trim(index) else 0), 0)
+}
+
+fn Parade.compare(edit self) {
+  for index, member in @members {
+    status = @show.status(index)
+    expect status.request.half_db == member.request and status.target.half_db == @target(index)
+    expect status.trim?.half_db == @trim(index)
+    expect status.is_in_spell == (@show.rack.now.ms() - member.last_hot < 4000)
+    @show.watches[index].wanted = @target(index)
+  }
+}
+
+fn Parade.set_gain(edit self, index: Size, half_db: HalfDb) {
+  @show.driver.set_gain(index, Gain { half_db })
+  @members[index].request = half_db
+  @compare()
+}
+
+fn Parade.guard(edit self, section: [Size], limit: Gain = usual_limit) {
+  @show.driver.guard(section, limit)
+  for index in section { @members[index].section = @sections.size }
+  @sections.push(Section { limit: limit.half_db })
+  @compare()
+}
+
+fn Parade.play(edit self, take microphones: List<Block>, fate: Fate = :acknowledged) {
+  channels = @members.size
+  was_settled = List.filled_by(channels, index => @show.driver.is_settled(index, @show.rack.now))
+  @show.play(microphones, fate)
+
+  now = @show.rack.now.ms()
+  var stepping = Set<Size>()
+  for index in 0..channels {
+    if not @is_hot(index) { continue }
+    edit member = @members[index]
+    if now - member.last_hot >= 4000 { member.spell_began = now }
+    member.last_hot = now
+    section = member.section else continue
+    if now - member.spell_began >= 250 and was_settled[index] and @target(index) > 0 {
+      _ = stepping.add(section)
+    }
+  }
+
+  for at in stepping {
+    @sections[at].trim = min(@sections[at].trim + 6, @sections[at].limit)
+  }
+
+  @compare()
+}
+
+fn Parade.is_hot(self, index: Size) -> Bool {
+  @show.outputs[index].any(sample => sample.abs() >= 0.9)
+}
+
+// A cycle of "the tone", which is at 200 Hz, and is hot at 39.5 dB and not at 39 dB.
+const sine: List<Block> = List.filled_by(5, ms => {
+  var block: Block = [0.0; 48]
+  for at, edit sample in block { sample = F32(0.01 * (tau * F64(48 * ms + at) / 240.0).sin()) }
+  block
+})
+
+// Plays on until `end`, with the tone in some of the microphones and nothing in the rest.
+fn Parade.play_until(edit self, end: Duration, toned: [Size] = []) {
+  expect @show.rack.now < end
+  while @show.rack.now < end {
+    var microphones: List<Block> = List.filled(@members.size, [0.0; 48])
+    for index in toned { microphones[index] = sine[@show.rack.now.ms() % 5] }
+    @play(microphones)
+  }
+}
+
+// Whether every channel is settled, and its board is at this gain in decibels.
+fn Parade.is_at(self, gains: [Int]) -> Bool {
+  @show.is_settled()
+    and @show.rack.preamps.map(preamp => preamp.half_db()) == gains.map(db => 2 * db)
+}
+
+test "a guard turns a hot tone down until it isn't, and the knob still moves the channel" {
+  var parade = Parade.new([50])
+  parade.guard([0])
+  sent = parade.show.rack.frames_sent
+  parade.play_until(2s)
+  parade.play_until(2250ms, [0])
+  expect parade.show.rack.frames_sent == sent
+  parade.play_until(4s, [0])
+  expect parade.is_at([38])
+  expect parade.show.status(0) == Status {
+    request: Gain.from_db(50.0),
+    target: Gain.from_db(38.0),
+    trim: Gain.from_db(12.0),
+    is_in_spell: true,
+    is_dead: false,
+  }
+
+  sent_by_then = parade.show.rack.frames_sent
+  parade.play_until(14s)
+  expect parade.show.rack.frames_sent == sent_by_then
+  parade.set_gain(0, 98)
+  parade.play_until(15s)
+  expect parade.is_at([37])
+}
+
+test "a guard stops at its limit, and the spell goes on" {
+  (limit, db) = each((7.0, 43), (0.0, 50))
+  var parade = Parade.new([50])
+  parade.guard([0], Gain.from_db(limit))
+  parade.play_until(2s)
+  parade.play_until(12s, [0])
+  expect parade.is_at([db]) and parade.show.status(0).is_in_spell
+}
+
+test "two short bursts cost no gain, unless they're in one spell" {
+  var apart = Parade.new([40])
+  apart.guard([0])
+  sent = apart.show.rack.frames_sent
+  apart.play_until(5s)
+  apart.play_until(5200ms, [0])
+
+  var close = copy apart
+  close.play_until(8s)
+  close.play_until(8200ms, [0])
+  expect close.is_at([37])
+
+  apart.play_until(9100ms)
+  expect apart.show.status(0).is_in_spell
+  apart.play_until(9300ms)
+  expect not apart.show.status(0).is_in_spell
+  apart.play_until(9500ms)
+  apart.play_until(9700ms, [0])
+  apart.play_until(11s)
+  expect apart.show.rack.frames_sent == sent and apart.is_at([40])
+}
+
+test "a dead board doesn't run its section's gain down" {
+  var parade = Parade.new([50, 40])
+  parade.guard([0, 1])
+  parade.show.rack.set_plugged_in(0, false)
+  parade.play_until(11s, [0])
+  expect parade.show.driver.trims() == [6, 6] and parade.show.rack.preamps[1].half_db() == 74
+  expect parade.show.status(0).is_dead and parade.show.status(0).is_in_spell
+  parade.show.rack.set_plugged_in(0, true)
+  parade.play_until(14s, [0])
+  expect parade.is_at([38, 28])
+}
+
+test "a dead board doesn't stop its section's guard" {
+  var parade = Parade.new([50, 40])
+  parade.guard([0, 1])
+  parade.show.rack.set_plugged_in(1, false)
+  parade.play_until(4s, [0])
+  expect parade.show.rack.preamps.map(preamp => preamp.half_db()) == [76, 80]
+  parade.show.rack.set_plugged_in(1, true)
+  parade.play_until(5s, [0])
+  expect parade.is_at([38, 28])
+}
+
+test "a long wait for a gap doesn't run the gain down" {
+  var parade = Parade.new([41]), hot_while_waiting = 0
+  parade.show.driver.patience = 3s
+  parade.guard([0])
+  for ms in 0..6000 {
+    parade.play([[if ms % 50 < 2 { 0.014 } else { 0.0 }; 48]])
+    expect (parade.trim(0) else 0) <= 12
+    if parade.is_hot(0) and parade.show.rack.preamps[0].half_db() == 74 { hot_while_waiting += 1 }
+  }
+
+  // That's two blocks of each stroke for 3 s.
+  expect 118 <= hot_while_waiting <= 122 and parade.is_at([35])
+}
+
+test "the trim is kept through a restart and a power switch" {
+  var parade = Parade.new([50])
+  parade.show.follow([:power(0, true)])
+  parade.guard([0])
+  parade.play_until(3s, [0])
+  expect parade.is_at([38])
+
+  is_restart = each(true, false)
+  if is_restart {
+    parade.show.rack.restart(0)
+    parade.show.driver.set_up_again(0)
+  }
+
+  for is_on in [is_restart, true] {
+    parade.show.set_power(0, is_on)
+    for _ in 0..1500 {
+      parade.play([offset])
+      expect (parade.show.rack.preamps[0].loudest else 0) <= 76
+    }
+
+    expect parade.is_at([38]) and parade.show.rack.preamps[0].is_powered == is_on
+  }
 }
