@@ -17,6 +17,13 @@ pub fn Guard.after_step(self) -> Guard { Guard { ..self, trim: min(@trim + step,
 // The gain that a channel should have.
 pub fn target(request: HalfDb, guard: Guard?) -> HalfDb { max(request - (guard?.trim else 0), 0) }
 
+// What becomes of the members' gains when their guard ends.
+pub type Release =
+  // Each one's target becomes its request, so nothing changes.
+  | keep
+  // Each one rises to its request.
+  | restore
+
 pub type GuardError = empty_section | named_twice(Size) | already_guarded(Size)
 
 GuardError is Shown {

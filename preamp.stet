@@ -23,6 +23,7 @@ pub type HalfDb = gain.HalfDb
 pub type Relays = gain.Relays
 pub type Fine = gain.Fine
 pub type GuardError = guard.GuardError
+pub type Release = guard.Release
 pub type Command = hardware.Command
 pub type Timing = hardware.Timing
 pub type Delay = hardware.Delay
@@ -184,6 +185,21 @@ pub fn Driver.guard(edit self, section: [Size], limit: Gain) fails GuardError {
 
   for member in section {
     @strips[member].guard = Guard { first_member, limit: limit.half_db }
+  }
+}
+
+// Ends the guard of the whole section that a channel is in, if it's in one.
+pub fn Driver.release(edit self, channel: Size, way: Release) {
+  require channel < @channels()
+  claim never allocates
+
+  held = @strips[channel].guard else return
+  for edit strip in @strips {
+    if strip.guard != held { continue }
+    match way {
+      :keep => strip.aim(strip.channel.wanted, none)
+      :restore => strip.aim(strip.request, none)
+    }
   }
 }
 

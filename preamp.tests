@@ -1351,21 +1351,29 @@ test "a section that's empty, repeats a channel or overlaps another is refused" 
   expect driver.guard([2, 2], usual_limit) fails :named_twice(2)
   expect driver.guard([], usual_limit) fails :empty_section
   expect driver.trims() == [0, 0, none]
+
+  driver.release(2, each(Release.all))
+  expect driver.trims() == [0, 0, none]
+  driver.release(0, each(Release.all))
+  driver.guard([2, 1], usual_limit)
+  expect driver.trims() == [none, 0, 0]
 }
 
 expect "{GuardError.empty_section}" == "a section needs at least one channel"
 expect "{GuardError.named_twice(2)}" == "channel 2 is named twice"
 expect "{GuardError.already_guarded(1)}" == "channel 1 is already guarded"
 
-test "guarding or reading back a channel that doesn't exist panics" {
+type Misuse = guard(List<Size>) | release | status
+
+test "guarding, releasing or reading back a channel that doesn't exist panics" {
   sim.allow_panics(1)
-  section: List<Size>? = each([2], [0, 2], [0, 0, 2], none)
+  misuse: Misuse = each(:guard([2]), :guard([0, 2]), :guard([0, 0, 2]), :release, :status)
   expect tasks.isolated(() => {
     var driver = Driver.new(2)
-    if section is some(members) {
-      driver.guard(members, usual_limit) catch _ {}
-    } else {
-      _ = driver.status(2, 0s)
+    match misuse {
+      :guard(section) => driver.guard(section, usual_limit) catch _ {}
+      :release => driver.release(2, :keep)
+      :status => _ = driver.status(2, 0s)
     }
   }) fails tasks.StopReport { .. }
 }
@@ -1418,6 +1426,18 @@ fn Parade.guard(edit self, section: [Size], limit: Gain = usual_limit) {
   @show.driver.guard(section, limit)
   for index in section { @members[index].section = @sections.size }
   @sections.push(Section { limit: limit.half_db })
+  @compare()
+}
+
+fn Parade.release(edit self, named: Size, way: Release) {
+  @show.driver.release(named, way)
+  section = @members[named].section
+  for index in 0..@members.size {
+    if @members[index].section != section { continue }
+    if way is :keep { @members[index].request = @target(index) }
+    @members[index].section = none
+  }
+
   @compare()
 }
 
@@ -1588,4 +1608,38 @@ test "the trim is kept through a restart and a power switch" {
 
     expect parade.is_at([38]) and parade.show.rack.preamps[0].is_powered == is_on
   }
+}
+
+test "a section keeps its balance, and can be released either way" {
+  var parade = Parade.new([45, 40, 4, 40])
+  parade.guard([0, 1, 2])
+  while parade.show.rack.now < 3s {
+    sent = parade.show.rack.frames_sent
+    parade.play_until(parade.show.rack.now + 1ms, [0, 3])
+    expect parade.show.rack.frames_sent == sent or parade.show.rack.latest_frame?.channel != 3
+  }
+
+  expect parade.show.driver.trims() == [12, 12, 12, none] and parade.is_at([39, 34, 0, 40])
+  expect parade.show.status(3).is_in_spell
+  parade.play_until(3100ms)
+
+  (way, gains) = each((Release.keep, [39, 34, 0, 40]), (Release.restore, [45, 40, 4, 40]))
+  sent_by_then = parade.show.rack.frames_sent
+  parade.release(1, way)
+  for index, db in gains { expect parade.show.status(index).request.half_db == 2 * db }
+  parade.play_until(5s)
+  expect parade.show.driver.trims() == [none, none, none, none] and parade.is_at(gains)
+  expect (parade.show.rack.frames_sent == sent_by_then) == (way is :keep)
+
+  parade.guard([2, 0])
+  expect parade.show.driver.trims() == [0, none, 0, none] and parade.is_at(gains)
+}
+
+test "keeping the gains finishes a step that's under way" {
+  var parade = Parade.new([41])
+  parade.guard([0])
+  while parade.trim(0) != 12 { parade.play([[0.014; 48]]) }
+  parade.release(0, :keep)
+  parade.play_until(3s)
+  expect parade.is_at([35])
 }
