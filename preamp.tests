@@ -1643,3 +1643,137 @@ test "keeping the gains finishes a step that's under way" {
   parade.play_until(3s)
   expect parade.is_at([35])
 }
+
+// Plays a drummer into each microphone, this many times as loud as usual, and expects that no hit
+// is cut.
+fn Parade.drum(edit self, edit drummers: [Drummer], loudness: F32) {
+  var microphones = List<Block>()
+  for edit drummer in drummers {
+    var block = drummer.play()
+    for edit sample in block { sample *= loudness }
+    microphones.push(block)
+  }
+
+  @play(microphones)
+  for index, drummer in drummers {
+    is_attack = drummer.since_hit is some(age) and age < 20 * 48
+    expect not is_attack or @show.rack.preamps[index].is_fully_open()
+  }
+}
+
+test "a band that plays 12 dB louder is turned down within 3 s, and no hit is cut" {
+  var parade = Parade.new(List.filled(48, 49))
+  var drummers = List.filled_by(48, index => Drummer.new(Instrument.all[index % 4], seed: index))
+  for kind in 0..4 { parade.guard(List.filled_by(12, at => 4 * at + kind)) }
+  for _ in 0..8000 { parade.drum(edit drummers, 1.0) }
+  expect parade.is_at(List.filled(48, 49))
+  for _ in 0..3000 { parade.drum(edit drummers, 4.0) }
+  for _ in 0..4000 {
+    expect parade.is_at(List.filled(48, 37))
+    parade.drum(edit drummers, 4.0)
+  }
+
+  // No block of those 4 s was hot.
+  for index in 0..48 { expect not parade.show.status(index).is_in_spell }
+  expect parade.show.watches.all(watch => watch.longest_mute + 2 <= 40)
+}
+
+// Loud sound comes and goes in every microphone, while the crew and the cables do all they can.
+test "guards agree with the model and keep every rule, whatever else goes on" (seed: u16) {
+  var rng = random.new(seed), levels: [F32; 4] = [0.0; 4]
+  var parade = Parade.new([50, 50, 50, 50], Timing { ..quick_power, zero_crossing: 2ms })
+  parade.show.driver.patience = rng.below(2) * 40ms
+  parade.guard([0, 1])
+  for _ in 0..80 {
+    index = rng.below(4)
+    match rng.below(12) {
+      0 => parade.show.set_power(index, rng.chance(0.5))
+      1 => parade.show.rack.set_plugged_in(index, rng.chance(0.6))
+      2 => {
+        if rng.chance(0.5) { parade.show.rack.restart(index) }
+        parade.show.driver.set_up_again(index)
+      }
+      3 => parade.release(index, Release.all[rng.below(2)])
+      4..=6 => {
+        section = [index, (index + 1) % 4, (index + 3) % 4][..1 + rng.below(3)].map(at => Size(at))
+        if section.all(member => parade.trim(member) is none) {
+          parade.guard(section, Gain { half_db: rng.below(128) })
+        } else {
+          expect parade.show.driver.guard(section, usual_limit) fails :already_guarded(_)
+        }
+      }
+      7 | 8 => parade.set_gain(index, rng.below(128))
+      else => levels[index] = [F32(0), 0.01, 0.1, 1.0][rng.below(4)]
+    }
+
+    for _ in 0..rng.below(30) {
+      fate = if rng.chance(0.1) { Fate.all[rng.below(3)] } else { :acknowledged }
+      parade.play(levels.map(level => [level; 48]), fate)
+    }
+  }
+
+  for index in 0..4 { parade.show.rack.set_plugged_in(index, true) }
+  _ = parade.show.settle()
+}
+
+// Two channels that are a section, and have each been hot since long before the show's time.
+fn hot_pair(first: HalfDb, second: HalfDb) -> Show {
+  var show = Show.new(2, first, quick_power)
+  show.follow([:gain(1, second)])
+  show.driver.guard([0, 1], usual_limit) catch _ { panic("neither is guarded") }
+  for index in 0..2 { show.driver.listen(index, [1.0], show.rack.now - 1s) }
+  show.wait(1)
+  show
+}
+
+test "members that are hot at once take one step, even if it settles the second" {
+  var show = hot_pair(48, 69)
+
+  // Its fine stage is at the top of its reach, so the board stays at 34.5 dB until its mute.
+  show.set_gain(1, 75)
+  now = show.rack.now + 1ms
+  for index in 0..2 { show.driver.listen(index, [1.0], now) }
+  expect show.driver.trims() == [6, 6] and show.driver.is_settled(1, now)
+  show.driver.listen(1, [1.0], now + 1ms)
+  expect show.driver.trims() == [12, 12]
+}
+
+test "a long block takes no step if the channel settled in the middle of it" {
+  var show = hot_pair(80, 80)
+  show.set_gain(0, each(81, 100))  // One takes the fine stage, and the other a mute.
+  var driver = show.driver, now = show.rack.now
+  while not driver.is_settled(0, now) {
+    frame = driver.next_frame(now)
+    now += 1ms
+    if frame is not none { driver.frame_done(now, true) }
+  }
+
+  (began, trim) = each((now - 1ms, 0), (now, 6))
+  driver.listen(0, [0.0], began)
+  driver.listen(0, [1.0], began + 5ms)
+  expect driver.trims() == [trim, trim]
+}
+
+test "a hot member at 0 dB takes nothing off the others" {
+  var show = hot_pair(80, each(0, 1))
+  show.driver.listen(1, [1.0], show.rack.now + 1ms)
+  expect show.driver.trims()[0] == 6 * show.watches[1].wanted
+}
+
+test "a request that's replaced in mid-block doesn't hold up a step" {
+  var show = hot_pair(80, 80)
+  for half_db in [20, 80] { show.set_gain(0, half_db) }
+  show.driver.listen(0, [1.0], show.rack.now + 1ms)
+  expect show.driver.trims() == [6, 6]
+}
+
+test "one knock costs no gain, however long its block is" {
+  var show = Show.new(1, 80, quick_power)
+  show.driver.guard([0], usual_limit)
+  knock = show.rack.now + 1s
+  show.driver.listen(0, [1.0], knock)
+  show.driver.listen(0, [1.0], knock + 249ms)
+  expect show.driver.trims() == [0]
+  show.driver.listen(0, [1.0], knock + 250ms)
+  expect show.driver.trims() == [6]
+}
