@@ -1740,7 +1740,7 @@ test "members that are hot at once take one step, even if it settles the second"
 
 test "a long block takes no step if the channel settled in the middle of it" {
   var show = hot_pair(80, 80)
-  show.set_gain(0, each(81, 100))  // One takes the fine stage, and the other a mute.
+  show.set_gain(0, each(81, 112))  // One ends with the fine stage, and the other an unmute.
   var driver = show.driver, now = show.rack.now
   while not driver.is_settled(0, now) {
     frame = driver.next_frame(now)
