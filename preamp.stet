@@ -210,11 +210,18 @@ pub fn Driver.listen(edit self, channel: Size, samples: [F32], now: Duration) {
   require channel < @channels()
   claim never allocates
 
-  edit strip = @strips[channel]
-  (block_peak, began) = (peak(samples), min(strip.heard_at, now))
-  strip.find_hits(block_peak, now)
-  if not is_hot(block_peak) { return }
+  block_peak = peak(samples)
+  if is_hot(block_peak) {
+    @answer_hot_block(channel, min(@strips[channel].heard_at, now), now)
+  }
 
+  @strips[channel].find_hits(block_peak, now)
+}
+
+fn Driver.answer_hot_block(edit self, channel: Size, began: Duration, now: Duration) {
+  require channel < @channels()
+
+  edit strip = @strips[channel]
   spell = after_hot_block(strip.spell, now)
   strip.spell = spell
   held = strip.guard else return
