@@ -112,6 +112,9 @@ pub fn Channel.after_sending(self, command: Command) -> Channel {
   channel
 }
 
+// The channel with another gain to reach, for claims.
+pub fn Channel.with_target(self, wanted: HalfDb) -> Channel { Channel { ..self, wanted } }
+
 fn Channel.record_leaving(edit self, command: Command) {
   match command {
     :mute => {

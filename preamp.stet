@@ -7,7 +7,7 @@ pub module
 
 must only panic explicitly
 
-part proofs/scheduler
+part proofs/scheduler, proofs/sections
 
 import ./channel { Channel }
 import ./clock { long_ago }
@@ -101,7 +101,7 @@ internal type Strip {
   // How many frames in a row its board hasn't acknowledged.
   internal readonly misses: Size = 0,
 }
-  claim @channel.wanted == target(@request, @guard)
+  claim @channel.wanted == max(@request - (@guard?.trim else 0), 0)
 
 fn Strip.aim(edit self, request: HalfDb, guard: Guard?) {
   (@request, @guard, @channel.wanted) = (request, guard, target(request, guard))
@@ -123,6 +123,12 @@ pub type Driver {
   claim if @on_the_bus is some(frame) { frame.channel < @strips.size }
   claim if @is_frame_stale { @on_the_bus is not none }
   claim @next_turn <= @strips.size + 1
+  // So no two sections have the same guard.
+  claim every strip in @strips {
+    if strip.guard is some(held) {
+      held.first_member < @strips.size and @strips[held.first_member].guard == held
+    }
+  }
 
 // Makes a driver for channels that are numbered from 0. It assumes nothing about their state, so it
 // begins by muting each one and setting it up, at 0 dB with the power off unless asked otherwise.
@@ -176,6 +182,18 @@ pub fn Driver.set_up_again(edit self, channel: Size) {
 pub fn Driver.guard(edit self, section: [Size], limit: Gain) fails GuardError {
   require section.all(member => member < @channels())
   claim never allocates
+  claim succeeds == (old self).can_guard(section)
+  claim if fails { identical(self, old self) }
+  claim @has_only_aimed(old self)
+  claim every index, strip in @strips {
+    strip.request == (old @strips)[index].request
+      and strip.guard
+        == if succeeds and section.has(index) {
+          Guard { first_member: section[0], limit: limit.half_db, trim: 0 }
+        } else {
+          (old @strips)[index].guard
+        }
+  }
 
   first_member = section.first() else fail :empty_section
   for at, member in section {
@@ -183,7 +201,18 @@ pub fn Driver.guard(edit self, section: [Size], limit: Gain) fails GuardError {
     if @strips[member].guard is not none { fail :already_guarded(member) }
   }
 
-  for member in section {
+  for at, member in section {
+    invariant @has_only_aimed(old self)
+    invariant every index, strip in @strips {
+      strip.request == (old @strips)[index].request
+        and strip.guard
+          == if section[..at].has(index) {
+            Guard { first_member, limit: limit.half_db }
+          } else {
+            (old @strips)[index].guard
+          }
+    }
+
     @strips[member].guard = Guard { first_member, limit: limit.half_db }
   }
 }
@@ -192,6 +221,10 @@ pub fn Driver.guard(edit self, section: [Size], limit: Gain) fails GuardError {
 pub fn Driver.release(edit self, channel: Size, way: Release) {
   require channel < @channels()
   claim never allocates
+  claim @has_only_aimed(old self)
+  claim every index, strip in @strips {
+    strip.has_left((old @strips)[index], (old @strips)[channel].guard, way)
+  }
 
   held = @strips[channel].guard else return
   for edit strip in @strips {
@@ -209,6 +242,15 @@ pub fn Driver.release(edit self, channel: Size, way: Release) {
 pub fn Driver.listen(edit self, channel: Size, samples: [F32], now: Duration) {
   require channel < @channels()
   claim never allocates
+  claim @has_only_aimed(old self)
+  spec heard = (old @strips)[channel]
+  spec stepping = if peak(samples) >= 0.9 and heard.calls_for_step(now) {
+    heard.guard
+  } else {
+    none
+  }
+
+  claim every index, strip in @strips { strip.has_followed((old @strips)[index], stepping) }
 
   block_peak = peak(samples)
   if is_hot(block_peak) {
@@ -237,6 +279,9 @@ fn Strip.is_settled_since(self, time: Duration) -> Bool {
 }
 
 fn Driver.take_step(edit self, held: Guard, now: Duration) {
+  claim @has_only_aimed(old self)
+  claim every index, strip in @strips { strip.has_followed((old @strips)[index], held) }
+
   if held.trim == held.limit { return }
   for edit strip in @strips {
     if strip.guard != held { continue }

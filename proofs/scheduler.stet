@@ -7,6 +7,7 @@ internal spec fn Driver.has_started(self, before: Driver, frame: Frame?, now: Du
   @timing == before.timing
     and @strips.size == before.strips.size
     and (if frame is some(sent) { sent.channel < @strips.size })
+    and every index in 0..@strips.size { @strips[index].has_aim_of(before.strips[index]) }
     and every index in 0..@strips.size {
       if frame is some(sent) and sent.channel == index {
         @strips[index].has_sent(before.strips[index], sent.command, now, @timing)
