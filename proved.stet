@@ -6,6 +6,7 @@ part proofs/bus, proofs/mutes
 
 import ./channel { Channel }
 import ./gain { Fine, Gain, HalfDb, Relays }
+import ./guard { Release }
 import ./hardware { Command, Delay, Timing }
 import ./preamp { Driver, Strip }
 
@@ -60,35 +61,58 @@ pub type Call =
   | set_power(Size, Bool)
   | set_up_again(Size)
   | listen(Size, List<F32>, Duration)
+  | guard(List<Size>, HalfDb)
+  | release(Size, Release)
 
-// What the crew last asked of the watched channel.
-pub data Request { half_db: HalfDb, is_powered: Bool }
+fn make_call(edit driver: Driver, call: Call) {
+  match call {
+    :set_gain(channel, half_db) => driver.set_gain(channel, Gain { half_db })
+    :set_power(channel, is_on) => driver.set_power(channel, is_on)
+    :set_up_again(channel) => driver.set_up_again(channel)
+    :listen(channel, samples, now) => driver.listen(channel, samples, now)
+    :guard(section, half_db) => driver.guard(section, Gain { half_db }) catch _ {}
+    :release(channel, way) => driver.release(channel, way)
+  }
+}
+
+// What the crew last asked of the watched channel, and its trim if it's guarded.
+pub data Request { half_db: HalfDb, is_powered: Bool, trim: HalfDb? }
+
+fn Request.target(self) -> HalfDb { max(@half_db - (@trim else 0), 0) }
+
+fn request_of(strip: Strip) -> Request {
+  Request { half_db: strip.request, is_powered: strip.channel.wants_power, trim: strip.guard?.trim }
+}
+
+// Follows a call, after which the trim read back as `trim`. The laws take the driver's word for
+// where a step or a release applies, which the claims on `listen` and `release` pin down.
+fn Request.follow(edit self, call: Call, watched: Size, trim: HalfDb?) {
+  match call {
+    :set_gain(channel, half_db) => if channel == watched { @half_db = half_db }
+    :set_power(channel, is_on) => if channel == watched { @is_powered = is_on }
+    :set_up_again(_) => {}
+    :listen(_, _, _) => if @trim is not none { @trim = trim }
+    :guard(section, _) => if section.has(watched) and trim is not none { @trim = @trim else 0 }
+    :release(_, way) => if trim is none {
+      if way is :keep { @half_db = @target() }
+      @trim = none
+    }
+  }
+}
 
 // Returns whether the watched channel was set up again.
 fn make_calls(edit driver: Driver, watched: Size, edit request: Request, calls: [Call]) -> Bool {
   proved require watched < driver.channels()
-  proved require has_request(driver.strips[watched].channel, request)
+  proved require has_request(driver.strips[watched], request)
   claim only_has_new_request(driver, old driver, watched, request, result)
 
   var is_set_up = false
   for call in calls {
     invariant only_has_new_request(driver, old driver, watched, request, is_set_up)
 
-    match call {
-      :set_gain(channel, half_db) => {
-        driver.set_gain(channel, Gain { half_db })
-        if channel == watched { request.half_db = half_db }
-      }
-      :set_power(channel, is_on) => {
-        driver.set_power(channel, is_on)
-        if channel == watched { request.is_powered = is_on }
-      }
-      :set_up_again(channel) => {
-        driver.set_up_again(channel)
-        if channel == watched { is_set_up = true }
-      }
-      :listen(channel, samples, now) => driver.listen(channel, samples, now)
-    }
+    make_call(edit driver, call)
+    request.follow(call, watched, driver.status(watched, 0s).trim?.half_db)
+    if call is :set_up_again(channel) and channel == watched { is_set_up = true }
   }
 
   is_set_up
@@ -108,6 +132,7 @@ spec fn only_has_new_request(
     })
     and after.frames_ahead_of(watched) <= before.frames_ahead_of(watched)
     and watched < after.strips.size == before.strips.size
+    and has_request(after.strips[watched], request)
     and after.strips[watched].channel == with_request(
       if is_set_up { Channel.new() } else { before.strips[watched].channel },
       request,
@@ -120,13 +145,13 @@ spec fn only_has_new_request(
     }
 }
 
-spec fn has_request(channel: Channel, request: Request) -> Bool {
-  channel.wanted == request.half_db and channel.wants_power == request.is_powered
+spec fn has_request(strip: Strip, request: Request) -> Bool {
+  request_of(strip) == request and strip.channel.wanted == request.target()
 }
 
 fn with_request(channel: Channel, request: Request) -> Channel {
   var changed = channel
-  (changed.wanted, changed.wants_power) = (request.half_db, request.is_powered)
+  (changed.wanted, changed.wants_power) = (request.target(), request.is_powered)
   changed
 }
 
@@ -145,7 +170,7 @@ pub data Turn {
 }
 
 // Whatever state a board starts in, or is in when it's set up again, no frame does it harm, and a
-// channel that's said to be settled is unmuted at exactly what was last asked for.
+// channel that's said to be settled is unmuted at exactly its target and the power last asked for.
 pub fn is_always_safe(
   channels: Size,
   timing: Timing,
@@ -158,7 +183,7 @@ pub fn is_always_safe(
   claim result
 
   var driver = Driver.new(channels, timing, patience), now = 0s
-  var request = Request { half_db: 0, is_powered: false }
+  var request = Request { half_db: 0, is_powered: false, trim: none }
   for turn in turns {
     // This holds at first because a new driver believes nothing, and every turn keeps it true.
     invariant is_in_step(driver, watched, board, request, timing)
@@ -168,7 +193,7 @@ pub fn is_always_safe(
       board = turn.restarted else board
     }
 
-    is_as_asked = board.gain() == request.half_db and board.is_powered == request.is_powered
+    is_as_asked = board.gain() == request.target() and board.is_powered == request.is_powered
     is_done = is_as_asked and board.is_calm(now) and not board.is_muted
     if driver.is_settled(watched, now) and not is_done { return false }
     if not carry_frame(edit driver, watched, edit board, edit request, edit now, timing, turn) {
@@ -193,7 +218,7 @@ fn carry_frame(
 
   frame = driver.next_frame(now) else return true
   is_watched = frame.channel == watched
-  new_setting = request.half_db
+  new_setting = request.target()
   if is_watched and frame.command is :power(is_on) and is_on != request.is_powered { return false }
 
   is_set_up = make_calls(edit driver, watched, edit request, turn.later_calls)
@@ -223,7 +248,7 @@ spec fn is_in_step(
   driver.timing == timing
     and driver.on_the_bus is none
     and watched < driver.strips.size
-    and has_request(driver.strips[watched].channel, request)
+    and has_request(driver.strips[watched], request)
     and knows(driver.strips[watched].channel, board)
     // So never_chatters can start from any channel that's audible.
     and (if driver.strips[watched].channel.is_muted == false {
@@ -291,7 +316,7 @@ fn send_when_ready(edit channel: Channel, edit now: Duration, timing: Timing) {
   channel.confirm(command, now, timing)
 }
 
-// While the requests stay within 3 dB of each other, the relays are only ever sent to one position,
+// While the targets stay within 3 dB of each other, the relays are only ever sent to one position,
 // so they move once at most. The channel mustn't be in the middle of an earlier relay change,
 // which includes a rise that hasn't been heard yet and so may have to be taken back. The run stops
 // if the channel is set up again, which chooses its relays afresh.
@@ -300,16 +325,16 @@ pub fn never_chatters(edit driver: Driver, watched: Size, low: HalfDb, turns: [T
   proved require has_relays_at_rest(driver.strips[watched].channel)
   claim result
 
-  first = driver.strips[watched].channel
-  var request = Request { half_db: first.wanted, is_powered: first.wants_power }
+  var request = request_of(driver.strips[watched])
   var position: Relays? = none, now = 0s
   for turn in turns {
     invariant watched < driver.channels() and not driver.is_bus_busy()
+    invariant has_request(driver.strips[watched], request)
     invariant holds_position(driver.strips[watched].channel, position, low)
 
     now += turn.wait
     if make_calls(edit driver, watched, edit request, turn.calls) { return true }
-    is_wiggle = low <= request.half_db <= low + 6
+    is_wiggle = low <= request.target() <= low + 6
     if not is_wiggle { return true }
     frame = driver.next_frame(now) else continue
     if frame.channel == watched and frame.command is :relays(relays) {

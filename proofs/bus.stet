@@ -32,11 +32,11 @@ pub fn never_starves(edit driver: Driver, watched: Size, start: Duration, turns:
   require watched < driver.channels(), not driver.is_bus_busy()
   claim result
 
-  first = driver.strips[watched].channel
-  var request = Request { half_db: first.wanted, is_powered: first.wants_power }
+  var request = request_of(driver.strips[watched])
   var now = start
   for frames, turn in turns {
     invariant watched < driver.channels() == (old driver).channels() and not driver.is_bus_busy()
+    invariant has_request(driver.strips[watched], request)
     invariant frames + driver.frames_ahead_of(watched) <= 14 * driver.channels()
 
     now += turn.wait

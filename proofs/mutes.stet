@@ -6,7 +6,7 @@ data Mute {
   began: Duration,
   // The gain that the channel had then.
   old_setting: Int,
-  // Whether a request above that gain has been lowered since.
+  // Whether a target above that gain has been lowered since.
   is_taken_back: Bool,
 }
 
@@ -37,8 +37,7 @@ pub fn mutes_are_brief(edit driver: Driver, watched: Size, start: Duration, turn
   proved require has_bus_to_itself(driver, watched)
   claim result
 
-  first = driver.strips[watched].channel
-  var request = Request { half_db: first.wanted, is_powered: first.wants_power }
+  var request = request_of(driver.strips[watched])
   var mute: Mute? = none, now = start
   for turn in turns {
     // This holds while the channel is audible, and every turn keeps it true.
@@ -71,7 +70,7 @@ fn take_timed_turn(
   earlier = request
   if make_calls(edit driver, watched, edit request, turn.calls) { return :long_mute }
   if request.is_powered != earlier.is_powered { return :long_mute }
-  if edit mute is some(current) { current.note_request(earlier.half_db, request.half_db) }
+  if edit mute is some(current) { current.note_request(earlier.target(), request.target()) }
 
   old_setting = driver.strips[watched].channel.old_gain
   prove is_on_schedule(driver, watched, request, mute, now)
@@ -89,7 +88,7 @@ fn take_timed_turn(
   leaving = request
   if make_calls(edit driver, watched, edit request, turn.later_calls) { return :long_mute }
   if request.is_powered != leaving.is_powered { return :long_mute }
-  if edit mute is some(current) { current.note_request(leaving.half_db, request.half_db) }
+  if edit mute is some(current) { current.note_request(leaving.target(), request.target()) }
 
   now += min(turn.wait, driver.timing.frame)
   if frame is some(sent) { driver.frame_done(now, sent.channel == watched) }
@@ -113,7 +112,7 @@ spec fn is_on_schedule(
   watched < driver.strips.size
     and driver.on_the_bus is none
     and has_bus_to_itself(driver, watched)
-    and has_request(driver.strips[watched].channel, request)
+    and has_request(driver.strips[watched], request)
     and if mute is some(current) {
       has_time_to_finish(driver.strips[watched], current, now, driver.timing)
     } else {
