@@ -2,11 +2,11 @@
 // it. Its model of the hardware shares no code with the driver or the simulator. Each law watches
 // one channel, which may be any of them, while the others do anything at all.
 
-part proofs/bus, proofs/mutes
+part proofs/bus, proofs/guards, proofs/mutes
 
 import ./channel { Channel }
 import ./gain { Fine, Gain, HalfDb, Relays }
-import ./guard { Release }
+import ./guard { Guard, Release }
 import ./hardware { Command, Delay, Timing }
 import ./preamp { Driver, Strip }
 
