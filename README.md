@@ -42,9 +42,12 @@ The driver does no input or output, and never waits. To put it on a bus of your 
 | `Driver.new(channels, timing, patience)` | Makes a driver. `Timing` holds the hardware's delays, and `patience` is how long a change may wait for a gap, which is 1 s by default. It may wait up to 180 ms more, to spare the hit that ends a break. Every channel is set up from scratch, so ask for its gain and power first. |
 | `Gain.from_db(db)` | Rounds to a whole half-decibel, and fails if that's out of range. |
 | `set_gain(channel, gain)`, `set_power(channel, is_on)` | Replaces a channel's request. |
-| `set_up_again(channel)` | Sets one channel up from scratch, at its latest requests, under a mute of about 300 ms that doesn't wait for a gap. It's safe at any moment. |
-| `is_settled(channel, now)` | Says whether the channel is unmuted, at what was last asked for. |
-| `listen(channel, samples, now)` | Takes a block of the channel's output, to find its hits. |
+| `set_up_again(channel)` | Sets one channel up from scratch, at its target and the power last asked for, under a mute of about 300 ms that doesn't wait for a gap. It's safe at any moment. |
+| `guard(section, limit)` | Guards a list of channels against clipping, as below. It fails, and changes nothing, if the list is empty, names a channel twice or has one that's already guarded. |
+| `release(channel, way)` | Ends the guard of that channel's section, if it has one. `:keep` makes each member's target its request, and `:restore` lets each rise to its request. |
+| `status(channel, now)` | Returns the channel's `request`, its `target`, its section's `trim` or none, `is_in_spell` and `is_dead`. |
+| `is_settled(channel, now)` | Says whether the channel is unmuted, at its target and the power last asked for. |
+| `listen(channel, samples, now)` | Takes a block of the channel's output, to find its hits and its hot sound. |
 | `next_frame(now)` | Returns the frame to send, if there is one. Call it about once a millisecond. |
 | `frame_done(now, is_acknowledged)` | Reports that the frame has left the bus. What isn't acknowledged is sent again. |
 
@@ -52,23 +55,71 @@ Naming a channel that doesn't exist, or calling `frame_done` with no frame on th
 
 **The driver never notices a restart by itself.** A board that has lost its mains comes back muted, at 0 dB, with the power off, and its channel is still called settled. Call `set_up_again` for it once it's back. To rehearse that, `rack.restart(channel)` restarts a simulated board, and `rack.set_plugged_in(channel, false)` pulls its cable.
 
+## Guarding against clipping
+When the band plays harder than it did in rehearsal, a guard turns a section down and keeps its balance. The section has one *trim*, and each member's *target* is your request less that trim, down to 0 dB. An unguarded channel's target is your request.
+
+**A guard only acts after some hits have clipped.** It isn't a limiter. It lets the first 250 ms pass, and then takes off 3 dB at a time, each time in answer to more hot sound. So still leave headroom.
+
+Here two tamborims start to play 12 dB louder. This prints `asked for 49.0 dB, now at 37.0 dB` and `asked for 46.0 dB, now at 34.0 dB`.
+
+```stet
+import samba/preamp { Driver, Gain }
+import samba/preamp/drums { Drummer }
+import samba/preamp/simulator { Rack }
+
+fn main() {
+  var driver = Driver.new(channels: 2), rack = Rack.new(channels: 2)
+  var tamborim = Drummer.new(:tamborim)
+  driver.set_gain(0, Gain.from_db(49.0))
+  driver.set_gain(1, Gain.from_db(46.0))
+  driver.guard([0, 1], limit: Gain.from_db(18.0))
+
+  for ms in 0..6000 {
+    var block = tamborim.play()
+    if ms >= 3000 {
+      for edit sample in block { sample *= 4.0 }
+    }
+
+    var blocks = [block, block]
+    rack.run(edit driver, edit blocks)
+  }
+
+  for channel in 0..2 {
+    status = driver.status(channel, rack.now)
+    Console.print("asked for {status.request}, now at {status.target}")
+  }
+
+  driver.release(0, :keep)  // The requests are now 37 and 34 dB, and nothing is sent.
+}
+```
+
+- A block is *hot* if a sample reaches 0.9 of full scale. A channel's *spell* begins with a hot block, and ends after 4 s without one. Unguarded channels have spells too, so `status` finds the ones that are near clipping.
+- The trim grows by 3 dB, or by what's left of the limit, when a member has a hot block at least 250 ms into its spell. That member has to have been settled at its present target for the whole block, and that target has to be above 0 dB. The others needn't be settled, and each changes in its own gaps.
+- The trim never shrinks by itself. It's kept when you turn a member's knob, switch its power or set it up again.
+
 ## What's proved
-These are proved of `Driver`, through the calls that you make, for any number of channels and any requests, sound and `Timing`. The laws are in proved.stet and proofs/. They take it that the hardware keeps to its `Timing`, never acts on a frame after `frame_done`, and keeps its settings. But when its channel is set up again, at any moment, a board may be in any state at all. They promise nothing for that channel between a restart and that call, or for a frame that was on the bus in that time.
+These are proved of `Driver`, through the calls that you make, for any number of channels and any requests, guards, sound and `Timing`. The laws are in proved.stet and proofs/. They take it that the hardware keeps to its `Timing`, never acts on a frame after `frame_done`, and keeps its settings. But when its channel is set up again, at any moment, a board may be in any state at all. They promise nothing for that channel between a restart and that call, or for a frame that was on the bus in that time.
 
 Whichever frames and answers are lost:
-- No frame takes an audible channel above the larger of its old setting and the latest request when that frame left. NOTES.md says what "old" means when requests overlap.
+- No frame takes an audible channel above the larger of its old setting and its target when that frame left. NOTES.md says what "old" means when requests overlap.
 - The relays and the power are only switched once the mute has faded out, and it isn't lifted until they and the fine stage have settled.
-- A channel that's said to be settled is unmuted, at exactly the gain and power last asked for. One that has just been set up again isn't said to be.
-- Once a channel is audible, requests that stay within 3 dB of each other move its relays once at most, unless it's set up again.
+- A channel that's said to be settled is unmuted, at exactly its target and the power last asked for. One that has just been set up again isn't said to be.
+- Once a channel is audible, targets that stay within 3 dB of each other move its relays once at most, unless it's set up again.
 - A request that's replaced before the next frame leaves has no effect at all.
 - A channel with a step ready to send gets the bus before the others have had 14 frames for each channel in the driver, however busy or dead they are. This leaves out a mute that has yet to start, and a channel whose own board is dead.
 - A board that answered its last frame takes the first steps after its mute frame ahead of any new mute, retry or audible change.
 
+Of a guard, whichever frames and answers are lost:
+- Until it's released, every member's target is its request less the same trim, down to 0 dB. That trim never shrinks or passes the limit, and only a member's sound makes it grow.
+- A block takes a step exactly when the rule above says so, going by the driver's records of its peak, of the spell, and of when the block began and the channel was last unmuted or trimmed. Keeping those records is only tested.
+- While a member's board answers no frame, because it's dead or its mute is waiting for a gap, that member's sound takes off 3 dB at most, unless you turn its knob or release it.
+- A section is refused just when it's empty, repeats a channel or overlaps another, and then nothing changes. Guarding and keeping the gains change no target, and a release ends the guard of that section alone.
+
 For a board that answers every frame, beside any number that answer none:
-- A mute for a gain change lasts 26 ms at most, however the knob is turned, or 56 ms if a rise is taken back during it, unless its power is switched or it's set up again. That's with the default `Timing`, from the mute's frame to the end of the fade back in, and proofs/mutes.stet has the sum for any other. It takes it that a frame takes no longer than `Timing` says, and that `next_frame` is called that often, and right after `frame_done`.
+- A mute for a gain change lasts 26 ms at most, however the knob is turned, or 56 ms if you or a guard take a rise back during it, unless its power is switched or it's set up again. That's with the default `Timing`, from the mute's frame to the end of the fade back in, and proofs/mutes.stet has the sum for any other. It takes it that a frame takes no longer than `Timing` says, and that `next_frame` is called that often, and right after `frame_done`.
 
 Of one channel's sequencing, without the bus or the wait for a gap:
-- Once the requests stop, five acknowledged frames settle it, after up to three to end a mute that was under way. How long it waits between them is only tested.
+- Once its target and power stop changing, five acknowledged frames settle it, after up to three to end a mute that was under way. How long it waits between them is only tested.
 
 Of the choice of relays, apart from the driver that sends it:
 - They stay where they are if the fine stage can reach the request. Otherwise they go to the highest step that leaves 3 dB to wiggle in, either way.
@@ -81,6 +132,8 @@ It's also proved that the driver's calls in the table, after `new`, never alloca
 - That the hit after a break is spared, in steady phrases of up to 4 s, and that the mute still starts within 1.2 s.
 - That a board which was dead is muted in a gap, and that any silence it's in is over within 50 ms of its answers getting through, unless the power is being switched. That's with one board on the bus, and NOTES.md has two cases that may still cost a hit.
 - Finding hits and gaps, on synthetic drums only. It's a guess from the last few bars, so a hit that breaks the pattern, or that it failed to hear in those bars, can be cut. So can the second stroke of a drag, and a hit that follows a rise that was taken back.
+- Which blocks are hot, when spells begin and end, that members which are hot at once take one step, and that `status` reports spells and dead boards rightly. Guards are compared with a plain model in every millisecond, with knobs, restarts and loose cables.
+- That 48 guarded drums which get 12 dB louder are turned down within 3 s, with no hit cut. Clipping can hide a hit from the driver, so other drumming may lose one.
 - That dead boards share one turn, and that one catches up when it's plugged back in.
 - That it makes no difference where the clock started.
 - Rounding to half-decibels, that the driver sends the relays that were chosen, and that gain from the relays has less noise in the simulator.
