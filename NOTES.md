@@ -2,16 +2,18 @@
 
 ## Rules that must always hold
 1. While I can hear a channel, it's never louder than the larger of its old and new settings.
-2. A channel ends up at exactly its target, with the power that I last asked for, and unmuted.
+2. A channel whose mute button is off ends up at exactly its target, with the power that I last asked for, and unmuted.
 3. Wiggling a knob around a relay boundary moves the relays at most once.
 4. I never hear a relay bounce or the microphone power thump.
 5. A mute for a gain change is brief, and falls between the hits of a steady pattern, also after a break or a loose cable.
 6. A request that I've replaced isn't sent, and no busy or dead channel keeps the others off the bus.
-7. Once I've had a channel set up again, it ends up unmuted at its target and the power that I last asked for, whatever state its board was in.
+7. Once I've had a channel set up again, it ends up at its target and the power that I last asked for, and unmuted if its button is off, whatever state its board was in.
 8. Setting a channel up again never lets me hear a bounce, a thump, or more gain than the larger of its old and new settings.
 9. A guard never raises a gain, nor takes off more than its limit. Every member of a section ends up with the same amount taken off, unless it has reached 0 dB.
 10. Each step of a guard answers hot sound that a member made at its present target. A long wait for a gap, or a dead board, never runs the gain down.
 11. A guard's changes keep every rule that mine do.
+12. Once its button has silenced a channel, nothing but switching that button off lets it be heard.
+13. A button never changes my request or a trim.
 
 A channel's target is my request, less its section's trim if it's guarded, and never below 0 dB. Where a rule speaks of a request, a setting or the knob, it means the target.
 
@@ -24,17 +26,17 @@ A channel's target is my request, less its section's trim if it's guarded, and n
 - Drags, clipping, a jittering knob and an overloaded bus may cost a hit.
 - If no gap comes, a change goes ahead when the caller's patience runs out, even if it cuts a hit. Otherwise nobody could turn down a howl. In a roll it goes ahead at once. At other times it first waits out a hit that has just come, or that's expected to end a break. That takes 180 ms at most, and never longer than the patience itself, so by default the mute starts within 1.2 s of the request, or of its board's return.
 - While a relay change waits for its gap, the fine stage goes as far toward the new gain as it can, at once.
-- A mute whose gap has come goes ahead of other channels' small changes, and the channel that has waited longest goes first. The steps of a gain mute go ahead of those of a power switch.
+- A mute whose gap has come goes ahead of other channels' small changes, and the channel that has waited longest goes first. Ahead of those go the steps of a gain mute, then buttons that were switched on, then buttons that were switched off, and then the steps of a power switch. So a button waits for the gain mutes that are under way, since rule 5 comes first.
 - A channel may come out of its mute at a gain between the old and the new, and the fine stage then finishes the change.
 - Once the relays have moved, a mute doesn't follow the knob any further, and the rest of a sweep waits for another mute. If a rise is taken back meanwhile, the channel goes back toward its old gain, and may come out up to about 10 dB below both until its next step. A power switch's mute follows the knob until its last 24 ms.
-- A channel is heard for at least 50 ms between two mutes, however little patience the driver has, unless the answer to its unmute is lost.
+- A channel is heard for at least 50 ms between two mutes, however little patience the driver has, unless the answer to its unmute is lost or I switch its button on.
 - Relays stay where they are while the fine stage can reach the request. So the first one closes at 11 dB on the way up and opens at 4.5 dB on the way down, and each step after it is 8 dB higher.
 - A power switch starts in a gap, but its mute is longer than most gaps, so it does cut hits.
 - A new driver mutes every channel at once, for as long as a power switch takes, since it doesn't know their state.
 - The driver never notices that a board has restarted. When I have a channel set up again, it keeps its requests and is set up as by a new driver, which chooses its relays afresh, without waiting for a gap, and it isn't settled until that's done. That's safe at any moment. Other channels get no mute from it, and their gain mutes still fit their gaps.
 - The next hit is taken to come no sooner than the shortest interval of the last 4 to 8 s. Strokes less than 65 ms apart are a roll, and there's no gap until 200 ms after it.
 - A channel with no hit in the last second, such as a held note or a howl, is changed without waiting, unless its mute would come within 50 ms of where one of its last four such silences ended. So a slow beat isn't cut either. Sound below -60 dB of full scale counts as silence.
-- After a mute that may have hidden a hit, after a channel is set up again, or when a dead board that was drumming comes back to a step of its fine stage, there's no gap until a hit has been heard, or a whole second of silence, or as long as a recent break of up to 4 s. If the patience runs out first, the mute may fall on that hit.
+- After a mute that may have hidden a hit, as a button's always may, after a channel is set up again, or when a dead board that was drumming comes back to a step of its fine stage, there's no gap until a hit has been heard, or a whole second of silence, or as long as a recent break of up to 4 s. If the patience runs out first, the mute may fall on that hit.
 - A hit may go unheard if the sound is clipping, or if it comes within about 30 ms of a cut in gain while the last one is still ringing.
 - A board that misses three frames in a row is taken to be dead. It's tried again for ever, and its channel isn't settled until it answers. All the dead boards share one turn on the bus.
 - A change on a dead board waits for a gap once the board is back, and its patience counts from then. A mute that went unanswered is called off by an unmute, so the board isn't kept silent meanwhile. If the channel has made no sound and had no hit for 4 s, the mute is just tried again.
@@ -45,3 +47,7 @@ A channel's target is my request, less its section's trim if it's guarded, and n
 - A spell goes on through guarding, releasing, a mute and setting up again. So a channel that's guarded in the middle of one may be trimmed on its next hot block.
 - The driver isn't told when in a block I turned the knob. So if I turn it to the gain that the board has had all through that block, the channel counts as settled for the whole of it. A step of the guard never has that effect.
 - A member that isn't settled causes no step, however hot it is. So the guard doesn't hear a member while I keep turning its knob.
+- A button goes ahead of the others for six frames at most between two of its channel's turns, since rule 6 comes first. Changes that are made while it's on take their turns.
+- A button that's switched and switched back before the next frame leaves has no effect. An unmute that's already on the bus when I switch a button on is heard, until the mute that follows it.
+- When I switch a button off, its mute ends as a gain mute or a power switch does. So a change that has yet to reach the board usually goes first, and the sound comes back once that has settled.
+- If I switch a button off before its board has answered the mute, the mute is called off by an unmute, and any change waits for a gap.
