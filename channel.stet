@@ -23,6 +23,8 @@ pub type Channel {
   // The gain to reach. What's called the request here has had any guard's trim taken off.
   pub wanted: HalfDb = 0,
   pub wants_power: Bool = false,
+  // Its mute button, which holds it in a mute that follows the knob, whatever the stage.
+  pub is_button_on: Bool = false,
 
   // What the hardware has acknowledged. Each is none at first, and from when a command for it
   // leaves until one is acknowledged, so that it's sent again if a frame or its answer is lost.
@@ -51,7 +53,7 @@ pub fn Channel.new() -> Channel { Channel {} }
 
 // Forgets all that's known of the hardware, and keeps the requests.
 pub fn Channel.forget(edit self) {
-  self = Channel { wanted: @wanted, wants_power: @wants_power }
+  self = Channel { wanted: @wanted, wants_power: @wants_power, is_button_on: @is_button_on }
 }
 
 // Whether the relays or the power have to be switched.
@@ -61,7 +63,11 @@ pub fn Channel.needs_mute(self) -> Bool {
 
 // Whether the hardware has reached the latest requests, and is unmuted.
 pub fn Channel.is_settled(self, now: Duration) -> Bool {
-  @is_muted == false and not @needs_mute() and @known_gain() == @wanted and now >= @calm_at
+  @is_muted == false
+    and not @is_button_on
+    and not @needs_mute()
+    and @known_gain() == @wanted
+    and now >= @calm_at
 }
 
 // A quick test for the usual case, in which there's nothing to send.
@@ -73,6 +79,7 @@ pub fn Channel.is_idle(self) -> Bool {
   }
 
   @is_muted == false
+    and not @is_button_on
     and @is_powered == @wants_power
     and @relays == @planned_relays
     and @known_gain() == @wanted
@@ -91,9 +98,13 @@ pub fn Channel.may_be_playing(self) -> Bool {
   @is_muted is none and @stage is :ending and @is_powered is not none
 }
 
+// Whether its button is on, and its board has yet to say that it's muted.
+pub fn Channel.needs_silencing(self) -> Bool { @is_button_on and @is_muted != true }
+
 // Returns the next command, if it's time for one. `may_mute` says whether this is a good moment to
 // interrupt the sound.
 pub fn Channel.next_command(self, now: Duration, may_mute: Bool, timing: Timing) -> Command? {
+  if @needs_silencing() { return :mute }
   if @is_muted == false { @audible_step(may_mute) } else { @muted_step(now, timing) }
 }
 
@@ -164,7 +175,7 @@ fn Channel.muted_step(self, now: Duration, timing: Timing) -> Command? {
     return if needs_power { :power(@wants_power) } else { :relays(relays) }
   }
 
-  if @fine is none or @stage is :trimming or (@stage is :following and @needs_trim(now, timing)) {
+  if @fine is none or @stage is :trimming or (@is_following() and @needs_trim(now, timing)) {
     return :fine(nearest_fine(relays, @wanted))
   }
 
@@ -173,12 +184,14 @@ fn Channel.muted_step(self, now: Duration, timing: Timing) -> Command? {
     return :fine(nearest_fine(relays, @old_gain.clamp(0, max_half_db)))
   }
 
-  if now >= @calm_at { :unmute } else { none }
+  if now >= @calm_at and not @is_button_on { :unmute } else { none }
 }
+
+fn Channel.is_following(self) -> Bool { @stage is :following or @is_button_on }
 
 // Where the relays should be when this mute ends.
 fn Channel.next_relays(self) -> Relays {
-  if @stage is :following | :moving_relays { return choose_relays(@planned_relays, @wanted) }
+  if @is_following() or @stage is :moving_relays { return choose_relays(@planned_relays, @wanted) }
   relays = (@relays else @planned_relays) else return choose_relays(none, @wanted)
   if total(relays, min_fine) <= max(@old_gain, @wanted) { return relays }
 
@@ -193,7 +206,7 @@ fn Channel.next_relays(self) -> Relays {
 fn Channel.needs_trim(self, now: Duration, timing: Timing) -> Bool {
   gain = @known_gain() else return true
   is_between = min(@old_gain, @wanted) <= gain <= max(@old_gain, @wanted)
-  has_spare_time = now + timing.frame + timing.zero_crossing < @calm_at
+  has_spare_time = @is_button_on or now + timing.frame + timing.zero_crossing < @calm_at
   not is_between or (has_spare_time and gain != @wanted)
 }
 
@@ -239,7 +252,8 @@ pub fn Channel.confirm(edit self, command: Command, now: Duration, timing: Timin
   if @is_muted == false and @known_gain() is some(gain) { @old_gain = gain }
 }
 
-// While a thump has longer to go than a whole relay change takes, following the knob costs nothing.
+// While the button is on, or a thump has longer to go than a whole relay change takes, following
+// the knob costs nothing.
 fn Channel.move_on(edit self, next: Stage, now: Duration, timing: Timing) {
-  @stage = if now + timing.relay_mute() < @calm_at { :following } else { next }
+  @stage = if @is_button_on or now + timing.relay_mute() < @calm_at { :following } else { next }
 }

@@ -164,3 +164,48 @@ test "the mute that sets a channel up isn't called off" {
   bench.channel.call_off_mute(bench.now, Timing {})
   expect bench.run(1, may_mute: false) == [(0, :mute)]
 }
+
+fn Bench.switch_button(edit self, is_on: Bool, ms: Int = 100) -> List<(Int, Command)> {
+  @channel.is_button_on = is_on
+  @run(ms, may_mute: false)
+}
+
+test "the button takes one frame each way, and doesn't wait for a gap" {
+  var bench = settled_at(80)
+  expect bench.switch_button(true, 0) == [] and not bench.channel.is_settled(bench.now)
+  expect bench.switch_button(true) == [(0, :mute)]
+  expect bench.switch_button(false, 1) == [(0, :unmute)] and bench.channel.is_settled(bench.now)
+}
+
+test "while the button is on, the board follows every request exactly" {
+  var bench = settled_at(56)
+  _ = bench.switch_button(true)
+  expect bench.request(100) == [(0, :relays(6)), (1, :fine(4))]
+  expect bench.request(105) == [(0, :fine(9))]
+  expect bench.request(20) == [(0, :relays(1)), (1, :fine(4))]
+  bench.channel.wants_power = true
+  expect bench.run(400) == [(0, :power(true))]
+  expect bench.switch_button(false) == [(0, :unmute)]
+}
+
+test "a mute that had stopped following the knob follows it again under the button" {
+  var bench = settled_at(32)
+  expect bench.request(64, 6) == [(0, :mute), (3, :relays(4))]
+  bench.channel.wanted = 122
+  expect bench.switch_button(true) == [(0, :relays(7)), (1, :fine(10))]
+}
+
+test "a change that's made as the button goes off is finished in the same mute" {
+  var bench = settled_at(56)
+  _ = bench.switch_button(true)
+  _ = bench.request(57)
+  bench.channel.wanted = 100
+  expect bench.switch_button(false) == [(0, :relays(6)), (1, :fine(4)), (18, :unmute)]
+}
+
+test "a channel that's forgotten keeps its button on" {
+  var bench = settled_at(20)
+  _ = bench.switch_button(true)
+  bench.channel.forget()
+  expect bench.run(400) == [(0, :mute), (3, :power(false)), (4, :relays(1)), (5, :fine(4))]
+}
