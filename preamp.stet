@@ -42,6 +42,8 @@ pub data Status {
   is_in_spell: Bool,
   // Whether its board has missed three frames in a row, and has answered none since.
   is_dead: Bool,
+  // Whether its mute button is on.
+  is_button_on: Bool = false,
 }
 
 // After its mute, a channel gets this many frames ahead of the others. That's enough for the power,
@@ -157,6 +159,16 @@ pub fn Driver.set_power(edit self, channel: Size, is_on: Bool) {
   claim @strips[channel].channel.wants_power == is_on
 
   @strips[channel].channel.wants_power = is_on
+}
+
+// Switches a channel's mute button, without waiting for a gap either way. While it's on, the
+// channel is silent and isn't settled, and other changes go to its board at once.
+pub fn Driver.set_mute_button(edit self, channel: Size, is_on: Bool) {
+  require channel < @channels()
+  claim never allocates
+  claim @strips[channel].channel.is_button_on == is_on
+
+  @strips[channel].channel.is_button_on = is_on
 }
 
 // Sets a channel up as a new driver would, at its target and the power that was last asked for.
@@ -347,7 +359,7 @@ fn Strip.is_heard_since_mute(self) -> Bool {
   @sound_at is some(sound) and sound >= @channel.silent_at
 }
 
-// Whether a channel is unmuted, at its target and the power that was last asked for.
+// Whether a channel is unmuted, with its button off, at its target and the power last asked for.
 pub fn Driver.is_settled(self, channel: Size, now: Duration) -> Bool {
   require channel < @channels()
   claim never allocates
@@ -366,6 +378,7 @@ pub fn Driver.status(self, channel: Size, now: Duration) -> Status {
     trim: strip.guard.map(held => Gain { half_db: held.trim }),
     is_in_spell: strip.spell is some(spell) and spell.is_going_on(now),
     is_dead: strip.is_dead(),
+    is_button_on: strip.channel.is_button_on,
   }
 }
 
@@ -588,6 +601,7 @@ inline fn Driver.start_channel(edit self, index: Size, now: Duration) -> Frame? 
 // back. The exception is one that can't be unmuted, because a rise was taken back after its unmute
 // went unanswered. It's tried with a mute, which needs a gap for as long as it's making a sound.
 fn Strip.needs_gap(self, now: Duration, timing: Timing) -> Bool {
+  if @channel.is_button_on { return false }
   if not @is_dead() { return @is_audible() and @channel.needs_mute() }
   @channel.may_be_playing()
     and @sound_at is some(sound)

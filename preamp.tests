@@ -9,6 +9,9 @@ import ./simulator { Block, Fate, Preamp, Rack }
 type Watch {
   wanted: Int = 0,
   wants_power: Bool = false,
+  is_button_on: Bool = false,
+  // Whether it has been silent since its button went on, with no unmute left on the bus.
+  is_silenced: Bool = false,
   // The gain that it was set to when it was last unmuted, or changed while unmuted.
   old_setting: Int = 0,
   // The request that was the latest when its last frame left.
@@ -43,7 +46,7 @@ test "the watch catches a slip that was corrected during the mute, if it's heard
   expect not watch.observe(preamp)
 }
 
-// Runs a driver and a rack, and checks the first and fourth rules in every millisecond.
+// Runs a driver and a rack, and checks the first, fourth and twelfth rules in every millisecond.
 type Show { driver: Driver, rack: Rack, watches: List<Watch>, outputs: List<Block> = [] }
 
 fn Show.new(channels: Size, half_db: HalfDb, timing: Timing = Timing {}) -> Show {
@@ -70,7 +73,23 @@ fn Show.set_power(edit self, index: Size, is_on: Bool) {
   @watches[index].wants_power = is_on
 }
 
+fn Show.set_button(edit self, index: Size, is_on: Bool) {
+  @driver.set_mute_button(index, is_on)
+  @watches[index].is_button_on = is_on
+  if not is_on { @watches[index].is_silenced = false }
+}
+
+fn Show.is_silent(self, index: Size) -> Bool {
+  @rack.preamps[index].is_muted and @rack.preamps[index].loudest is none
+}
+
 fn Show.play(edit self, take microphones: List<Block>, fate: Fate = :acknowledged) {
+  for index in 0..@watches.size {
+    if not @watches[index].is_button_on or not @is_silent(index) { continue }
+    is_unmuting = @driver.on_the_bus == Frame { channel: index, command: :unmute }
+    if not is_unmuting { @watches[index].is_silenced = true }
+  }
+
   var blocks = microphones
   sent = @rack.frames_sent
   @rack.run(edit @driver, edit blocks, fate)
@@ -81,6 +100,7 @@ fn Show.play(edit self, take microphones: List<Block>, fate: Fate = :acknowledge
   for index, edit watch in @watches {
     expect @rack.preamps[index].clicks == 0
     expect watch.observe(@rack.preamps[index])
+    expect not watch.is_silenced or blocks[index].all(sample => sample == 0.0)
   }
 
   @outputs = blocks
@@ -1363,17 +1383,18 @@ expect "{GuardError.empty_section}" == "a section needs at least one channel"
 expect "{GuardError.named_twice(2)}" == "channel 2 is named twice"
 expect "{GuardError.already_guarded(1)}" == "channel 1 is already guarded"
 
-type Misuse = guard(List<Size>) | release | status
+type Misuse = guard(List<Size>) | release | status | button
 
-test "guarding, releasing or reading back a channel that doesn't exist panics" {
+test "guarding, releasing, muting or reading back a channel that doesn't exist panics" {
   sim.allow_panics(1)
-  misuse: Misuse = each(:guard([2]), :guard([0, 2]), :guard([0, 0, 2]), :release, :status)
+  misuse: Misuse = each(:guard([2]), :guard([0, 2]), :guard([0, 0, 2]), :release, :status, :button)
   expect tasks.isolated(() => {
     var driver = Driver.new(2)
     match misuse {
       :guard(section) => driver.guard(section, usual_limit) catch _ {}
       :release => driver.release(2, :keep)
       :status => _ = driver.status(2, 0s)
+      :button => driver.set_mute_button(2, false)
     }
   }) fails tasks.StopReport { .. }
 }
@@ -1776,4 +1797,149 @@ test "one knock costs no gain, however long its block is" {
   expect show.driver.trims() == [0]
   show.driver.listen(0, [1.0], knock + 250ms)
   expect show.driver.trims() == [6]
+}
+
+// Whether it has fully faded in, at this gain in decibels.
+fn Show.is_heard_at(self, index: Size, db: Int) -> Bool {
+  @rack.preamps[index].is_fully_open() and @rack.preamps[index].half_db() == 2 * db
+}
+
+// Plays a stroke every 50 ms into the only channel.
+fn Show.roll_until(edit self, end: Duration) {
+  expect @rack.now < end
+  _ = @beat(50, (end - @rack.now).ms())
+}
+
+test "a button silences a roll at once, and brings it back as it was" {
+  var show = powered_show()
+  show.roll_until(2s)
+  (sent, moves) = (show.rack.frames_sent, show.rack.preamps[0].relay_moves)
+  expect not show.status(0).is_button_on
+  show.set_button(0, true)
+  expect not show.is_settled()
+  show.roll_until(2005ms)
+  expect show.is_silent(0) and show.rack.frames_sent == sent + 1 and not show.is_settled()
+  expect show.status(0).is_button_on and show.status(0).request == Gain.from_db(40.0)
+  show.roll_until(12s)
+  expect show.rack.frames_sent == sent + 1
+
+  show.set_button(0, false)
+  show.roll_until(12_005ms)
+  expect show.is_heard_at(0, 40) and show.is_settled() and not show.status(0).is_button_on
+  show.roll_until(14s)
+  expect show.rack.frames_sent == sent + 2 and show.rack.preamps[0].relay_moves == moves
+}
+
+test "a gain that's asked for under the button is ready when it goes off" {
+  var show = Show.new(1, 56)
+  show.roll_until(2s)
+  show.set_button(0, true)
+  show.roll_until(3s)
+  expect show.watches[0].is_silenced
+  show.set_gain(0, 100)
+  show.roll_until(3100ms)
+  expect show.rack.preamps[0].half_db() == 100
+  show.roll_until(4s)
+  show.set_button(0, false)
+  show.roll_until(4005ms)
+  expect show.is_heard_at(0, 50) and show.beat(50, 3000) == 0 and show.is_settled()
+}
+
+test "a channel whose button is on from the start is set up, and never makes a sound" {
+  var show = Show { driver: Driver.new(2), rack: Rack.new(2), watches: List.filled(2, Watch {}) }
+  for index in 0..2 {
+    show.set_gain(index, 60)
+    show.set_power(index, true)
+  }
+
+  show.set_button(0, true)
+  for _ in 0..1000 {
+    show.wait(1)
+    expect show.is_silent(0)
+  }
+
+  expect show.rack.preamps.all(preamp => preamp.half_db() == 60 and preamp.is_powered)
+  expect show.driver.is_settled(1, show.rack.now)
+}
+
+test "switching a button to the way that it is does nothing, and it needs no rest between mutes" {
+  var show = Show.new(1, 80)
+  sent = show.rack.frames_sent
+  show.set_button(0, false)
+  show.roll_until(2s)
+  expect show.rack.frames_sent == sent
+  show.set_button(0, true)
+  show.roll_until(2005ms)
+  expect show.is_silent(0)
+  show.roll_until(2500ms)
+  show.set_button(0, true)
+  show.roll_until(3s)
+  show.set_button(0, false)
+  show.roll_until(3005ms)
+  expect show.is_heard_at(0, 40)
+  show.roll_until(3010ms)
+  show.set_button(0, true)
+  show.roll_until(3015ms)
+  expect show.is_silent(0)
+  show.roll_until(5s)
+  expect show.rack.frames_sent == sent + 3
+}
+
+test "48 buttons that are switched together all act within 55 ms" {
+  var show = Show.new(48, 56)
+  var drummers = List.filled_by(48, index => Drummer.new(Instrument.all[index % 4], seed: index))
+  for index in 0..48 { show.set_gain(index, 2 * index) }
+  _ = show.drum(edit drummers, 8000 - show.rack.now.ms())
+  expect show.is_settled()
+  for index in 0..48 { show.set_button(index, true) }
+  _ = show.drum(edit drummers, 55)
+  for index in 0..48 { expect show.is_silent(index) }
+  _ = show.drum(edit drummers, 1945)
+  for index in 0..48 { show.set_button(index, false) }
+  _ = show.drum(edit drummers, 55)
+  for index in 0..48 { expect show.is_heard_at(index, index) }
+}
+
+test "a guard trims a member whose button is on, and leaves it silent" {
+  var parade = Parade.new([50, 40])
+  parade.guard([0, 1])
+  parade.show.set_button(1, true)
+  start = parade.show.rack.now
+  parade.play_until(start + 5ms, [0])
+  expect parade.show.is_silent(1)
+  parade.play_until(start + 5s, [0])
+  expect parade.show.is_heard_at(0, 38) and parade.show.rack.preamps[1].half_db() == 56
+  parade.show.set_button(1, false)
+  parade.play_until(start + 5005ms, [0])
+  expect parade.show.is_heard_at(1, 28)
+}
+
+test "a board that can't be reached is silenced as soon as it answers" {
+  var show = Show.new(1, 80), drummers = [Drummer.new(each(Instrument.all))]
+  _ = show.drum(edit drummers, 2000 - show.rack.now.ms())
+  show.rack.set_plugged_in(0, false)
+  show.set_button(0, true)
+  _ = show.drum(edit drummers, 1000)
+  expect show.status(0).is_dead and show.status(0).is_button_on
+  show.rack.set_plugged_in(0, true)
+  _ = show.drum(edit drummers, 10)
+  expect show.is_silent(0)
+  _ = show.drum(edit drummers, 3000)
+  expect show.is_silent(0) and not show.status(0).is_dead
+}
+
+test "so is one that died as it was unmuted, whose mute would otherwise need a gap" {
+  var show = Show.new(1, 56)
+  show.set_gain(0, 100)
+  while show.rack.preamps[0].next_fine is none or not show.rack.preamps[0].is_muted {
+    _ = show.beat(50, 1)
+  }
+
+  _ = show.beat(50, 100, fate: :answer_lost)
+  show.set_gain(0, 56)
+  _ = show.beat(50, 100, fate: :lost)
+  expect show.is_heard_at(0, 50) and show.status(0).is_dead
+  show.set_button(0, true)
+  _ = show.beat(50, 5)
+  expect show.is_silent(0)
 }
