@@ -76,6 +76,10 @@ const min_audible = 50ms
 // lowest surdo.
 const sound_hold = 15ms
 
+// What a step with priority is for, starting with the most urgent. A gain change has to fit in its
+// gap, and a power switch is slow anyway.
+type Errand = gain_change | silencing | bringing_back | power_switch
+
 // A channel, and what its guard and the bus's scheduler know about it.
 internal type Strip {
   internal readonly channel: Channel = Channel.new(),
@@ -100,6 +104,11 @@ internal type Strip {
   internal readonly priority_left: Priority = 0,
   // Whether the mute that it's in switches the power, and so is a long one anyway.
   is_in_power_mute: Bool = false,
+  // Whether its button has been on during the mute that it's in.
+  is_in_button_mute: Bool = false,
+  // The priority that its button has in place of `priority_left`. Each turn restores it, so a
+  // button can act at once, and one that's being flicked still can't take the whole bus.
+  button_priority: Priority = priority_frames,
   // How many frames in a row its board hasn't acknowledged.
   internal readonly misses: Size = 0,
 }
@@ -418,7 +427,7 @@ pub fn Driver.frame_done(edit self, now: Duration, is_acknowledged: Bool) {
     strip.channel.confirm(frame.command, now, @timing)
     if frame.command is :power(_) { strip.is_in_power_mute = true }
     if frame.command is :unmute {
-      strip.is_in_power_mute = false
+      (strip.is_in_power_mute, strip.is_in_button_mute) = (false, false)
       strip.faded_in_at = now + @timing.fade
       strip.changed_at = now
     }
@@ -442,8 +451,8 @@ fn Strip.note_fine_step(edit self, now: Duration, is_acknowledged: Bool) {
   if is_back and @rhythm.has_beat(now) { @rhythm.lose_beat(now) }
 }
 
-// Finishing a mute comes before anything else, and then starting one whose gap has come. So a
-// crowded bus hardly lengthens a mute, or moves it.
+// Finishing a mute and obeying a button come before anything else, and then starting a mute whose
+// gap has come. So a crowded bus hardly lengthens a mute, or moves it.
 fn Driver.start_with_priority(edit self, now: Duration) -> Frame? {
   claim @has_started(old self, result, now) and (old self).puts_mutes_first(result, now)
   claim @next_turn == old @next_turn
@@ -471,9 +480,19 @@ fn Driver.start_with_priority(edit self, now: Duration) -> Frame? {
 
   index = try first
   edit strip = @strips[index]
-  strip.priority_left -= 1
+  strip.spend_priority()
   strip.waiting_since = none
-  Frame { channel: index, command: try strip.channel.start(now, true, @timing) }
+  Frame { channel: index, command: try strip.start(now, true, @timing) }
+}
+
+// A frame counts against both kinds, so a button adds nothing to the most that a turn is worth.
+fn Strip.spend_priority(edit self) {
+  (@priority_left, @button_priority) = (max(@priority_left - 1, 0), max(@button_priority - 1, 0))
+}
+
+fn Strip.start(edit self, now: Duration, may_mute: Bool, timing: Timing) -> Command? {
+  if @channel.is_button_on { @is_in_button_mute = true }
+  @channel.start(now, may_mute, timing)
 }
 
 internal fn Strip.is_dead(self) -> Bool { @misses > max_retries }
@@ -481,7 +500,9 @@ internal fn Strip.is_dead(self) -> Bool { @misses > max_retries }
 fn Strip.is_audible(self) -> Bool { @channel.is_muted == false }
 
 fn Strip.has_urgent_step(self, now: Duration, timing: Timing, patience: Delay) -> Bool {
-  if @priority_left == 0 or @is_dead() { return false }
+  if @is_dead() { return false }
+  if @channel.is_button_on { return @button_priority > 0 and @channel.needs_silencing() }
+  if (if @is_in_button_mute { @button_priority } else { @priority_left }) == 0 { return false }
   if @is_audible() {
     return @priority_left == kept_turn and @may_mute(now, timing, patience)
   }
@@ -490,15 +511,23 @@ fn Strip.has_urgent_step(self, now: Duration, timing: Timing, patience: Delay) -
 }
 
 // The oldest mute goes first, but a retry goes after every board that's answering. Otherwise a
-// stage box that had just been unplugged would hold up the mutes of all the others. And a power
-// switch goes after the gain changes, which have to fit in their gaps. New mutes go last, starting
-// with the one that has waited longest.
+// stage box that had just been unplugged would hold up the mutes of all the others. And each errand
+// goes after the more urgent ones. Mutes whose gap has come go last, starting with the one that has
+// waited longest.
 fn Strip.goes_before(self, other: Strip) -> Bool {
-  if @is_audible() != other.is_audible() { return other.is_audible() }
+  if @is_left_playing() != other.is_left_playing() { return other.is_left_playing() }
   if @misses != other.misses { return @misses < other.misses }
+  if @errand() != other.errand() { return Int(@errand()) < Int(other.errand()) }
   if @waiting_since is some(since) and other.waiting_since is some(rival) { return since < rival }
-  if @is_in_power_mute != other.is_in_power_mute { return other.is_in_power_mute }
   @channel.silent_at < other.channel.silent_at
+}
+
+fn Strip.is_left_playing(self) -> Bool { @is_audible() and not @channel.is_button_on }
+
+fn Strip.errand(self) -> Errand {
+  if @channel.is_button_on { return :silencing }
+  if @is_in_button_mute { return :bringing_back }
+  if @is_in_power_mute { :power_switch } else { :gain_change }
 }
 
 fn Driver.start_in_turn(edit self, now: Duration) -> Frame? {
@@ -579,12 +608,13 @@ inline fn Driver.start_channel(edit self, index: Size, now: Duration) -> Frame? 
     }
 
   edit strip = @strips[index]
+  if not strip.is_dead() { strip.button_priority = priority_frames }
   if strip.waiting_since is none and strip.channel.is_idle() { return none }
   is_waiting = strip.needs_gap(now, @timing)
   strip.waiting_since = if is_waiting { strip.waiting_since else now } else { none }
   may_mute = strip.may_mute(now, @timing, @patience)
   if strip.is_dead() and is_waiting and not may_mute { return none }
-  command = strip.channel.start(now, may_mute, @timing) else {
+  command = strip.start(now, may_mute, @timing) else {
     if is_waiting and not strip.is_dead() { strip.priority_left = kept_turn }
     return none
   }

@@ -1943,3 +1943,99 @@ test "so is one that died as it was unmuted, whose mute would otherwise need a g
   _ = show.beat(50, 5)
   expect show.is_silent(0)
 }
+
+// A frame takes 1 ms and a fade 2 ms, so the fourth block is the first that's silent throughout.
+test "a button acts at once on a crowded bus, time after time" {
+  var show = Show.new(48, 40, quick_power)
+  for _ in 0..each(1, 20, 47) { show.crowd(0) }
+  for _ in 0..10 {
+    show.set_button(0, true)
+    for _ in 0..4 { show.crowd(0) }
+    expect show.is_silent(0)
+    show.set_button(0, false)
+    for _ in 0..3 { show.crowd(0) }
+    expect show.is_heard_at(0, 20)
+    for _ in 0..20 { show.crowd(0) }
+  }
+}
+
+type Rush = power_switch | set_up | buttons_off | scene_under_buttons
+
+test "a button goes ahead of all that the other 47 channels do, apart from gain mutes" {
+  (rush, is_on) = (each(Rush.all), each(true, false))
+  var show = Show.new(48, 32)
+  show.set_button(47, not is_on)
+  for index in 0..47 {
+    match rush {
+      :power_switch => show.set_power(index, true)
+      :set_up => show.driver.set_up_again(index)
+      :buttons_off | :scene_under_buttons => show.set_button(index, true)
+    }
+  }
+
+  show.wait(150)
+  for index in 0..47 {
+    if rush is not :buttons_off {
+      show.set_gain(index, 100)
+    } else if is_on {
+      show.set_button(index, false)
+    }
+  }
+
+  show.wait(1)
+  show.set_button(47, is_on)
+  show.wait(if is_on { 4 } else { 3 })
+  expect if is_on { show.is_silent(47) } else { show.is_heard_at(47, 16) }
+}
+
+test "a button doesn't wait for its channel's turn to be set up" {
+  var show = Show.new(48, 32)
+  for index in 0..48 { show.driver.set_up_again(index) }
+  pressed = each(0, 24, 47)
+  show.set_button(pressed, true)
+  show.wait(4)
+  expect show.is_silent(pressed)
+}
+
+test "a gain mute fits its gap while the other 47 buttons are switched in groups" (seed: u8) {
+  var driver = Driver.new(48), rng = random.new(seed), muted_at = 0s, mutes = 0
+  for ms in 0..5000 {
+    now = ms * 1ms
+    if rng.chance(0.02) {
+      is_on = rng.chance(0.5)
+      for index in rng.below(47)..47 {
+        driver.set_mute_button(index, is_on)
+        if is_on { driver.set_gain(index, Gain { half_db: rng.below(128) }) }
+      }
+    }
+
+    if driver.is_bus_busy() { driver.frame_done(now, true) }
+    if driver.is_settled(47, now) { driver.set_gain(47, Gain { half_db: rng.below(128) }) }
+    frame = driver.next_frame(now) else continue
+    if frame.channel != 47 { continue }
+    if frame.command is :mute { (muted_at, mutes) = (now, mutes + 1) }
+    if frame.command is :unmute and mutes > 1 { expect now + 1ms + 2ms - muted_at <= 40ms }
+  }
+
+  expect mutes > 10
+}
+
+test "buttons that are flicked without end don't keep another channel off the bus" {
+  var show = Show.new(12, 32, quick_power)
+  flicked = each(1, 11)
+  show.set_gain(11, 33)
+  for ms in 0..400 {
+    for index in 0..flicked {
+      show.set_button(index, not show.rack.preamps[index].is_muted)
+    }
+
+    if ms == 200 {
+      expect show.driver.is_settled(11, show.rack.now)
+      show.set_gain(11, 100)
+    }
+
+    show.wait(1)
+  }
+
+  expect show.driver.is_settled(11, show.rack.now) and show.watches[11].longest_mute <= 21
+}
