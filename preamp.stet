@@ -322,7 +322,7 @@ fn Strip.find_hits(edit self, block_peak: F32, now: Duration) {
   is_steady = @has_steady_gain(now)
   if not is_steady { @rhythm.stop_measuring() }
   if not @is_playing() {
-    @rhythm.skip(now)
+    if @is_in_button_mute { @rhythm.suspect_beat(now) } else { @rhythm.skip(now) }
     return
   }
 

@@ -822,7 +822,7 @@ test "a change that follows a mute which a loose cable drew out doesn't cut a hi
   expect ms <= 500
 }
 
-type Silence = power_switch | restart | loose_cable
+type Silence = power_switch | restart | loose_cable | button
 
 // Has the only channel fall silent, for as long as the power takes or until `end_silence`.
 fn Show.begin_silence(edit self, silence: Silence) {
@@ -830,12 +830,14 @@ fn Show.begin_silence(edit self, silence: Silence) {
     :power_switch => @set_power(0, true)
     :restart => @rack.restart(0)
     :loose_cable => @set_gain(0, 80)
+    :button => @set_button(0, true)
   }
 }
 
 fn Show.end_silence(edit self, silence: Silence) {
   @rack.set_plugged_in(0, true)
   if silence is :restart { @driver.set_up_again(0) }
+  if silence is :button { @set_button(0, false) }
 }
 
 // A phrase with a break of over 900 ms can take more than the default patience to find again.
@@ -2038,4 +2040,18 @@ test "buttons that are flicked without end don't keep another channel off the bu
   }
 
   expect show.driver.is_settled(11, show.rack.now) and show.watches[11].longest_mute <= 21
+}
+
+test "a drummer who starts while the button is on isn't cut by a change that follows it" {
+  var show = Show.new(1, 20)
+  if each(false, true) { _ = show.beat(200, 2000) }  // It may never have had a hit.
+  show.wait(5000)
+  show.set_button(0, true)
+  show.wait(100)
+  _ = show.beat(200, 1000 + each(0..20) * 10)
+  show.set_button(0, false)
+  while not show.rack.preamps[0].is_fully_open() { _ = show.beat(200, 1) }
+  show.set_gain(0, 64)
+  (waited, _) = show.finish_between_hits(200)
+  expect waited <= 600
 }

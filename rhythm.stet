@@ -92,6 +92,12 @@ pub fn Rhythm.skip(edit self, now: Duration) {
 // Takes it that hits may have gone unheard until now. The pattern is kept for another whole phrase.
 pub fn Rhythm.lose_beat(edit self, now: Duration) { (@lost_at, @phrase_start) = (now, now) }
 
+// The same, after a silence that's long enough to hide even the first hits that there have been.
+pub fn Rhythm.suspect_beat(edit self, now: Duration) {
+  @last_hit = @last_hit else now
+  @lose_beat(now)
+}
+
 fn Rhythm.is_hit_due(self, now: Duration) -> Bool {
   elapsed = now - (@last_hit else return false)
   if elapsed >= rest { return @may_end_rest(elapsed, 0s, rest_leeway) }
