@@ -434,13 +434,16 @@ pub fn Driver.frame_done(edit self, now: Duration, is_acknowledged: Bool) {
   } else {
     if not strip.is_dead() { strip.misses += 1 }
 
-    // The board may come back at any moment, which only suits a mute if there's nothing to cut.
-    if strip.is_dead()
-        and frame.command is :mute
-        and (strip.is_heard_since_mute() or strip.rhythm.has_beat(now)) {
+    if frame.command is :mute and strip.should_call_off_mute(now) {
       strip.channel.call_off_mute(now, @timing)
     }
   }
+}
+
+// A button's mute has no gap, so it's only tried again for as long as the button is on. A dead
+// board may come back at any moment, which only suits a mute if there's nothing to cut.
+fn Strip.should_call_off_mute(self, now: Duration) -> Bool {
+  @is_in_button_mute or (@is_dead() and (@is_heard_since_mute() or @rhythm.has_beat(now)))
 }
 
 // The fine stage moves on the first try, or else when a dead board comes back. But that board may

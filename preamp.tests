@@ -2055,3 +2055,24 @@ test "a drummer who starts while the button is on isn't cut by a change that fol
   (waited, _) = show.finish_between_hits(200)
   expect waited <= 600
 }
+
+test "a button that goes off before its board has answered leaves the change to wait for a gap" {
+  var show = Show.new(1, 56)
+  _ = show.beat(100, 4900 + each(0..20) * 5 - show.rack.now.ms())
+  show.set_gain(0, 92)
+  show.set_button(0, true)
+  _ = show.beat(100, each(1, 2, 3, 1000), fate: :lost)
+  show.set_button(0, false)
+  (_, ms) = show.finish_between_hits(100)
+  expect ms <= 500
+}
+
+test "a board whose answers to its button were lost is brought back at once" {
+  var show = Show.new(1, 56)
+  show.set_button(0, true)
+  _ = show.beat(50, each(1, 5, 1000), fate: :answer_lost)
+  expect show.rack.preamps[0].is_muted
+  show.set_button(0, false)
+  _ = show.beat(50, 3)
+  expect show.is_heard_at(0, 28) and show.is_settled()
+}
