@@ -1435,6 +1435,8 @@ fn Parade.compare(edit self) {
     expect status.request.half_db == member.request and status.target.half_db == @target(index)
     expect status.trim?.half_db == @trim(index)
     expect status.is_in_spell == (@show.rack.now.ms() - member.last_hot < 4000)
+    expect status.is_button_on == @show.watches[index].is_button_on
+    expect not (status.is_button_on and @show.driver.is_settled(index, @show.rack.now))
     @show.watches[index].wanted = @target(index)
   }
 }
@@ -1701,8 +1703,9 @@ test "a band that plays 12 dB louder is turned down within 3 s, and no hit is cu
   expect parade.show.watches.all(watch => watch.longest_mute + 2 <= 40)
 }
 
-// Loud sound comes and goes in every microphone, while the crew and the cables do all they can.
-test "guards agree with the model and keep every rule, whatever else goes on" (seed: u16) {
+// Loud sound comes and goes in every microphone, while the crew and the cables do all they can. It
+// ends with every board plugged in.
+fn fidgeting_parade(seed: Int, has_buttons: Bool) -> Parade {
   var rng = random.new(seed), levels: [F32; 4] = [0.0; 4]
   var parade = Parade.new([50, 50, 50, 50], Timing { ..quick_power, zero_crossing: 2ms })
   parade.show.driver.patience = rng.below(2) * 40ms
@@ -1730,13 +1733,33 @@ test "guards agree with the model and keep every rule, whatever else goes on" (s
     }
 
     for _ in 0..rng.below(30) {
+      if has_buttons and rng.chance(0.08) { parade.show.set_button(rng.below(4), rng.chance(0.4)) }
       fate = if rng.chance(0.1) { Fate.all[rng.below(3)] } else { :acknowledged }
       parade.play(levels.map(level => [level; 48]), fate)
     }
   }
 
   for index in 0..4 { parade.show.rack.set_plugged_in(index, true) }
+  parade
+}
+
+test "guards agree with the model and keep every rule, whatever else goes on" (seed: u16) {
+  var parade = fidgeting_parade(seed, has_buttons: false)
   _ = parade.show.settle()
+}
+
+test "so do buttons, and each channel is ready when its button goes off" (seed: u16) {
+  var parade = fidgeting_parade(seed, has_buttons: true)
+  edit show = parade.show
+  show.wait(200)
+  for index in 0..4 {
+    (watch, preamp) = (show.watches[index], show.rack.preamps[index])
+    expect watch.is_silenced == watch.is_button_on
+    expect preamp.half_db() == watch.wanted and preamp.is_powered == watch.wants_power
+    show.set_button(index, false)
+  }
+
+  expect show.settle() <= 5ms
 }
 
 // Two channels that are a section, and have each been hot since long before the show's time.
@@ -2075,4 +2098,61 @@ test "a board whose answers to its button were lost is brought back at once" {
   show.set_button(0, false)
   _ = show.beat(50, 3)
   expect show.is_heard_at(0, 28) and show.is_settled()
+}
+
+// A frame of 2 or 3 ms is often still on the bus when a button is switched.
+test "buttons can be switched at any moment, on a slow bus that loses frames" (seed: u16) {
+  var rng = random.new(seed)
+  var show = Show.new(3, 40, Timing { ..quick_power, frame: (1 + rng.below(3)) * 1ms })
+  show.driver.patience = 0s
+  for _ in 0..150 {
+    index = rng.below(3)
+    match rng.below(12) {
+      0 => show.set_power(index, rng.chance(0.5))
+      1 => show.driver.set_up_again(index)
+      2..=5 => show.set_gain(index, rng.below(128))
+      else => show.set_button(index, rng.chance(0.4))
+    }
+
+    show.wait(rng.below(10))
+    show.wait(rng.below(3), Fate.all[rng.below(3)])
+  }
+
+  for index in 0..3 { show.set_button(index, false) }
+  _ = show.settle()
+}
+
+test "a wiggle moves the relays once at most, however the button is switched" (
+  start: HalfDb,
+  low: HalfDb,
+  seed: u8,
+) {
+  var show = Show.new(1, start, quick_power), rng = random.new(seed)
+  moves = show.rack.preamps[0].relay_moves
+  for _ in 0..30 {
+    show.set_gain(0, min(low + rng.below(7), 127))
+    show.set_button(0, rng.chance(0.5))
+    show.wait(rng.below(20), if rng.chance(0.2) { :answer_lost } else { :acknowledged })
+  }
+
+  expect show.rack.preamps[0].relay_moves <= moves + 1
+}
+
+test "a button that's switched back before a frame leaves sends nothing" {
+  var show = Show.new(1, 80, quick_power)
+  is_on = each(false, true)
+  show.set_button(0, is_on)
+  show.wait(10)
+  sent = show.rack.frames_sent
+  show.set_button(0, not is_on)
+  show.set_button(0, is_on)
+  show.wait(100)
+  expect show.rack.frames_sent == sent
+}
+
+test "a hot member whose button is on causes no step, even before it's silent" {
+  var show = hot_pair(80, 80)
+  show.set_button(0, true)
+  show.driver.listen(0, [1.0], show.rack.now + 1ms)
+  expect show.driver.trims() == [0, 0]
 }
