@@ -49,5 +49,5 @@ A channel's target is my request, less its section's trim if it's guarded, and n
 - A member that isn't settled causes no step, however hot it is. So the guard doesn't hear a member while I keep turning its knob.
 - A button goes ahead of the others for six frames at most between two of its channel's turns, since rule 6 comes first. Changes that are made while it's on take their turns.
 - A button that's switched and switched back before the next frame leaves has no effect. An unmute that's already on the bus when I switch a button on is heard, until the mute that follows it.
-- When I switch a button off, its mute ends as a gain mute or a power switch does. So a change that has yet to reach the board usually goes first, and the sound comes back once that has settled.
+- When I switch a button off, its mute ends as a gain mute or a power switch does. So a change that has yet to reach the board usually goes first, and the sound comes back once that has settled. But if I turn the knob down just then, the relays follow it rather than go back to the old gain, since rule 3 comes first.
 - If I switch a button off before its board has answered the mute, the mute is called off by an unmute, and any change waits for a gap.

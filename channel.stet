@@ -40,6 +40,9 @@ pub type Channel {
   // This means nothing while the channel is audible.
   pub readonly stage: Stage = :following,
 
+  // Whether its button has been on during the mute that it's in.
+  pub readonly is_in_button_mute: Bool = false,
+
   // The gain that it was set to when it was last audible, or the lowest that this may have been.
   pub readonly old_gain: Total = 0,
 
@@ -111,6 +114,7 @@ pub fn Channel.next_command(self, now: Duration, may_mute: Bool, timing: Timing)
 // Returns the next command, and records that it's leaving. It has to have left the bus before the
 // caller starts another.
 pub fn Channel.start(edit self, now: Duration, may_mute: Bool, timing: Timing) -> Command? {
+  if @is_button_on { @is_in_button_mute = true }
   command = try @next_command(now, may_mute, timing)
   @record_leaving(command)
   command
@@ -195,6 +199,9 @@ fn Channel.next_relays(self) -> Relays {
   relays = (@relays else @planned_relays) else return choose_relays(none, @wanted)
   if total(relays, min_fine) <= max(@old_gain, @wanted) { return relays }
 
+  // Under the button, the old gain may be from long ago, and a mere wiggle mustn't go back to it.
+  if @is_in_button_mute { return choose_relays(relays, @wanted) }
+
   // A rise has been taken back, further than the fine stage can follow. The relays go back to no
   // more than the old gain, so that they don't have to chase a knob that's still on its way down.
   highest = highest_relays(@fine else min_fine, @old_gain)
@@ -228,7 +235,7 @@ pub fn Channel.confirm(edit self, command: Command, now: Duration, timing: Timin
       if @relays != @planned_relays { @stage = :moving_relays }
     }
     :unmute => {
-      @is_muted = false
+      (@is_muted, @is_in_button_mute) = (false, false)
       @planned_relays = @relays
     }
     :relays(relays) => {

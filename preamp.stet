@@ -104,8 +104,6 @@ internal type Strip {
   internal readonly priority_left: Priority = 0,
   // Whether the mute that it's in switches the power, and so is a long one anyway.
   is_in_power_mute: Bool = false,
-  // Whether its button has been on during the mute that it's in.
-  is_in_button_mute: Bool = false,
   // The priority that its button has in place of `priority_left`. Each turn restores it, so a
   // button can act at once, and one that's being flicked still can't take the whole bus.
   button_priority: Priority = priority_frames,
@@ -322,7 +320,7 @@ fn Strip.find_hits(edit self, block_peak: F32, now: Duration) {
   is_steady = @has_steady_gain(now)
   if not is_steady { @rhythm.stop_measuring() }
   if not @is_playing() {
-    if @is_in_button_mute { @rhythm.suspect_beat(now) } else { @rhythm.skip(now) }
+    if @channel.is_in_button_mute { @rhythm.suspect_beat(now) } else { @rhythm.skip(now) }
     return
   }
 
@@ -427,7 +425,7 @@ pub fn Driver.frame_done(edit self, now: Duration, is_acknowledged: Bool) {
     strip.channel.confirm(frame.command, now, @timing)
     if frame.command is :power(_) { strip.is_in_power_mute = true }
     if frame.command is :unmute {
-      (strip.is_in_power_mute, strip.is_in_button_mute) = (false, false)
+      strip.is_in_power_mute = false
       strip.faded_in_at = now + @timing.fade
       strip.changed_at = now
     }
@@ -443,7 +441,7 @@ pub fn Driver.frame_done(edit self, now: Duration, is_acknowledged: Bool) {
 // A button's mute has no gap, so it's only tried again for as long as the button is on. A dead
 // board may come back at any moment, which only suits a mute if there's nothing to cut.
 fn Strip.should_call_off_mute(self, now: Duration) -> Bool {
-  @is_in_button_mute or (@is_dead() and (@is_heard_since_mute() or @rhythm.has_beat(now)))
+  @channel.is_in_button_mute or (@is_dead() and (@is_heard_since_mute() or @rhythm.has_beat(now)))
 }
 
 // The fine stage moves on the first try, or else when a dead board comes back. But that board may
@@ -485,17 +483,12 @@ fn Driver.start_with_priority(edit self, now: Duration) -> Frame? {
   edit strip = @strips[index]
   strip.spend_priority()
   strip.waiting_since = none
-  Frame { channel: index, command: try strip.start(now, true, @timing) }
+  Frame { channel: index, command: try strip.channel.start(now, true, @timing) }
 }
 
 // A frame counts against both kinds, so a button adds nothing to the most that a turn is worth.
 fn Strip.spend_priority(edit self) {
   (@priority_left, @button_priority) = (max(@priority_left - 1, 0), max(@button_priority - 1, 0))
-}
-
-fn Strip.start(edit self, now: Duration, may_mute: Bool, timing: Timing) -> Command? {
-  if @channel.is_button_on { @is_in_button_mute = true }
-  @channel.start(now, may_mute, timing)
 }
 
 internal fn Strip.is_dead(self) -> Bool { @misses > max_retries }
@@ -505,7 +498,8 @@ fn Strip.is_audible(self) -> Bool { @channel.is_muted == false }
 fn Strip.has_urgent_step(self, now: Duration, timing: Timing, patience: Delay) -> Bool {
   if @is_dead() { return false }
   if @channel.is_button_on { return @button_priority > 0 and @channel.needs_silencing() }
-  if (if @is_in_button_mute { @button_priority } else { @priority_left }) == 0 { return false }
+  priority = if @channel.is_in_button_mute { @button_priority } else { @priority_left }
+  if priority == 0 { return false }
   if @is_audible() {
     return @priority_left == kept_turn and @may_mute(now, timing, patience)
   }
@@ -529,7 +523,7 @@ fn Strip.is_left_playing(self) -> Bool { @is_audible() and not @channel.is_butto
 
 fn Strip.errand(self) -> Errand {
   if @channel.is_button_on { return :silencing }
-  if @is_in_button_mute { return :bringing_back }
+  if @channel.is_in_button_mute { return :bringing_back }
   if @is_in_power_mute { :power_switch } else { :gain_change }
 }
 
@@ -617,7 +611,7 @@ inline fn Driver.start_channel(edit self, index: Size, now: Duration) -> Frame? 
   strip.waiting_since = if is_waiting { strip.waiting_since else now } else { none }
   may_mute = strip.may_mute(now, @timing, @patience)
   if strip.is_dead() and is_waiting and not may_mute { return none }
-  command = strip.start(now, may_mute, @timing) else {
+  command = strip.channel.start(now, may_mute, @timing) else {
     if is_waiting and not strip.is_dead() { strip.priority_left = kept_turn }
     return none
   }

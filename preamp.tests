@@ -2156,3 +2156,21 @@ test "a hot member whose button is on causes no step, even before it's silent" {
   show.driver.listen(0, [1.0], show.rack.now + 1ms)
   expect show.driver.trims() == [0, 0]
 }
+
+// At 45 dB the fine stage is at the bottom of its reach, and the rise has yet to be heard.
+test "a wiggle as the button goes off doesn't send the relays back to the old gain" {
+  var show = Show.new(1, 56, quick_power)
+  if each(false, true) { show.set_button(0, true) }  // Otherwise it goes on late in the gain mute.
+  show.set_gain(0, 96)
+  show.wait(10)
+  show.set_button(0, true)
+  show.set_gain(0, each(96, 90))
+  show.wait(100)
+  moves = show.rack.preamps[0].relay_moves
+  show.set_button(0, false)
+  show.set_gain(0, 91)
+  show.wait(each(0..20))
+  show.set_gain(0, 89)
+  _ = show.settle()
+  expect show.rack.preamps[0].relay_moves == moves + 1
+}
