@@ -122,9 +122,14 @@ pub fn Channel.start(edit self, now: Duration, may_mute: Bool, timing: Timing) -
 
 // The channel as it is once this command has left, for claims.
 pub fn Channel.after_sending(self, command: Command) -> Channel {
-  var channel = self
+  var channel = @after_waiting()
   channel.record_leaving(command)
   channel
+}
+
+// The channel as it is once `start` has found nothing to send, for claims.
+pub fn Channel.after_waiting(self) -> Channel {
+  Channel { ..self, is_in_button_mute: @is_in_button_mute or @is_button_on }
 }
 
 // The channel with another gain to reach, for claims.

@@ -103,10 +103,10 @@ internal type Strip {
   faded_in_at: Duration = long_ago,
   internal readonly priority_left: Priority = 0,
   // Whether the mute that it's in switches the power, and so is a long one anyway.
-  is_in_power_mute: Bool = false,
+  internal readonly is_in_power_mute: Bool = false,
   // The priority that its button has in place of `priority_left`. Each turn restores it, so a
   // button can act at once, and one that's being flicked still can't take the whole bus.
-  button_priority: Priority = priority_frames,
+  internal readonly button_priority: Priority = priority_frames,
   // How many frames in a row its board hasn't acknowledged.
   internal readonly misses: Size = 0,
 }
@@ -467,10 +467,12 @@ fn Driver.start_with_priority(edit self, now: Duration) -> Frame? {
 
     invariant every earlier in 0..index {
       if @strips[earlier].has_urgent_step(now, @timing, @patience)
-          and not @strips[earlier].is_audible() {
+          and not @strips[earlier].is_left_playing()
+          and @strips[earlier].misses == 0 {
         first is some(best)
-          and not @strips[best].is_audible()
-          and @strips[best].misses <= @strips[earlier].misses
+          and not @strips[best].is_left_playing()
+          and @strips[best].misses == 0
+          and Int(@strips[best].errand()) <= Int(@strips[earlier].errand())
       }
     }
 

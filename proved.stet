@@ -59,6 +59,7 @@ fn Board.receive(edit self, command: Command, now: Duration, timing: Timing) {
 pub type Call =
   | set_gain(Size, HalfDb)
   | set_power(Size, Bool)
+  | set_mute_button(Size, Bool)
   | set_up_again(Size)
   | listen(Size, List<F32>, Duration)
   | guard(List<Size>, HalfDb)
@@ -68,6 +69,7 @@ fn make_call(edit driver: Driver, call: Call) {
   match call {
     :set_gain(channel, half_db) => driver.set_gain(channel, Gain { half_db })
     :set_power(channel, is_on) => driver.set_power(channel, is_on)
+    :set_mute_button(channel, is_on) => driver.set_mute_button(channel, is_on)
     :set_up_again(channel) => driver.set_up_again(channel)
     :listen(channel, samples, now) => driver.listen(channel, samples, now)
     :guard(section, half_db) => driver.guard(section, Gain { half_db }) catch _ {}
@@ -76,12 +78,17 @@ fn make_call(edit driver: Driver, call: Call) {
 }
 
 // What the crew last asked of the watched channel, and its trim if it's guarded.
-pub data Request { half_db: HalfDb, is_powered: Bool, trim: HalfDb? }
+pub data Request { half_db: HalfDb, is_powered: Bool, is_button_on: Bool, trim: HalfDb? }
 
 fn Request.target(self) -> HalfDb { max(@half_db - (@trim else 0), 0) }
 
 fn request_of(strip: Strip) -> Request {
-  Request { half_db: strip.request, is_powered: strip.channel.wants_power, trim: strip.guard?.trim }
+  Request {
+    half_db: strip.request,
+    is_powered: strip.channel.wants_power,
+    is_button_on: strip.channel.is_button_on,
+    trim: strip.guard?.trim,
+  }
 }
 
 // Follows a call, after which the trim read back as `trim`. The laws take the driver's word for
@@ -90,6 +97,7 @@ fn Request.follow(edit self, call: Call, watched: Size, trim: HalfDb?) {
   match call {
     :set_gain(channel, half_db) => if channel == watched { @half_db = half_db }
     :set_power(channel, is_on) => if channel == watched { @is_powered = is_on }
+    :set_mute_button(channel, is_on) => if channel == watched { @is_button_on = is_on }
     :set_up_again(_) => {}
     :listen(_, _, _) => if @trim is not none { @trim = trim }
     :guard(section, _) => if section.has(watched) and trim is not none { @trim = @trim else 0 }
@@ -133,6 +141,8 @@ spec fn only_has_new_request(
     and after.frames_ahead_of(watched) <= before.frames_ahead_of(watched)
     and watched < after.strips.size == before.strips.size
     and has_request(after.strips[watched], request)
+    and after.strips[watched].is_in_power_mute
+      == (before.strips[watched].is_in_power_mute or is_set_up)
     and after.strips[watched].channel == with_request(
       if is_set_up { Channel.new() } else { before.strips[watched].channel },
       request,
@@ -152,6 +162,7 @@ spec fn has_request(strip: Strip, request: Request) -> Bool {
 fn with_request(channel: Channel, request: Request) -> Channel {
   var changed = channel
   (changed.wanted, changed.wants_power) = (request.target(), request.is_powered)
+  changed.is_button_on = request.is_button_on
   changed
 }
 
@@ -170,7 +181,8 @@ pub data Turn {
 }
 
 // Whatever state a board starts in, or is in when it's set up again, no frame does it harm, and a
-// channel that's said to be settled is unmuted at exactly its target and the power last asked for.
+// channel that's said to be settled is unmuted, with its button off, at exactly its target and the
+// power last asked for.
 pub fn is_always_safe(
   channels: Size,
   timing: Timing,
@@ -183,7 +195,7 @@ pub fn is_always_safe(
   claim result
 
   var driver = Driver.new(channels, timing, patience), now = 0s
-  var request = Request { half_db: 0, is_powered: false, trim: none }
+  var request = Request { half_db: 0, is_powered: false, is_button_on: false, trim: none }
   for turn in turns {
     // This holds at first because a new driver believes nothing, and every turn keeps it true.
     invariant is_in_step(driver, watched, board, request, timing)
@@ -194,7 +206,7 @@ pub fn is_always_safe(
     }
 
     is_as_asked = board.gain() == request.target() and board.is_powered == request.is_powered
-    is_done = is_as_asked and board.is_calm(now) and not board.is_muted
+    is_done = is_as_asked and board.is_calm(now) and not board.is_muted and not request.is_button_on
     if driver.is_settled(watched, now) and not is_done { return false }
     if not carry_frame(edit driver, watched, edit board, edit request, edit now, timing, turn) {
       return false
@@ -250,9 +262,10 @@ spec fn is_in_step(
     and watched < driver.strips.size
     and has_request(driver.strips[watched], request)
     and knows(driver.strips[watched].channel, board)
-    // So never_chatters can start from any channel that's audible.
+    // So never_chatters and mutes_are_brief can start from any channel that's audible.
     and (if driver.strips[watched].channel.is_muted == false {
       has_relays_at_rest(driver.strips[watched].channel)
+        and is_out_of_long_mutes(driver.strips[watched])
     })
 }
 
@@ -273,8 +286,9 @@ spec fn knows(channel: Channel, board: Board) -> Bool {
 }
 
 // From any state, once the requests stop and the bus answers, five frames are enough to settle. A
-// mute that has stopped following the knob takes up to three more to end first.
+// mute that has stopped following the knob takes up to three more to end first. Its button is off.
 pub fn always_settles(edit channel: Channel, start: Duration, timing: Timing) -> Bool {
+  require not channel.is_button_on
   claim result
   claim channel.wanted == old channel.wanted and channel.wants_power == old channel.wants_power
 
@@ -284,7 +298,8 @@ pub fn always_settles(edit channel: Channel, start: Duration, timing: Timing) ->
 }
 
 fn finish_mute(edit channel: Channel, edit now: Duration, timing: Timing) {
-  claim not is_past_following(channel)
+  proved require not channel.is_button_on
+  claim not is_past_following(channel) and not channel.is_button_on
   claim channel.wanted == old channel.wanted and channel.wants_power == old channel.wants_power
 
   if is_past_following(channel) { send_when_ready(edit channel, edit now, timing) }
@@ -297,7 +312,7 @@ fn is_past_following(channel: Channel) -> Bool {
 }
 
 fn settles_in_five(edit channel: Channel, edit now: Duration, timing: Timing) -> Bool {
-  proved require not is_past_following(channel)
+  proved require not is_past_following(channel) and not channel.is_button_on
   claim result
   claim channel.wanted == old channel.wanted and channel.wants_power == old channel.wants_power
 

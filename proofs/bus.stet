@@ -22,6 +22,7 @@ pub fn forgets_replaced_requests(
 fn ask(edit driver: Driver, channel: Size, request: Request) {
   driver.set_gain(channel, Gain { half_db: request.half_db })
   driver.set_power(channel, request.is_powered)
+  driver.set_mute_button(channel, request.is_button_on)
 }
 
 // While a channel has a step that's ready to go, the bus is never idle, and it gets a frame before

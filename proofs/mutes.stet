@@ -30,10 +30,11 @@ pub proof fn default_limits() {
 // However a knob is turned, and however many other boards are dead, every mute ends within its
 // limit. The watched board answers each frame, and no other does. The run starts when the watched
 // channel is audible and no other board is answering in a mute, and it stops if that channel's
-// power is switched or it's set up again.
+// power is switched, its button is on or it's set up again.
 pub fn mutes_are_brief(edit driver: Driver, watched: Size, start: Duration, turns: [Turn]) -> Bool {
   require watched < driver.channels(), not driver.is_bus_busy()
   proved require is_audible(driver.strips[watched].channel, start, driver.timing)
+  proved require is_out_of_long_mutes(driver.strips[watched])
   proved require has_bus_to_itself(driver, watched)
   claim result
 
@@ -69,7 +70,7 @@ fn take_timed_turn(
 
   earlier = request
   if make_calls(edit driver, watched, edit request, turn.calls) { return :long_mute }
-  if request.is_powered != earlier.is_powered { return :long_mute }
+  if request.is_powered != earlier.is_powered or request.is_button_on { return :long_mute }
   if edit mute is some(current) { current.note_request(earlier.target(), request.target()) }
 
   old_setting = driver.strips[watched].channel.old_gain
@@ -87,7 +88,7 @@ fn take_timed_turn(
 
   leaving = request
   if make_calls(edit driver, watched, edit request, turn.later_calls) { return :long_mute }
-  if request.is_powered != leaving.is_powered { return :long_mute }
+  if request.is_powered != leaving.is_powered or request.is_button_on { return :long_mute }
   if edit mute is some(current) { current.note_request(leaving.target(), request.target()) }
 
   now += min(turn.wait, driver.timing.frame)
@@ -113,6 +114,7 @@ spec fn is_on_schedule(
     and driver.on_the_bus is none
     and has_bus_to_itself(driver, watched)
     and has_request(driver.strips[watched], request)
+    and is_out_of_long_mutes(driver.strips[watched])
     and if mute is some(current) {
       has_time_to_finish(driver.strips[watched], current, now, driver.timing)
     } else {
@@ -124,6 +126,10 @@ spec fn has_bus_to_itself(driver: Driver, watched: Size) -> Bool {
   every index in 0..driver.strips.size {
     index == watched or not driver.strips[index].is_in_live_mute()
   }
+}
+
+spec fn is_out_of_long_mutes(strip: Strip) -> Bool {
+  not strip.is_in_power_mute and not strip.channel.is_in_button_mute
 }
 
 // Its power is as asked, and at most its fine stage is still settling.

@@ -2,17 +2,22 @@
 part of preamp
 
 // The frame is its own channel's next step, and no other channel has changed, except that an
-// audible one may have kept its turn.
+// audible one may have kept its turn, and a button that's on may have been noticed.
 internal spec fn Driver.has_started(self, before: Driver, frame: Frame?, now: Duration) -> Bool {
   @timing == before.timing
     and @strips.size == before.strips.size
     and (if frame is some(sent) { sent.channel < @strips.size })
     and every index in 0..@strips.size { @strips[index].has_aim_of(before.strips[index]) }
     and every index in 0..@strips.size {
+      @strips[index].is_in_power_mute == before.strips[index].is_in_power_mute
+    }
+    and every index in 0..@strips.size {
       if frame is some(sent) and sent.channel == index {
         @strips[index].has_sent(before.strips[index], sent.command, now, @timing)
       } else {
-        @strips[index].channel == before.strips[index].channel
+        (@strips[index].channel == before.strips[index].channel
+            or (before.strips[index].channel.is_muted == true
+              and @strips[index].channel == before.strips[index].channel.after_waiting()))
           and @strips[index].misses == before.strips[index].misses
           and (@strips[index].priority_left == before.strips[index].priority_left
             or (@strips[index].is_audible() and @strips[index].priority_left == kept_turn))
@@ -32,22 +37,44 @@ internal spec fn Strip.has_sent(
     and @channel == before.channel.after_sending(command)
     and @misses == before.misses
     and @priority_left >= before.priority_left - 1
-    and (if command is :mute and before.channel.is_muted == false {
-      @priority_left == priority_frames
-    })
+    and (if command is :mute
+        and before.channel.is_muted == false
+        and not before.channel.is_button_on {
+          @priority_left == priority_frames
+        })
 }
 
-// If a board that's answering has a step to take in its mute, the frame is for such a board.
+// If a board that's answering has a step to take in its mute, or a button to obey, the frame is for
+// such a board. Gain mutes come first, then buttons that are on, and then those that are off.
 internal spec fn Driver.puts_mutes_first(self, frame: Frame?, now: Duration) -> Bool {
   every strip in @strips {
-    if strip.is_in_live_mute() and strip.channel.next_command(now, false, @timing) is not none {
+    if strip.place() is some(place)
+        and strip.channel.next_command(now, false, @timing) is not none {
       frame is some(sent)
         and sent.channel < @strips.size
-        and @strips[sent.channel].is_in_live_mute()
+        and @strips[sent.channel].place() is some(ahead)
+        and ahead <= place
     }
   }
 }
 
+// Where it stands among the boards that are answering and have priority left, if it's one of them.
+internal spec fn Strip.place(self) -> Int? {
+  if @misses > 0 { return none }
+  if @channel.is_button_on {
+    return if @channel.is_muted != true and @button_priority > 0 { 2 } else { none }
+  }
+
+  if @channel.is_muted == false { return none }
+  if @channel.is_in_button_mute {
+    return if @button_priority > 0 { 3 } else { none }
+  }
+
+  if @priority_left == 0 { return none }
+  if @is_in_power_mute { 4 } else { 1 }
+}
+
+// Its button may be on, since switching that off again can leave the mute as it was.
 internal spec fn Strip.is_in_live_mute(self) -> Bool {
   @channel.is_muted != false and @misses == 0 and @priority_left > 0
 }
@@ -71,7 +98,9 @@ internal spec fn Driver.frames_ahead_of(self, index: Int) -> Int {
   kept_turn * turns_between(@next_turn, index, @strips.size) + @total_priority()
 }
 
-internal spec fn Driver.total_priority(self) -> Int { @strips.sum(strip => strip.priority_left) }
+internal spec fn Driver.total_priority(self) -> Int {
+  @strips.sum(strip => max(strip.priority_left, strip.button_priority))
+}
 
 internal spec fn turns_between(from: Int, to: Int, channels: Int) -> Int {
   if from <= to { to - from } else { channels + 1 - from + to }
