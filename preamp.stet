@@ -174,6 +174,8 @@ pub fn Driver.set_mute_button(edit self, channel: Size, is_on: Bool) {
   require channel < @channels()
   claim never allocates
   claim @strips[channel].channel.is_button_on == is_on
+  claim if (old @strips)[channel].channel.is_button_on == is_on { identical(self, old self) }
+  claim every index, strip in @strips { strip.has_aim_of((old @strips)[index]) }
 
   @strips[channel].channel.is_button_on = is_on
 }

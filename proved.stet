@@ -2,7 +2,7 @@
 // it. Its model of the hardware shares no code with the driver or the simulator. Each law watches
 // one channel, which may be any of them, while the others do anything at all.
 
-part proofs/bus, proofs/guards, proofs/mutes
+part proofs/bus, proofs/buttons, proofs/guards, proofs/mutes
 
 import ./channel { Channel }
 import ./gain { Fine, Gain, HalfDb, Relays }
@@ -183,6 +183,8 @@ pub data Turn {
 // Whatever state a board starts in, or is in when it's set up again, no frame does it harm, and a
 // channel that's said to be settled is unmuted, with its button off, at exactly its target and the
 // power last asked for.
+// While its button is on, it's never sent an unmute, and until its board is muted, a mute is ready
+// without a gap and nothing else is sent.
 pub fn is_always_safe(
   channels: Size,
   timing: Timing,
@@ -208,6 +210,9 @@ pub fn is_always_safe(
     is_as_asked = board.gain() == request.target() and board.is_powered == request.is_powered
     is_done = is_as_asked and board.is_calm(now) and not board.is_muted and not request.is_button_on
     if driver.is_settled(watched, now) and not is_done { return false }
+    if driver.status(watched, now).is_button_on != request.is_button_on { return false }
+    next = driver.strips[watched].channel.next_command(now, false, timing)
+    if request.is_button_on and not board.is_muted and next != :mute { return false }
     if not carry_frame(edit driver, watched, edit board, edit request, edit now, timing, turn) {
       return false
     }
@@ -232,6 +237,11 @@ fn carry_frame(
   is_watched = frame.channel == watched
   new_setting = request.target()
   if is_watched and frame.command is :power(is_on) and is_on != request.is_powered { return false }
+  if is_watched and request.is_button_on {
+    if frame.command is :unmute or (not board.is_muted and frame.command is not :mute) {
+      return false
+    }
+  }
 
   is_set_up = make_calls(edit driver, watched, edit request, turn.later_calls)
   if is_watched and driver.is_settled(watched, now) { return false }
@@ -324,17 +334,23 @@ fn settles_in_five(edit channel: Channel, edit now: Duration, timing: Timing) ->
   channel.is_settled(max(now, channel.calm_at))
 }
 
-fn send_when_ready(edit channel: Channel, edit now: Duration, timing: Timing) {
+fn send_when_ready(
+  edit channel: Channel,
+  edit now: Duration,
+  timing: Timing,
+  may_mute: Bool = true,
+) {
   now = max(now, max(channel.silent_at, channel.calm_at))
-  command = channel.start(now, true, timing) else return
+  command = channel.start(now, may_mute, timing) else return
   now += timing.frame
   channel.confirm(command, now, timing)
 }
 
 // While the targets stay within 3 dB of each other, the relays are only ever sent to one position,
 // so they move once at most. The channel mustn't be in the middle of an earlier relay change,
-// which includes a rise that hasn't been heard yet and so may have to be taken back. The run stops
-// if the channel is set up again, which chooses its relays afresh.
+// which includes a rise that hasn't been heard yet and so may have to be taken back, unless the
+// button has held it. The run stops if the channel is set up again, which chooses its relays
+// afresh.
 pub fn never_chatters(edit driver: Driver, watched: Size, low: HalfDb, turns: [Turn]) -> Bool {
   require watched < driver.channels(), not driver.is_bus_busy()
   proved require has_relays_at_rest(driver.strips[watched].channel)
@@ -388,5 +404,6 @@ spec fn has_relays_at_rest(channel: Channel) -> Bool {
 
 // The relays needn't go back to keep the gain within its limit.
 spec fn can_stay(channel: Channel) -> Bool {
-  if channel.relays is some(relays) { 16 * relays - 6 <= channel.old_gain }
+  channel.is_in_button_mute
+    or if channel.relays is some(relays) { 16 * relays - 6 <= channel.old_gain }
 }
