@@ -42,11 +42,12 @@ The driver does no input or output, and never waits. To put it on a bus of your 
 | `Driver.new(channels, timing, patience)` | Makes a driver. `Timing` holds the hardware's delays, and `patience` is how long a change may wait for a gap, which is 1 s by default. It may wait up to 180 ms more, to spare the hit that ends a break. Every channel is set up from scratch, so ask for its gain and power first. |
 | `Gain.from_db(db)` | Rounds to a whole half-decibel, and fails if that's out of range. |
 | `set_gain(channel, gain)`, `set_power(channel, is_on)` | Replaces a channel's request. |
+| `set_mute_button(channel, is_on)` | Silences a channel or brings it back, without waiting for a gap, as below. It starts off. |
 | `set_up_again(channel)` | Sets one channel up from scratch, at its target and the power last asked for, under a mute of about 300 ms that doesn't wait for a gap. It's safe at any moment. |
 | `guard(section, limit)` | Guards a list of channels against clipping, as below. It fails, and changes nothing, if the list is empty, names a channel twice or has one that's already guarded. |
 | `release(channel, way)` | Ends the guard of that channel's section, if it has one. `:keep` makes each member's target its request, and `:restore` lets each rise to its request. |
-| `status(channel, now)` | Returns the channel's `request`, its `target`, its section's `trim` or none, `is_in_spell` and `is_dead`. |
-| `is_settled(channel, now)` | Says whether the channel is unmuted, at its target and the power last asked for. |
+| `status(channel, now)` | Returns the channel's `request`, its `target`, its section's `trim` or none, `is_in_spell`, `is_dead` and `is_button_on`. |
+| `is_settled(channel, now)` | Says whether the channel is unmuted, with its button off, at its target and the power last asked for. |
 | `listen(channel, samples, now)` | Takes a block of the channel's output, to find its hits and its hot sound. |
 | `next_frame(now)` | Returns the frame to send, if there is one. Call it about once a millisecond. |
 | `frame_done(now, is_acknowledged)` | Reports that the frame has left the bus. What isn't acknowledged is sent again. |
@@ -54,6 +55,43 @@ The driver does no input or output, and never waits. To put it on a bus of your 
 Naming a channel that doesn't exist, or calling `frame_done` with no frame on the bus, panics.
 
 **The driver never notices a restart by itself.** A board that has lost its mains comes back muted, at 0 dB, with the power off, and its channel is still called settled. Call `set_up_again` for it once it's back. To rehearse that, `rack.restart(channel)` restarts a simulated board, and `rack.set_plugged_in(channel, false)` pulls its cable.
+
+## The mute button
+When a microphone is knocked over, its button silences that channel at once, and later brings it back as it was. It doesn't wait for a gap either way, so **it may cut a hit.**
+
+Here the gain is changed while the button is on. This prints `at 2005 ms: silent, 28 dB`, `at 3100 ms: silent, 50 dB` and `at 4005 ms: heard, 50 dB`.
+
+```stet
+import samba/preamp { Driver, Gain }
+import samba/preamp/drums { Drummer }
+import samba/preamp/simulator { Rack }
+
+fn main() {
+  var driver = Driver.new(channels: 1), rack = Rack.new(channels: 1), caixa = Drummer.new(:caixa)
+  driver.set_gain(0, Gain.from_db(28.0))
+
+  for ms in 0..5000 {
+    match ms {
+      2000 => driver.set_mute_button(0, true)
+      3000 => driver.set_gain(0, Gain.from_db(50.0))
+      4000 => driver.set_mute_button(0, false)
+      2005 | 3100 | 4005 => {
+        sound = if rack.preamps[0].loudest is none { "silent" } else { "heard" }
+        Console.print("at {ms} ms: {sound}, {F64(rack.preamps[0].half_db()) / 2.0} dB")
+      }
+      else => {}
+    }
+
+    var blocks = [caixa.play()]
+    rack.run(edit driver, edit blocks)
+  }
+}
+```
+
+- While it's on, the channel isn't settled. Its knob, its power switch, setting it up again and its section's guard all still work, and leave the button on. Their changes go to the board without waiting for a gap.
+- If one of those changes is still settling when the button goes off, the sound comes back once it has. For the power, that takes up to 300 ms.
+- A button goes ahead of everything on the bus but the gain mutes that are under way, which have to fit their gaps. One that's flicked without end has to wait for its channel's turn.
+- A board that can't be reached goes on playing, and is silenced as soon as it answers. `status` says whether it's dead.
 
 ## Guarding against clipping
 When the band plays harder than it did in rehearsal, a guard turns a section down and keeps its balance. The section has one *trim*, and each member's *target* is your request less that trim, down to 0 dB. An unguarded channel's target is your request.
@@ -98,16 +136,20 @@ fn main() {
 - The trim never shrinks by itself. It's kept when you turn a member's knob, switch its power or set it up again.
 
 ## What's proved
-These are proved of `Driver`, through the calls that you make, for any number of channels and any requests, guards, sound and `Timing`. The laws are in proved.stet and proofs/. They take it that the hardware keeps to its `Timing`, never acts on a frame after `frame_done`, and keeps its settings. But when its channel is set up again, at any moment, a board may be in any state at all. They promise nothing for that channel between a restart and that call, or for a frame that was on the bus in that time.
+These are proved of `Driver`, through the calls that you make, for any number of channels and any requests, buttons, guards, sound and `Timing`. The laws are in proved.stet and proofs/. They take it that the hardware keeps to its `Timing`, never acts on a frame after `frame_done`, and keeps its settings. But when its channel is set up again, at any moment, a board may be in any state at all. They promise nothing for that channel between a restart and that call, or for a frame that was on the bus in that time.
 
 Whichever frames and answers are lost:
 - No frame takes an audible channel above the larger of its old setting and its target when that frame left. NOTES.md says what "old" means when requests overlap.
 - The relays and the power are only switched once the mute has faded out, and it isn't lifted until they and the fine stage have settled.
-- A channel that's said to be settled is unmuted, at exactly its target and the power last asked for. One that has just been set up again isn't said to be.
+- A channel that's said to be settled is unmuted, with its button off, at exactly its target and the power last asked for. One that has just been set up again isn't said to be.
 - Once a channel is audible, targets that stay within 3 dB of each other move its relays once at most, unless it's set up again.
 - A request that's replaced before the next frame leaves has no effect at all.
 - A channel with a step ready to send gets the bus before the others have had 14 frames for each channel in the driver, however busy or dead they are. This leaves out a mute that has yet to start, and a channel whose own board is dead.
-- A board that answered its last frame takes the first steps after its mute frame ahead of any new mute, retry or audible change.
+- A board that answered its last frame takes the first steps after its mute frame ahead of any retry, audible change or new mute that isn't a button's. Gain mutes go first, then buttons that went on, then buttons that went off, and then power switches. That's while each has priority left, and changes that are made under a button have none.
+
+Of a button, whichever frames and answers are lost:
+- While it's on, no unmute leaves for its channel. Until the board is muted, a mute is ready to send, with no wait for a gap, and nothing else leaves for it.
+- It reads back as you last switched it, whatever else is done. Switching it changes no request or trim, and switching it to the way that it is changes nothing.
 
 Of a guard, whichever frames and answers are lost:
 - Until it's released, every member's target is its request less the same trim, down to 0 dB. That trim never shrinks or passes the limit, and only a member's sound makes it grow.
@@ -116,10 +158,11 @@ Of a guard, whichever frames and answers are lost:
 - A section is refused just when it's empty, repeats a channel or overlaps another, and then nothing changes. Guarding and keeping the gains change no target, and a release ends the guard of that section alone.
 
 For a board that answers every frame, beside any number that answer none:
-- A mute for a gain change lasts 26 ms at most, however the knob is turned, or 56 ms if you or a guard take a rise back during it, unless its power is switched or it's set up again. That's with the default `Timing`, from the mute's frame to the end of the fade back in, and proofs/mutes.stet has the sum for any other. It takes it that a frame takes no longer than `Timing` says, and that `next_frame` is called that often, and right after `frame_done`.
+- A mute for a gain change lasts 26 ms at most, however the knob is turned, or 56 ms if you or a guard take a rise back during it, unless its power is switched, its button is on or it's set up again. That's with the default `Timing`, from the mute's frame to the end of the fade back in, and proofs/mutes.stet has the sum for any other. It takes it that a frame takes no longer than `Timing` says, and that `next_frame` is called that often, and right after `frame_done`.
 
 Of one channel's sequencing, without the bus or the wait for a gap:
-- Once its target and power stop changing, five acknowledged frames settle it, after up to three to end a mute that was under way. How long it waits between them is only tested.
+- Once its target and power stop changing, with its button off, five acknowledged frames settle it, after up to three to end a mute that was under way. How long it waits between them is only tested.
+- With its button on, four leave it muted with nothing more to send, and one more settles it when the button goes off.
 
 Of the choice of relays, apart from the driver that sends it:
 - They stay where they are if the fine stage can reach the request. Otherwise they go to the highest step that leaves 3 dB to wiggle in, either way.
@@ -127,18 +170,19 @@ Of the choice of relays, apart from the driver that sends it:
 It's also proved that the driver's calls in the table, after `new`, never allocate.
 
 ## What's only tested
-- That mutes are brief when several boards are answering: 26 ms at most when 48 channels change at once, with up to 40 of them dead, 27 ms when 8 are swept together, and 49 ms when 11 are thrown about at random. Those figures leave out the fade back in. With it, a mute fits its 40 ms gap while 47 other channels' gains and power are changed in groups, or they're set up again. Lost frames make it longer.
+- That mutes are brief when several boards are answering: 26 ms at most when 48 channels change at once, with up to 40 of them dead, 27 ms when 8 are swept together, and 49 ms when 11 are thrown about at random. Those figures leave out the fade back in. With it, a mute fits its 40 ms gap while 47 other channels' gains, power or buttons are changed in groups, or they're set up again. Lost frames make it longer.
 - That a mute starts: in a gap that's long enough for the hardware, even on a crowded bus, or when its patience runs out, and 50 ms after the last at the soonest. So it's only tested that the whole driver reaches every request in the end, and that setting a channel up again takes under 400 ms and sends nothing to the others.
 - That the hit after a break is spared, in steady phrases of up to 4 s, and that the mute still starts within 1.2 s.
 - That a board which was dead is muted in a gap, and that any silence it's in is over within 50 ms of its answers getting through, unless the power is being switched. That's with one board on the bus, and NOTES.md has two cases that may still cost a hit.
 - Finding hits and gaps, on synthetic drums only. It's a guess from the last few bars, so a hit that breaks the pattern, or that it failed to hear in those bars, can be cut. So can the second stroke of a drag, and a hit that follows a rise that was taken back.
-- Which blocks are hot, when spells begin and end, that members which are hot at once take one step, and that `status` reports spells and dead boards rightly. Guards are compared with a plain model in every millisecond, with knobs, restarts and loose cables.
+- Which blocks are hot, when spells begin and end, that members which are hot at once take one step, and that `status` reports spells and dead boards rightly. Guards are compared with a plain model in every millisecond, with knobs, buttons, restarts and loose cables.
 - That 48 guarded drums which get 12 dB louder are turned down within 3 s, with no hit cut. Clipping can hide a hit from the driver, so other drumming may lose one.
+- How soon a button acts: within 5 ms on an idle or a crowded bus, 55 ms when 48 are switched together, and 10 ms once the only dead board is back. And that a gain change which follows it still waits for a gap.
 - That dead boards share one turn, and that one catches up when it's plugged back in.
 - That it makes no difference where the clock started.
 - Rounding to half-decibels, that the driver sends the relays that were chosen, and that gain from the relays has less noise in the simulator.
 
-The rules on loudness, clicks, the final gain and chatter are also tested on simulated audio, and the first three on hardware of other speeds.
+The rules on loudness, clicks, the final gain and chatter are also tested on simulated audio, and the first three on hardware of other speeds. So is a button's silence, on the default hardware and slower buses.
 
 ## What's checked at run time
 That a channel exists, and that `frame_done` has a frame to report.
