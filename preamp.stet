@@ -500,15 +500,14 @@ internal fn Strip.is_dead(self) -> Bool { @misses > max_retries }
 fn Strip.is_audible(self) -> Bool { @channel.is_muted == false }
 
 fn Strip.has_urgent_step(self, now: Duration, timing: Timing, patience: Delay) -> Bool {
+  if @is_left_playing() {
+    return @priority_left == kept_turn and not @is_dead() and @may_mute(now, timing, patience)
+  }
+
   if @is_dead() { return false }
   if @channel.is_button_on { return @button_priority > 0 and @channel.needs_silencing() }
   priority = if @channel.is_in_button_mute { @button_priority } else { @priority_left }
-  if priority == 0 { return false }
-  if @is_audible() {
-    return @priority_left == kept_turn and @may_mute(now, timing, patience)
-  }
-
-  @channel.next_command(now, false, timing) is not none
+  priority > 0 and @channel.next_command(now, false, timing) is not none
 }
 
 // The oldest mute goes first, but a retry goes after every board that's answering. Otherwise a
