@@ -89,7 +89,7 @@ fn main() {
 ```
 
 - While it's on, the channel isn't settled. Its knob, its power switch, setting it up again and its section's guard all still work, and leave the button on. Their changes go to the board without waiting for a gap.
-- If one of those changes is still settling when the button goes off, the sound comes back once it has. For the power, that takes up to 300 ms.
+- If one of those changes is still settling when the button goes off, the sound comes back once it has. For the power, that takes about 300 ms.
 - A button goes ahead of everything on the bus but the gain mutes that are under way, which have to fit their gaps. One that's flicked without end has to wait for its channel's turn.
 - A board that can't be reached goes on playing, and is silenced as soon as it answers. `status` says whether it's dead.
 
@@ -148,7 +148,7 @@ Whichever frames and answers are lost:
 - A board that answered its last frame takes the first steps after its mute frame ahead of any retry, audible change or new mute that isn't a button's. Gain mutes go first, then buttons that went on, then buttons that went off, and then power switches. That's while each has priority left, and changes that are made under a button have none.
 
 Of a button, whichever frames and answers are lost:
-- While it's on, no unmute leaves for its channel. Until the board is muted, a mute is ready to send, with no wait for a gap, and nothing else leaves for it.
+- While it's on, no unmute leaves for its channel, though one that's already on the bus may be heard. Until the board is muted, a mute is ready to send, with no wait for a gap, and nothing else leaves for it.
 - It reads back as you last switched it, whatever else is done. Switching it changes no request or trim, and switching it to the way that it is changes nothing.
 
 Of a guard, whichever frames and answers are lost:
@@ -177,7 +177,7 @@ It's also proved that the driver's calls in the table, after `new`, never alloca
 - Finding hits and gaps, on synthetic drums only. It's a guess from the last few bars, so a hit that breaks the pattern, or that it failed to hear in those bars, can be cut. So can the second stroke of a drag, and a hit that follows a rise that was taken back.
 - Which blocks are hot, when spells begin and end, that members which are hot at once take one step, and that `status` reports spells and dead boards rightly. Guards are compared with a plain model in every millisecond, with knobs, buttons, restarts and loose cables.
 - That 48 guarded drums which get 12 dB louder are turned down within 3 s, with no hit cut. Clipping can hide a hit from the driver, so other drumming may lose one.
-- How soon a button acts: within 5 ms on an idle or a crowded bus, 55 ms when 48 are switched together, and 10 ms once the only dead board is back. And that a gain change which follows it still waits for a gap.
+- How soon a button acts: within 5 ms on a bus that's idle or crowded with small changes and power switches, 55 ms when 48 are switched together, and 10 ms once the only dead board is back. And that a gain change which follows it still waits for a gap.
 - That dead boards share one turn, and that one catches up when it's plugged back in.
 - That it makes no difference where the clock started.
 - Rounding to half-decibels, that the driver sends the relays that were chosen, and that gain from the relays has less noise in the simulator.
