@@ -223,6 +223,7 @@ pub fn Driver.guard(edit self, section: [Size], limit: Gain) fails GuardError {
   }
 
   for at, member in section {
+    // Only the guards change, and only those of the members that have been passed.
     invariant @has_only_aimed(old self)
     invariant every index, strip in @strips {
       strip.request == (old @strips)[index].request
