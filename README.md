@@ -136,38 +136,43 @@ fn main() {
 - The trim never shrinks by itself. It's kept when you turn a member's knob, switch its power or set it up again.
 
 ## What's proved
-These are proved of `Driver`, through the calls that you make, for any number of channels and any requests, buttons, guards, sound and `Timing`. The laws are in proved.stet and proofs/. They take it that the hardware keeps to its `Timing`, never acts on a frame after `frame_done`, and keeps its settings. But when its channel is set up again, at any moment, a board may be in any state at all. They promise nothing for that channel between a restart and that call, or for a frame that was on the bus in that time.
+The laws are in proved.stet and proofs/. Unless they say otherwise, they hold of `Driver`, through the calls that you make, for any number of channels and any requests, buttons, guards, sound and `Timing`.
+
+They assume that `now` keeps true time, and that the hardware keeps to its `Timing`, never acts on a frame after `frame_done`, and keeps its settings. A board that restarts doesn't keep them. So nothing is promised for its channel until you call `set_up_again`, or for a frame that was on the bus before that call. You can make it at any moment, whatever state the board is in.
+
+**Most of the laws say what's never sent, and not when something is.** It's only tested that a mute for the gain or the power ever starts, that a dead board is tried again, and that a button acts within milliseconds.
 
 Whichever frames and answers are lost:
-- No frame takes an audible channel above the larger of its old setting and its target when that frame left. NOTES.md says what "old" means when requests overlap.
+- No frame takes an audible channel above the larger of its old setting and its target when that frame left. NOTES.md says what "old" means when requests overlap. No law keeps it from being too quiet on the way, and REVIEWS.md has a case where it is.
 - The relays and the power are only switched once the mute has faded out, and it isn't lifted until they and the fine stage have settled.
 - A channel that's said to be settled is unmuted, with its button off, at exactly its target and the power last asked for. One that has just been set up again isn't said to be.
-- Once a channel is audible, targets that stay within 3 dB of each other move its relays once at most, unless it's set up again.
-- A request that's replaced before the next frame leaves has no effect at all.
-- A channel with a step ready to send gets the bus before the others have had 14 frames for each channel in the driver, however busy or dead they are. This leaves out a mute that has yet to start, and a channel whose own board is dead.
-- A board that answered its last frame takes the first steps after its mute frame ahead of any retry, audible change or new mute that isn't a button's. Gain mutes go first, then buttons that went on, then buttons that went off, and then power switches. That's while each has priority left, and changes that are made under a button have none.
+- A wiggle of up to 3 dB moves the relays once at most, if it begins while the channel is audible and the channel isn't set up again. One that begins during a mute can move them twice, as REVIEWS.md shows.
+- A request that's replaced straight away has no effect at all. If you call `listen` in between, it can change whether a guard takes a step.
+- Once a channel has a frame ready, it waits for 14 frames at most for each channel in the driver, however busy or dead the others are. With 48 channels, that's 672 frames. This leaves out the frame that starts a mute for a gain or power change, and a channel whose own board is dead.
+- Urgent frames go ahead of retries, audible changes and new mutes for the gain or the power. The steps of gain mutes go first, then buttons that went on, then buttons that went off, and then the steps of power switches. Only a few frames at a time count as urgent, and only for a board that answered its last one. It's only tested that a button's or a power switch's frames do count as urgent.
 
 Of a button, whichever frames and answers are lost:
-- While it's on, no unmute leaves for its channel, though one that's already on the bus may be heard. Until the board is muted, a mute is ready to send, with no wait for a gap, and nothing else leaves for it.
+- While it's on, no unmute leaves for its channel, though one that's already on the bus may be heard. Until the board is muted, the only frame that can leave for it is a mute, which needs no gap.
 - It reads back as you last switched it, whatever else is done. Switching it changes no request or trim, and switching it to the way that it is changes nothing.
 
 Of a guard, whichever frames and answers are lost:
 - Until it's released, every member's target is its request less the same trim, down to 0 dB. That trim never shrinks or passes the limit, and only a member's sound makes it grow.
-- A block takes a step exactly when the rule above says so, going by the driver's records of its peak, of the spell, and of when the block began and the channel was last unmuted or trimmed. Keeping those records is only tested.
+- The trim grows exactly when "Guarding against clipping" says that it does, going by the driver's own records of peaks, spells and times. It's only tested that those records are right.
 - While a member's board answers no frame, because it's dead or its mute is waiting for a gap, that member's sound takes off 3 dB at most, unless you turn its knob or release it.
 - A section is refused just when it's empty, repeats a channel or overlaps another, and then nothing changes. Guarding and keeping the gains change no target, and a release ends the guard of that section alone.
 
-For a board that answers every frame, beside any number that answer none:
-- A mute for a gain change lasts 26 ms at most, however the knob is turned, or 56 ms if you or a guard take a rise back during it, unless its power is switched, its button is on or it's set up again. That's with the default `Timing`, from the mute's frame to the end of the fade back in, and proofs/mutes.stet has the sum for any other. It takes it that a frame takes no longer than `Timing` says, and that `next_frame` is called that often, and right after `frame_done`.
+Only when one board answers every frame, and no other board answers any:
+- A mute for a gain change lasts 26 ms at most, however the knob is turned, or 56 ms if you or a guard take a rise back during it. That's from the mute's frame to the end of the fade back in, with the default `Timing`, and proofs/mutes.stet has the sum for any other.
+- That leaves out a mute in which the power is switched, the button is on or the channel is set up again. It assumes that a frame takes no longer than `Timing` says, and that you call `next_frame` that often, and right after `frame_done`.
 
-Of one channel's sequencing, without the bus or the wait for a gap:
-- Once its target and power stop changing, with its button off, five acknowledged frames settle it, after up to three to end a mute that was under way. How long it waits between them is only tested.
+Of one channel by itself, without the bus or the wait for a gap, once its target and power stop changing:
+- With its button off, five answered frames settle it, after up to three to end a mute that was under way. How long it waits between them is only tested.
 - With its button on, four leave it muted with nothing more to send, and one more settles it when the button goes off.
 
 Of the choice of relays, apart from the driver that sends it:
 - They stay where they are if the fine stage can reach the request. Otherwise they go to the highest step that leaves 3 dB to wiggle in, either way.
 
-It's also proved that the driver's calls in the table, after `new`, never allocate.
+It's also proved that the methods of `Driver` in the table, apart from `new`, never allocate.
 
 ## What's only tested
 - That mutes are brief when several boards are answering: 26 ms at most when 48 channels change at once, with up to 40 of them dead, 27 ms when 8 are swept together, and 49 ms when 11 are thrown about at random. Those figures leave out the fade back in. With it, a mute fits its 40 ms gap while 47 other channels' gains, power or buttons are changed in groups, or they're set up again. Lost frames make it longer.
@@ -177,7 +182,8 @@ It's also proved that the driver's calls in the table, after `new`, never alloca
 - Finding hits and gaps, on synthetic drums only. It's a guess from the last few bars, so a hit that breaks the pattern, or that it failed to hear in those bars, can be cut. So can the second stroke of a drag, and a hit that follows a rise that was taken back.
 - Which blocks are hot, when spells begin and end, that members which are hot at once take one step, and that `status` reports spells and dead boards rightly. Guards are compared with a plain model in every millisecond, with knobs, buttons, restarts and loose cables.
 - That 48 guarded drums which get 12 dB louder are turned down within 3 s, with no hit cut. Clipping can hide a hit from the driver, so other drumming may lose one.
-- How soon a button acts: within 5 ms on a bus that's idle or crowded with small changes and power switches, 55 ms when 48 are switched together, and 10 ms once the only dead board is back. And that a gain change which follows it still waits for a gap.
+- How soon a button acts: within 5 ms on a bus that's idle or crowded with small changes and power switches, 55 ms when 48 are switched together, and 10 ms once the only dead board is back on an idle bus. On a busy one with many dead boards, that can take half a second.
+- That a gain change which follows a button still waits for a gap.
 - That dead boards share one turn, and that one catches up when it's plugged back in.
 - That it makes no difference where the clock started.
 - Rounding to half-decibels, that the driver sends the relays that were chosen, and that gain from the relays has less noise in the simulator.
