@@ -2174,3 +2174,106 @@ test "a wiggle as the button goes off doesn't send the relays back to the old ga
   _ = show.settle()
   expect show.rack.preamps[0].relay_moves == moves + 1
 }
+
+// A drum whose strokes are sines that die away. Times are in milliseconds.
+type Groove {
+  // The time and the height of each stroke in a bar, in order. The first is at 0.
+  strokes: List<(Int, F32)>,
+  bar: Int,
+  hertz: F32 = 220.0,
+  ring: F32 = 22.0,
+  // A steady level that's added to them.
+  offset: F32 = 0.0,
+}
+
+const the_roll = Groove { strokes: [(0, 0.003)], bar: 50, offset: 0.0001 }
+
+// The age and the height of the latest stroke.
+fn Groove.latest(self, ms: Int) -> (Int, F32) {
+  (at, height) = @strokes.last_where(((at, _)) => at <= ms % @bar) else panic("one is at 0")
+  (ms % @bar - at, height)
+}
+
+fn Groove.block(self, ms: Int) -> Block {
+  (age, height) = @latest(ms)
+  var block: Block = [0.0; 48]
+  for at, edit sample in block {
+    time = F32(age) + F32(at) / 48.0
+    sample = @offset + height * (-time / @ring).exp() * (F32(tau) * @hertz * time / 1000.0).sin()
+  }
+
+  block
+}
+
+// What the audience got of a channel: each gain that it was heard at, in half-decibels, and for how
+// many milliseconds it was muted or fading during the first 20 ms of a stroke.
+type Heard { gains: Set<Int> = Set(), cut: Int = 0 }
+
+fn Heard.is_between(self, low_db: Int, high_db: Int) -> Bool {
+  @gains.all(gain => 2 * low_db <= gain <= 2 * high_db)
+}
+
+// Plays into the only channel until this many milliseconds on the rack's clock.
+fn Show.groove_until(edit self, end: Int, groove: Groove, fate: Fate = :acknowledged) -> Heard {
+  expect @rack.now.ms() <= end
+  var heard = Heard {}
+  for ms in @rack.now.ms()..end {
+    was_open = @rack.preamps[0].is_fully_open()
+    @play([groove.block(ms)], fate)
+    if @rack.preamps[0].loudest is some(gain) { _ = heard.gains.add(gain) }
+    (age, height) = groove.latest(ms)
+    is_open = was_open and @rack.preamps[0].is_fully_open()
+    if age < 20 and height > 0.0 and not is_open { heard.cut += 1 }
+  }
+
+  heard
+}
+
+// A new driver with one channel, which is asked for this gain before any frame has left.
+fn Show.opening(half_db: HalfDb) -> Show {
+  var show = Show { driver: Driver.new(1), rack: Rack.new(1), watches: [Watch {}] }
+  show.set_gain(0, half_db)
+  show
+}
+
+// The same, once it has been playing for 2 s.
+fn Show.grooving(half_db: HalfDb, groove: Groove) -> Show {
+  var show = Show.opening(half_db)
+  _ = show.groove_until(2000, groove)
+  expect show.is_settled()
+  show
+}
+
+test "a button that went on during a cut's mute doesn't bring back that gain" {
+  var show = Show.grooving(100, the_roll)
+  show.set_gain(0, 80)
+  _ = show.groove_until(each(2990..=3040), the_roll)
+  show.set_button(0, true)
+  _ = show.groove_until(9000, the_roll)
+  show.set_gain(0, 20)
+  show.set_button(0, false)
+  expect show.groove_until(9050, the_roll).is_between(0, 10) and show.is_settled()
+  expect show.groove_until(10_500, the_roll).is_between(10, 10)
+}
+
+test "nor does one whose mute went unanswered" {
+  var show = Show.grooving(100, the_roll)
+  show.set_button(0, true)
+  _ = show.groove_until(2005, the_roll, :answer_lost)
+  expect show.groove_until(3000, the_roll, :answer_lost).gains.is_empty()
+  show.set_gain(0, 20)
+  expect show.groove_until(4000, the_roll, :answer_lost).gains.is_empty()
+  show.set_button(0, false)
+  expect show.groove_until(4100, the_roll).is_between(0, 10) and show.is_settled()
+  expect show.groove_until(5500, the_roll).is_between(10, 10)
+}
+
+test "a small cut that's made just as a button goes off is in place before the sound is back" {
+  var show = Show.grooving(100, the_roll)
+  show.set_button(0, true)
+  _ = show.groove_until(2005, the_roll)
+  expect show.groove_until(4000, the_roll).gains.is_empty()
+  show.set_gain(0, 98)
+  show.set_button(0, false)
+  expect show.groove_until(4050, the_roll).is_between(49, 49) and show.is_settled()
+}
