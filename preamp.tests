@@ -12,6 +12,8 @@ type Watch {
   is_button_on: Bool = false,
   // Whether it has been silent since its button went on, with no unmute left on the bus.
   is_silenced: Bool = false,
+  // If its button has held it in this silence, the highest target since the button went off.
+  comeback_limit: Int? = none,
   // The gain that it was set to when it was last unmuted, or changed while unmuted.
   old_setting: Int = 0,
   // The request that was the latest when its last frame left.
@@ -37,6 +39,18 @@ fn Watch.observe(edit self, preamp: Preamp) -> Bool {
   @old_setting <= limit
 }
 
+// The same, for the rule that a button never brings back a gain that was turned down.
+fn Watch.observe_comeback(edit self, preamp: Preamp) -> Bool {
+  @note_target()
+  if preamp.is_muted { return true }
+  limit = @comeback_limit.take() else return true
+  preamp.half_db() <= limit
+}
+
+fn Watch.note_target(edit self) {
+  if @comeback_limit is some(limit) and not @is_button_on { @comeback_limit = max(limit, @wanted) }
+}
+
 test "the watch catches a slip that was corrected during the mute, if it's heard" {
   var preamp = Preamp.new(), watch = Watch { old_setting: 40, new_setting: 127 }
   preamp.receive(:relays(7))
@@ -46,7 +60,8 @@ test "the watch catches a slip that was corrected during the mute, if it's heard
   expect not watch.observe(preamp)
 }
 
-// Runs a driver and a rack, and checks the first, fourth and twelfth rules in every millisecond.
+// Runs a driver and a rack, and checks the rules on loudness, clicks and buttons in every
+// millisecond.
 type Show { driver: Driver, rack: Rack, watches: List<Watch>, outputs: List<Block> = [] }
 
 fn Show.new(channels: Size, half_db: HalfDb, timing: Timing = Timing {}) -> Show {
@@ -77,6 +92,7 @@ fn Show.set_button(edit self, index: Size, is_on: Bool) {
   @driver.set_mute_button(index, is_on)
   @watches[index].is_button_on = is_on
   if not is_on { @watches[index].is_silenced = false }
+  @watches[index].note_target()
 }
 
 fn Show.is_silent(self, index: Size) -> Bool {
@@ -88,6 +104,9 @@ fn Show.play(edit self, take microphones: List<Block>, fate: Fate = :acknowledge
     if not @watches[index].is_button_on or not @is_silent(index) { continue }
     is_unmuting = @driver.on_the_bus == Frame { channel: index, command: :unmute }
     if not is_unmuting { @watches[index].is_silenced = true }
+
+    // A button that's switched back before another frame can leave has no effect.
+    if not @driver.is_bus_busy() { @watches[index].comeback_limit = 0 }
   }
 
   var blocks = microphones
@@ -100,6 +119,7 @@ fn Show.play(edit self, take microphones: List<Block>, fate: Fate = :acknowledge
   for index, edit watch in @watches {
     expect @rack.preamps[index].clicks == 0
     expect watch.observe(@rack.preamps[index])
+    expect watch.observe_comeback(@rack.preamps[index])
     expect not watch.is_silenced or blocks[index].all(sample => sample == 0.0)
   }
 
@@ -2276,4 +2296,30 @@ test "a small cut that's made just as a button goes off is in place before the s
   show.set_gain(0, 98)
   show.set_button(0, false)
   expect show.groove_until(4050, the_roll).is_between(49, 49) and show.is_settled()
+}
+
+// The watch does the checking. On a crowded bus, the button may be on and off again between two of
+// its channel's turns.
+test "no scene brings back a gain that was turned down under the button" (seed: u16) {
+  var rng = random.new(seed)
+  var show = Show.new(if rng.chance(0.5) { 1 } else { 12 }, rng.below(128), quick_power)
+  show.driver.patience = 0s
+  for _ in 0..12 {
+    match rng.below(4) {
+      0 => show.set_power(0, rng.chance(0.5))
+      1 => show.driver.set_up_again(0)
+      else => show.set_gain(0, rng.below(128))
+    }
+
+    for _ in 0..rng.below(40) { show.crowd(0) }
+    show.set_button(0, true)
+    fate = if rng.chance(0.5) { Fate.all[rng.below(3)] } else { :acknowledged }
+    for _ in 0..=rng.below(20) { show.crowd(0, fate) }
+    show.set_gain(0, rng.below(show.watches[0].wanted + 1))
+    for _ in 0..rng.below(2) * rng.below(20) { show.crowd(0, fate) }
+    show.set_button(0, false)
+    if rng.chance(0.2) { show.driver.set_up_again(0) }
+    for _ in 0..rng.below(5) { show.crowd(0, fate) }
+    _ = show.settle()
+  }
 }
