@@ -14,6 +14,7 @@
 11. A guard's changes keep every rule that mine do.
 12. Once its button has silenced a channel, nothing but switching that button off lets it be heard.
 13. A button never changes my request or a trim.
+14. Switching a button off never brings back a gain that I turned down while it had the channel silenced. The channel comes back no louder than its target at that moment, unless I've turned it up since.
 
 A channel's target is my request, less its section's trim if it's guarded, and never below 0 dB. Where a rule speaks of a request, a setting or the knob, it means the target.
 
@@ -49,5 +50,5 @@ A channel's target is my request, less its section's trim if it's guarded, and n
 - A member that isn't settled causes no step, however hot it is. So the guard doesn't hear a member while I keep turning its knob.
 - A button goes ahead of the others for six frames at most between two of its channel's turns, since rule 6 comes first. Changes that are made while it's on take their turns.
 - A button that's switched and switched back before the next frame leaves has no effect. An unmute that's already on the bus when I switch a button on is heard, until the mute that follows it.
-- When I switch a button off, its mute ends as a gain mute or a power switch does. So a change that has yet to reach the board usually goes first, and the sound comes back once that has settled. But if I turn the knob down just then, the relays follow it rather than go back to the old gain, since rule 3 comes first.
-- If I switch a button off before its board has answered the mute, the mute is called off by an unmute, and any change waits for a gap.
+- When I switch a button off, its mute ends as a gain mute or a power switch does. So a change that has yet to reach the board goes first, and the sound comes back once that has settled. The exception is a rise that the fine stage can make, which may follow the unmute. But if I turn the knob down just then, the relays follow it rather than go back to the old gain, since rule 3 comes first.
+- If I switch a button off before its board has answered the mute, the mute is called off by an unmute, and a rise or a power switch waits for a gap. A cut has to reach the board first, since rule 14 comes before rule 5.

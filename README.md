@@ -90,6 +90,7 @@ fn main() {
 
 - While it's on, the channel isn't settled. Its knob, its power switch, setting it up again and its section's guard all still work, and leave the button on. Their changes go to the board without waiting for a gap.
 - If one of those changes is still settling when the button goes off, the sound comes back once it has. For the power, that takes about 300 ms.
+- It comes back no louder than its target when you switched the button off, unless you've turned it up since. That comes first even if the board never answered its mute. If you've turned such a board down, **it may stay silent until it answers, or lose a hit once it's back.**
 - A button goes ahead of everything on the bus but the gain mutes that are under way, which have to fit their gaps. One that's flicked without end has to wait for its channel's turn.
 - A board that can't be reached goes on playing, and is silenced as soon as it answers. `status` says whether it's dead.
 

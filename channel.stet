@@ -42,6 +42,9 @@ pub type Channel {
 
   // Whether its button has been on during the mute that it's in.
   pub readonly is_in_button_mute: Bool = false,
+  // Its target when the first frame left after that button went off. It's fixed then, so that a
+  // knob which is still on its way down can't keep the channel silent.
+  pub readonly comeback_gain: HalfDb? = none,
 
   // The gain that it was set to when it was last audible, or the lowest that this may have been.
   pub readonly old_gain: Total = 0,
@@ -54,9 +57,15 @@ pub type Channel {
 
 pub fn Channel.new() -> Channel { Channel {} }
 
-// Forgets all that's known of the hardware, and keeps the requests.
+// Forgets all that's known of the hardware, and keeps the requests and what its button has done.
 pub fn Channel.forget(edit self) {
-  self = Channel { wanted: @wanted, wants_power: @wants_power, is_button_on: @is_button_on }
+  self = Channel {
+    wanted: @wanted,
+    wants_power: @wants_power,
+    is_button_on: @is_button_on,
+    is_in_button_mute: @is_in_button_mute,
+    comeback_gain: @comeback_gain,
+  }
 }
 
 // Whether the relays or the power have to be switched.
@@ -114,28 +123,38 @@ pub fn Channel.next_command(self, now: Duration, may_mute: Bool, timing: Timing)
 // Returns the next command, and records that it's leaving. It has to have left the bus before the
 // caller starts another.
 pub fn Channel.start(edit self, now: Duration, may_mute: Bool, timing: Timing) -> Command? {
-  if @is_button_on { @is_in_button_mute = true }
   command = try @next_command(now, may_mute, timing)
   @record_leaving(command)
   command
 }
 
+// Lets a button that's on take over the mute that the channel is in. It's called each time that a
+// frame could leave, so a button that's switched back before then has no effect.
+pub fn Channel.notice_button(edit self) {
+  if not @is_button_on or @is_muted == false { return }
+  (@is_in_button_mute, @comeback_gain) = (true, none)
+  if @is_muted == true and @stage is :ending { @stage = :following }
+}
+
 // The channel as it is once this command has left, for claims.
 pub fn Channel.after_sending(self, command: Command) -> Channel {
-  var channel = @after_waiting()
+  var channel = self
   channel.record_leaving(command)
   channel
 }
 
-// The channel as it is once `start` has found nothing to send, for claims.
-pub fn Channel.after_waiting(self) -> Channel {
-  Channel { ..self, is_in_button_mute: @is_in_button_mute or @is_button_on }
+// The channel as it is once its button has been noticed, for claims.
+pub fn Channel.after_noticing(self) -> Channel {
+  var channel = self
+  channel.notice_button()
+  channel
 }
 
 // The channel with another gain to reach, for claims.
 pub fn Channel.with_target(self, wanted: HalfDb) -> Channel { Channel { ..self, wanted } }
 
 fn Channel.record_leaving(edit self, command: Command) {
+  if @is_in_button_mute and not @is_button_on { @comeback_gain = @comeback_gain else @wanted }
   match command {
     :mute => {
       @is_muted = none
@@ -188,12 +207,22 @@ fn Channel.muted_step(self, now: Duration, timing: Timing) -> Command? {
     return :fine(nearest_fine(relays, @wanted))
   }
 
-  // The old gain is allowed whatever is asked for next, so this isn't needed twice.
-  if @known_gain() is some(gain) and gain > max(@old_gain, @wanted) {
-    return :fine(nearest_fine(relays, @old_gain.clamp(0, max_half_db)))
+  // This goes for the old gain where that's allowed, so that it isn't needed twice.
+  if @known_gain() is some(gain) and gain > @ceiling() {
+    return :fine(nearest_fine(relays, min(@old_gain, @ceiling()).clamp(0, max_half_db)))
   }
 
   if now >= @calm_at and not @is_button_on { :unmute } else { none }
+}
+
+// The highest gain at which it may come out of its mute.
+fn Channel.ceiling(self) -> Total {
+  if @is_button_on { return @wanted }
+  if @is_in_button_mute {
+    return max(min(@old_gain, @comeback_gain else @wanted), @wanted)
+  }
+
+  max(@old_gain, @wanted)
 }
 
 fn Channel.is_following(self) -> Bool { @stage is :following or @is_button_on }
@@ -202,7 +231,7 @@ fn Channel.is_following(self) -> Bool { @stage is :following or @is_button_on }
 fn Channel.next_relays(self) -> Relays {
   if @is_following() or @stage is :moving_relays { return choose_relays(@planned_relays, @wanted) }
   relays = (@relays else @planned_relays) else return choose_relays(none, @wanted)
-  if total(relays, min_fine) <= max(@old_gain, @wanted) { return relays }
+  if total(relays, min_fine) <= @ceiling() { return relays }
 
   // Under the button, the old gain may be from long ago, and a mere wiggle mustn't go back to it.
   if @is_in_button_mute { return choose_relays(relays, @wanted) }
@@ -217,7 +246,7 @@ fn Channel.next_relays(self) -> Relays {
 // the channel silent for longer, unless it's waiting for something slower anyway.
 fn Channel.needs_trim(self, now: Duration, timing: Timing) -> Bool {
   gain = @known_gain() else return true
-  is_between = min(@old_gain, @wanted) <= gain <= max(@old_gain, @wanted)
+  is_between = min(@old_gain, @wanted) <= gain <= @ceiling()
   has_spare_time = @is_button_on or now + timing.frame + timing.zero_crossing < @calm_at
   not is_between or (has_spare_time and gain != @wanted)
 }
@@ -240,7 +269,7 @@ pub fn Channel.confirm(edit self, command: Command, now: Duration, timing: Timin
       if @relays != @planned_relays { @stage = :moving_relays }
     }
     :unmute => {
-      (@is_muted, @is_in_button_mute) = (false, false)
+      (@is_muted, @is_in_button_mute, @comeback_gain) = (false, false, none)
       @planned_relays = @relays
     }
     :relays(relays) => {

@@ -6,6 +6,7 @@ fn Bench.run(edit self, ms: Int, may_mute: Bool = true) -> List<(Int, Command)> 
   var sent = List<(Int, Command)>()
   for at in 0..ms {
     command = @channel.start(@now, may_mute, Timing {})
+    @channel.notice_button()
     @now += 1ms
     if command is some(step) {
       @channel.confirm(step, @now, Timing {})
@@ -208,4 +209,20 @@ test "a channel that's forgotten keeps its button on" {
   _ = bench.switch_button(true)
   bench.channel.forget()
   expect bench.run(400) == [(0, :mute), (3, :power(false)), (4, :relays(1)), (5, :fine(4))]
+}
+
+test "a knob that goes on down after the button is off doesn't keep the channel silent" {
+  var bench = settled_at(100)
+  _ = bench.switch_button(true)
+  bench.channel.wanted = 99
+  expect bench.switch_button(false, 10) == [(0, :fine(3))]
+  expect bench.request(98, 10) == [(7, :unmute), (8, :fine(2))]
+}
+
+test "a rise as the button goes off is made in that mute, even if it began as a gain mute" {
+  var bench = settled_at(32)
+  expect bench.request(64, 6) == [(0, :mute), (3, :relays(4))]
+  expect bench.switch_button(true) == []
+  bench.channel.wanted = 112
+  expect bench.switch_button(false) == [(0, :relays(7)), (11, :unmute)]
 }

@@ -407,6 +407,9 @@ pub fn Driver.next_frame(edit self, now: Duration) -> Frame? {
 
   if @is_bus_busy() { return none }
   @on_the_bus = @start_with_priority(now) else @start_in_turn(now)
+
+  // On a crowded bus, a button can hold a mute and be off again before that channel's turn comes.
+  for edit strip in @strips { strip.channel.notice_button() }
   @on_the_bus
 }
 

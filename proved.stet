@@ -144,7 +144,11 @@ spec fn only_has_new_request(
     and after.strips[watched].is_in_power_mute
       == (before.strips[watched].is_in_power_mute or is_set_up)
     and after.strips[watched].channel == with_request(
-      if is_set_up { Channel.new() } else { before.strips[watched].channel },
+      if is_set_up {
+        forgotten(before.strips[watched].channel)
+      } else {
+        before.strips[watched].channel
+      },
       request,
     )
     and every index in 0..after.strips.size {
@@ -157,6 +161,12 @@ spec fn only_has_new_request(
 
 spec fn has_request(strip: Strip, request: Request) -> Bool {
   request_of(strip) == request and strip.channel.wanted == request.target()
+}
+
+fn forgotten(channel: Channel) -> Channel {
+  var changed = channel
+  changed.forget()
+  changed
 }
 
 fn with_request(channel: Channel, request: Request) -> Channel {

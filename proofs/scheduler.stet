@@ -15,14 +15,16 @@ internal spec fn Driver.has_started(self, before: Driver, frame: Frame?, now: Du
       if frame is some(sent) and sent.channel == index {
         @strips[index].has_sent(before.strips[index], sent.command, now, @timing)
       } else {
-        (@strips[index].channel == before.strips[index].channel
-            or (before.strips[index].channel.is_muted == true
-              and @strips[index].channel == before.strips[index].channel.after_waiting()))
+        is_perhaps_noticed(@strips[index].channel, before.strips[index].channel)
           and @strips[index].misses == before.strips[index].misses
           and (@strips[index].priority_left == before.strips[index].priority_left
             or (@strips[index].is_audible() and @strips[index].priority_left == kept_turn))
       }
     }
+}
+
+internal spec fn is_perhaps_noticed(channel: Channel, before: Channel) -> Bool {
+  channel == before or channel == before.after_noticing()
 }
 
 internal spec fn Strip.has_sent(
@@ -34,7 +36,7 @@ internal spec fn Strip.has_sent(
 ) -> Bool {
   (before.channel.next_command(now, false, timing) == command
       or before.channel.next_command(now, true, timing) == command)
-    and @channel == before.channel.after_sending(command)
+    and is_perhaps_noticed(@channel, before.channel.after_sending(command))
     and @misses == before.misses
     and @priority_left >= before.priority_left - 1
     and (if command is :mute
