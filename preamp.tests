@@ -2323,3 +2323,45 @@ test "no scene brings back a gain that was turned down under the button" (seed: 
     _ = show.settle()
   }
 }
+
+const no_drum = Groove { strokes: [(0, 0.0)], bar: 1 }
+
+// Asks for each gain at its time, and plays on for a second after the last. Returns each position
+// that the relays moved to from the first request on, and how many times the board was muted.
+fn Show.turn_knob(edit self, requests: [(Int, HalfDb)]) -> (List<Relays>, Int) {
+  var positions = List<Relays>(), mutes = 0
+  _ = @groove_until(requests[0].0, no_drum)
+  for ms in requests[0].0..requests[requests.size - 1].0 + 1000 {
+    if requests.first_where(((at, _)) => at == ms) is some((_, half_db)) { @set_gain(0, half_db) }
+    (relays, was_muted) = (@rack.preamps[0].relays, @rack.preamps[0].is_muted)
+    _ = @groove_until(ms + 1, no_drum)
+    if @rack.preamps[0].relays != relays { positions.push(@rack.preamps[0].relays) }
+    if @rack.preamps[0].is_muted and not was_muted { mutes += 1 }
+  }
+
+  expect @settle() == 1ms
+  (positions, mutes)
+}
+
+test "a wiggle as a power switch ends moves the relays once" {
+  var show = Show.grooving(20, no_drum)
+  show.set_power(0, true)
+  _ = show.groove_until(2050, no_drum)
+  show.set_gain(0, 106)
+  at = each(2250..=2350)
+  (positions, mutes) = show.turn_knob([(2100, 91), (at, 90), (at + 2, 89)])
+  expect positions == [5]
+  if at == 2279 { expect mutes == 0 }
+}
+
+test "so does one as a set-up ends" {
+  var show = Show.grooving(96, no_drum), requests: List<(Int, HalfDb)> = [(2150, 90)]
+  show.driver.set_up_again(0)
+  start = each(2160..=2360)
+  for step in 0..40 {
+    requests.push((start + 5 * step, [91, 90, 89, 90][step % 4]))
+  }
+
+  (positions, _) = show.turn_knob(requests)
+  expect positions.size <= 1 and show.rack.preamps[0].half_db() == 90
+}
