@@ -2365,3 +2365,52 @@ test "so does one as a set-up ends" {
   (positions, _) = show.turn_knob(requests)
   expect positions.size <= 1 and show.rack.preamps[0].half_db() == 90
 }
+
+type LongMute = power_switch | set_up | restart | new_driver
+
+// Begins a mute of the only channel that switches its power.
+fn Show.begin_long_mute(edit self, cause: LongMute) {
+  match cause {
+    :power_switch => @set_power(0, not @watches[0].wants_power)
+    :set_up => @driver.set_up_again(0)
+    :restart => {
+      @rack.restart(0)
+      @driver.set_up_again(0)
+    }
+    :new_driver => {
+      @driver = Driver.new(1, @driver.timing)
+      @set_gain(0, @watches[0].wanted)
+      @set_power(0, @watches[0].wants_power)
+    }
+  }
+}
+
+// The knob is anywhere at first, and then near the bottom of the fine stage's reach. A wiggle
+// begins in each millisecond of the mute.
+test "any wiggle that begins in a long mute moves the relays once at most" (
+  cause: LongMute,
+  start: HalfDb,
+  seed: u8,
+) {
+  var show = Show.new(1, start, Timing { power: 40ms }), rng = random.new(seed)
+  show.begin_long_mute(cause)
+  step = 16 * (1 + rng.below(7))
+  show.set_gain(0, step + rng.below(16))
+  show.wait(1)
+  while show.rack.preamps[0].is_muted {
+    var wiggled = copy show
+    low = step - rng.below(14)
+    for _ in 0..12 {
+      wiggled.set_gain(0, low + rng.below(7))
+      wiggled.wait(
+        rng.below(8),
+        if rng.chance(0.1) { Fate.all[rng.below(3)] } else { :acknowledged },
+      )
+    }
+
+    _ = wiggled.settle()
+    expect wiggled.rack.preamps[0].relay_moves <= show.rack.preamps[0].relay_moves + 1
+    if rng.chance(0.05) { show.set_gain(0, step - rng.below(7)) }
+    show.wait(1)
+  }
+}
