@@ -3,7 +3,7 @@
 ## Rules that must always hold
 1. While I can hear a channel, it's never louder than the larger of its old and new settings.
 2. A channel whose mute button is off ends up at exactly its target, with the power that I last asked for, and unmuted.
-3. Wiggling a knob around a relay boundary moves the relays at most once.
+3. Wiggling a knob around a relay boundary moves the relays at most once, also during a power switch or a set-up.
 4. I never hear a relay bounce or the microphone power thump.
 5. A mute for a gain change is brief, and falls between the hits of a steady pattern, also after a break or a loose cable.
 6. A request that I've replaced isn't sent, and no busy or dead channel keeps the others off the bus.
@@ -20,7 +20,7 @@ A channel's target is my request, less its section's trim if it's guarded, and n
 
 ## Other rules
 - The hardware has relays of 8, 16 and 32 dB and a fine stage from -3 to +10.5 dB. Requests go from 0 to 63.5 dB, and are rounded to the nearest half-decibel, and down in a tie.
-- A small wiggle is 3 dB from end to end.
+- A small wiggle is 3 dB from end to end. A move of the relays that was already under way when it began isn't the wiggle's.
 - When requests overlap, "old" is the gain that the channel was set to when it was last audible, and "new" is the latest request when a frame leaves. So a channel doesn't come out of its mute louder than both, and a rise that's taken back while it's muted is never heard. A cut that's taken back may be, until the next mute.
 - The limit on gain comes before a brief mute. Undoing a rise that was taken back can stretch a mute to about 50 ms, which is longer than its gap.
 - A drag, which is two strokes less than 65 ms apart, isn't part of a steady pattern, and doesn't narrow the gaps.
@@ -29,7 +29,8 @@ A channel's target is my request, less its section's trim if it's guarded, and n
 - While a relay change waits for its gap, the fine stage goes as far toward the new gain as it can, at once.
 - A mute whose gap has come goes ahead of other channels' small changes, and the channel that has waited longest goes first. Ahead of those go the steps of a gain mute, then buttons that were switched on, then buttons that were switched off, and then the steps of a power switch. So a button waits for the gain mutes that are under way, since rule 5 comes first.
 - A channel may come out of its mute at a gain between the old and the new, and the fine stage then finishes the change.
-- Once the relays have moved, a mute doesn't follow the knob any further, and the rest of a sweep waits for another mute. If a rise is taken back meanwhile, the channel goes back toward its old gain, and may come out up to about 10 dB below both until its next step. A power switch's mute follows the knob until its last 24 ms.
+- Once the relays have moved, a gain mute doesn't follow the knob any further, and the rest of a sweep waits for another mute. If a rise is taken back meanwhile, the channel goes back toward its old gain, and may come out up to about 10 dB below both until its next step.
+- A power switch or a set-up follows the knob until its last 24 ms. If the channel would come out too loud after that, the relays follow the knob down rather than go back to the old gain, since rule 3 comes first.
 - A channel is heard for at least 50 ms between two mutes, however little patience the driver has, unless the answer to its unmute is lost or I switch its button on.
 - Relays stay where they are while the fine stage can reach the request. So the first one closes at 11 dB on the way up and opens at 4.5 dB on the way down, and each step after it is 8 dB higher.
 - A power switch starts in a gap, but its mute is longer than most gaps, so it does cut hits.

@@ -40,6 +40,9 @@ pub type Channel {
   // This means nothing while the channel is audible.
   pub readonly stage: Stage = :following,
 
+  // Whether the mute that it's in switches the power, and so is a long one anyway.
+  pub readonly is_in_power_mute: Bool = false,
+
   // Whether its button has been on during the mute that it's in.
   pub readonly is_in_button_mute: Bool = false,
   // Its target when the first frame left after that button went off. It's fixed then, so that a
@@ -63,6 +66,7 @@ pub fn Channel.forget(edit self) {
     wanted: @wanted,
     wants_power: @wants_power,
     is_button_on: @is_button_on,
+    is_in_power_mute: true,
     is_in_button_mute: @is_in_button_mute,
     comeback_gain: @comeback_gain,
   }
@@ -159,7 +163,7 @@ fn Channel.record_leaving(edit self, command: Command) {
     :mute => {
       @is_muted = none
       @stage = :following
-      @planned_relays = choose_relays(@planned_relays, @wanted)
+      if @relays is not none { @planned_relays = choose_relays(@planned_relays, @wanted) }
     }
     :unmute => {
       @is_muted = none
@@ -225,16 +229,23 @@ fn Channel.ceiling(self) -> Total {
   max(@old_gain, @wanted)
 }
 
+pub fn Channel.is_in_long_mute(self) -> Bool { @is_in_power_mute or @is_in_button_mute }
+
 fn Channel.is_following(self) -> Bool { @stage is :following or @is_button_on }
 
 // Where the relays should be when this mute ends.
 fn Channel.next_relays(self) -> Relays {
-  if @is_following() or @stage is :moving_relays { return choose_relays(@planned_relays, @wanted) }
+  if @is_following() or @stage is :moving_relays {
+    // A plan that was made as a long mute began may leave the knob no room to wiggle by now.
+    is_outdated = @is_in_long_mute() and @relays is not none and @relays != @planned_relays
+    return choose_relays(if is_outdated { none } else { @planned_relays }, @wanted)
+  }
+
   relays = (@relays else @planned_relays) else return choose_relays(none, @wanted)
   if total(relays, min_fine) <= @ceiling() { return relays }
 
-  // Under the button, the old gain may be from long ago, and a mere wiggle mustn't go back to it.
-  if @is_in_button_mute { return choose_relays(relays, @wanted) }
+  // In a long mute, the old gain may be from long ago, and a mere wiggle mustn't go back to it.
+  if @is_in_long_mute() { return choose_relays(relays, @wanted) }
 
   // A rise has been taken back, further than the fine stage can follow. The relays go back to no
   // more than the old gain, so that they don't have to chase a knob that's still on its way down.
@@ -269,7 +280,8 @@ pub fn Channel.confirm(edit self, command: Command, now: Duration, timing: Timin
       if @relays != @planned_relays { @stage = :moving_relays }
     }
     :unmute => {
-      (@is_muted, @is_in_button_mute, @comeback_gain) = (false, false, none)
+      (@is_muted, @is_in_power_mute) = (false, false)
+      (@is_in_button_mute, @comeback_gain) = (false, none)
       @planned_relays = @relays
     }
     :relays(relays) => {
@@ -284,7 +296,7 @@ pub fn Channel.confirm(edit self, command: Command, now: Duration, timing: Timin
       @move_on(:ending, now, timing)
     }
     :power(is_on) => {
-      @is_powered = is_on
+      (@is_powered, @is_in_power_mute) = (is_on, true)
       @calm_at = max(@calm_at, now + timing.power)
       @stage = :following
     }

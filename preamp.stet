@@ -102,8 +102,6 @@ internal type Strip {
   // When the sound will have faded back in from its last mute.
   faded_in_at: Duration = long_ago,
   internal readonly priority_left: Priority = 0,
-  // Whether the mute that it's in switches the power, and so is a long one anyway.
-  internal readonly is_in_power_mute: Bool = false,
   // The priority that its button has in place of `priority_left`. Each turn restores it, so a
   // button can act at once, and one that's being flicked still can't take the whole bus.
   internal readonly button_priority: Priority = priority_frames,
@@ -195,7 +193,6 @@ pub fn Driver.set_up_again(edit self, channel: Size) {
 
   // It waits for its turn, and then lets the other channels' gain changes go first.
   strip.priority_left = 0
-  strip.is_in_power_mute = true
 }
 
 // Puts a section of channels under one guard. While a member's sound stays hot, the guard takes
@@ -429,9 +426,7 @@ pub fn Driver.frame_done(edit self, now: Duration, is_acknowledged: Bool) {
     strip.misses = 0
     if is_stale { return }  // The board may have restarted since it answered.
     strip.channel.confirm(frame.command, now, @timing)
-    if frame.command is :power(_) { strip.is_in_power_mute = true }
     if frame.command is :unmute {
-      strip.is_in_power_mute = false
       strip.faded_in_at = now + @timing.fade
       strip.changed_at = now
     }
@@ -531,7 +526,7 @@ fn Strip.is_left_playing(self) -> Bool { @is_audible() and not @channel.is_butto
 fn Strip.errand(self) -> Errand {
   if @channel.is_button_on { return :silencing }
   if @channel.is_in_button_mute { return :bringing_back }
-  if @is_in_power_mute { :power_switch } else { :gain_change }
+  if @channel.is_in_power_mute { :power_switch } else { :gain_change }
 }
 
 fn Driver.start_in_turn(edit self, now: Duration) -> Frame? {

@@ -141,8 +141,6 @@ spec fn only_has_new_request(
     and after.frames_ahead_of(watched) <= before.frames_ahead_of(watched)
     and watched < after.strips.size == before.strips.size
     and has_request(after.strips[watched], request)
-    and after.strips[watched].is_in_power_mute
-      == (before.strips[watched].is_in_power_mute or is_set_up)
     and after.strips[watched].channel == with_request(
       if is_set_up {
         forgotten(before.strips[watched].channel)
@@ -285,7 +283,7 @@ spec fn is_in_step(
     // So never_chatters and mutes_are_brief can start from any channel that's audible.
     and (if driver.strips[watched].channel.is_muted == false {
       has_relays_at_rest(driver.strips[watched].channel)
-        and is_out_of_long_mutes(driver.strips[watched])
+        and not driver.strips[watched].channel.is_in_long_mute()
     })
 }
 

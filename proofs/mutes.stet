@@ -34,7 +34,7 @@ pub proof fn default_limits() {
 pub fn mutes_are_brief(edit driver: Driver, watched: Size, start: Duration, turns: [Turn]) -> Bool {
   require watched < driver.channels(), not driver.is_bus_busy()
   proved require is_audible(driver.strips[watched].channel, start, driver.timing)
-  proved require is_out_of_long_mutes(driver.strips[watched])
+  proved require not driver.strips[watched].channel.is_in_long_mute()
   proved require has_bus_to_itself(driver, watched)
   claim result
 
@@ -114,7 +114,7 @@ spec fn is_on_schedule(
     and driver.on_the_bus is none
     and has_bus_to_itself(driver, watched)
     and has_request(driver.strips[watched], request)
-    and is_out_of_long_mutes(driver.strips[watched])
+    and not driver.strips[watched].channel.is_in_long_mute()
     and if mute is some(current) {
       has_time_to_finish(driver.strips[watched], current, now, driver.timing)
     } else {
@@ -126,10 +126,6 @@ spec fn has_bus_to_itself(driver: Driver, watched: Size) -> Bool {
   every index in 0..driver.strips.size {
     index == watched or not driver.strips[index].is_in_live_mute()
   }
-}
-
-spec fn is_out_of_long_mutes(strip: Strip) -> Bool {
-  not strip.is_in_power_mute and not strip.channel.is_in_button_mute
 }
 
 // Its power is as asked, and at most its fine stage is still settling.

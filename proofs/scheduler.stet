@@ -9,9 +9,6 @@ internal spec fn Driver.has_started(self, before: Driver, frame: Frame?, now: Du
     and (if frame is some(sent) { sent.channel < @strips.size })
     and every index in 0..@strips.size { @strips[index].has_aim_of(before.strips[index]) }
     and every index in 0..@strips.size {
-      @strips[index].is_in_power_mute == before.strips[index].is_in_power_mute
-    }
-    and every index in 0..@strips.size {
       if frame is some(sent) and sent.channel == index {
         @strips[index].has_sent(before.strips[index], sent.command, now, @timing)
       } else {
@@ -73,7 +70,7 @@ internal spec fn Strip.place(self) -> Int? {
   }
 
   if @priority_left == 0 { return none }
-  if @is_in_power_mute { 4 } else { 1 }
+  if @channel.is_in_power_mute { 4 } else { 1 }
 }
 
 // Its button may be on, since switching that off again can leave the mute as it was.

@@ -15,7 +15,6 @@ spec fn Driver.has_only_aimed(self, before: Driver) -> Bool {
         and @strips[index].misses == before.strips[index].misses
         and @strips[index].priority_left == before.strips[index].priority_left
         and @strips[index].button_priority == before.strips[index].button_priority
-        and @strips[index].is_in_power_mute == before.strips[index].is_in_power_mute
     }
 }
 
