@@ -2414,3 +2414,46 @@ test "any wiggle that begins in a long mute moves the relays once at most" (
     show.wait(1)
   }
 }
+
+test "a channel that's turned down as its set-up ends comes back between the two settings" {
+  var show = Show.grooving(100, the_roll)
+  show.driver.set_up_again(0)
+  at = each(2000..=2340)
+  expect show.groove_until(at, the_roll).is_between(50, 50)
+  show.set_gain(0, 98)
+  expect show.groove_until(at + 5, the_roll).is_between(49, 50)
+  show.set_gain(0, 88)
+  expect show.groove_until(3600, the_roll).is_between(44, 50)
+  expect show.is_settled() and show.is_heard_at(0, 44)
+}
+
+test "so does one that's faded, and no later than from a power switch" {
+  var show = Show.opening(100), drummers = [Drummer.new(:caixa)]
+  _ = show.drum(edit drummers, 2000)
+  show.driver.set_up_again(0)
+  for start in 2000..2300 {
+    var faded = copy show, players = copy drummers, is_back = false
+    for ms in start..start + 800 {
+      faded.set_gain(0, max(99 - (ms - start) / 10, 60))
+      _ = faded.drum(edit players, 1)
+      expect 60 <= (faded.rack.preamps[0].loudest else 60) <= 100
+      if ms > 2005 and faded.rack.preamps[0].is_fully_open() { is_back = true }
+      expect is_back or ms < 2330
+    }
+
+    expect faded.is_settled()
+    _ = show.drum(edit drummers, 1)
+  }
+}
+
+test "a new driver that's turned down as its set-up ends comes out no more than 14 dB down" {
+  var show = Show.opening(100)
+  expect show.groove_until(285, the_roll).gains.is_empty()
+  show.set_gain(0, 98)
+  expect show.groove_until(290, the_roll).gains.is_empty()
+  show.set_gain(0, 88)
+  while show.rack.preamps[0].is_muted { _ = show.groove_until(show.rack.now.ms() + 1, the_roll) }
+  (show.watches[0].muted_for, show.watches[0].longest_mute) = (0, 0)
+  expect show.groove_until(400, the_roll).is_between(30, 44) and show.is_settled()
+  expect show.groove_until(2000, the_roll).is_between(44, 44) and show.watches[0].longest_mute == 0
+}
