@@ -2457,3 +2457,66 @@ test "a new driver that's turned down as its set-up ends comes out no more than 
   expect show.groove_until(400, the_roll).is_between(30, 44) and show.is_settled()
   expect show.groove_until(2000, the_roll).is_between(44, 44) and show.watches[0].longest_mute == 0
 }
+
+// Lets the knob fall or jump about for the rest of the only channel's mute. Returns the gain that
+// it comes back at, and the lowest target that it had meanwhile.
+fn Show.come_back(edit self, edit rng: random.Rng) -> (Int, Int) {
+  (pace, fall) = (1 + rng.below(20), if rng.chance(0.5) { 2 } else { 30 })
+  var lowest = @watches[0].wanted
+  for ms in 0..3000 {
+    if ms < 150 and rng.below(pace) == 0 {
+      lower = max(@watches[0].wanted - rng.below(fall), 0)
+      @set_gain(0, if rng.chance(0.05) { rng.below(128) } else { lower })
+      lowest = min(lowest, @watches[0].wanted)
+    }
+
+    @wait(1, if ms > 0 and rng.chance(0.05) { Fate.all[rng.below(3)] } else { :acknowledged })
+    if not @rack.preamps[0].is_muted { return (@rack.preamps[0].half_db(), lowest) }
+  }
+
+  panic("the mute ends")
+}
+
+// The watch sees to it that it's no louder than both.
+test "a channel comes back from any long mute no quieter than its old setting and its targets" (
+  cause: LongMute,
+  start: HalfDb,
+  seed: u8,
+) {
+  var show = Show.new(1, start, Timing { power: 60ms }), rng = random.new(seed)
+  if rng.chance(0.5) { show.follow([:gain(0, rng.below(128))]) }
+  old_setting = show.watches[0].wanted
+  show.wait(60)
+  if rng.chance(0.5) { show.set_gain(0, rng.below(128)) }
+  show.begin_long_mute(cause)
+  for _ in 0..10 {
+    var asked = copy show
+    (gain, lowest) = asked.come_back(edit rng)
+    expect gain >= if cause is :new_driver { lowest - 28 } else { min(old_setting, lowest) }
+    _ = asked.settle()
+  }
+}
+
+// The driver takes the board to be at whatever it was sent, so it's wrong about the old setting.
+test "a set-up isn't too loud after frames went to a board that had restarted" (
+  start: HalfDb,
+  seed: u8,
+) {
+  var show = Show.new(1, start, Timing { power: 60ms }), rng = random.new(seed)
+  show.rack.restart(0)
+  if rng.chance(0.5) {
+    show.set_gain(0, min(start + rng.below(30), 127))
+  } else {
+    show.set_button(0, true)
+    show.wait(5)
+    show.set_button(0, false)
+  }
+
+  show.wait(rng.below(50))
+  show.driver.set_up_again(0)
+  for _ in 0..10 {
+    var asked = copy show
+    _ = asked.come_back(edit rng)
+    _ = asked.settle()
+  }
+}
