@@ -1,5 +1,8 @@
 # Notes
 
+## Open questions
+- **Should a set-up trust the driver's record of the old setting?** A board that restarted unnoticed obeys frames from other settings than the driver believes, so I may last have heard it lower. Rule 8 comes first. So if the driver has sent a channel anything since its last set-up, the next one brings it back no louder than its target, and a fade of more than about 30 dB a second keeps it silent until that fade ends. Trusting the record would end that wait, as in a power switch, but could be louder than both settings. It's trusted if nothing has been sent, which is only wrong if the board restarted in the middle of that last set-up and was then heard.
+
 ## Rules that must always hold
 1. While I can hear a channel, it's never louder than the larger of its old and new settings.
 2. A channel whose mute button is off ends up at exactly its target, with the power that I last asked for, and unmuted.
@@ -29,6 +32,7 @@ A channel's target is my request, less its section's trim if it's guarded, and n
 - While a relay change waits for its gap, the fine stage goes as far toward the new gain as it can, at once.
 - A mute whose gap has come goes ahead of other channels' small changes, and the channel that has waited longest goes first. Ahead of those go the steps of a gain mute, then buttons that were switched on, then buttons that were switched off, and then the steps of a power switch. So a button waits for the gain mutes that are under way, since rule 5 comes first.
 - A channel may come out of its mute at a gain between the old and the new, and the fine stage then finishes the change.
+- That goes for a channel that's set up again too, whose old setting is still the one at which I last heard it. A new driver has none, so it comes out no louder than its target, and up to 14 dB below the lowest that it has had. Until I ask for a gain, its target is 0 dB.
 - Once the relays have moved, a gain mute doesn't follow the knob any further, and the rest of a sweep waits for another mute. If a rise is taken back meanwhile, the channel goes back toward its old gain, and may come out up to about 10 dB below both until its next step.
 - A power switch or a set-up follows the knob until its last 24 ms. If the channel would come out too loud after that, the relays follow the knob down rather than go back to the old gain, since rule 3 comes first.
 - A channel is heard for at least 50 ms between two mutes, however little patience the driver has, unless the answer to its unmute is lost or I switch its button on.

@@ -43,7 +43,7 @@ The driver does no input or output, and never waits. To put it on a bus of your 
 | `Gain.from_db(db)` | Rounds to a whole half-decibel, and fails if that's out of range. |
 | `set_gain(channel, gain)`, `set_power(channel, is_on)` | Replaces a channel's request. |
 | `set_mute_button(channel, is_on)` | Silences a channel or brings it back, without waiting for a gap, as below. It starts off. |
-| `set_up_again(channel)` | Sets one channel up from scratch, at its target and the power last asked for, under a mute of about 300 ms that doesn't wait for a gap. It's safe at any moment. |
+| `set_up_again(channel)` | Sets one channel up from scratch, at its target and the power last asked for, under a mute of about 300 ms that doesn't wait for a gap. It's safe at any moment. The channel comes back between its old setting and the new, and may stay silent until a fast fade has ended. |
 | `guard(section, limit)` | Guards a list of channels against clipping, as below. It fails, and changes nothing, if the list is empty, names a channel twice or has one that's already guarded. |
 | `release(channel, way)` | Ends the guard of that channel's section, if it has one. `:keep` makes each member's target its request, and `:restore` lets each rise to its request. |
 | `status(channel, now)` | Returns the channel's `request`, its `target`, its section's `trim` or none, `is_in_spell`, `is_dead` and `is_button_on`. |

@@ -52,6 +52,12 @@ pub type Channel {
   // The gain that it was set to when it was last audible, or the lowest that this may have been.
   pub readonly old_gain: Total = 0,
 
+  // The same, but allowing for a restart that went unnoticed. Such a board obeys frames from other
+  // settings than these, so it's 0 once the driver has sent any but those of a set-up.
+  pub readonly sure_gain: Total = 0,
+  // While it's being set up, its sure gain from when that was asked for.
+  pub readonly set_up_limit: Total? = 0,
+
   // When the mute will have faded out.
   pub readonly silent_at: Duration = long_ago,
   // When the bounce, the thump and the wait for a zero crossing will all be over.
@@ -60,7 +66,7 @@ pub type Channel {
 
 pub fn Channel.new() -> Channel { Channel {} }
 
-// Forgets all that's known of the hardware, and keeps the requests and what its button has done.
+// Forgets the state of the hardware. It keeps the requests, and the gains that it may come back at.
 pub fn Channel.forget(edit self) {
   self = Channel {
     wanted: @wanted,
@@ -69,6 +75,9 @@ pub fn Channel.forget(edit self) {
     is_in_power_mute: true,
     is_in_button_mute: @is_in_button_mute,
     comeback_gain: @comeback_gain,
+    old_gain: @old_gain,
+    sure_gain: @sure_gain,
+    set_up_limit: @sure_gain,
   }
 }
 
@@ -159,6 +168,7 @@ pub fn Channel.with_target(self, wanted: HalfDb) -> Channel { Channel { ..self, 
 
 fn Channel.record_leaving(edit self, command: Command) {
   if @is_in_button_mute and not @is_button_on { @comeback_gain = @comeback_gain else @wanted }
+  if @set_up_limit is none or command is :unmute { @sure_gain = 0 }
   match command {
     :mute => {
       @is_muted = none
@@ -222,11 +232,9 @@ fn Channel.muted_step(self, now: Duration, timing: Timing) -> Command? {
 // The highest gain at which it may come out of its mute.
 fn Channel.ceiling(self) -> Total {
   if @is_button_on { return @wanted }
-  if @is_in_button_mute {
-    return max(min(@old_gain, @comeback_gain else @wanted), @wanted)
-  }
-
-  max(@old_gain, @wanted)
+  var limit = min(@old_gain, @set_up_limit else @old_gain)
+  if @is_in_button_mute { limit = min(limit, @comeback_gain else @wanted) }
+  max(limit, @wanted)
 }
 
 pub fn Channel.is_in_long_mute(self) -> Bool { @is_in_power_mute or @is_in_button_mute }
@@ -283,11 +291,12 @@ pub fn Channel.confirm(edit self, command: Command, now: Duration, timing: Timin
       (@is_muted, @is_in_power_mute) = (false, false)
       (@is_in_button_mute, @comeback_gain) = (false, none)
       @planned_relays = @relays
+      if @set_up_limit.take() is not none { @sure_gain = @known_gain() else 0 }
     }
     :relays(relays) => {
       @relays = relays
       @calm_at = max(@calm_at, now + timing.bounce)
-      needs_trim = @stage is not :ending and @needs_trim(now, timing)
+      needs_trim = (@stage is not :ending or @is_in_long_mute()) and @needs_trim(now, timing)
       @move_on(if needs_trim { :trimming } else { :ending }, now, timing)
     }
     :fine(fine) => {

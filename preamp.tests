@@ -2520,3 +2520,19 @@ test "a set-up isn't too loud after frames went to a board that had restarted" (
     _ = asked.settle()
   }
 }
+
+test "a set-up that can't be sure of the old setting waits for a fast fade, but not a slow one" {
+  (pace, back_by) = each((10, 2720), (20, 2330))
+  var show = Show.grooving(101, the_roll)
+  show.set_gain(0, 100)
+  _ = show.groove_until(2001, the_roll)
+  show.driver.set_up_again(0)
+  _ = show.groove_until(2290, the_roll)
+  while show.rack.preamps[0].is_muted {
+    ms = show.rack.now.ms()
+    show.set_gain(0, max(99 - (ms - 2290) / pace, 60))
+    expect show.groove_until(ms + 1, the_roll).gains.is_empty() and ms < back_by
+  }
+
+  expect show.rack.preamps[0].half_db() == show.watches[0].wanted
+}
