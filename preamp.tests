@@ -2536,3 +2536,18 @@ test "a set-up that can't be sure of the old setting waits for a fast fade, but 
 
   expect show.rack.preamps[0].half_db() == show.watches[0].wanted
 }
+
+const plain_beat = Groove { strokes: [(0, 0.003)], bar: 100 }
+
+test "a change between songs doesn't leave a drum silent while its board's answers are lost" {
+  var show = Show.grooving(56, plain_beat)
+  _ = show.groove_until(5000, plain_beat)
+  _ = show.groove_until(10_000, no_drum)
+  show.set_gain(0, 92)
+  _ = show.groove_until(10_050, no_drum, :answer_lost)
+  expect not show.rack.preamps[0].is_muted
+  _ = show.groove_until(11_000, no_drum, :answer_lost)
+  expect show.groove_until(30_000, plain_beat, :answer_lost).cut == 0
+  expect show.groove_until(31_200, plain_beat).cut == 0
+  expect show.is_settled() and show.is_heard_at(0, 46)
+}
