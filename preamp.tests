@@ -2551,3 +2551,29 @@ test "a change between songs doesn't leave a drum silent while its board's answe
   expect show.groove_until(31_200, plain_beat).cut == 0
   expect show.is_settled() and show.is_heard_at(0, 46)
 }
+
+type Drumming = playing | resting | not_yet
+
+// The change is asked for in each millisecond of a beat, and the answers stop before its mute.
+test "a board whose mute goes unanswered is never left silent" (drumming: Drumming, seed: u8) {
+  var rng = random.new(seed)
+  var show = Show.new(1, rng.below(96), quick_power)
+  if drumming is not :not_yet { _ = show.beat(100, 500) }
+  groove = if drumming is :playing { plain_beat } else { no_drum }
+  _ = show.groove_until(if drumming is :playing { 1000 } else { 5000 }, groove)
+  for _ in 0..100 {
+    var asked = copy show
+    asked.set_gain(0, (show.watches[0].wanted + 30 + rng.below(68)) % 128)
+    if rng.chance(0.2) { asked.set_power(0, true) }
+    if drumming is :playing and rng.chance(0.3) {
+      _ = asked.groove_until(asked.rack.now.ms() + 1, groove)
+      if asked.rack.preamps[0].is_muted { continue }
+    }
+
+    _ = asked.groove_until(asked.rack.now.ms() + rng.below(10), groove, :answer_lost)
+    if rng.chance(0.3) { asked.set_gain(0, rng.below(128)) }
+    _ = asked.groove_until(asked.rack.now.ms() + 120, groove, :answer_lost)
+    expect asked.watches[0].longest_mute <= 20
+    _ = show.groove_until(show.rack.now.ms() + 1, groove)
+  }
+}
