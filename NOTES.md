@@ -35,7 +35,7 @@ A channel's target is my request, less its section's trim if it's guarded, and n
 - That goes for a channel that's set up again too, whose old setting is still the one at which I last heard it. A new driver has none, so it comes out no louder than its target, and up to 14 dB below the lowest that it has had. Until I ask for a gain, its target is 0 dB.
 - Once the relays have moved, a gain mute doesn't follow the knob any further, and the rest of a sweep waits for another mute. If a rise is taken back meanwhile, the channel goes back toward its old gain, and may come out up to about 10 dB below both until its next step.
 - A power switch or a set-up follows the knob until its last 24 ms. If the channel would come out too loud after that, the relays follow the knob down rather than go back to the old gain, since rule 3 comes first.
-- A channel is heard for at least 50 ms between two mutes, however little patience the driver has, unless the answer to its unmute is lost or I switch its button on.
+- A channel is heard for at least 50 ms between two mutes, however little patience the driver has, unless the answer to its unmute is lost, I switch its button on, or its board was dead and its drum has been resting for 4 s.
 - Relays stay where they are while the fine stage can reach the request. So the first one closes at 11 dB on the way up and opens at 4.5 dB on the way down, and each step after it is 8 dB higher.
 - A power switch starts in a gap, but its mute is longer than most gaps, so it does cut hits.
 - A new driver mutes every channel at once, for as long as a power switch takes, since it doesn't know their state.
@@ -45,7 +45,8 @@ A channel's target is my request, less its section's trim if it's guarded, and n
 - After a mute that may have hidden a hit, as a button's always may, after a channel is set up again, or when a dead board that was drumming comes back to a step of its fine stage, there's no gap until a hit has been heard, or a whole second of silence, or as long as a recent break of up to 4 s. If the patience runs out first, the mute may fall on that hit.
 - A hit may go unheard if the sound is clipping, or if it comes within about 30 ms of a cut in gain while the last one is still ringing.
 - A board that misses three frames in a row is taken to be dead. It's tried again for ever, and its channel isn't settled until it answers. All the dead boards share one turn on the bus.
-- A change on a dead board waits for a gap once the board is back, and its patience counts from then. A mute that went unanswered is called off by an unmute, so the board isn't kept silent meanwhile. If the channel has made no sound and had no hit for 4 s, the mute is just tried again.
+- A change on a dead board waits for a gap once the board is back, and its patience counts from then. A mute that went unanswered is called off by an unmute, so the board isn't kept silent meanwhile. That's whether or not its drum has been playing. If it has made no sound and had no hit for 4 s, it's muted again as soon as it's back.
+- A mute doesn't start while a step of the fine stage is unanswered, since it couldn't be called off. A board that answers its mute and then dies stays silent until it's back.
 - If a board dies just as it's unmuted after a rise, and I take that rise back, it can't be unmuted, since it might be too loud. It's muted in a gap while it's making a sound, and otherwise as soon as it's back. So a drum that's silent between its hits may lose one, since rule 1 comes first.
 - A guard's limit is in whole half-decibels, like a request. With a limit of 0 dB, it never takes anything off.
 - A block lasts from the end of that channel's previous block until its own last sample. Spells are timed by the ends of their blocks, so one block is never enough for a step, however long it is.

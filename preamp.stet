@@ -101,6 +101,8 @@ internal type Strip {
   waiting_since: Duration? = none,
   // When the sound will have faded back in from its last mute.
   faded_in_at: Duration = long_ago,
+  // When it will have been heard for long enough to be muted again.
+  rested_at: Duration = long_ago,
   internal readonly priority_left: Priority = 0,
   // The priority that its button has in place of `priority_left`. Each turn restores it, so a
   // button can act at once, and one that's being flicked still can't take the whole bus.
@@ -423,26 +425,30 @@ pub fn Driver.frame_done(edit self, now: Duration, is_acknowledged: Bool) {
   edit strip = @strips[frame.channel]
   if frame.command is :fine(_) { strip.note_fine_step(now, is_acknowledged) }
   if is_acknowledged {
+    is_back_in_silence = strip.is_dead() and not strip.has_been_playing(now)
     strip.misses = 0
     if is_stale { return }  // The board may have restarted since it answered.
     strip.channel.confirm(frame.command, now, @timing)
     if frame.command is :unmute {
       strip.faded_in_at = now + @timing.fade
       strip.changed_at = now
+
+      // A drum may have started unheard, so a mute that came a little later could cut a hit.
+      strip.rested_at = if is_back_in_silence { now } else { strip.faded_in_at + min_audible }
     }
   } else {
     if not strip.is_dead() { strip.misses += 1 }
 
-    if frame.command is :mute and strip.should_call_off_mute(now) {
+    // A button's mute has no gap, so it's only tried again for as long as the button is on. A dead
+    // board may be obeying frames all the same, and a drum that's resting may start at any moment.
+    if frame.command is :mute and (strip.channel.is_in_button_mute or strip.is_dead()) {
       strip.channel.call_off_mute(now, @timing)
     }
   }
 }
 
-// A button's mute has no gap, so it's only tried again for as long as the button is on. A dead
-// board may come back at any moment, which only suits a mute if there's nothing to cut.
-fn Strip.should_call_off_mute(self, now: Duration) -> Bool {
-  @channel.is_in_button_mute or (@is_dead() and (@is_heard_since_mute() or @rhythm.has_beat(now)))
+fn Strip.has_been_playing(self, now: Duration) -> Bool {
+  @is_heard_since_mute() or @rhythm.has_beat(now)
 }
 
 // The fine stage moves on the first try, or else when a dead board comes back. But that board may
@@ -642,7 +648,10 @@ fn Strip.needs_gap(self, now: Duration, timing: Timing) -> Bool {
 // or waited long enough.
 fn Strip.may_mute(self, now: Duration, timing: Timing, patience: Delay) -> Bool {
   since = @waiting_since else return false
-  if not @channel.needs_mute() or now < @faded_in_at + min_audible { return false }
+  if not @channel.needs_mute() or now < @rested_at { return false }
+
+  // A mute couldn't be called off without knowing the gain, so an unanswered step is retried first.
+  if @is_audible() and @channel.fine is none { return false }
   length = timing.relay_mute() + gap_margin
   if @rhythm.is_gap(now, length) { return true }
 

@@ -2577,3 +2577,14 @@ test "a board whose mute goes unanswered is never left silent" (drumming: Drummi
     _ = show.groove_until(show.rack.now.ms() + 1, groove)
   }
 }
+
+test "a drum that started behind an unanswered mute loses no later hit once its cable is back" {
+  var show = Show.grooving(56, no_drum)
+  show.set_gain(0, 92)
+  _ = show.groove_until(2001, no_drum, :answer_lost)
+  back = 3000 + each(0..20) * 5
+  _ = show.groove_until(back, plain_beat, :lost)
+  _ = show.groove_until(back + 25, plain_beat)
+  expect show.rack.preamps[0].relays == 5
+  expect show.groove_until(back + 1500, plain_beat).cut == 0 and show.is_settled()
+}
