@@ -2588,3 +2588,15 @@ test "a drum that started behind an unanswered mute loses no later hit once its 
   expect show.rack.preamps[0].relays == 5
   expect show.groove_until(back + 1500, plain_beat).cut == 0 and show.is_settled()
 }
+
+test "a soft stroke between two accents isn't cut" {
+  (apart, soft) = each((100, F32(0.0006)), (100, F32(0.0003)), (90, F32(0.000_75)))
+  groove = Groove { strokes: [(0, 0.003), (apart, soft)], bar: 2 * apart }
+  var show = Show.grooving(56, groove)
+  for at in 10_000..10_200 {
+    _ = show.groove_until(at, groove)
+    var asked = copy show
+    asked.set_gain(0, 92)
+    expect asked.groove_until(at + 300, groove).cut == 0 and asked.is_settled()
+  }
+}
