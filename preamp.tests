@@ -2600,3 +2600,78 @@ test "a soft stroke between two accents isn't cut" {
     expect asked.groove_until(at + 300, groove).cut == 0 and asked.is_settled()
   }
 }
+
+// Draws a steady pattern for a drum of any pitch and ring, at 21 dB. Each stroke peaks above
+// silence, and at least 18 dB louder than what's left of the one before. Many are only just so.
+fn draw_groove(edit rng: random.Rng) -> Groove {
+  (hertz, ring) = (F32(55 + rng.below(rng.below(800) + 1)), F32(8 + rng.below(rng.below(60) + 1)))
+  accent = F32(0.03 / (10.0).pow(rng.float()))
+
+  // A stroke's first crest is lower than its height.
+  crest = (-250.0 / hertz / ring).exp()
+  (faintest, margin) = (0.001 / 11.2 * 1.05 / crest, 8.0 / crest)
+  var strokes: List<(Int, F32)> = [(0, accent)], at = 0, height = accent
+  for turns_left in reverse 0..2 + rng.below(3) {
+    var interval = 70 + rng.below(if rng.chance(0.7) { 50 } else { 300 })
+    if turns_left == 0 and rng.chance(0.3) { interval = 880 + rng.below(200) }
+    while margin * height * (-F32(interval) / ring).exp() > accent { interval += 1 }
+    at += interval
+    height = max(margin * height * (-F32(interval) / ring).exp(), faintest)
+    if rng.chance(0.3) { height += (accent - height) * F32(rng.float()).powi(4) }
+    if turns_left > 0 { strokes.push((at, height)) }
+  }
+
+  Groove { strokes, bar: at, hertz, ring }
+}
+
+// Only rises are asked for, since a cut could take the faintest strokes below silence.
+test "no stroke that stands 18 dB above the last one's ring is cut" (seed: u8) {
+  var show = Show.opening(56), rng = random.new(seed)
+  groove = draw_groove(edit rng)
+  _ = show.groove_until(10, groove)
+  show.set_gain(0, 42 + rng.below(27))
+  start = (2000 / groove.bar + 3) * groove.bar
+  for (at, _) in groove.strokes {
+    var ms = start + at - 40
+    for _ in 0..6 {
+      ms += rng.below(12)
+      _ = show.groove_until(ms, groove)
+      var asked = copy show
+      asked.set_gain(0, 70 + rng.below(16))
+      while not asked.is_settled() or not asked.rack.preamps[0].is_fully_open() {
+        expect asked.groove_until(asked.rack.now.ms() + 10, groove).cut == 0
+        expect asked.rack.now.ms() < ms + 1300
+      }
+    }
+  }
+}
+
+// The simulator's boards act on a frame just as they answer it, but a real one does so sooner.
+test "a rise that's heard before it's answered isn't taken for a soft stroke" {
+  var driver = Driver.new(1), factor = F32(50)
+  driver.set_gain(0, Gain { half_db: 48 })
+  asked_at = 2000 + each(70..95)
+  for ms in 0..asked_at + 5 {
+    if ms == 1000 { driver.set_gain(0, Gain { half_db: 42 }) }
+    if ms == asked_at { driver.set_gain(0, Gain { half_db: 69 }) }
+    frame = driver.next_frame(ms * 1ms)
+    if frame?.command == :fine(21) { factor *= 4.73 }
+    driver.listen(0, plain_beat.block(ms).map(sample => sample * factor), (ms + 1) * 1ms)
+    if frame is not none { driver.frame_done((ms + 1) * 1ms, true) }
+  }
+
+  // The beat's gaps are from 30 to 60 ms after a stroke.
+  expect List
+    .filled_by(60, ms => (asked_at + 5 + ms) * 1ms)
+    .all(now => { not driver.strips[0].rhythm.is_gap(now, 40ms) })
+}
+
+test "soft strokes are still spared when a cable has been loose for a long time" {
+  groove = Groove { strokes: [(0, 0.003), (100, 0.0003)], bar: 200 }
+  var show = Show.grooving(56, groove)
+  _ = show.groove_until(2010, groove)
+  show.set_gain(0, each(92, 38))
+  back = 14_000 + each(0..10) * 20
+  _ = show.groove_until(back, groove, each(Fate.lost, Fate.answer_lost))
+  expect show.groove_until(back + 1200, groove).cut == 0 and show.is_settled()
+}

@@ -1,3 +1,4 @@
+import math { tau }
 import ./drums { Drummer, Instrument }
 
 test "each hit is found within 12 ms, and nothing else is, whatever the block size" {
@@ -130,4 +131,47 @@ test "what's heard in the 25 ms after such a mute isn't trusted as a hit" {
   rhythm.add_hit(ms * 1ms)
   expect rhythm.is_gap((ms + 50) * 1ms, 30ms) == is_trusted
   expect rhythm.rests.all(length => length is none)
+}
+
+// A sine of this pitch and height that has been dying away for `age` ms.
+fn tone(hertz: F32, height: F32, ring: F32, age: F32) -> F32 {
+  height * (-age / ring).exp() * (F32(tau) * hertz * age / 1000.0).sin()
+}
+
+// Returns the end of each block in which a hit is found, in 600 ms of sound.
+fn hits_in(block_ms: Int, sound: fn(F32) -> F32) -> List<Int> {
+  var rhythm = Rhythm.new(), found = List<Int>()
+  for start in 0..600 by block_ms {
+    samples = List.filled_by(48 * block_ms, at => sound(F32(start) + F32(at) / 48.0))
+    rhythm.listen(peak(samples), block_ms * 1ms, (start + block_ms) * 1ms)
+    if rhythm.last_hit == (start + block_ms) * 1ms { found.push(start + block_ms) }
+  }
+
+  found
+}
+
+test "a stroke that's 18 dB above the last one's ring is found, whatever the block size" {
+  (hertz, ring) =
+    each((F32(55), F32(30)), (F32(220), F32(22)), (F32(800), F32(18)), (F32(800), F32(10)))
+  at = F32(each(70..82))
+  soft = 7.95 * (-at / ring).exp()
+  found = hits_in(each(1..=5), ms => {
+    if ms < at { tone(hertz, 1.0, ring, ms) } else { tone(hertz, soft, ring, ms - at) }
+  })
+
+  expect found.size == 2 and 0 < F32(found[1]) - at <= 10.0
+}
+
+test "a stroke that's only just above silence is found" {
+  expect hits_in(1, ms => if 100.0 <= ms < 102.0 { 0.00101 } else { 0.0 }) == [101]
+}
+
+test "a deep note, or overtones that beat together, aren't taken for soft strokes" {
+  block_ms = each(1, 5)
+  expect hits_in(block_ms, ms => tone(20.0, 0.1, 1.0e9, ms)).size == 1
+  expect hits_in(block_ms, ms => tone(220.0, 0.1, 1.0e9, ms) + tone(240.0, 0.07, 1.0e9, ms)).size
+    == 1
+  expect hits_in(block_ms, ms => {
+    tone(55.0, 0.1, 110.0, ms) + tone(88.0, 0.05, 110.0, ms) + tone(117.0, 0.025, 110.0, ms)
+  }).size == 1
 }
