@@ -56,6 +56,9 @@ Naming a channel that doesn't exist, or calling `frame_done` with no frame on th
 
 **The driver never notices a restart by itself.** A board that has lost its mains comes back muted, at 0 dB, with the power off, and its channel is still called settled. Call `set_up_again` for it once it's back. To rehearse that, `rack.restart(channel)` restarts a simulated board, and `rack.set_plugged_in(channel, false)` pulls its cable.
 
+## Soft strokes
+In a steady pattern, a mute spares any stroke that's above silence, which is -60 dB of full scale at the output, and **at least 18 dB louder than what's left of the stroke before it.** A fainter one may be missed, and then it can be cut. So can a drag, a stroke in sound that's clipping, and one that comes just as the gain changes.
+
 ## The mute button
 When a microphone is knocked over, its button silences that channel at once, and later brings it back as it was. It doesn't wait for a gap either way, so **it may cut a hit.**
 

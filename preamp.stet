@@ -14,7 +14,7 @@ import ./clock { long_ago }
 import ./gain
 import ./guard { Guard, target }
 import ./hardware
-import ./rhythm { Rhythm, is_silence, peak }
+import ./rhythm { Rhythm, crosses_zero, is_silence, peak }
 import ./spell { Spell, after_hot_block, is_hot }
 
 pub type Gain = gain.Gain
@@ -93,6 +93,8 @@ internal type Strip {
   // When the latest block of sound ended, and the highest gain that it may have had.
   heard_at: Duration = long_ago,
   heard_gain: gain.Total = 0,
+  // When its latest step of the fine stage left the bus.
+  stepped_at: Duration = long_ago,
   // Whether the rhythm's level is still the one from before a cut in gain.
   has_unmeasured_cut: Bool = false,
   // When the latest block with sound in it began, of those heard while its mute was in doubt.
@@ -278,7 +280,7 @@ pub fn Driver.listen(edit self, channel: Size, samples: [F32], now: Duration) {
     @answer_hot_block(channel, min(@strips[channel].heard_at, now), now)
   }
 
-  @strips[channel].find_hits(block_peak, now)
+  @strips[channel].find_hits(samples, block_peak, now)
 }
 
 fn Driver.answer_hot_block(edit self, channel: Size, began: Duration, now: Duration) {
@@ -311,7 +313,8 @@ fn Driver.take_step(edit self, held: Guard, now: Duration) {
   }
 }
 
-fn Strip.find_hits(edit self, block_peak: F32, now: Duration) {
+// It's inlined since it runs for every block of every channel.
+inline fn Strip.find_hits(edit self, samples: [F32], block_peak: F32, now: Duration) {
   length = max(now - replace(edit @heard_at, now), 0s)
 
   if @misses > 0 and @channel.is_muted is none and not is_silence(block_peak) {
@@ -322,6 +325,7 @@ fn Strip.find_hits(edit self, block_peak: F32, now: Duration) {
   is_steady = @has_steady_gain(now)
   if not is_steady { @rhythm.stop_measuring() }
   if not @is_playing() {
+    @rhythm.ring.forget()
     if @channel.is_in_button_mute { @rhythm.suspect_beat(now) } else { @rhythm.skip(now) }
     return
   }
@@ -331,13 +335,23 @@ fn Strip.find_hits(edit self, block_peak: F32, now: Duration) {
   if rise > 0 { @rhythm.expect_louder(rise) }
   if rise < 0 { @has_unmeasured_cut = true }
   if rise > 0 or now >= @channel.calm_at { @heard_gain = half_db }
-  @rhythm.listen(block_peak, length, now)
+
+  // A dead board's step isn't waited for, since its soft strokes would be forgotten meanwhile.
+  is_changing = not is_steady and not @is_dead()
+  if not is_changing or @has_switched(samples, now - length) { @rhythm.ring.end_rise() }
+  @rhythm.listen(block_peak, length, now, may_have_risen: @channel.fine is none and @misses == 0)
+  if is_changing and (@has_unmeasured_cut or now < @faded_in_at) { @rhythm.ring.forget() }
 
   // This block may have begun before the cut took effect, so only the next is sure to be quieter.
   if @has_unmeasured_cut and is_steady {
     @has_unmeasured_cut = false
     @rhythm.start_measuring(now)
   }
+}
+
+// Whether the fine stage has met a zero crossing in this block, and so has surely switched.
+fn Strip.has_switched(self, samples: [F32], began: Duration) -> Bool {
+  @channel.fine is not none and began >= @stepped_at and crosses_zero(samples)
 }
 
 // A rise that's being retried has probably been obeyed, or is about to be, unless the board is
@@ -454,6 +468,7 @@ fn Strip.has_been_playing(self, now: Duration) -> Bool {
 // The fine stage moves on the first try, or else when a dead board comes back. But that board may
 // have obeyed a rise at any time since it died, which could have been taken for a hit.
 fn Strip.note_fine_step(edit self, now: Duration, is_acknowledged: Bool) {
+  @stepped_at = now
   is_back = is_acknowledged and @is_dead()
   if (@misses == 0 or is_back) and @is_calm(now) { @rhythm.expect_change() }
   if is_back and @rhythm.has_beat(now) { @rhythm.lose_beat(now) }

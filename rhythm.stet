@@ -1,5 +1,6 @@
 // Finds the drum hits in a channel's sound, and the gaps between them.
 import ./clock { long_ago }
+import ./ring { Ring, louder }
 
 // The level falls by about two thirds in this time. It's long enough to bridge the half-cycles of
 // the lowest surdo.
@@ -52,6 +53,8 @@ pub type Rhythm {
   quick_level: F32 = noise_floor,
   background: F32 = noise_floor,
   measurement: Measurement? = none,
+  // This finds the strokes that are too soft to raise the level.
+  pub ring: Ring = Ring.new(),
   last_hit: Duration? = none,
   last_roll: Duration? = none,
   // When a hit may last have come without being heard.
@@ -66,15 +69,24 @@ pub type Rhythm {
 
 pub fn Rhythm.new() -> Rhythm { Rhythm {} }
 
-// Takes in the peak of a block of sound that lasted for `length` and ended at `now`.
-pub fn Rhythm.listen(edit self, block_peak: F32, length: Duration, now: Duration) {
+// Takes in the peak of a block of sound that lasted for `length` and ended at `now`. If the gain
+// may have risen without warning, that would pass for a soft hit, so none is taken from this block.
+pub fn Rhythm.listen(
+  edit self,
+  block_peak: F32,
+  length: Duration,
+  now: Duration,
+  may_have_risen: Bool = false,
+) {
   highest = louder(block_peak, lowest_level)
   fall = decay(level_release, length)
   @level = louder(highest, @level * fall)
   @quick_level = louder(highest, @quick_level * fall * fall)
+  stands_out = @ring.listen(highest, @level, now)
+  is_soft_hit = stands_out and not (may_have_risen or is_silence(highest) or @is_drag(now))
   if @last_hit is some(hit) and now - hit < attack {
     @background = @level
-  } else if @level > hit_ratio * louder(@background, noise_floor) {
+  } else if is_soft_hit or @level > hit_ratio * louder(@background, noise_floor) {
     @background = @level
     @add_hit(now)
   } else {
@@ -83,6 +95,9 @@ pub fn Rhythm.listen(edit self, block_peak: F32, length: Duration, now: Duration
 
   @measure(highest, now)
 }
+
+// A soft stroke this soon after a hit isn't part of the pattern, and may just be that hit's ring.
+fn Rhythm.is_drag(self, now: Duration) -> Bool { @last_hit is some(hit) and now - hit < roll }
 
 // Lets time pass in which the drum couldn't be heard. That's no loss unless a hit was due.
 pub fn Rhythm.skip(edit self, now: Duration) {
@@ -125,6 +140,7 @@ pub fn Rhythm.expect_change(edit self) {
 // Expects the sound to be louder from now on, so that a rise in gain isn't taken for a hit.
 pub fn Rhythm.expect_louder(edit self, half_db: Int) {
   factor = F32(10).pow(F32(half_db) / 40.0)
+  @ring.expect_louder(factor)
   @level = min(@level * factor, 1.0)
   @quick_level = min(@quick_level * factor, 1.0)
   @background = min(@background * factor, 1.0)
@@ -134,6 +150,7 @@ pub fn Rhythm.expect_louder(edit self, half_db: Int) {
 // It can't be worked out from the size of the cut, since the sound may have been clipping.
 pub fn Rhythm.start_measuring(edit self, now: Duration) {
   @measurement = Measurement { ends_at: now + measuring_time }
+  @ring.forget()
 }
 
 // Gives up a measurement that a mute or a change of gain has spoiled. It may be too low.
@@ -212,9 +229,8 @@ fn Rhythm.may_end_rest(self, start: Duration, length: Duration, leeway: Duration
 
 pub fn is_silence(block_peak: F32) -> Bool { block_peak <= noise_floor }
 
-// A level is never a NaN, and this is faster than `max`, which allows for one.
-fn louder(a: F32, b: F32) -> F32 {
-  if a > b { a } else { b }
+pub fn crosses_zero(samples: [F32]) -> Bool {
+  samples.any(sample => sample >= 0.0) and samples.any(sample => sample <= 0.0)
 }
 
 // The fraction that's left after `elapsed`. It's close to an exponential, and much cheaper.
