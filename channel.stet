@@ -173,7 +173,7 @@ fn Channel.record_leaving(edit self, command: Command) {
     :mute => {
       @is_muted = none
       @stage = :following
-      if @relays is not none { @planned_relays = choose_relays(@planned_relays, @wanted) }
+      if @set_up_limit is none { @planned_relays = choose_relays(@planned_relays, @wanted) }
     }
     :unmute => {
       @is_muted = none
@@ -237,7 +237,9 @@ fn Channel.ceiling(self) -> Total {
   max(limit, @wanted)
 }
 
-pub fn Channel.is_in_long_mute(self) -> Bool { @is_in_power_mute or @is_in_button_mute }
+pub fn Channel.is_in_long_mute(self) -> Bool {
+  @is_in_power_mute or @is_in_button_mute or @set_up_limit is not none
+}
 
 fn Channel.is_following(self) -> Bool { @stage is :following or @is_button_on }
 

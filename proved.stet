@@ -188,6 +188,32 @@ pub data Turn {
   restarted: Board?,
 }
 
+// What the watched board has been sent, as far as that bears on its old setting.
+type Phase =
+  // It's being set up, and has been sent nothing else since its last set-up ended.
+  | setting_up_untouched
+  | setting_up
+  // It has been sent nothing since its set-up ended.
+  | untouched
+  | in_use
+
+fn Phase.after_sending(self, command: Command) -> Phase {
+  match self {
+    :untouched | :in_use => :in_use
+    :setting_up_untouched | :setting_up => if command is :unmute { :setting_up } else { self }
+  }
+}
+
+// An untouched board keeps its old setting through a restart. Any other may have been heard at any
+// gain since, if it restarted before a frame that it was sent.
+fn set_up_again(edit board: Board, edit phase: Phase, restarted: Board?) {
+  is_untouched = phase is :untouched | :setting_up_untouched
+  old_setting = board.old_setting
+  board = restarted else board
+  if is_untouched { board.old_setting = old_setting }
+  phase = if is_untouched { :setting_up_untouched } else { :setting_up }
+}
+
 // Whatever state a board starts in, or is in when it's set up again, no frame does it harm, and a
 // channel that's said to be settled is unmuted, with its button off, at exactly its target and the
 // power last asked for.
@@ -204,15 +230,15 @@ pub fn is_always_safe(
   require watched < channels
   claim result
 
-  var driver = Driver.new(channels, timing, patience), now = 0s
+  var driver = Driver.new(channels, timing, patience), now = 0s, phase = Phase.setting_up
   var request = Request { half_db: 0, is_powered: false, is_button_on: false, trim: none }
   for turn in turns {
     // This holds at first because a new driver believes nothing, and every turn keeps it true.
-    invariant is_in_step(driver, watched, board, request, timing)
+    invariant is_in_step(driver, watched, board, phase, request, timing)
 
     now += turn.wait
     if make_calls(edit driver, watched, edit request, turn.calls) {
-      board = turn.restarted else board
+      set_up_again(edit board, edit phase, turn.restarted)
     }
 
     is_as_asked = board.gain() == request.target() and board.is_powered == request.is_powered
@@ -221,7 +247,16 @@ pub fn is_always_safe(
     if driver.status(watched, now).is_button_on != request.is_button_on { return false }
     next = driver.strips[watched].channel.next_command(now, false, timing)
     if request.is_button_on and not board.is_muted and next != :mute { return false }
-    if not carry_frame(edit driver, watched, edit board, edit request, edit now, timing, turn) {
+    if not carry_frame(
+      edit driver,
+      watched,
+      edit board,
+      edit phase,
+      edit request,
+      edit now,
+      timing,
+      turn,
+    ) {
       return false
     }
   }
@@ -233,13 +268,14 @@ fn carry_frame(
   edit driver: Driver,
   watched: Size,
   edit board: Board,
+  edit phase: Phase,
   edit request: Request,
   edit now: Duration,
   timing: Timing,
   turn: Turn,
 ) -> Bool {
-  proved require is_in_step(driver, watched, board, request, timing)
-  claim result and is_in_step(driver, watched, board, request, timing)
+  proved require is_in_step(driver, watched, board, phase, request, timing)
+  claim result and is_in_step(driver, watched, board, phase, request, timing)
 
   frame = driver.next_frame(now) else return true
   is_watched = frame.channel == watched
@@ -251,6 +287,7 @@ fn carry_frame(
     }
   }
 
+  if is_watched { phase = phase.after_sending(frame.command) }
   is_set_up = make_calls(edit driver, watched, edit request, turn.later_calls)
   if is_watched and driver.is_settled(watched, now) { return false }
   if turn.travel is some(travel) {
@@ -262,9 +299,15 @@ fn carry_frame(
   }
 
   // The answer may be from before the restart.
-  if is_set_up { board = turn.restarted else board }
+  is_answered = turn.travel is not none and turn.answer is not none
+  if is_set_up {
+    set_up_again(edit board, edit phase, turn.restarted)
+  } else if is_watched and is_answered and frame.command is :unmute and phase is :setting_up {
+    phase = :untouched
+  }
+
   now += turn.answer else 0s
-  driver.frame_done(now, turn.travel is not none and turn.answer is not none)
+  driver.frame_done(now, is_answered)
   true
 }
 
@@ -272,18 +315,24 @@ spec fn is_in_step(
   driver: Driver,
   watched: Size,
   board: Board,
+  phase: Phase,
   request: Request,
   timing: Timing,
 ) -> Bool {
+  if watched >= driver.strips.size { return false }
+  channel = driver.strips[watched].channel
   driver.timing == timing
     and driver.on_the_bus is none
-    and watched < driver.strips.size
     and has_request(driver.strips[watched], request)
-    and knows(driver.strips[watched].channel, board)
-    // So never_chatters and mutes_are_brief can start from any channel that's audible.
-    and (if driver.strips[watched].channel.is_muted == false {
-      has_relays_at_rest(driver.strips[watched].channel)
-        and not driver.strips[watched].channel.is_in_long_mute()
+    and knows(channel, board)
+    and knows_old_setting(channel, board, phase)
+    // So never_chatters can start in any long mute, unless a frame for the relays is unanswered.
+    and (if channel.stage is :moving_relays {
+      channel.is_muted == true and channel.relays != channel.planned_relays
+    })
+    // So it and mutes_are_brief can start from any channel that's audible.
+    and (if channel.is_muted == false {
+      has_relays_at_rest(channel) and not channel.is_in_long_mute()
     })
 }
 
@@ -300,7 +349,18 @@ spec fn knows(channel: Channel, board: Board) -> Bool {
     and (if channel.fine is some(fine) {
       board.fine == fine and board.switching_until <= channel.calm_at
     })
-    and channel.old_gain <= max(board.old_setting, 0)
+}
+
+// The old gain that it goes by is no higher than the real one, and a restart can't make it so.
+spec fn knows_old_setting(channel: Channel, board: Board, phase: Phase) -> Bool {
+  min(channel.old_gain, channel.set_up_limit else channel.old_gain) <= max(board.old_setting, 0)
+    and (channel.set_up_limit is none) == (phase is :untouched | :in_use)
+    and if channel.sure_gain > 0 {
+      channel.sure_gain <= board.old_setting
+        and (phase is :untouched
+          or (phase is :setting_up_untouched
+            and (channel.is_muted == true or channel.relays is none)))
+    }
 }
 
 // From any state, once the requests stop and the bus answers, five frames are enough to settle. A
@@ -355,13 +415,12 @@ fn send_when_ready(
 }
 
 // While the targets stay within 3 dB of each other, the relays are only ever sent to one position,
-// so they move once at most. The channel mustn't be in the middle of an earlier relay change,
-// which includes a rise that hasn't been heard yet and so may have to be taken back, unless the
-// button has held it. The run stops if the channel is set up again, which chooses its relays
-// afresh.
+// so they move once at most. The wiggle may begin while the channel is audible, or in the mute of a
+// button, a power switch or a set-up, unless a frame for the relays is unanswered. The run stops if
+// the channel is set up again, which chooses its relays afresh.
 pub fn never_chatters(edit driver: Driver, watched: Size, low: HalfDb, turns: [Turn]) -> Bool {
   require watched < driver.channels(), not driver.is_bus_busy()
-  proved require has_relays_at_rest(driver.strips[watched].channel)
+  proved require has_no_move_under_way(driver.strips[watched].channel)
   claim result
 
   var request = request_of(driver.strips[watched])
@@ -392,7 +451,7 @@ pub fn never_chatters(edit driver: Driver, watched: Size, low: HalfDb, turns: [T
 // The relays haven't been asked to move, or they're bound for a position that reaches the whole
 // wiggle. Until they've moved, the mute may be called off, which leaves them at rest.
 spec fn holds_position(channel: Channel, position: Relays?, low: HalfDb) -> Bool {
-  (position is none and has_relays_at_rest(channel))
+  (position is none and has_no_move_under_way(channel))
     or (channel.planned_relays is some(relays)
       and (position is none or position == relays)
       and 16 * relays - 6 <= low <= 16 * relays + 15
@@ -404,6 +463,15 @@ spec fn holds_position(channel: Channel, position: Relays?, low: HalfDb) -> Bool
           and can_stay(channel))))
 }
 
+// In a long mute, relays that have yet to leave are chosen afresh.
+spec fn has_no_move_under_way(channel: Channel) -> Bool {
+  has_relays_at_rest(channel)
+    or (channel.is_in_long_mute()
+      and channel.is_muted != false
+      and (channel.planned_relays is none
+        or (channel.relays is not none and channel.relays != channel.planned_relays)))
+}
+
 spec fn has_relays_at_rest(channel: Channel) -> Bool {
   channel.relays == channel.planned_relays
     and (channel.is_muted == false or channel.stage is not :moving_relays)
@@ -412,6 +480,6 @@ spec fn has_relays_at_rest(channel: Channel) -> Bool {
 
 // The relays needn't go back to keep the gain within its limit.
 spec fn can_stay(channel: Channel) -> Bool {
-  channel.is_in_button_mute
+  channel.is_in_long_mute()
     or if channel.relays is some(relays) { 16 * relays - 6 <= channel.old_gain }
 }
