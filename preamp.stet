@@ -416,6 +416,7 @@ pub fn Driver.next_frame(edit self, now: Duration) -> Frame? {
       and @has_started(old self, result, now)
       and (old self).puts_mutes_first(result, now)
       and @is_fair(old self, result, now)
+      and every strip in @strips { strip.channel == strip.channel.after_noticing() }
   }
 
   if @is_bus_busy() { return none }

@@ -2,7 +2,7 @@
 // it. Its model of the hardware shares no code with the driver or the simulator. Each law watches
 // one channel, which may be any of them, while the others do anything at all.
 
-part proofs/bus, proofs/buttons, proofs/guards, proofs/mutes
+part proofs/bus, proofs/buttons, proofs/comebacks, proofs/guards, proofs/mutes
 
 import ./channel { Channel }
 import ./gain { Fine, Gain, HalfDb, Relays }
@@ -281,6 +281,10 @@ fn carry_frame(
   is_watched = frame.channel == watched
   new_setting = request.target()
   if is_watched and frame.command is :power(is_on) and is_on != request.is_powered { return false }
+  if is_watched and frame.command is :unmute {
+    if driver.strips[watched].channel.known_gain() != board.gain() { return false }
+  }
+
   if is_watched and request.is_button_on {
     if frame.command is :unmute or (not board.is_muted and frame.command is not :mute) {
       return false
@@ -340,6 +344,9 @@ spec fn is_in_step(
 spec fn knows(channel: Channel, board: Board) -> Bool {
   (if channel.is_muted == true { board.is_muted and board.fading_until <= channel.silent_at })
     and (if channel.is_muted == false { not board.is_muted and board.old_setting == board.gain() })
+    and (if channel.is_muted == false and channel.known_gain() is some(gain) {
+      channel.old_gain == gain
+    })
     and (if channel.is_powered is some(is_on) {
       board.is_powered == is_on and board.thumping_until <= channel.calm_at
     })
