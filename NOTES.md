@@ -44,7 +44,7 @@ A channel's target is my request, less its section's trim if it's guarded, and n
 - A channel with no hit in the last second, such as a held note or a howl, is changed without waiting, unless its mute would come within 50 ms of where one of its last four such silences ended. So a slow beat isn't cut either. Sound below -60 dB of full scale counts as silence.
 - After a mute that may have hidden a hit, as a button's always may, after a channel is set up again, or when a dead board that was drumming comes back to a step of its fine stage, there's no gap until a hit has been heard, or a whole second of silence, or as long as a recent break of up to 4 s. If the patience runs out first, the mute may fall on that hit.
 - In a steady pattern, a stroke is spared if it's above silence and at least 18 dB louder than what's left of the one before. A fainter one may be missed.
-- A hit may go unheard if the sound is clipping, or if it comes within about 30 ms of a cut in gain. So may a soft stroke on a low drum that begins within 2 ms of a rise. That costs a hit only if a break of about a second follows.
+- A hit may go unheard if the sound is clipping, or if it comes within about 30 ms of a cut in gain while it's soft or the last one is still ringing. So may a soft stroke on a low drum that begins within 2 ms of a rise. That costs a hit only if a break of about a second follows.
 - A board that misses three frames in a row is taken to be dead. It's tried again for ever, and its channel isn't settled until it answers. All the dead boards share one turn on the bus.
 - A change on a dead board waits for a gap once the board is back, and its patience counts from then. A mute that went unanswered is called off by an unmute, so the board isn't kept silent meanwhile. That's whether or not its drum has been playing. If it has made no sound and had no hit for 4 s, it's muted again as soon as it's back.
 - A mute doesn't start while a step of the fine stage is unanswered, since it couldn't be called off. A board that answers its mute and then dies stays silent until it's back.

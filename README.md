@@ -142,21 +142,23 @@ fn main() {
 ## What's proved
 The laws are in proved.stet and proofs/. Unless they say otherwise, they hold of `Driver`, through the calls that you make, for any number of channels and any requests, buttons, guards, sound and `Timing`.
 
-They assume that `now` keeps true time, and that the hardware keeps to its `Timing`, never acts on a frame after `frame_done`, and keeps its settings. A board that restarts doesn't keep them. So nothing is promised for its channel until you call `set_up_again`, or for a frame that was on the bus before that call. You can make it at any moment, whatever state the board is in.
+They assume that `now` keeps true time, and that the hardware keeps to its `Timing`, never acts on a frame after `frame_done`, and keeps its settings. A board that restarts doesn't keep them. So nothing is promised for its channel until you call `set_up_again`, or for a frame that was on the bus before that call. You can make it at any moment, whatever state the board is in. The laws do assume that a board which has been sent nothing since its last set-up was last heard at the gain that it was set up with, which is untrue if it restarted in the middle of that set-up.
 
 **Most of the laws say what's never sent, and not when something is.** It's only tested that a mute for the gain or the power ever starts, that a dead board is tried again, and that a button acts within milliseconds.
 
 Whichever frames and answers are lost:
-- No frame takes an audible channel above the larger of its old setting and its target when that frame left. NOTES.md says what "old" means when requests overlap. No law keeps it from being too quiet on the way, and REVIEWS.md has a case where it is.
+- No frame takes an audible channel above the larger of its old setting and its target when that frame left. NOTES.md says what "old" means when requests overlap.
+- A channel that's set up again comes back no quieter than the lowest of its old setting and its targets since. "Old" there goes by what the board was sent. Neither it nor a new driver's channel comes back more than 13.5 dB below its lowest target. No law keeps a channel from being too quiet after any other mute.
 - The relays and the power are only switched once the mute has faded out, and it isn't lifted until they and the fine stage have settled.
 - A channel that's said to be settled is unmuted, with its button off, at exactly its target and the power last asked for. One that has just been set up again isn't said to be.
-- A wiggle of up to 3 dB moves the relays once at most, if it begins while the channel is audible and the channel isn't set up again. One that begins during a mute can move them twice, as REVIEWS.md shows.
+- A wiggle of up to 3 dB moves the relays once at most, if the channel isn't set up again meanwhile. It may begin while the channel is audible, or during a set-up, a button's mute or a power switch that the board has answered, unless a frame for the relays is unanswered. One that begins during a gain mute can move them twice.
 - A request that's replaced straight away has no effect at all. If you call `listen` in between, it can change whether a guard takes a step.
 - Once a channel has a frame ready, it waits for 14 frames at most for each channel in the driver, however busy or dead the others are. With 48 channels, that's 672 frames. This leaves out the frame that starts a mute for a gain or power change, and a channel whose own board is dead.
 - Urgent frames go ahead of retries, audible changes and new mutes for the gain or the power. The steps of gain mutes go first, then buttons that went on, then buttons that went off, and then the steps of power switches. Only a few frames at a time count as urgent, and only for a board that answered its last one. It's only tested that a button's or a power switch's frames do count as urgent.
 
 Of a button, whichever frames and answers are lost:
 - While it's on, no unmute leaves for its channel, though one that's already on the bus may be heard. Until the board is muted, the only frame that can leave for it is a mute, which needs no gap.
+- Once it has been on while the channel was muted, the channel comes back no louder than its highest target since the button went off, even if it's set up again. That leaves out a button that's on and off again before another frame can leave.
 - It reads back as you last switched it, whatever else is done. Switching it changes no request or trim, and switching it to the way that it is changes nothing.
 
 Of a guard, whichever frames and answers are lost:
@@ -180,10 +182,12 @@ It's also proved that the methods of `Driver` in the table, apart from `new`, ne
 
 ## What's only tested
 - That mutes are brief when several boards are answering: 26 ms at most when 48 channels change at once, with up to 40 of them dead, 27 ms when 8 are swept together, and 49 ms when 11 are thrown about at random. Those figures leave out the fade back in. With it, a mute fits its 40 ms gap while 47 other channels' gains, power or buttons are changed in groups, or they're set up again. Lost frames make it longer.
-- That a mute starts: in a gap that's long enough for the hardware, even on a crowded bus, or when its patience runs out, and 50 ms after the last at the soonest. So it's only tested that the whole driver reaches every request in the end, and that setting a channel up again takes under 400 ms and sends nothing to the others.
+- That a mute starts: in a gap that's long enough for the hardware, even on a crowded bus, or when its patience runs out, and 50 ms after the last at the soonest. So it's only tested that the whole driver reaches every request in the end, and that setting a channel up again sends nothing to the others, and takes under 400 ms unless it has to wait for a fade.
+- That a power switch comes back no quieter than a set-up does, and that a wiggle which begins in its first milliseconds moves the relays once at most.
+- That a gain mute which goes unanswered is called off within 20 ms on an idle bus, whether the drum is playing, resting or yet to start.
 - That the hit after a break is spared, in steady phrases of up to 4 s, and that the mute still starts within 1.2 s.
 - That a board which was dead is muted in a gap, and that any silence it's in is over within 50 ms of its answers getting through, unless the power is being switched. That's with one board on the bus, and NOTES.md has two cases that may still cost a hit.
-- Finding hits and gaps, on synthetic drums only. It's a guess from the last few bars, so a hit that breaks the pattern, or that it failed to hear in those bars, can be cut. So can the second stroke of a drag, and a hit that follows a rise that was taken back.
+- Finding hits and gaps, on synthetic drums only. It's a guess from the last few bars, so a hit that breaks the pattern, or that it failed to hear in those bars, can be cut. So can the second stroke of a drag, and a hit that follows a rise that was taken back. Soft strokes are tested on drums of 55 to 850 Hz that ring for 8 to 67 ms. Overtones that cancel each other and then swell can be taken for one.
 - Which blocks are hot, when spells begin and end, that members which are hot at once take one step, and that `status` reports spells and dead boards rightly. Guards are compared with a plain model in every millisecond, with knobs, buttons, restarts and loose cables.
 - That 48 guarded drums which get 12 dB louder are turned down within 3 s, with no hit cut. Clipping can hide a hit from the driver, so other drumming may lose one.
 - How soon a button acts: within 5 ms on a bus that's idle or crowded with small changes and power switches, 55 ms when 48 are switched together, and 10 ms once the only dead board is back on an idle bus. On a busy one with many dead boards, that can take half a second.

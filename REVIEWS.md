@@ -1,4 +1,5 @@
 # Reviews
+Both reviews' bugs have since been fixed, apart from the mute that starts late when a whole band is changed. So have the button whose mute went unanswered, and the change between songs. The owner accepts the other points as limits.
 
 ## 2027-01-07, at f6528cc
 I called the package from a program of my own, with the simulator and the default timing and patience. Times are the rack's, and each call is made just before that millisecond's `rack.run`. The roll is 2 ms at 0.003 of full scale in every 50 ms, and 0.0001 in between.
