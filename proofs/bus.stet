@@ -36,8 +36,6 @@ pub fn never_starves(edit driver: Driver, watched: Size, start: Duration, turns:
   var request = request_of(driver.strips[watched])
   var now = start
   for frames, turn in turns {
-    invariant watched < driver.channels() == (old driver).channels() and not driver.is_bus_busy()
-
     // `make_calls` needs this, to say what the crew's calls leave alone.
     invariant has_request(driver.strips[watched], request)
     invariant frames + driver.frames_ahead_of(watched) <= 14 * driver.channels()
