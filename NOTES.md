@@ -1,25 +1,17 @@
 # Notes
 
-## Open questions
-- **Should a set-up trust the driver's record of the old setting?** A board that restarted unnoticed obeys frames from other settings than the driver believes, so I may last have heard it lower. Rule 8 comes first. So if the driver has sent a channel anything since its last set-up, the next one brings it back no louder than its target, and a fade of more than about 30 dB a second keeps it silent until that fade ends. Trusting the record would end that wait, as in a power switch, but could be louder than both settings. It's trusted if nothing has been sent, which is only wrong if the board restarted in the middle of that last set-up and was then heard.
-
 ## Rules that must always hold
-1. While I can hear a channel, it's never louder than the larger of its old and new settings.
-2. A channel whose mute button is off ends up at exactly its target, with the power that I last asked for, and unmuted.
+1. I never hear a relay bounce, the microphone power thump, or more gain than the larger of a channel's old and new settings. That includes setting it up again.
+2. A channel ends up at exactly its target, with the power that I last asked for, and unmuted if its button is off. Once I've had it set up again, that's so whatever state its board was in.
 3. Wiggling a knob around a relay boundary moves the relays at most once, also during a power switch or a set-up.
-4. I never hear a relay bounce or the microphone power thump.
-5. A mute for a gain change is brief, and falls between the hits of a steady pattern, also after a break or a loose cable.
-6. A request that I've replaced isn't sent, and no busy or dead channel keeps the others off the bus.
-7. Once I've had a channel set up again, it ends up at its target and the power that I last asked for, and unmuted if its button is off, whatever state its board was in.
-8. Setting a channel up again never lets me hear a bounce, a thump, or more gain than the larger of its old and new settings.
-9. A guard never raises a gain, nor takes off more than its limit. Every member of a section ends up with the same amount taken off, unless it has reached 0 dB.
-10. Each step of a guard answers hot sound that a member made at its present target. A long wait for a gap, or a dead board, never runs the gain down.
-11. A guard's changes keep every rule that mine do.
-12. Once its button has silenced a channel, nothing but switching that button off lets it be heard.
-13. A button never changes my request or a trim.
-14. Switching a button off never brings back a gain that I turned down while it had the channel silenced. The channel comes back no louder than its target at that moment, unless I've turned it up since.
+4. A mute for a gain change is brief, and falls between the hits of a steady pattern, also after a break or a loose cable.
+5. A request that I've replaced isn't sent, except that a long mute which has stopped following the knob may repeat an unanswered relay frame.
+6. No busy or dead channel keeps the others off the bus.
+7. A guard never raises a gain, nor takes off more than its limit. Every member of a section ends up with the same amount taken off, unless it has reached 0 dB.
+8. Each step of a guard answers hot sound that a member made at its present target. A long wait for a gap, or a dead board, never runs the gain down.
+9. Once its button has silenced a channel, nothing but switching that button off lets it be heard. It then comes back no louder than its target at that moment, unless I've turned it up since. A button never changes my request or a trim.
 
-A channel's target is my request, less its section's trim if it's guarded, and never below 0 dB. Where a rule speaks of a request, a setting or the knob, it means the target.
+A channel's target is my request, less its section's trim if it's guarded, and never below 0 dB. Where a rule speaks of a request, a setting or the knob, it means the target, so a guard's changes keep these rules too. A long mute is that of a power switch, a set-up or a button.
 
 ## Other rules
 - The hardware has relays of 8, 16 and 32 dB and a fine stage from -3 to +10.5 dB. Requests go from 0 to 63.5 dB, and are rounded to the nearest half-decibel, and down in a tie.
@@ -28,11 +20,12 @@ A channel's target is my request, less its section's trim if it's guarded, and n
 - The limit on gain comes before a brief mute. Undoing a rise that was taken back can stretch a mute to about 50 ms, which is longer than its gap.
 - A drag, which is two strokes less than 65 ms apart, isn't part of a steady pattern, and doesn't narrow the gaps.
 - Drags, clipping, a jittering knob and an overloaded bus may cost a hit.
-- If no gap comes, a change goes ahead when the caller's patience runs out, even if it cuts a hit. Otherwise nobody could turn down a howl. In a roll it goes ahead at once. At other times it first waits out a hit that has just come, or that's expected to end a break. That takes 180 ms at most, and never longer than the patience itself, so by default the mute starts within 1.2 s of the request, or of its board's return.
+- If no gap comes, a change goes ahead when the caller's patience runs out, even if it cuts a hit. Otherwise nobody could turn down a howl. In a roll it goes ahead at once. At other times it first waits out a hit that has just come, or that's expected to end a break. That takes 180 ms at most, and never longer than the patience itself, so by default the mute starts within 1.2 s of the request, or of its board's return. On a crowded bus it can be later, since it has to wait for the bus too.
 - While a relay change waits for its gap, the fine stage goes as far toward the new gain as it can, at once.
-- A mute whose gap has come goes ahead of other channels' small changes, and the channel that has waited longest goes first. Ahead of those go the steps of a gain mute, then buttons that were switched on, then buttons that were switched off, and then the steps of a power switch. So a button waits for the gain mutes that are under way, since rule 5 comes first.
+- A mute whose gap has come goes ahead of other channels' small changes, and the channel that has waited longest goes first. Ahead of those go the steps of a gain mute, then buttons that were switched on, then buttons that were switched off, and then the steps of a power switch. So a button waits for the gain mutes that are under way, since rule 4 comes first.
 - A channel may come out of its mute at a gain between the old and the new, and the fine stage then finishes the change.
 - That goes for a channel that's set up again too, whose old setting is still the one at which I last heard it. A new driver has none, so it comes out no louder than its target, and up to 14 dB below the lowest that it has had. Until I ask for a gain, its target is 0 dB.
+- If a board has been sent anything since its last set-up, the next one brings it back no louder than its target. A fade of 29 dB a second then keeps it silent until the fade ends, and one of 25 doesn't. Otherwise its old setting is trusted, which is wrong if it restarted in the middle of that last set-up.
 - Once the relays have moved, a gain mute doesn't follow the knob any further, and the rest of a sweep waits for another mute. If a rise is taken back meanwhile, the channel goes back toward its old gain, and may come out up to about 10 dB below both until its next step.
 - A power switch or a set-up follows the knob until its last 24 ms. If the channel would come out too loud after that, the relays follow the knob down rather than go back to the old gain, since rule 3 comes first.
 - A channel is heard for at least 50 ms between two mutes, however little patience the driver has, unless the answer to its unmute is lost, I switch its button on, or its board was dead and its drum has been resting for 4 s.
@@ -58,4 +51,4 @@ A channel's target is my request, less its section's trim if it's guarded, and n
 - A button goes ahead of the others for six frames at most between two of its channel's turns, since rule 6 comes first. Changes that are made while it's on take their turns.
 - A button that's switched and switched back before the next frame leaves has no effect. An unmute that's already on the bus when I switch a button on is heard, until the mute that follows it.
 - When I switch a button off, its mute ends as a gain mute or a power switch does. So a change that has yet to reach the board goes first, and the sound comes back once that has settled. The exception is a rise that the fine stage can make, which may follow the unmute. But if I turn the knob down just then, the relays follow it rather than go back to the old gain, since rule 3 comes first.
-- If I switch a button off before its board has answered the mute, the mute is called off by an unmute, and a rise or a power switch waits for a gap. A cut has to reach the board first, since rule 14 comes before rule 5.
+- If I switch a button off before its board has answered the mute, the mute is called off by an unmute, and a rise or a power switch waits for a gap. A cut has to reach the board first, since rule 9 comes before rule 4.
