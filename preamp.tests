@@ -3,180 +3,11 @@ import random
 import sim
 import tasks
 import ./drums { Drummer, Instrument }
-import ./simulator { Block, Fate, Preamp, Rack }
+import ./simulator { Block, Fate, Rack }
+import ./tests/show { Index, Show, Step, Watch, offset, powered_show, quick_power, slow_hardware }
 
-// What the audience and the crew know of a channel. It takes nothing from the driver.
-type Watch {
-  wanted: Int = 0,
-  wants_power: Bool = false,
-  is_button_on: Bool = false,
-  // Whether it has been silent since its button went on, with no unmute left on the bus.
-  is_silenced: Bool = false,
-  // If its button has held it in this silence, the highest target since the button went off.
-  comeback_limit: Int? = none,
-  // The gain that it was set to when it was last unmuted, or changed while unmuted.
-  old_setting: Int = 0,
-  // The request that was the latest when its last frame left.
-  new_setting: Int = 0,
-  // The gain in the previous millisecond, which may last until the signal crosses zero.
-  heard: Int? = none,
-  muted_for: Int = 0,
-  longest_mute: Int = 0,
-}
-
-// Takes in a millisecond of a preamplifier, and returns whether it kept to the first rule.
-fn Watch.observe(edit self, preamp: Preamp) -> Bool {
-  limit = max(@old_setting, @new_setting)
-  if preamp.loudest is some(loudest) and loudest > max(limit, @heard else limit) { return false }
-  @heard = preamp.loudest
-
-  @muted_for = if preamp.is_muted { @muted_for + 1 } else { 0 }
-  @longest_mute = max(@longest_mute, @muted_for)
-  if not preamp.is_muted {
-    @old_setting = 16 * preamp.relays + (preamp.next_fine else preamp.fine)
-  }
-
-  @old_setting <= limit
-}
-
-// The same, for the rule that a button never brings back a gain that was turned down.
-fn Watch.observe_comeback(edit self, preamp: Preamp) -> Bool {
-  @note_target()
-  if preamp.is_muted { return true }
-  limit = @comeback_limit.take() else return true
-  preamp.half_db() <= limit
-}
-
-fn Watch.note_target(edit self) {
-  if @comeback_limit is some(limit) and not @is_button_on { @comeback_limit = max(limit, @wanted) }
-}
-
-test "the watch catches a slip that was corrected during the mute, if it's heard" {
-  var preamp = Preamp.new(), watch = Watch { old_setting: 40, new_setting: 127 }
-  preamp.receive(:relays(7))
-  expect watch.observe(preamp)
-  watch.new_setting = 41
-  preamp.receive(:unmute)
-  expect not watch.observe(preamp)
-}
-
-// Runs a driver and a rack, and checks the rules on loudness, clicks and buttons in every
-// millisecond.
-type Show { driver: Driver, rack: Rack, watches: List<Watch>, outputs: List<Block> = [] }
-
-fn Show.new(channels: Size, half_db: HalfDb, timing: Timing = Timing {}) -> Show {
-  var show = Show {
-    driver: Driver.new(channels, timing),
-    rack: Rack.new(channels, timing),
-    watches: List.filled(channels, Watch {}),
-  }
-
-  for index in 0..channels { show.set_gain(index, half_db) }
-  _ = show.settle()
-  show.wait(timing.fade.ms() + 50)  // From here on, each channel may be muted at once.
-  for edit watch in show.watches { watch.longest_mute = 0 }
-  show
-}
-
-fn Show.set_gain(edit self, index: Size, half_db: HalfDb) {
-  @driver.set_gain(index, Gain { half_db })
-  @watches[index].wanted = half_db
-}
-
-fn Show.set_power(edit self, index: Size, is_on: Bool) {
-  @driver.set_power(index, is_on)
-  @watches[index].wants_power = is_on
-}
-
-fn Show.set_button(edit self, index: Size, is_on: Bool) {
-  @driver.set_mute_button(index, is_on)
-  @watches[index].is_button_on = is_on
-  if not is_on { @watches[index].is_silenced = false }
-  @watches[index].note_target()
-}
-
-fn Show.is_silent(self, index: Size) -> Bool {
-  @rack.preamps[index].is_muted and @rack.preamps[index].loudest is none
-}
-
-fn Show.play(edit self, take microphones: List<Block>, fate: Fate = :acknowledged) {
-  for index in 0..@watches.size {
-    if not @watches[index].is_button_on or not @is_silent(index) { continue }
-    is_unmuting = @driver.on_the_bus == Frame { channel: index, command: :unmute }
-    if not is_unmuting { @watches[index].is_silenced = true }
-
-    // A button that's switched back before another frame can leave has no effect.
-    if not @driver.is_bus_busy() { @watches[index].comeback_limit = 0 }
-  }
-
-  var blocks = microphones
-  sent = @rack.frames_sent
-  @rack.run(edit @driver, edit blocks, fate)
-  if @rack.frames_sent > sent and @rack.latest_frame is some(frame) {
-    @watches[frame.channel].new_setting = @watches[frame.channel].wanted
-  }
-
-  for index, edit watch in @watches {
-    expect @rack.preamps[index].clicks == 0
-    expect watch.observe(@rack.preamps[index])
-    expect watch.observe_comeback(@rack.preamps[index])
-    expect not watch.is_silenced or blocks[index].all(sample => sample == 0.0)
-  }
-
-  @outputs = blocks
-}
-
-// A level that never crosses zero, so that the fine stage is as late as it can be.
-const offset: Block = [0.0001; 48]
-
-fn Show.wait(edit self, ms: Int, fate: Fate = :acknowledged) {
-  for _ in 0..ms { @play(List.filled(@watches.size, offset), fate) }
-}
-
-fn Show.is_settled(self) -> Bool {
-  for index in 0..@watches.size {
-    if not @driver.is_settled(index, @rack.now) { return false }
-  }
-
-  true
-}
-
-// Waits for the driver to finish, checks the second rule, and returns how long that took.
-fn Show.settle(edit self) -> Duration {
-  start = @rack.now
-  while not @is_settled() {
-    @wait(1)
-    expect @rack.now - start < 3s
-  }
-
-  @wait(1)
-  for index, watch in @watches {
-    preamp = @rack.preamps[index]
-    expect preamp.half_db() == watch.wanted and preamp.is_powered == watch.wants_power
-    expect not preamp.is_muted
-  }
-
-  @rack.now - start
-}
-
-// A short wait for the power makes the tests cheaper.
-const quick_power = Timing { power: 30ms }
-
-type Index = Int where 0 <= it < 3
-type Pause = Int where 0 <= it <= 25
-type Step = gain(Index, HalfDb) | power(Index, Bool) | wait(Pause, Fate)
-
-fn Show.follow(edit self, steps: [Step]) {
-  for step in steps {
-    match step {
-      :gain(index, half_db) => @set_gain(index, half_db)
-      :power(index, is_on) => @set_power(index, is_on)
-      :wait(ms, fate) => @wait(ms, fate)
-    }
-  }
-
-  _ = @settle()
-}
+// Only this file may write a private field, so the tests in tests/ call this.
+pub fn set_patience(edit driver: Driver, patience: Delay) { driver.patience = patience }
 
 test "any requests, on a bus that loses frames, end as asked without a thump" (steps: List<Step>) {
   var show = Show.new(3, 40, quick_power)
@@ -198,7 +29,7 @@ test "the same goes for a long run of fidgeting" (seed: u16) {
     steps.push(:wait(rng.below(3), Fate.all[rng.below(3)]))
   }
 
-  show.driver.patience = 0s
+  show.set_patience(0s)
   show.follow(steps)
 }
 
@@ -217,15 +48,6 @@ test "the same goes for hardware of any speed" (sheet: DataSheet, steps: List<St
   var show = Show.new(3, 40, timing)
   show.follow(steps)
 }
-
-// Each has one part that's much slower than the default.
-const slow_hardware = [
-  Timing { ..quick_power, fade: 20ms },
-  Timing { ..quick_power, bounce: 60ms },
-  Timing { ..quick_power, zero_crossing: 60ms },
-  Timing { ..quick_power, frame: 10ms },
-  Timing { power: 500ms },
-]
 
 test "the driver waits for a part that's slower than the default" {
   var show = Show.new(1, 47, each(slow_hardware))
@@ -361,15 +183,6 @@ test "knobs that are thrown from end to end don't keep another channel off the b
   expect show.driver.is_settled(11, show.rack.now)
   expect show.watches.all(watch => watch.longest_mute <= 49)
   _ = show.settle()
-}
-
-// Plays for a millisecond in which every channel but one has a small change to send.
-fn Show.crowd(edit self, spared: Size, fate: Fate = :acknowledged) {
-  for index in 0..@watches.size {
-    if index != spared { @set_gain(index, 32 + @rack.now.ms() % 13) }
-  }
-
-  @wait(1, fate)
 }
 
 test "a crowded bus doesn't lengthen a mute, even one that loses two frames" {
@@ -711,7 +524,7 @@ fn draw_beat(edit rng: random.Rng) -> (Int, List<Int>) {
 test "no hit of any steady phrase is cut, even by a request that comes just before it" (seed: u16) {
   var show = Show.new(1, 47, quick_power), rng = random.new(seed)
   (period, hits) = draw_phrase(edit rng)
-  show.driver.patience = 1h
+  show.set_patience(1h)
   _ = show.beat(period, 2 * period + 100, hits)
   for turn, hit in hits {
     _ = show.beat(period, (hit - rng.below(40) - show.rack.now.ms()).floor_mod(period), hits)
@@ -821,7 +634,7 @@ test "a band that comes back 40 ms early or late is spared too" {
 
 test "with no patience, a change doesn't wait for the end of a break" {
   var show = Show.new(1, 56)
-  show.driver.patience = 0s
+  show.set_patience(0s)
   _ = show.beat(1780, 5 * 1780 - 10 - show.rack.now.ms(), eight_hits)
   show.set_gain(0, 92)
   _ = show.beat(1780, 1, eight_hits)
@@ -864,7 +677,7 @@ fn Show.end_silence(edit self, silence: Silence) {
 test "no hit of a steady phrase is cut after any long silence" (silence: Silence, seed: u16) {
   var show = Show.new(1, 47), rng = random.new(seed)
   (period, hits) = if rng.chance(0.5) { draw_phrase(edit rng) } else { draw_beat(edit rng) }
-  if period >= 900 { show.driver.patience = 1h }
+  if period >= 900 { show.set_patience(1h) }
   _ = show.beat(period, 2 * period + 100 + rng.below(4000), hits)
   show.begin_silence(silence)
   while show.rack.preamps[0].is_fully_open() { _ = show.beat(period, 1, hits) }
@@ -958,7 +771,7 @@ test "a mute starts in a gap wherever a cable comes loose, and ends once it's ba
     var back = copy show
 
     // If it's silent, a phrase with a long break can take more than the default patience to find.
-    if back.watches[0].longest_mute > 24 and period >= 900 { back.driver.patience = 1h }
+    if back.watches[0].longest_mute > 24 and period >= 900 { back.set_patience(1h) }
     (back.watches[0].muted_for, back.watches[0].longest_mute) = (0, 0)
     start = back.rack.now
     while not back.is_settled() {
@@ -1171,7 +984,7 @@ test "a request that was withdrawn doesn't use up the next one's patience" {
 test "during a roll, a mute starts exactly when the caller's patience runs out" {
   patience = each(3s, 100ms, 1020ms, 10s)
   var show = Show.new(1, 92)
-  show.driver.patience = patience
+  show.set_patience(patience)
   _ = show.beat(50, 4000 - show.rack.now.ms())
   show.set_gain(0, 40)
   _ = show.beat(50, 20)
@@ -1184,18 +997,11 @@ test "during a roll, a mute starts exactly when the caller's patience runs out" 
 
 test "with no patience, a change doesn't wait for a gap" {
   var show = Show.new(1, 96, quick_power)
-  show.driver.patience = 0s
+  show.set_patience(0s)
   show.roll(200)
   show.set_gain(0, 40)
   show.roll(25)
   expect show.is_settled()
-}
-
-// One channel that's playing at 40 dB, with the power on.
-fn powered_show() -> Show {
-  var show = Show.new(1, 80)
-  show.follow([:power(0, true)])
-  show
 }
 
 test "a board that restarted isn't noticed, and is back within 400 ms of being set up again" {
@@ -1267,7 +1073,7 @@ test "setting up again sends what a new driver would, even in a roll" (half_db: 
 test "channels can be set up again at any moment, restarted, dead or not" (seed: u16) {
   var rng = random.new(seed)
   var show = Show.new(3, 40, Timing { ..quick_power, frame: (1 + rng.below(3)) * 1ms })
-  show.driver.patience = 0s
+  show.set_patience(0s)
   for _ in 0..8 {
     for _ in 0..20 {
       index = rng.below(3)
@@ -1364,8 +1170,6 @@ test "a spell ends 4 s after its last hot block, wherever the clock started" {
   expect driver.status(0, origin + 6999ms).is_in_spell
   expect not driver.status(0, origin + 7s).is_in_spell
 }
-
-fn Show.status(self, index: Size) -> Status { @driver.status(index, @rack.now) }
 
 test "a board reads back as dead from its third missed frame until it answers" {
   var show = Show.new(1, 80, quick_power)
@@ -1619,7 +1423,7 @@ test "a dead board doesn't stop its section's guard" {
 
 test "a long wait for a gap doesn't run the gain down" {
   var parade = Parade.new([41]), hot_while_waiting = 0
-  parade.show.driver.patience = 3s
+  parade.show.set_patience(3s)
   parade.guard([0])
   for ms in 0..6000 {
     parade.play([[if ms % 50 < 2 { 0.014 } else { 0.0 }; 48]])
@@ -1728,7 +1532,7 @@ test "a band that plays 12 dB louder is turned down within 3 s, and no hit is cu
 fn fidgeting_parade(seed: Int, has_buttons: Bool) -> Parade {
   var rng = random.new(seed), levels: [F32; 4] = [0.0; 4]
   var parade = Parade.new([50, 50, 50, 50], Timing { ..quick_power, zero_crossing: 2ms })
-  parade.show.driver.patience = rng.below(2) * 40ms
+  parade.show.set_patience(rng.below(2) * 40ms)
   parade.guard([0, 1])
   for _ in 0..80 {
     index = rng.below(4)
@@ -1842,11 +1646,6 @@ test "one knock costs no gain, however long its block is" {
   expect show.driver.trims() == [0]
   show.driver.listen(0, [1.0], knock + 250ms)
   expect show.driver.trims() == [6]
-}
-
-// Whether it has fully faded in, at this gain in decibels.
-fn Show.is_heard_at(self, index: Size, db: Int) -> Bool {
-  @rack.preamps[index].is_fully_open() and @rack.preamps[index].half_db() == 2 * db
 }
 
 // Plays a stroke every 50 ms into the only channel.
@@ -2124,7 +1923,7 @@ test "a board whose answers to its button were lost is brought back at once" {
 test "buttons can be switched at any moment, on a slow bus that loses frames" (seed: u16) {
   var rng = random.new(seed)
   var show = Show.new(3, 40, Timing { ..quick_power, frame: (1 + rng.below(3)) * 1ms })
-  show.driver.patience = 0s
+  show.set_patience(0s)
   for _ in 0..150 {
     index = rng.below(3)
     match rng.below(12) {
@@ -2249,14 +2048,7 @@ fn Show.groove_until(edit self, end: Int, groove: Groove, fate: Fate = :acknowle
   heard
 }
 
-// A new driver with one channel, which is asked for this gain before any frame has left.
-fn Show.opening(half_db: HalfDb) -> Show {
-  var show = Show { driver: Driver.new(1), rack: Rack.new(1), watches: [Watch {}] }
-  show.set_gain(0, half_db)
-  show
-}
-
-// The same, once it has been playing for 2 s.
+// A new driver with one channel, once it has been playing for 2 s.
 fn Show.grooving(half_db: HalfDb, groove: Groove) -> Show {
   var show = Show.opening(half_db)
   _ = show.groove_until(2000, groove)
@@ -2303,7 +2095,7 @@ test "a small cut that's made just as a button goes off is in place before the s
 test "no scene brings back a gain that was turned down under the button" (seed: u16) {
   var rng = random.new(seed)
   var show = Show.new(if rng.chance(0.5) { 1 } else { 12 }, rng.below(128), quick_power)
-  show.driver.patience = 0s
+  show.set_patience(0s)
   for _ in 0..12 {
     match rng.below(4) {
       0 => show.set_power(0, rng.chance(0.5))

@@ -1,0 +1,218 @@
+// What the tests in this folder share: a driver and a rack, and an audience that checks them.
+import ../preamp { Delay, Driver, Frame, Gain, HalfDb, Status, Timing, set_patience }
+import ../simulator { Block, Fate, Preamp, Rack }
+
+// What the audience and the crew know of a channel. It takes nothing from the driver.
+pub data Watch {
+  wanted: Int = 0,
+  wants_power: Bool = false,
+  is_button_on: Bool = false,
+  // Whether it has been silent since its button went on, with no unmute left on the bus.
+  is_silenced: Bool = false,
+  // If its button has held it in this silence, the highest target since the button went off.
+  comeback_limit: Int? = none,
+  // The gain that it was set to when it was last unmuted, or changed while unmuted.
+  old_setting: Int = 0,
+  // The request that was the latest when its last frame left.
+  new_setting: Int = 0,
+  // The gain in the previous millisecond, which may last until the signal crosses zero.
+  heard: Int? = none,
+  muted_for: Int = 0,
+  longest_mute: Int = 0,
+}
+
+// Takes in a millisecond of a preamplifier, and returns whether it was no louder than the larger of
+// its old and new settings.
+fn Watch.observe(edit self, preamp: Preamp) -> Bool {
+  limit = max(@old_setting, @new_setting)
+  if preamp.loudest is some(loudest) and loudest > max(limit, @heard else limit) { return false }
+  @heard = preamp.loudest
+
+  @muted_for = if preamp.is_muted { @muted_for + 1 } else { 0 }
+  @longest_mute = max(@longest_mute, @muted_for)
+  if not preamp.is_muted {
+    @old_setting = 16 * preamp.relays + (preamp.next_fine else preamp.fine)
+  }
+
+  @old_setting <= limit
+}
+
+// Returns false if a button has just brought back a gain that was turned down.
+fn Watch.observe_comeback(edit self, preamp: Preamp) -> Bool {
+  @note_target()
+  if preamp.is_muted { return true }
+  limit = @comeback_limit.take() else return true
+  preamp.half_db() <= limit
+}
+
+fn Watch.note_target(edit self) {
+  if @comeback_limit is some(limit) and not @is_button_on { @comeback_limit = max(limit, @wanted) }
+}
+
+test "the watch catches a slip that was corrected during the mute, if it's heard" {
+  var preamp = Preamp.new(), watch = Watch { old_setting: 40, new_setting: 127 }
+  preamp.receive(:relays(7))
+  expect watch.observe(preamp)
+  watch.new_setting = 41
+  preamp.receive(:unmute)
+  expect not watch.observe(preamp)
+}
+
+// A short wait for the power makes the tests cheaper.
+pub const quick_power = Timing { power: 30ms }
+
+// Each has one part that's much slower than the default.
+pub const slow_hardware = [
+  Timing { ..quick_power, fade: 20ms },
+  Timing { ..quick_power, bounce: 60ms },
+  Timing { ..quick_power, zero_crossing: 60ms },
+  Timing { ..quick_power, frame: 10ms },
+  Timing { power: 500ms },
+]
+
+// A level that never crosses zero, so that the fine stage is as late as it can be.
+pub const offset: Block = [0.0001; 48]
+
+// Runs a driver and a rack, and checks the rules on loudness, clicks and buttons in every
+// millisecond.
+pub data Show { driver: Driver, rack: Rack, watches: List<Watch>, outputs: List<Block> = [] }
+
+pub fn Show.new(channels: Size, half_db: HalfDb, timing: Timing = Timing {}) -> Show {
+  var show = Show {
+    driver: Driver.new(channels, timing),
+    rack: Rack.new(channels, timing),
+    watches: List.filled(channels, Watch {}),
+  }
+
+  for index in 0..channels { show.set_gain(index, half_db) }
+  _ = show.settle()
+  show.wait(timing.fade.ms() + 50)  // From here on, each channel may be muted at once.
+  for edit watch in show.watches { watch.longest_mute = 0 }
+  show
+}
+
+// A new driver with one channel, which is asked for this gain before any frame has left.
+pub fn Show.opening(half_db: HalfDb) -> Show {
+  var show = Show { driver: Driver.new(1), rack: Rack.new(1), watches: [Watch {}] }
+  show.set_gain(0, half_db)
+  show
+}
+
+pub fn Show.set_gain(edit self, index: Size, half_db: HalfDb) {
+  @driver.set_gain(index, Gain { half_db })
+  @watches[index].wanted = half_db
+}
+
+pub fn Show.set_power(edit self, index: Size, is_on: Bool) {
+  @driver.set_power(index, is_on)
+  @watches[index].wants_power = is_on
+}
+
+pub fn Show.set_button(edit self, index: Size, is_on: Bool) {
+  @driver.set_mute_button(index, is_on)
+  @watches[index].is_button_on = is_on
+  if not is_on { @watches[index].is_silenced = false }
+  @watches[index].note_target()
+}
+
+pub fn Show.set_patience(edit self, patience: Delay) { set_patience(edit @driver, patience) }
+
+pub fn Show.status(self, index: Size) -> Status { @driver.status(index, @rack.now) }
+
+pub fn Show.is_silent(self, index: Size) -> Bool {
+  @rack.preamps[index].is_muted and @rack.preamps[index].loudest is none
+}
+
+// Whether it has fully faded in, at this gain in decibels.
+pub fn Show.is_heard_at(self, index: Size, db: Int) -> Bool {
+  @rack.preamps[index].is_fully_open() and @rack.preamps[index].half_db() == 2 * db
+}
+
+pub fn Show.is_settled(self) -> Bool {
+  for index in 0..@watches.size {
+    if not @driver.is_settled(index, @rack.now) { return false }
+  }
+
+  true
+}
+
+pub fn Show.play(edit self, take microphones: List<Block>, fate: Fate = :acknowledged) {
+  for index in 0..@watches.size {
+    if not @watches[index].is_button_on or not @is_silent(index) { continue }
+    is_unmuting = @driver.on_the_bus == Frame { channel: index, command: :unmute }
+    if not is_unmuting { @watches[index].is_silenced = true }
+
+    // A button that's switched back before another frame can leave has no effect.
+    if not @driver.is_bus_busy() { @watches[index].comeback_limit = 0 }
+  }
+
+  var blocks = microphones
+  sent = @rack.frames_sent
+  @rack.run(edit @driver, edit blocks, fate)
+  if @rack.frames_sent > sent and @rack.latest_frame is some(frame) {
+    @watches[frame.channel].new_setting = @watches[frame.channel].wanted
+  }
+
+  for index, edit watch in @watches {
+    expect @rack.preamps[index].clicks == 0
+    expect watch.observe(@rack.preamps[index])
+    expect watch.observe_comeback(@rack.preamps[index])
+    expect not watch.is_silenced or blocks[index].all(sample => sample == 0.0)
+  }
+
+  @outputs = blocks
+}
+
+pub fn Show.wait(edit self, ms: Int, fate: Fate = :acknowledged) {
+  for _ in 0..ms { @play(List.filled(@watches.size, offset), fate) }
+}
+
+// Plays for a millisecond in which every channel but one has a small change to send.
+pub fn Show.crowd(edit self, spared: Size, fate: Fate = :acknowledged) {
+  for index in 0..@watches.size {
+    if index != spared { @set_gain(index, 32 + @rack.now.ms() % 13) }
+  }
+
+  @wait(1, fate)
+}
+
+// Waits for the driver to finish, checks that each board is as asked, and returns how long it took.
+pub fn Show.settle(edit self) -> Duration {
+  start = @rack.now
+  while not @is_settled() {
+    @wait(1)
+    expect @rack.now - start < 3s
+  }
+
+  @wait(1)
+  for index, watch in @watches {
+    preamp = @rack.preamps[index]
+    expect preamp.half_db() == watch.wanted and preamp.is_powered == watch.wants_power
+    expect not preamp.is_muted
+  }
+
+  @rack.now - start
+}
+
+pub type Index = Int where 0 <= it < 3
+pub type Pause = Int where 0 <= it <= 25
+pub type Step = gain(Index, HalfDb) | power(Index, Bool) | wait(Pause, Fate)
+
+pub fn Show.follow(edit self, steps: [Step]) {
+  for step in steps {
+    match step {
+      :gain(index, half_db) => @set_gain(index, half_db)
+      :power(index, is_on) => @set_power(index, is_on)
+      :wait(ms, fate) => @wait(ms, fate)
+    }
+  }
+
+  _ = @settle()
+}
+
+// One channel that's playing at 40 dB, with the power on.
+pub fn powered_show() -> Show {
+  var show = Show.new(1, 80)
+  show.follow([:power(0, true)])
+  show
+}
