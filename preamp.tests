@@ -4,6 +4,10 @@ import sim
 import tasks
 import ./drums { Drummer, Instrument }
 import ./simulator { Block, Fate, Rack }
+import ./tests/sounds {
+  Groove, band, clicks, draw_beat, draw_breaks, draw_groove, draw_phrase, eight_hits, next_blocks,
+  no_drum, plain_beat, the_roll,
+}
 import ./tests/show { Index, Show, Step, Watch, offset, powered_show, quick_power, slow_hardware }
 
 // Only this file may write a private field, so the tests in tests/ call this.
@@ -367,23 +371,6 @@ test "only one frame is on the bus at a time" {
   expect empty.next_frame(0s) is none
 }
 
-// Plays a drummer into each microphone. Returns for how many milliseconds, in all, a channel was
-// muted or fading during the first 20 ms of a hit.
-fn Show.drum(edit self, edit drummers: [Drummer], ms: Int, fate: Fate = :acknowledged) -> Int {
-  var cut = 0
-  for _ in 0..ms {
-    var microphones = List<Block>()
-    for edit drummer in drummers { microphones.push(drummer.play()) }
-    @play(microphones, fate)
-    for index, drummer in drummers {
-      is_attack = drummer.since_hit is some(age) and age < 20 * 48
-      if is_attack and not @rack.preamps[index].is_fully_open() { cut += 1 }
-    }
-  }
-
-  cut
-}
-
 test "relay changes fall between the hits of every drum" {
   seed = each(0..3)
   var show = Show.new(1, 64, quick_power), rng = random.new(seed)
@@ -400,7 +387,7 @@ test "relay changes fall between the hits of every drum" {
 
 test "48 channels change at once while the band plays, and no hit is cut" {
   var show = Show.new(48, 56, quick_power)
-  var drummers = List.filled_by(48, index => Drummer.new(Instrument.all[index % 4], seed: index))
+  var drummers = band()
   _ = show.drum(edit drummers, 2000 + each(0, 330, 1000))
   for index in 0..48 { show.set_gain(index, 72 + index / 2) }
   expect show.drum(edit drummers, 1000) == 0 and show.is_settled()
@@ -410,7 +397,7 @@ test "48 channels change at once while the band plays, and no hit is cut" {
 test "48 channels fade together while the band plays, and no hit is cut" {
   (from, to) = each((30, 100), (100, 30))
   var show = Show.new(48, from, quick_power)
-  var drummers = List.filled_by(48, index => Drummer.new(Instrument.all[index % 4], 156, index))
+  var drummers = band(tempo: 156)
   _ = show.drum(edit drummers, 2000)
   for ms in 1..=2000 {
     for index in 0..48 { show.set_gain(index, from + (to - from) * ms / 2000) }
@@ -423,7 +410,7 @@ test "48 channels fade together while the band plays, and no hit is cut" {
 test "dead boards don't lengthen the others' mutes, or make them miss their gaps" {
   (dead, tempo) = each((1, 145), (16, 145), (40, 160))
   var show = Show.new(48, 56, quick_power)
-  var drummers = List.filled_by(48, index => Drummer.new(Instrument.all[index % 4], tempo, index))
+  var drummers = band(tempo)
   _ = show.drum(edit drummers, 2000)
   for index in 0..dead { show.rack.set_plugged_in(index, false) }
   for half_db in [92, 56] {
@@ -446,150 +433,67 @@ test "a wiggling knob doesn't hide the hits" {
   expect show.drum(edit drummers, 200) == 0 and show.is_settled()
 }
 
-// Plays short hits into the only channel, at these times in every `period` ms. The sound never
-// crosses zero. Returns for how many milliseconds the channel was muted or fading during the first
-// 20 ms of a hit.
-fn Show.beat(
-  edit self,
-  period: Int,
-  ms: Int,
-  hits: [Int] = [0],
-  fate: Fate = :acknowledged,
-) -> Int {
-  var cut = 0
-  for _ in 0..ms {
-    var age = period
-    for hit in hits { age = min(age, (@rack.now.ms() - hit).floor_mod(period)) }
-    @play([if age < 2 { [0.003; 48] } else { offset }], fate)
-    if age < 20 and not @rack.preamps[0].is_fully_open() { cut += 1 }
-  }
-
-  cut
-}
-
 test "slower hardware waits for a longer gap" {
   var show = Show.new(1, 47, each(slow_hardware))
-  _ = show.beat(200, 1200 + each(0..10) * 20)
+  _ = show.groove_for(1200 + each(0..10) * 20, clicks(200))
   show.set_gain(0, 64)
-  expect show.beat(200, 400) == 0 and show.is_settled()
+  expect show.groove_for(400, clicks(200)).cut == 0 and show.is_settled()
 }
 
 test "a drum that's hit once in a slow bar isn't cut" {
-  period = each(1010, 1090, 2000)
+  groove = clicks(each(1010, 1090, 2000))
   var show = Show.new(1, 47, quick_power)
-  _ = show.beat(period, 4 * period - show.rack.now.ms() - each(5, 15, 30))
+  _ = show.groove_until(4 * groove.bar - each(5, 15, 30), groove)
   show.set_gain(0, 64)
-  expect show.beat(period, 700) == 0 and show.is_settled()
+  expect show.groove_for(700, groove).cut == 0 and show.is_settled()
 }
 
 test "a hit that came just after a cut in gain is still expected in the next phrase" {
-  (period, hits) = (3844, [0, 1385, 1674, 2611, 2686, 3705])
+  groove = clicks(3844, [0, 1385, 1674, 2611, 2686, 3705])
   var show = Show.new(1, 64, quick_power)
-  _ = show.beat(period, each(2..8) * period + 2580 - show.rack.now.ms(), hits)
+  _ = show.groove_until(each(2..8) * groove.bar + 2580, groove)
   show.set_gain(0, 47)
-  expect show.beat(period, period + 90, hits) == 0
+  expect show.groove_for(groove.bar + 90, groove).cut == 0
   show.set_gain(0, 64)
-  expect show.beat(period, 1200, hits) == 0 and show.is_settled()
-}
-
-// Draws a phrase of up to 4 s, with no roll in it. Returns its length, and the times of its hits.
-fn draw_phrase(edit rng: random.Rng) -> (Int, List<Int>) {
-  var length = 0, hits = List<Int>()
-  for _ in 0..=rng.below(6) {
-    interval = match rng.below(3) {
-      0 => 65 + rng.below(400)
-      1 => 900 + rng.below(200)
-      else => 65 + rng.below(3900)
-    }
-
-    if length + interval > 4000 { break }
-    hits.push(length)
-    length += interval
-  }
-
-  (length, hits)
-}
-
-// The same, for a short phrase with no break in it.
-fn draw_beat(edit rng: random.Rng) -> (Int, List<Int>) {
-  var length = 0, hits = List<Int>()
-  for _ in 0..=rng.below(3) {
-    hits.push(length)
-    length += 65 + rng.below(230)
-  }
-
-  (length, hits)
+  expect show.groove_for(1200, groove).cut == 0 and show.is_settled()
 }
 
 test "no hit of any steady phrase is cut, even by a request that comes just before it" (seed: u16) {
   var show = Show.new(1, 47, quick_power), rng = random.new(seed)
-  (period, hits) = draw_phrase(edit rng)
+  groove = draw_phrase(edit rng)
   show.set_patience(1h)
-  _ = show.beat(period, 2 * period + 100, hits)
-  for turn, hit in hits {
-    _ = show.beat(period, (hit - rng.below(40) - show.rack.now.ms()).floor_mod(period), hits)
+  _ = show.groove_for(2 * groove.bar + 100, groove)
+  for turn, (hit, _) in groove.strokes {
+    show.groove_round_to(hit - rng.below(40), groove)
     show.set_gain(0, if turn % 2 == 0 { 64 } else { 47 })
-    expect show.beat(period, 1200, hits) == 0 and show.is_settled()
+    expect show.groove_for(1200, groove).cut == 0 and show.is_settled()
   }
 }
-
-// Plays on until the only channel has settled, and expects that no hit is cut. Returns how many
-// milliseconds passed before its mute started, and how many in all.
-fn Show.finish_between_hits(edit self, period: Int, hits: [Int] = [0]) -> (Int, Int) {
-  var waited: Int? = none, ms = 0
-  while not @is_settled() or not @rack.preamps[0].is_fully_open() {
-    expect @beat(period, 1, hits) == 0 and ms < 5000
-    if @rack.preamps[0].is_muted { waited = waited else ms }
-    ms += 1
-  }
-
-  _ = @settle()
-  (waited else panic("the change takes a mute"), ms)
-}
-
-const eight_hits = [0, 100, 200, 300, 400, 500, 600, 700]
 
 test "the first hit after a break isn't cut, whenever in the phrase a change is asked for" {
-  period = each(1780, 1760, 1770, 1790)
+  groove = eight_hits(each(1780, 1760, 1770, 1790))
   var show = Show.new(1, 56)
-  _ = show.beat(period, 5 * period - show.rack.now.ms(), eight_hits)
-  for _ in 0..period {
+  _ = show.groove_until(5 * groove.bar, groove)
+  for _ in 0..groove.bar {
     var asked = copy show
     asked.set_gain(0, 92)
-    (waited, _) = asked.finish_between_hits(period, eight_hits)
+    (waited, _) = asked.finish_between_hits(groove)
     expect waited <= 1200
-    _ = show.beat(period, 1, eight_hits)
+    _ = show.groove_for(1, groove)
   }
-}
-
-// Draws a phrase of up to 4 s with up to three breaks. Their lengths are near a second and near
-// each other, which leaves a mute the least room.
-fn draw_breaks(edit rng: random.Rng) -> (Int, List<Int>) {
-  var length = 0, hits = List<Int>(), pause = 900 + rng.below(200)
-  for _ in 0..=rng.below(3) {
-    for interval in [65 + rng.below(if rng.chance(0.7) { 50 } else { 400 }), pause] {
-      if length + interval > 4000 { break }
-      hits.push(length)
-      length += interval
-    }
-
-    pause += rng.below(150)
-  }
-
-  (length, hits)
 }
 
 test "no hit of a steady phrase is cut by patience that runs out near it" (seed: u16) {
   var show = Show.new(1, 47, quick_power), rng = random.new(seed)
-  (period, hits) = if rng.chance(0.7) { draw_breaks(edit rng) } else { draw_phrase(edit rng) }
-  _ = show.beat(period, 2 * period + 100, hits)
-  for hit in hits {
-    _ = show.beat(period, (hit - 1180 - show.rack.now.ms()).floor_mod(period), hits)
+  groove = if rng.chance(0.7) { draw_breaks(edit rng) } else { draw_phrase(edit rng) }
+  _ = show.groove_for(2 * groove.bar + 100, groove)
+  for (hit, _) in groove.strokes {
+    show.groove_round_to(hit - 1180, groove)
     for _ in 0..10 {
-      _ = show.beat(period, 10 + rng.below(25), hits)
+      _ = show.groove_for(10 + rng.below(25), groove)
       var asked = copy show
       asked.set_gain(0, 64)
-      (waited, _) = asked.finish_between_hits(period, hits)
+      (waited, _) = asked.finish_between_hits(groove)
       expect waited <= 1200
     }
   }
@@ -597,26 +501,26 @@ test "no hit of a steady phrase is cut by patience that runs out near it" (seed:
 
 test "the hit after a break isn't cut when the change itself hid the hit before it" {
   (from, to) = each((20, 64), (79, 20))
-  (period, hits) = (each(1037, 1000), [0, 71])
+  groove = clicks(each(1037, 1000), [0, 71])
   var show = Show.new(1, from, quick_power)
-  _ = show.beat(period, 3 * period + each(55..72) - show.rack.now.ms(), hits)
+  _ = show.groove_until(3 * groove.bar + each(55..72), groove)
   show.set_gain(0, to)
-  (waited, _) = show.finish_between_hits(period, hits)
+  (waited, _) = show.finish_between_hits(groove)
   expect waited <= 1200
 }
 
 test "no hit of a steady phrase is cut by any change that comes just before another" (seed: u16) {
   var rng = random.new(seed)
   var show = Show.new(1, rng.below(96), quick_power)
-  (period, hits) = if rng.chance(0.7) { draw_breaks(edit rng) } else { draw_phrase(edit rng) }
-  _ = show.beat(period, 2 * period + 100, hits)
-  for hit in hits {
-    _ = show.beat(period, (hit - 40 - show.rack.now.ms()).floor_mod(period), hits)
+  groove = if rng.chance(0.7) { draw_breaks(edit rng) } else { draw_phrase(edit rng) }
+  _ = show.groove_for(2 * groove.bar + 100, groove)
+  for (hit, _) in groove.strokes {
+    show.groove_round_to(hit - 40, groove)
     for _ in 0..10 {
-      _ = show.beat(period, rng.below(9), hits)
+      _ = show.groove_for(rng.below(9), groove)
       var asked = copy show
       asked.set_gain(0, (show.watches[0].wanted + 24 + rng.below(49)) % 96)
-      (waited, _) = asked.finish_between_hits(period, hits)
+      (waited, _) = asked.finish_between_hits(groove)
       expect waited <= 1200
     }
   }
@@ -624,34 +528,34 @@ test "no hit of a steady phrase is cut by any change that comes just before anot
 
 test "a band that comes back 40 ms early or late is spared too" {
   var show = Show.new(1, 56)
-  _ = show.beat(1780, 4 * 1780 + 780 + each(-15, 0, 15, 40) - show.rack.now.ms(), eight_hits)
+  _ = show.groove_until(4 * 1780 + 780 + each(-15, 0, 15, 40), eight_hits())
   show.set_gain(0, 92)
   shift = each(-40, 40)
-  _ = show.beat(1780, 200, eight_hits)
-  (waited, _) = show.finish_between_hits(1780, eight_hits.map(hit => hit + shift))
+  _ = show.groove_for(200, eight_hits())
+  (waited, _) = show.finish_between_hits(eight_hits(shift: shift))
   expect 200 + waited <= 1200
 }
 
 test "with no patience, a change doesn't wait for the end of a break" {
   var show = Show.new(1, 56)
   show.set_patience(0s)
-  _ = show.beat(1780, 5 * 1780 - 10 - show.rack.now.ms(), eight_hits)
+  _ = show.groove_until(5 * 1780 - 10, eight_hits())
   show.set_gain(0, 92)
-  _ = show.beat(1780, 1, eight_hits)
+  _ = show.groove_for(1, eight_hits())
   expect show.rack.preamps[0].is_muted
 }
 
 test "a change that follows a mute which a loose cable drew out doesn't cut a hit" {
   var show = Show.new(1, 56)
-  _ = show.beat(100, 5000 - show.rack.now.ms())
+  _ = show.groove_until(5000, clicks(100))
   show.set_gain(0, 92)
-  while show.rack.preamps[0].relays != 5 { _ = show.beat(100, 1) }
+  while show.rack.preamps[0].relays != 5 { _ = show.groove_for(1, clicks(100)) }
   show.rack.set_plugged_in(0, false)
   show.set_gain(0, 110)
-  _ = show.beat(100, 2000 + each(0..100))
+  _ = show.groove_for(2000 + each(0..100), clicks(100))
   show.rack.set_plugged_in(0, true)
-  while not show.rack.preamps[0].is_fully_open() { _ = show.beat(100, 1) }
-  (_, ms) = show.finish_between_hits(100)
+  while not show.rack.preamps[0].is_fully_open() { _ = show.groove_for(1, clicks(100)) }
+  (_, ms) = show.finish_between_hits(clicks(100))
   expect ms <= 500
 }
 
@@ -676,20 +580,20 @@ fn Show.end_silence(edit self, silence: Silence) {
 // A phrase with a break of over 900 ms can take more than the default patience to find again.
 test "no hit of a steady phrase is cut after any long silence" (silence: Silence, seed: u16) {
   var show = Show.new(1, 47), rng = random.new(seed)
-  (period, hits) = if rng.chance(0.5) { draw_phrase(edit rng) } else { draw_beat(edit rng) }
-  if period >= 900 { show.set_patience(1h) }
-  _ = show.beat(period, 2 * period + 100 + rng.below(4000), hits)
+  groove = if rng.chance(0.5) { draw_phrase(edit rng) } else { draw_beat(edit rng) }
+  if groove.bar >= 900 { show.set_patience(1h) }
+  _ = show.groove_for(2 * groove.bar + 100 + rng.below(4000), groove)
   show.begin_silence(silence)
-  while show.rack.preamps[0].is_fully_open() { _ = show.beat(period, 1, hits) }
+  while show.rack.preamps[0].is_fully_open() { _ = show.groove_for(1, groove) }
   show.rack.set_plugged_in(0, silence is :power_switch)
-  if silence is not :power_switch { _ = show.beat(period, rng.below(6000), hits) }
+  if silence is not :power_switch { _ = show.groove_for(rng.below(6000), groove) }
   show.end_silence(silence)
-  while not show.rack.preamps[0].is_fully_open() { _ = show.beat(period, 1, hits) }
+  while not show.rack.preamps[0].is_fully_open() { _ = show.groove_for(1, groove) }
   for _ in 0..20 {
     var asked = copy show
     asked.set_gain(0, 20)
-    _ = asked.finish_between_hits(period, hits)
-    _ = show.beat(period, rng.below(40), hits)
+    _ = asked.finish_between_hits(groove)
+    _ = show.groove_for(rng.below(40), groove)
   }
 }
 
@@ -709,13 +613,13 @@ test "nor is a hit of a drum that's ringing when the silence ends" (silence: Sil
 
 test "a board that's plugged back in waits for a gap, whenever that is" {
   var show = Show.new(1, 56)
-  _ = show.beat(100, 4900 - show.rack.now.ms())
+  _ = show.groove_until(4900, clicks(100))
   show.rack.set_plugged_in(0, false)
-  _ = show.beat(100, 100)
+  _ = show.groove_for(100, clicks(100))
   show.set_gain(0, 92)
-  expect show.beat(100, 2000 + each(0..=100)) == 0
+  expect show.groove_for(2000 + each(0..=100), clicks(100)).cut == 0
   show.rack.set_plugged_in(0, true)
-  (_, ms) = show.finish_between_hits(100)
+  (_, ms) = show.finish_between_hits(clicks(100))
   expect ms <= 500
 }
 
@@ -723,22 +627,24 @@ test "a board that's plugged back in waits for a gap, whenever that is" {
 test "a board whose answers were all lost isn't kept silent" {
   var show = Show.new(1, 56)
   show.follow([:gain(0, each(56, 69))])
-  _ = show.beat(100, 5000 - show.rack.now.ms())
+  _ = show.groove_until(5000, clicks(100))
   show.set_gain(0, 92)
-  _ = show.beat(100, 2000 + each(0..10) * 10, fate: :answer_lost)
+  _ = show.groove_for(2000 + each(0..10) * 10, clicks(100), :answer_lost)
   (show.watches[0].muted_for, show.watches[0].longest_mute) = (0, 0)
-  _ = show.beat(100, 1300)
+  _ = show.groove_for(1300, clicks(100))
   expect show.is_settled() and show.settle() == 1ms and show.watches[0].longest_mute <= 48
 }
 
-// Plays as `beat` does, and expects that any mute of a playing board starts with time to end before
-// the next hit. A loose cable may still draw it out.
-fn Show.beat_through_faults(edit self, period: Int, ms: Int, hits: [Int], fate: Fate) {
+// Plays a groove, and expects that any mute of a playing board starts with time to end before the
+// next hit. A loose cable may still draw it out.
+fn Show.groove_through_faults(edit self, ms: Int, groove: Groove, fate: Fate) {
   for _ in 0..ms {
     was_playing = not @rack.preamps[0].is_muted and @rack.preamps[0].is_fully_open()
-    _ = @beat(period, 1, hits, fate)
+    _ = @groove_for(1, groove, fate)
     if was_playing and @rack.preamps[0].is_muted {
-      expect hits.all(hit => 20 <= (@rack.now.ms() - hit).floor_mod(period) <= period - 24)
+      for (hit, _) in groove.strokes {
+        expect 20 <= (@rack.now.ms() - hit).floor_mod(groove.bar) <= groove.bar - 24
+      }
     }
   }
 }
@@ -748,50 +654,50 @@ fn Show.beat_through_faults(edit self, period: Int, ms: Int, hits: [Int], fate: 
 test "a mute starts in a gap wherever a cable comes loose, and ends once it's back" (seed: u16) {
   var rng = random.new(seed)
   var show = Show.new(1, if rng.chance(0.5) { 47 } else { 20 }, quick_power)
-  (period, hits) = if rng.chance(0.5) { draw_phrase(edit rng) } else { draw_beat(edit rng) }
-  _ = show.beat(period, 2 * period + 100 + rng.below(period), hits)
+  groove = if rng.chance(0.5) { draw_phrase(edit rng) } else { draw_beat(edit rng) }
+  _ = show.groove_for(2 * groove.bar + 100 + rng.below(groove.bar), groove)
   show.set_gain(0, 64 + rng.below(20))
   last_frame = show.rack.frames_sent + rng.below(5)
   while show.rack.frames_sent < last_frame and not show.is_settled() {
-    show.beat_through_faults(period, 1, hits, :acknowledged)
+    show.groove_through_faults(1, groove, :acknowledged)
   }
 
   // The first frame that goes unanswered may be obeyed, whatever becomes of the rest.
   (first_fate, fate) = (Fate.all[1 + rng.below(2)], Fate.all[1 + rng.below(2)])
   while show.rack.frames_sent <= last_frame and not show.is_settled() {
-    show.beat_through_faults(period, 1, hits, first_fate)
+    show.groove_through_faults(1, groove, first_fate)
   }
 
-  show.beat_through_faults(period, 5, hits, fate)
+  show.groove_through_faults(5, groove, fate)
   if rng.chance(0.2) { show.set_power(0, true) }
   if rng.chance(0.5) { show.set_gain(0, 20 + rng.below(80)) }
-  show.beat_through_faults(period, rng.below(if rng.chance(0.5) { 200 } else { 5000 }), hits, fate)
+  show.groove_through_faults(rng.below(if rng.chance(0.5) { 200 } else { 5000 }), groove, fate)
 
   for _ in 0..20 {
     var back = copy show
 
     // If it's silent, a phrase with a long break can take more than the default patience to find.
-    if back.watches[0].longest_mute > 24 and period >= 900 { back.set_patience(1h) }
+    if back.watches[0].longest_mute > 24 and groove.bar >= 900 { back.set_patience(1h) }
     (back.watches[0].muted_for, back.watches[0].longest_mute) = (0, 0)
     start = back.rack.now
     while not back.is_settled() {
-      back.beat_through_faults(period, 1, hits, :acknowledged)
+      back.groove_through_faults(1, groove, :acknowledged)
       expect back.rack.now - start < 6s
     }
 
     _ = back.settle()
     expect back.watches[0].longest_mute <= 48 + if back.watches[0].wants_power { 30 } else { 0 }
-    show.beat_through_faults(period, rng.below(20), hits, fate)
+    show.groove_through_faults(rng.below(20), groove, fate)
   }
 }
 
 test "a rise whose answer is lost isn't taken for a hit" {
   var show = Show.new(1, 64, quick_power)
-  hits = [0, 100]
-  _ = show.beat(600, 4 * 600 + 545 - show.rack.now.ms(), hits)
+  groove = clicks(600, [0, 100])
+  _ = show.groove_until(4 * 600 + 545, groove)
   show.set_gain(0, 100)
-  expect show.beat(600, 1, hits, :answer_lost) + show.beat(600, 20, hits, :lost) == 0
-  _ = show.finish_between_hits(600, hits)
+  expect show.groove_for(1, groove, :answer_lost).cut + show.groove_for(20, groove, :lost).cut == 0
+  _ = show.finish_between_hits(groove)
 }
 
 // A surdo rings on, so a rise can sound like a hit at any time. It also crosses zero, so the rise
@@ -854,9 +760,9 @@ test "of two channels that come to a gap together, the one that has waited longe
 
 test "a power switch starts in a gap" {
   var show = Show.new(1, 47, quick_power)
-  _ = show.beat(200, 1200 + each(0..10) * 20)
+  _ = show.groove_for(1200 + each(0..10) * 20, clicks(200))
   show.set_power(0, true)
-  expect show.beat(200, 400) == 0 and show.is_settled()
+  expect show.groove_for(400, clicks(200)).cut == 0 and show.is_settled()
 }
 
 test "the end of a mute isn't taken for a hit" {
@@ -873,15 +779,16 @@ fn Show.gaps(self) -> List<Bool> {
   List.filled_by(1000, ms => @driver.strips[0].rhythm.is_gap(@rack.now + ms * 1ms, 40ms))
 }
 
-// Any higher, and `beat` clips, which flattens its hits.
+// Any higher, and the clicks clip, which flattens them.
 type Unclipped = Int where 0 <= it <= 100
 
 test "a hit is heard soon after any change of gain" (from: Unclipped, to: Unclipped) {
   var changed = Show.new(1, from, quick_power), unchanged = Show.new(1, from, quick_power)
-  _ = changed.beat(80, 1220 - changed.rack.now.ms())
-  _ = unchanged.beat(80, 1220 - unchanged.rack.now.ms())
+  _ = changed.groove_until(1220, clicks(80))
+  _ = unchanged.groove_until(1220, clicks(80))
   changed.set_gain(0, to)
-  expect changed.beat(80, 70) == 0 and unchanged.beat(80, 70) == 0
+  expect changed.groove_for(70, clicks(80)).cut == 0
+    and unchanged.groove_for(70, clicks(80)).cut == 0
   expect changed.gaps() == unchanged.gaps()
 }
 
@@ -985,13 +892,13 @@ test "during a roll, a mute starts exactly when the caller's patience runs out" 
   patience = each(3s, 100ms, 1020ms, 10s)
   var show = Show.new(1, 92)
   show.set_patience(patience)
-  _ = show.beat(50, 4000 - show.rack.now.ms())
+  _ = show.groove_until(4000, clicks(50))
   show.set_gain(0, 40)
-  _ = show.beat(50, 20)
+  _ = show.groove_for(20, clicks(50))
   expect show.rack.preamps[0].half_db() == 74
-  _ = show.beat(50, patience.ms() - 20)
+  _ = show.groove_for(patience.ms() - 20, clicks(50))
   expect show.rack.now == 4s + patience and show.watches[0].longest_mute == 0
-  _ = show.beat(50, 1)
+  _ = show.groove_for(1, clicks(50))
   expect show.rack.preamps[0].is_muted
 }
 
@@ -1098,8 +1005,8 @@ test "channels can be set up again at any moment, restarted, dead or not" (seed:
 }
 
 test "a stage box is set up again while the band plays, and the others don't suffer" {
-  var show = Show.new(48, 56), cut = 0
-  var drummers = List.filled_by(48, index => Drummer.new(Instrument.all[index % 4], seed: index))
+  var show = Show.new(48, 56)
+  var drummers = band()
   _ = show.drum(edit drummers, 2000 + each(0, 330))
   for index in 0..16 {
     show.rack.restart(index)
@@ -1115,13 +1022,12 @@ test "a stage box is set up again while the band plays, and the others don't suf
       expect frame.channel < 16 or frame.channel == 47
     }
 
-    is_attack = drummers[47].since_hit is some(age) and age < 20 * 48
-    if is_attack and not show.rack.preamps[47].is_fully_open() { cut += 1 }
+    expect not show.has_cut(47, drummers[47].since_hit)
     expect show.rack.now - start <= 2s
   }
 
   _ = show.settle()
-  expect cut == 0 and 0 < show.watches[47].longest_mute <= 40
+  expect 0 < show.watches[47].longest_mute <= 40
 }
 
 test "a gain mute is no longer while the other 47 channels are set up, again and again" (seed: u8) {
@@ -1496,23 +1402,13 @@ test "keeping the gains finishes a step that's under way" {
 // Plays a drummer into each microphone, this many times as loud as usual, and expects that no hit
 // is cut.
 fn Parade.drum(edit self, edit drummers: [Drummer], loudness: F32) {
-  var microphones = List<Block>()
-  for edit drummer in drummers {
-    var block = drummer.play()
-    for edit sample in block { sample *= loudness }
-    microphones.push(block)
-  }
-
-  @play(microphones)
-  for index, drummer in drummers {
-    is_attack = drummer.since_hit is some(age) and age < 20 * 48
-    expect not is_attack or @show.rack.preamps[index].is_fully_open()
-  }
+  @play(next_blocks(edit drummers, loudness))
+  expect @show.count_cuts(drummers) == 0
 }
 
 test "a band that plays 12 dB louder is turned down within 3 s, and no hit is cut" {
   var parade = Parade.new(List.filled(48, 49))
-  var drummers = List.filled_by(48, index => Drummer.new(Instrument.all[index % 4], seed: index))
+  var drummers = band()
   for kind in 0..4 { parade.guard(List.filled_by(12, at => 4 * at + kind)) }
   for _ in 0..8000 { parade.drum(edit drummers, 1.0) }
   expect parade.is_at(List.filled(48, 49))
@@ -1651,7 +1547,7 @@ test "one knock costs no gain, however long its block is" {
 // Plays a stroke every 50 ms into the only channel.
 fn Show.roll_until(edit self, end: Duration) {
   expect @rack.now < end
-  _ = @beat(50, (end - @rack.now).ms())
+  _ = @groove_for((end - @rack.now).ms(), clicks(50))
 }
 
 test "a button silences a roll at once, and brings it back as it was" {
@@ -1686,7 +1582,9 @@ test "a gain that's asked for under the button is ready when it goes off" {
   show.roll_until(4s)
   show.set_button(0, false)
   show.roll_until(4005ms)
-  expect show.is_heard_at(0, 50) and show.beat(50, 3000) == 0 and show.is_settled()
+  expect show.is_heard_at(0, 50)
+    and show.groove_for(3000, clicks(50)).cut == 0
+    and show.is_settled()
 }
 
 test "a channel whose button is on from the start is set up, and never makes a sound" {
@@ -1731,7 +1629,7 @@ test "switching a button to the way that it is does nothing, and it needs no res
 
 test "48 buttons that are switched together all act within 55 ms" {
   var show = Show.new(48, 56)
-  var drummers = List.filled_by(48, index => Drummer.new(Instrument.all[index % 4], seed: index))
+  var drummers = band()
   for index in 0..48 { show.set_gain(index, 2 * index) }
   _ = show.drum(edit drummers, 8000 - show.rack.now.ms())
   expect show.is_settled()
@@ -1776,15 +1674,15 @@ test "so is one that died as it was unmuted, whose mute would otherwise need a g
   var show = Show.new(1, 56)
   show.set_gain(0, 100)
   while show.rack.preamps[0].next_fine is none or not show.rack.preamps[0].is_muted {
-    _ = show.beat(50, 1)
+    _ = show.groove_for(1, clicks(50))
   }
 
-  _ = show.beat(50, 100, fate: :answer_lost)
+  _ = show.groove_for(100, clicks(50), :answer_lost)
   show.set_gain(0, 56)
-  _ = show.beat(50, 100, fate: :lost)
+  _ = show.groove_for(100, clicks(50), :lost)
   expect show.is_heard_at(0, 50) and show.status(0).is_dead
   show.set_button(0, true)
-  _ = show.beat(50, 5)
+  _ = show.groove_for(5, clicks(50))
   expect show.is_silent(0)
 }
 
@@ -1886,36 +1784,36 @@ test "buttons that are flicked without end don't keep another channel off the bu
 
 test "a drummer who starts while the button is on isn't cut by a change that follows it" {
   var show = Show.new(1, 20)
-  if each(false, true) { _ = show.beat(200, 2000) }  // It may never have had a hit.
+  if each(false, true) { _ = show.groove_for(2000, clicks(200)) }  // It may never have had a hit.
   show.wait(5000)
   show.set_button(0, true)
   show.wait(100)
-  _ = show.beat(200, 1000 + each(0..20) * 10)
+  _ = show.groove_for(1000 + each(0..20) * 10, clicks(200))
   show.set_button(0, false)
-  while not show.rack.preamps[0].is_fully_open() { _ = show.beat(200, 1) }
+  while not show.rack.preamps[0].is_fully_open() { _ = show.groove_for(1, clicks(200)) }
   show.set_gain(0, 64)
-  (waited, _) = show.finish_between_hits(200)
+  (waited, _) = show.finish_between_hits(clicks(200))
   expect waited <= 600
 }
 
 test "a button that goes off before its board has answered leaves the change to wait for a gap" {
   var show = Show.new(1, 56)
-  _ = show.beat(100, 4900 + each(0..20) * 5 - show.rack.now.ms())
+  _ = show.groove_until(4900 + each(0..20) * 5, clicks(100))
   show.set_gain(0, 92)
   show.set_button(0, true)
-  _ = show.beat(100, each(1, 2, 3, 1000), fate: :lost)
+  _ = show.groove_for(each(1, 2, 3, 1000), clicks(100), :lost)
   show.set_button(0, false)
-  (_, ms) = show.finish_between_hits(100)
+  (_, ms) = show.finish_between_hits(clicks(100))
   expect ms <= 500
 }
 
 test "a board whose answers to its button were lost is brought back at once" {
   var show = Show.new(1, 56)
   show.set_button(0, true)
-  _ = show.beat(50, each(1, 5, 1000), fate: :answer_lost)
+  _ = show.groove_for(each(1, 5, 1000), clicks(50), :answer_lost)
   expect show.rack.preamps[0].is_muted
   show.set_button(0, false)
-  _ = show.beat(50, 3)
+  _ = show.groove_for(3, clicks(50))
   expect show.is_heard_at(0, 28) and show.is_settled()
 }
 
@@ -1994,68 +1892,6 @@ test "a wiggle as the button goes off doesn't send the relays back to the old ga
   expect show.rack.preamps[0].relay_moves == moves + 1
 }
 
-// A drum whose strokes are sines that die away. Times are in milliseconds.
-type Groove {
-  // The time and the height of each stroke in a bar, in order. The first is at 0.
-  strokes: List<(Int, F32)>,
-  bar: Int,
-  hertz: F32 = 220.0,
-  ring: F32 = 22.0,
-  // A steady level that's added to them.
-  offset: F32 = 0.0,
-}
-
-const the_roll = Groove { strokes: [(0, 0.003)], bar: 50, offset: 0.0001 }
-
-// The age and the height of the latest stroke.
-fn Groove.latest(self, ms: Int) -> (Int, F32) {
-  (at, height) = @strokes.last_where(((at, _)) => at <= ms % @bar) else panic("one is at 0")
-  (ms % @bar - at, height)
-}
-
-fn Groove.block(self, ms: Int) -> Block {
-  (age, height) = @latest(ms)
-  var block: Block = [0.0; 48]
-  for at, edit sample in block {
-    time = F32(age) + F32(at) / 48.0
-    sample = @offset + height * (-time / @ring).exp() * (F32(tau) * @hertz * time / 1000.0).sin()
-  }
-
-  block
-}
-
-// What the audience got of a channel: each gain that it was heard at, in half-decibels, and for how
-// many milliseconds it was muted or fading during the first 20 ms of a stroke.
-type Heard { gains: Set<Int> = Set(), cut: Int = 0 }
-
-fn Heard.is_between(self, low_db: Int, high_db: Int) -> Bool {
-  @gains.all(gain => 2 * low_db <= gain <= 2 * high_db)
-}
-
-// Plays into the only channel until this many milliseconds on the rack's clock.
-fn Show.groove_until(edit self, end: Int, groove: Groove, fate: Fate = :acknowledged) -> Heard {
-  expect @rack.now.ms() <= end
-  var heard = Heard {}
-  for ms in @rack.now.ms()..end {
-    was_open = @rack.preamps[0].is_fully_open()
-    @play([groove.block(ms)], fate)
-    if @rack.preamps[0].loudest is some(gain) { _ = heard.gains.add(gain) }
-    (age, height) = groove.latest(ms)
-    is_open = was_open and @rack.preamps[0].is_fully_open()
-    if age < 20 and height > 0.0 and not is_open { heard.cut += 1 }
-  }
-
-  heard
-}
-
-// A new driver with one channel, once it has been playing for 2 s.
-fn Show.grooving(half_db: HalfDb, groove: Groove) -> Show {
-  var show = Show.opening(half_db)
-  _ = show.groove_until(2000, groove)
-  expect show.is_settled()
-  show
-}
-
 test "a button that went on during a cut's mute doesn't bring back that gain" {
   var show = Show.grooving(100, the_roll)
   show.set_gain(0, 80)
@@ -2115,8 +1951,6 @@ test "no scene brings back a gain that was turned down under the button" (seed: 
     _ = show.settle()
   }
 }
-
-const no_drum = Groove { strokes: [(0, 0.0)], bar: 1 }
 
 // Asks for each gain at its time, and plays on for a second after the last. Returns each position
 // that the relays moved to from the first request on, and how many times the board was muted.
@@ -2329,8 +2163,6 @@ test "a set-up that can't be sure of the old setting waits for a fast fade, but 
   expect show.rack.preamps[0].half_db() == show.watches[0].wanted
 }
 
-const plain_beat = Groove { strokes: [(0, 0.003)], bar: 100 }
-
 test "a change between songs doesn't leave a drum silent while its board's answers are lost" {
   var show = Show.grooving(56, plain_beat)
   _ = show.groove_until(5000, plain_beat)
@@ -2350,7 +2182,7 @@ type Drumming = playing | resting | not_yet
 test "a board whose mute goes unanswered is never left silent" (drumming: Drumming, seed: u8) {
   var rng = random.new(seed)
   var show = Show.new(1, rng.below(96), quick_power)
-  if drumming is not :not_yet { _ = show.beat(100, 500) }
+  if drumming is not :not_yet { _ = show.groove_for(500, clicks(100)) }
   groove = if drumming is :playing { plain_beat } else { no_drum }
   _ = show.groove_until(if drumming is :playing { 1000 } else { 5000 }, groove)
   for _ in 0..100 {
@@ -2391,29 +2223,6 @@ test "a soft stroke between two accents isn't cut" {
     asked.set_gain(0, 92)
     expect asked.groove_until(at + 300, groove).cut == 0 and asked.is_settled()
   }
-}
-
-// Draws a steady pattern for a drum of any pitch and ring, at 21 dB. Each stroke peaks above
-// silence, and at least 18 dB louder than what's left of the one before. Many are only just so.
-fn draw_groove(edit rng: random.Rng) -> Groove {
-  (hertz, ring) = (F32(55 + rng.below(rng.below(800) + 1)), F32(8 + rng.below(rng.below(60) + 1)))
-  accent = F32(0.03 / (10.0).pow(rng.float()))
-
-  // A stroke's first crest is lower than its height.
-  crest = (-250.0 / hertz / ring).exp()
-  (faintest, margin) = (0.001 / 11.2 * 1.05 / crest, 8.0 / crest)
-  var strokes: List<(Int, F32)> = [(0, accent)], at = 0, height = accent
-  for turns_left in reverse 0..2 + rng.below(3) {
-    var interval = 70 + rng.below(if rng.chance(0.7) { 50 } else { 300 })
-    if turns_left == 0 and rng.chance(0.3) { interval = 880 + rng.below(200) }
-    while margin * height * (-F32(interval) / ring).exp() > accent { interval += 1 }
-    at += interval
-    height = max(margin * height * (-F32(interval) / ring).exp(), faintest)
-    if rng.chance(0.3) { height += (accent - height) * F32(rng.float()).powi(4) }
-    if turns_left > 0 { strokes.push((at, height)) }
-  }
-
-  Groove { strokes, bar: at, hertz, ring }
 }
 
 // Only rises are asked for, since a cut could take the faintest strokes below silence.

@@ -1,6 +1,8 @@
 // What the tests in this folder share: a driver and a rack, and an audience that checks them.
+import ../drums { Drummer }
 import ../preamp { Delay, Driver, Frame, Gain, HalfDb, Status, Timing, set_patience }
 import ../simulator { Block, Fate, Preamp, Rack }
+import ./sounds { Groove, next_blocks }
 
 // What the audience and the crew know of a channel. It takes nothing from the driver.
 pub data Watch {
@@ -17,6 +19,8 @@ pub data Watch {
   new_setting: Int = 0,
   // The gain in the previous millisecond, which may last until the signal crosses zero.
   heard: Int? = none,
+  // Whether it had fully faded in when the latest millisecond began.
+  was_open: Bool = false,
   muted_for: Int = 0,
   longest_mute: Int = 0,
 }
@@ -138,6 +142,7 @@ pub fn Show.is_settled(self) -> Bool {
 
 pub fn Show.play(edit self, take microphones: List<Block>, fate: Fate = :acknowledged) {
   for index in 0..@watches.size {
+    @watches[index].was_open = @rack.preamps[index].is_fully_open()
     if not @watches[index].is_button_on or not @is_silent(index) { continue }
     is_unmuting = @driver.on_the_bus == Frame { channel: index, command: :unmute }
     if not is_unmuting { @watches[index].is_silenced = true }
@@ -215,4 +220,86 @@ pub fn powered_show() -> Show {
   var show = Show.new(1, 80)
   show.follow([:power(0, true)])
   show
+}
+
+// Whether the latest millisecond cut a hit that came this many samples before its end. It did if
+// any of it was in the hit's first 20 ms, and any of it was muted or fading.
+pub fn Show.has_cut(self, index: Size, since_hit: Size?) -> Bool {
+  is_attack = since_hit is some(age) and age < 21 * 48
+  is_attack and not (@watches[index].was_open and @rack.preamps[index].is_fully_open())
+}
+
+// How many of these drummers, one to a channel, had a hit cut in the latest millisecond.
+pub fn Show.count_cuts(self, drummers: [Drummer]) -> Int {
+  var cut = 0
+  for index, drummer in drummers {
+    if @has_cut(index, drummer.since_hit) { cut += 1 }
+  }
+
+  cut
+}
+
+// Plays a drummer into each microphone. Returns for how many milliseconds, in all, hits were cut.
+pub fn Show.drum(edit self, edit drummers: [Drummer], ms: Int, fate: Fate = :acknowledged) -> Int {
+  var cut = 0
+  for _ in 0..ms {
+    @play(next_blocks(edit drummers), fate)
+    cut += @count_cuts(drummers)
+  }
+
+  cut
+}
+
+// What the audience got of a channel: each gain that it was heard at, in half-decibels, and for how
+// many milliseconds its strokes were cut.
+pub data Heard { gains: Set<Int> = Set(), cut: Int = 0 }
+
+pub fn Heard.is_between(self, low_db: Int, high_db: Int) -> Bool {
+  @gains.all(gain => 2 * low_db <= gain <= 2 * high_db)
+}
+
+// Plays into the only channel for this many milliseconds.
+pub fn Show.groove_for(edit self, ms: Int, groove: Groove, fate: Fate = :acknowledged) -> Heard {
+  expect ms >= 0
+  var heard = Heard {}
+  for now in @rack.now.ms()..@rack.now.ms() + ms {
+    @play([groove.block(now)], fate)
+    if @rack.preamps[0].loudest is some(gain) { _ = heard.gains.add(gain) }
+    (age, height) = groove.latest(now)
+    if height > 0.0 and @has_cut(0, (age + 1) * 48) { heard.cut += 1 }
+  }
+
+  heard
+}
+
+// Plays into the only channel until this many milliseconds on the rack's clock.
+pub fn Show.groove_until(edit self, end: Int, groove: Groove, fate: Fate = :acknowledged) -> Heard {
+  @groove_for(end - @rack.now.ms(), groove, fate)
+}
+
+// Plays into the only channel until it next comes to this time in the bar.
+pub fn Show.groove_round_to(edit self, time: Int, groove: Groove) {
+  _ = @groove_for((time - @rack.now.ms()).floor_mod(groove.bar), groove)
+}
+
+// A new driver with one channel, once it has been playing for 2 s.
+pub fn Show.grooving(half_db: HalfDb, groove: Groove) -> Show {
+  var show = Show.opening(half_db)
+  _ = show.groove_until(2000, groove)
+  expect show.is_settled()
+  show
+}
+
+// Plays on until the only channel has settled, and expects that no hit is cut. Returns how many
+// milliseconds passed before its mute started, and how many in all.
+pub fn Show.finish_between_hits(edit self, groove: Groove) -> (Int, Int) {
+  var waited: Int? = none, ms = 0
+  while not @is_settled() or not @rack.preamps[0].is_fully_open() {
+    expect @groove_for(1, groove).cut == 0 and ms < 5000
+    if @rack.preamps[0].is_muted { waited = waited else ms }
+    ms += 1
+  }
+
+  _ = @settle()
+  (waited else panic("the change takes a mute"), ms)
 }
