@@ -856,58 +856,57 @@ test "a steady sound that's turned down and up again is still changed at once" {
   expect show.settle() == 33ms  // The mute takes 15 ms, and the fine stage then finishes.
 }
 
-// Plays a hit every 40 ms, which leaves no gap.
-fn Show.roll(edit self, ms: Int) {
-  for _ in 0..ms {
-    level: F32 = if @rack.now.ms() % 40 < 2 { 0.003 } else { 0.0 }
-    @play([[level; 48]])
-  }
-}
+// Patience is tried in the roll, and in fast clicks with and without a sound between them.
+const gapless = [the_roll, clicks(50), Groove { ..clicks(40), offset: 0.0 }]
 
 test "during a roll, a cut starts at once, and is finished after a second" {
   var show = Show.new(1, 96, quick_power)
-  show.roll(200)
+  roll = each(gapless)
+  _ = show.groove_for(200, roll)
   show.set_gain(0, 40)
-  show.roll(1000)
+  _ = show.groove_for(1000, roll)
   expect show.rack.preamps[0].half_db() == 90 and show.watches[0].longest_mute == 0
-  show.roll(25)
+  _ = show.groove_for(25, roll)
   expect show.is_settled()
 }
 
 test "a request that was withdrawn doesn't use up the next one's patience" {
   var show = Show.new(1, 96, quick_power)
-  show.roll(200)
+  roll = each(gapless)
+  _ = show.groove_for(200, roll)
   show.set_gain(0, 40)
-  show.roll(900)
+  _ = show.groove_for(900, roll)
   show.set_gain(0, each(96, 90))  // The fine stage has already reached the second.
-  show.roll(200)
+  _ = show.groove_for(200, roll)
   show.set_gain(0, 40)
-  show.roll(1000)
+  _ = show.groove_for(1000, roll)
   expect show.watches[0].longest_mute == 0
-  show.roll(25)
+  _ = show.groove_for(25, roll)
   expect show.is_settled()
 }
 
 test "during a roll, a mute starts exactly when the caller's patience runs out" {
   patience = each(3s, 100ms, 1020ms, 10s)
   var show = Show.new(1, 92)
+  roll = each(gapless)
   show.set_patience(patience)
-  _ = show.groove_until(4000, clicks(50))
+  _ = show.groove_until(4000, roll)
   show.set_gain(0, 40)
-  _ = show.groove_for(20, clicks(50))
+  _ = show.groove_for(20, roll)
   expect show.rack.preamps[0].half_db() == 74
-  _ = show.groove_for(patience.ms() - 20, clicks(50))
+  _ = show.groove_for(patience.ms() - 20, roll)
   expect show.rack.now == 4s + patience and show.watches[0].longest_mute == 0
-  _ = show.groove_for(1, clicks(50))
+  _ = show.groove_for(1, roll)
   expect show.rack.preamps[0].is_muted
 }
 
 test "with no patience, a change doesn't wait for a gap" {
   var show = Show.new(1, 96, quick_power)
+  roll = each(gapless)
   show.set_patience(0s)
-  show.roll(200)
+  _ = show.groove_for(200, roll)
   show.set_gain(0, 40)
-  show.roll(25)
+  _ = show.groove_for(25, roll)
   expect show.is_settled()
 }
 
@@ -959,7 +958,8 @@ test "setting up a channel that doesn't exist panics" {
 
 test "setting up again sends what a new driver would, even in a roll" (half_db: HalfDb) {
   var show = Show.new(1, 96, quick_power)
-  show.roll(200)
+  roll = each(gapless)
+  _ = show.groove_for(200, roll)
   var again = show.driver, fresh = Driver.new(1, quick_power)
   again.set_gain(0, Gain { half_db })
   again.set_up_again(0)
@@ -1544,47 +1544,39 @@ test "one knock costs no gain, however long its block is" {
   expect show.driver.trims() == [6]
 }
 
-// Plays a stroke every 50 ms into the only channel.
-fn Show.roll_until(edit self, end: Duration) {
-  expect @rack.now < end
-  _ = @groove_for((end - @rack.now).ms(), clicks(50))
-}
-
 test "a button silences a roll at once, and brings it back as it was" {
   var show = powered_show()
-  show.roll_until(2s)
+  _ = show.groove_until(2000, the_roll)
   (sent, moves) = (show.rack.frames_sent, show.rack.preamps[0].relay_moves)
   expect not show.status(0).is_button_on
   show.set_button(0, true)
   expect not show.is_settled()
-  show.roll_until(2005ms)
+  _ = show.groove_until(2005, the_roll)
   expect show.is_silent(0) and show.rack.frames_sent == sent + 1 and not show.is_settled()
   expect show.status(0).is_button_on and show.status(0).request == Gain.from_db(40.0)
-  show.roll_until(12s)
+  _ = show.groove_until(12_000, the_roll)
   expect show.rack.frames_sent == sent + 1
 
   show.set_button(0, false)
-  show.roll_until(12_005ms)
+  _ = show.groove_until(12_005, the_roll)
   expect show.is_heard_at(0, 40) and show.is_settled() and not show.status(0).is_button_on
-  show.roll_until(14s)
+  _ = show.groove_until(14_000, the_roll)
   expect show.rack.frames_sent == sent + 2 and show.rack.preamps[0].relay_moves == moves
 }
 
 test "a gain that's asked for under the button is ready when it goes off" {
   var show = Show.new(1, 56)
-  show.roll_until(2s)
+  _ = show.groove_until(2000, the_roll)
   show.set_button(0, true)
-  show.roll_until(3s)
+  _ = show.groove_until(3000, the_roll)
   expect show.watches[0].is_silenced
   show.set_gain(0, 100)
-  show.roll_until(3100ms)
+  _ = show.groove_until(3100, the_roll)
   expect show.rack.preamps[0].half_db() == 100
-  show.roll_until(4s)
+  _ = show.groove_until(4000, the_roll)
   show.set_button(0, false)
-  show.roll_until(4005ms)
-  expect show.is_heard_at(0, 50)
-    and show.groove_for(3000, clicks(50)).cut == 0
-    and show.is_settled()
+  _ = show.groove_until(4005, the_roll)
+  expect show.is_heard_at(0, 50) and show.groove_for(3000, the_roll).cut == 0 and show.is_settled()
 }
 
 test "a channel whose button is on from the start is set up, and never makes a sound" {
@@ -1608,22 +1600,22 @@ test "switching a button to the way that it is does nothing, and it needs no res
   var show = Show.new(1, 80)
   sent = show.rack.frames_sent
   show.set_button(0, false)
-  show.roll_until(2s)
+  _ = show.groove_until(2000, the_roll)
   expect show.rack.frames_sent == sent
   show.set_button(0, true)
-  show.roll_until(2005ms)
+  _ = show.groove_until(2005, the_roll)
   expect show.is_silent(0)
-  show.roll_until(2500ms)
+  _ = show.groove_until(2500, the_roll)
   show.set_button(0, true)
-  show.roll_until(3s)
+  _ = show.groove_until(3000, the_roll)
   show.set_button(0, false)
-  show.roll_until(3005ms)
+  _ = show.groove_until(3005, the_roll)
   expect show.is_heard_at(0, 40)
-  show.roll_until(3010ms)
+  _ = show.groove_until(3010, the_roll)
   show.set_button(0, true)
-  show.roll_until(3015ms)
+  _ = show.groove_until(3015, the_roll)
   expect show.is_silent(0)
-  show.roll_until(5s)
+  _ = show.groove_until(5000, the_roll)
   expect show.rack.frames_sent == sent + 3
 }
 
@@ -1670,6 +1662,7 @@ test "a board that can't be reached is silenced as soon as it answers" {
   expect show.is_silent(0) and not show.status(0).is_dead
 }
 
+// Clicks keep the fine stage waiting, which shows when the mute is about to end.
 test "so is one that died as it was unmuted, whose mute would otherwise need a gap" {
   var show = Show.new(1, 56)
   show.set_gain(0, 100)
@@ -1810,10 +1803,10 @@ test "a button that goes off before its board has answered leaves the change to 
 test "a board whose answers to its button were lost is brought back at once" {
   var show = Show.new(1, 56)
   show.set_button(0, true)
-  _ = show.groove_for(each(1, 5, 1000), clicks(50), :answer_lost)
+  _ = show.groove_for(each(1, 5, 1000), the_roll, :answer_lost)
   expect show.rack.preamps[0].is_muted
   show.set_button(0, false)
-  _ = show.groove_for(3, clicks(50))
+  _ = show.groove_for(3, the_roll)
   expect show.is_heard_at(0, 28) and show.is_settled()
 }
 

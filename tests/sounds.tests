@@ -49,6 +49,7 @@ pub fn clicks(bar: Int, hits: [Int] = [0]) -> Groove {
   Groove { strokes: hits.map(hit => (hit, F32(0.003))), bar, shape: :click, offset: 0.0001 }
 }
 
+// Its strokes are too close together to leave a gap.
 pub const the_roll = Groove { strokes: [(0, 0.003)], bar: 50, offset: 0.0001 }
 
 pub const plain_beat = Groove { strokes: [(0, 0.003)], bar: 100 }
