@@ -8,7 +8,9 @@ import ./tests/sounds {
   Groove, band, clicks, draw_beat, draw_breaks, draw_groove, draw_phrase, eight_hits, next_blocks,
   no_drum, plain_beat, the_roll,
 }
-import ./tests/show { Index, Show, Step, Watch, offset, powered_show, quick_power, slow_hardware }
+import ./tests/show {
+  Index, PowerSilence, Show, Silence, Step, Watch, offset, powered_show, quick_power, slow_hardware,
+}
 
 // Only this file may write a private field, so the tests in tests/ call this.
 pub fn set_patience(edit driver: Driver, patience: Delay) { driver.patience = patience }
@@ -559,26 +561,11 @@ test "a change that follows a mute which a loose cable drew out doesn't cut a hi
   expect ms <= 500
 }
 
-type Silence = power_switch | restart | loose_cable | button
-
-// Has the only channel fall silent, for as long as the power takes or until `end_silence`.
-fn Show.begin_silence(edit self, silence: Silence) {
-  match silence {
-    :power_switch => @set_power(0, true)
-    :restart => @rack.restart(0)
-    :loose_cable => @set_gain(0, 80)
-    :button => @set_button(0, true)
-  }
-}
-
-fn Show.end_silence(edit self, silence: Silence) {
-  @rack.set_plugged_in(0, true)
-  if silence is :restart { @driver.set_up_again(0) }
-  if silence is :button { @set_button(0, false) }
-}
+// A new driver knows no pattern, and a set-up is how a restart ends.
+type Outage = Silence where it is :power_switch | :restart | :loose_cable | :button
 
 // A phrase with a break of over 900 ms can take more than the default patience to find again.
-test "no hit of a steady phrase is cut after any long silence" (silence: Silence, seed: u16) {
+test "no hit of a steady phrase is cut after any long silence" (silence: Outage, seed: u16) {
   var show = Show.new(1, 47), rng = random.new(seed)
   groove = if rng.chance(0.5) { draw_phrase(edit rng) } else { draw_beat(edit rng) }
   if groove.bar >= 900 { show.set_patience(1h) }
@@ -587,7 +574,7 @@ test "no hit of a steady phrase is cut after any long silence" (silence: Silence
   while show.rack.preamps[0].is_fully_open() { _ = show.groove_for(1, groove) }
   show.rack.set_plugged_in(0, silence is :power_switch)
   if silence is not :power_switch { _ = show.groove_for(rng.below(6000), groove) }
-  show.end_silence(silence)
+  show.mend_silence(silence)
   while not show.rack.preamps[0].is_fully_open() { _ = show.groove_for(1, groove) }
   for _ in 0..20 {
     var asked = copy show
@@ -597,7 +584,7 @@ test "no hit of a steady phrase is cut after any long silence" (silence: Silence
   }
 }
 
-test "nor is a hit of a drum that's ringing when the silence ends" (silence: Silence, seed: u16) {
+test "nor is a hit of a drum that's ringing when the silence ends" (silence: Outage, seed: u16) {
   var show = Show.new(1, 56), rng = random.new(seed)
   var drummers = [Drummer.new(Instrument.all[rng.below(4)], 110 + rng.below(45), seed)]
   _ = show.drum(edit drummers, 2500 + rng.below(1000))
@@ -605,7 +592,7 @@ test "nor is a hit of a drum that's ringing when the silence ends" (silence: Sil
   while show.rack.preamps[0].is_fully_open() { _ = show.drum(edit drummers, 1) }
   show.rack.set_plugged_in(0, silence is :power_switch)
   if silence is not :power_switch { _ = show.drum(edit drummers, rng.below(2000)) }
-  show.end_silence(silence)
+  show.mend_silence(silence)
   while not show.rack.preamps[0].is_fully_open() { _ = show.drum(edit drummers, 1) }
   show.set_gain(0, 100)
   expect show.drum(edit drummers, 1200) == 0 and show.is_settled()
@@ -1985,34 +1972,16 @@ test "so does one as a set-up ends" {
   expect positions.size <= 1 and show.rack.preamps[0].half_db() == 90
 }
 
-type LongMute = power_switch | set_up | restart | new_driver
-
-// Begins a mute of the only channel that switches its power.
-fn Show.begin_long_mute(edit self, cause: LongMute) {
-  match cause {
-    :power_switch => @set_power(0, not @watches[0].wants_power)
-    :set_up => @driver.set_up_again(0)
-    :restart => {
-      @rack.restart(0)
-      @driver.set_up_again(0)
-    }
-    :new_driver => {
-      @driver = Driver.new(1, @driver.timing)
-      @set_gain(0, @watches[0].wanted)
-      @set_power(0, @watches[0].wants_power)
-    }
-  }
-}
-
 // The knob is anywhere at first, and then near the bottom of the fine stage's reach. A wiggle
 // begins in each millisecond of the mute.
 test "any wiggle that begins in a long mute moves the relays once at most" (
-  cause: LongMute,
+  silence: PowerSilence,
   start: HalfDb,
   seed: u8,
 ) {
   var show = Show.new(1, start, Timing { power: 40ms }), rng = random.new(seed)
-  show.begin_long_mute(cause)
+  show.begin_silence(silence)
+  show.mend_silence(silence)
   step = 16 * (1 + rng.below(7))
   show.set_gain(0, step + rng.below(16))
   show.wait(1)
@@ -2098,7 +2067,7 @@ fn Show.come_back(edit self, edit rng: random.Rng) -> (Int, Int) {
 
 // The watch sees to it that it's no louder than both.
 test "a channel comes back from any long mute no quieter than its old setting and its targets" (
-  cause: LongMute,
+  silence: PowerSilence,
   start: HalfDb,
   seed: u8,
 ) {
@@ -2107,11 +2076,12 @@ test "a channel comes back from any long mute no quieter than its old setting an
   old_setting = show.watches[0].wanted
   show.wait(60)
   if rng.chance(0.5) { show.set_gain(0, rng.below(128)) }
-  show.begin_long_mute(cause)
+  show.begin_silence(silence)
+  show.mend_silence(silence)
   for _ in 0..10 {
     var asked = copy show
     (gain, lowest) = asked.come_back(edit rng)
-    expect gain >= if cause is :new_driver { lowest - 28 } else { min(old_setting, lowest) }
+    expect gain >= if silence is :new_driver { lowest - 28 } else { min(old_setting, lowest) }
     _ = asked.settle()
   }
 }

@@ -303,3 +303,32 @@ pub fn Show.finish_between_hits(edit self, groove: Groove) -> (Int, Int) {
   _ = @settle()
   (waited else panic("the change takes a mute"), ms)
 }
+
+// What can keep a channel silent for much longer than a gain change does.
+pub type Silence = power_switch | set_up | restart | new_driver | loose_cable | button
+
+// Those in which the driver switches the power.
+pub type PowerSilence = Silence where it is :power_switch | :set_up | :restart | :new_driver
+
+// Has the only channel fall silent. For a loose cable, that's the gain mute in which to pull it.
+pub fn Show.begin_silence(edit self, silence: Silence) {
+  match silence {
+    :power_switch => @set_power(0, not @watches[0].wants_power)
+    :set_up => @driver.set_up_again(0)
+    :restart => @rack.restart(0)
+    :new_driver => {
+      @driver = Driver.new(1, @driver.timing)
+      @set_gain(0, @watches[0].wanted)
+      @set_power(0, @watches[0].wants_power)
+    }
+    :loose_cable => @set_gain(0, 80)
+    :button => @set_button(0, true)
+  }
+}
+
+// Does what the crew has to do, if anything, for the driver to bring that channel back.
+pub fn Show.mend_silence(edit self, silence: Silence) {
+  @rack.set_plugged_in(0, true)
+  if silence is :restart { @driver.set_up_again(0) }
+  if silence is :button { @set_button(0, false) }
+}
