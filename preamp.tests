@@ -217,31 +217,64 @@ test "a scene that's recalled while microphones power up doesn't lengthen anothe
   expect show.watches[47].longest_mute <= 21
 }
 
-// Asks for a new gain, or switches the power, on a group of the channels below `limit`.
-fn move_a_group(edit driver: Driver, limit: Size, edit rng: random.Rng) {
-  (is_power, is_on, half_db) = (rng.chance(0.3), rng.chance(0.5), rng.below(128))
-  for index in rng.below(limit)..limit {
-    if is_power { driver.set_power(index, is_on) } else { driver.set_gain(index, Gain { half_db }) }
-  }
-}
-
-test "a gain mute fits its gap, whatever is done to the other 47 channels" (seed: u16) {
-  var driver = Driver.new(48), rng = random.new(seed), muted_at = 0s, mutes = 0
+// Changes the last of 48 channels again and again for 5 s, while `disturb` has its way with the
+// others in each millisecond. Returns the longest time from a gain mute's frame to its unmute's.
+fn longest_of_many_mutes(seed: Int, disturb: fn(edit Driver, edit random.Rng)) -> Duration {
+  var driver = Driver.new(48), rng = random.new(seed), muted_at = 0s, mutes = 0, longest = 0s
+  is_mid_frame = each(false, true)
   for ms in 0..5000 {
     now = ms * 1ms
+    if is_mid_frame { disturb(edit driver, edit rng) }
     if driver.is_bus_busy() { driver.frame_done(now, true) }
-    if rng.chance(0.01) { move_a_group(edit driver, 47, edit rng) }
+    if not is_mid_frame { disturb(edit driver, edit rng) }
     if driver.is_settled(47, now) { driver.set_gain(47, Gain { half_db: rng.below(128) }) }
     frame = driver.next_frame(now) else continue
     if frame.channel != 47 { continue }
     if frame.command is :mute { (muted_at, mutes) = (now, mutes + 1) }
 
-    // The first mute sets the channel up, and so switches its power. Each later one has a gap of
-    // 40 ms, in which its last frame has to arrive and the sound has to fade back in.
-    if frame.command is :unmute and mutes > 1 { expect now + 1ms + 2ms - muted_at <= 40ms }
+    // The first mute sets the channel up, and so switches its power.
+    if frame.command is :unmute and mutes > 1 { longest = max(longest, now - muted_at) }
   }
 
   expect mutes > 10
+  longest
+}
+
+// In a gap of 40 ms, the unmute has to arrive, and the sound has to fade back in.
+const room_in_a_gap = 40ms - 1ms - 2ms
+
+test "a gain mute fits its gap while 47 other gains and powers are changed in groups" (seed: u16) {
+  longest = longest_of_many_mutes(seed, (edit driver, edit rng) => {
+    if not rng.chance(0.01) { return }
+    (is_power, is_on, gain) = (rng.chance(0.3), rng.chance(0.5), Gain { half_db: rng.below(128) })
+    for index in rng.below(47)..47 {
+      if is_power { driver.set_power(index, is_on) } else { driver.set_gain(index, gain) }
+    }
+  })
+
+  expect longest <= room_in_a_gap
+}
+
+test "a gain mute fits its gap while the other 47 buttons are switched in groups" (seed: u8) {
+  longest = longest_of_many_mutes(seed, (edit driver, edit rng) => {
+    if not rng.chance(0.02) { return }
+    is_on = rng.chance(0.5)
+    for index in rng.below(47)..47 {
+      driver.set_mute_button(index, is_on)
+      if is_on { driver.set_gain(index, Gain { half_db: rng.below(128) }) }
+    }
+  })
+
+  expect longest <= room_in_a_gap
+}
+
+test "a gain mute is no longer while the other 47 channels are set up, again and again" (seed: u8) {
+  longest = longest_of_many_mutes(seed, (edit driver, edit rng) => {
+    if not rng.chance(0.01) { return }
+    for index in rng.below(47)..47 { driver.set_up_again(index) }
+  })
+
+  expect longest <= 21ms
 }
 
 test "a power switch that's flicked all through its mute gets a small share of the bus" {
@@ -1017,25 +1050,6 @@ test "a stage box is set up again while the band plays, and the others don't suf
   expect 0 < show.watches[47].longest_mute <= 40
 }
 
-test "a gain mute is no longer while the other 47 channels are set up, again and again" (seed: u8) {
-  var driver = Driver.new(48), rng = random.new(seed), muted_at = 0s, mutes = 0
-  for ms in 0..5000 {
-    now = ms * 1ms
-    if rng.chance(0.01) {
-      for index in rng.below(47)..47 { driver.set_up_again(index) }
-    }
-
-    if driver.is_bus_busy() { driver.frame_done(now, true) }
-    if driver.is_settled(47, now) { driver.set_gain(47, Gain { half_db: rng.below(128) }) }
-    frame = driver.next_frame(now) else continue
-    if frame.channel != 47 { continue }
-    if frame.command is :mute { (muted_at, mutes) = (now, mutes + 1) }
-    if frame.command is :unmute and mutes > 1 { expect now - muted_at <= 21ms }
-  }
-
-  expect mutes > 10
-}
-
 test "a block is hot if any sample's magnitude is 0.9 or more, even on a muted channel" {
   (sample, is_in_spell) = each(
     (F32(0.9), true),
@@ -1717,29 +1731,6 @@ test "a button doesn't wait for its channel's turn to be set up" {
   show.set_button(pressed, true)
   show.wait(4)
   expect show.is_silent(pressed)
-}
-
-test "a gain mute fits its gap while the other 47 buttons are switched in groups" (seed: u8) {
-  var driver = Driver.new(48), rng = random.new(seed), muted_at = 0s, mutes = 0
-  for ms in 0..5000 {
-    now = ms * 1ms
-    if rng.chance(0.02) {
-      is_on = rng.chance(0.5)
-      for index in rng.below(47)..47 {
-        driver.set_mute_button(index, is_on)
-        if is_on { driver.set_gain(index, Gain { half_db: rng.below(128) }) }
-      }
-    }
-
-    if driver.is_bus_busy() { driver.frame_done(now, true) }
-    if driver.is_settled(47, now) { driver.set_gain(47, Gain { half_db: rng.below(128) }) }
-    frame = driver.next_frame(now) else continue
-    if frame.channel != 47 { continue }
-    if frame.command is :mute { (muted_at, mutes) = (now, mutes + 1) }
-    if frame.command is :unmute and mutes > 1 { expect now + 1ms + 2ms - muted_at <= 40ms }
-  }
-
-  expect mutes > 10
 }
 
 test "buttons that are flicked without end don't keep another channel off the bus" {
