@@ -21,7 +21,7 @@ test "any requests, on a bus that loses frames, end as asked without a thump" (s
 }
 
 // Generated lists are short, and seldom reach a correction in a second mute.
-test "the same goes for a long run of fidgeting" (seed: u16) {
+test "a long run of fidgeting, with lost frames, ends as asked without a thump" (seed: u16) {
   var show = Show.new(3, 40, quick_power), rng = random.new(seed), steps = List<Step>()
   for _ in 0..150 {
     index = rng.below(3)
@@ -42,7 +42,7 @@ test "the same goes for a long run of fidgeting" (seed: u16) {
 type Millis = Int where 0 <= it <= 50
 type DataSheet { fade: Millis, bounce: Millis, zero_crossing: Millis, power: Millis, frame: Index }
 
-test "the same goes for hardware of any speed" (sheet: DataSheet, steps: List<Step>) {
+test "hardware of any speed ends as asked without a thump" (sheet: DataSheet, steps: List<Step>) {
   timing = Timing {
     fade: sheet.fade * 1ms,
     bounce: sheet.bounce * 1ms,
@@ -561,7 +561,7 @@ test "no hit of a steady phrase is cut by any change that comes just before anot
   }
 }
 
-test "a band that comes back 40 ms early or late is spared too" {
+test "the first hit after a break isn't cut if it comes 40 ms early or late" {
   var show = Show.new(1, 56)
   _ = show.groove_until(4 * 1780 + 780 + each(-15, 0, 15, 40), eight_hits())
   show.set_gain(0, 92)
@@ -617,7 +617,10 @@ test "no hit of a steady phrase is cut after any long silence" (silence: Outage,
   }
 }
 
-test "nor is a hit of a drum that's ringing when the silence ends" (silence: Outage, seed: u16) {
+test "no hit is cut after a long silence that ends while the drum is ringing" (
+  silence: Outage,
+  seed: u16,
+) {
   var show = Show.new(1, 56), rng = random.new(seed)
   var drummers = [Drummer.new(Instrument.all[rng.below(4)], 110 + rng.below(45), seed)]
   _ = show.drum(edit drummers, 2500 + rng.below(1000))
@@ -951,7 +954,7 @@ test "an answer from before a restart isn't believed" {
   expect not show.is_settled() and show.settle() <= 400ms
 }
 
-test "another channel's answer is still believed" {
+test "setting one channel up again doesn't discard another channel's answer" {
   var show = Show.new(2, 80, quick_power)
   show.set_gain(1, 81)
   expect show.driver.next_frame(show.rack.now) == Frame { channel: 1, command: :fine(1) }
@@ -1132,8 +1135,8 @@ test "guarding, releasing, muting or reading back a channel that doesn't exist p
   }) fails tasks.StopReport { .. }
 }
 
-// A plain model of the guards, from the ticket's words. Gains count half-decibels, and times count
-// milliseconds.
+// A plain model of the guards, which shares no code with the driver. Gains count half-decibels, and
+// times count milliseconds.
 type Section { limit: Int, trim: Int = 0 }
 type Member { request: Int, section: Size? = none, spell_began: Int = 0, last_hot: Int = -4000 }
 
@@ -1342,7 +1345,7 @@ test "a long wait for a gap doesn't run the gain down" {
   expect 118 <= hot_while_waiting <= 122 and parade.is_at([35])
 }
 
-test "the trim is kept through a restart and a power switch" {
+test "a guard's trim is kept through a restart and a power switch" {
   var parade = Parade.new([50])
   parade.show.follow([:power(0, true)])
   parade.guard([0])
@@ -1391,7 +1394,7 @@ test "a section keeps its balance, and can be released either way" {
   expect parade.show.driver.trims() == [0, none, 0, none] and parade.is_at(gains)
 }
 
-test "keeping the gains finishes a step that's under way" {
+test "a release that keeps the gains finishes the guard's step that's under way" {
   var parade = Parade.new([41])
   parade.guard([0])
   while parade.trim(0) != 12 { parade.play([[0.014; 48]]) }
@@ -1469,7 +1472,7 @@ test "guards agree with the model and keep every rule, whatever else goes on" (s
   _ = parade.show.settle()
 }
 
-test "so do buttons, and each channel is ready when its button goes off" (seed: u16) {
+test "buttons keep every rule in a guarded show, and go off with their channels ready" (seed: u16) {
   var parade = fidgeting_parade(seed, has_buttons: true)
   edit show = parade.show
   show.wait(200)
@@ -1505,7 +1508,7 @@ test "members that are hot at once take one step, even if it settles the second"
   expect show.driver.trims() == [12, 12]
 }
 
-test "a long block takes no step if the channel settled in the middle of it" {
+test "a long hot block causes no trim if the channel settled in the middle of it" {
   var show = hot_pair(80, 80)
   show.set_gain(0, each(81, 112))  // One ends with the fine stage, and the other an unmute.
   var driver = show.driver, now = show.rack.now
@@ -1527,7 +1530,7 @@ test "a hot member at 0 dB takes nothing off the others" {
   expect show.driver.trims()[0] == 6 * show.watches[1].wanted
 }
 
-test "a request that's replaced in mid-block doesn't hold up a step" {
+test "a request that's replaced in mid-block doesn't hold up a guard's step" {
   var show = hot_pair(80, 80)
   for half_db in [20, 80] { show.set_gain(0, half_db) }
   show.driver.listen(0, [1.0], show.rack.now + 1ms)
@@ -1649,7 +1652,7 @@ test "a guard trims a member whose button is on, and leaves it silent" {
   expect parade.show.is_heard_at(1, 28)
 }
 
-test "a board that can't be reached is silenced as soon as it answers" {
+test "a button silences a board that can't be reached as soon as it answers" {
   var show = Show.new(1, 80), drummers = [Drummer.new(each(Instrument.all))]
   _ = show.drum(edit drummers, 2000 - show.rack.now.ms())
   show.rack.set_plugged_in(0, false)
@@ -1664,7 +1667,7 @@ test "a board that can't be reached is silenced as soon as it answers" {
 }
 
 // Clicks keep the fine stage waiting, which shows when the mute is about to end.
-test "so is one that died as it was unmuted, whose mute would otherwise need a gap" {
+test "a button silences a board that died as it was unmuted, without waiting for a gap" {
   var show = Show.new(1, 56)
   show.set_gain(0, 100)
   while show.rack.preamps[0].next_fine is none or not show.rack.preamps[0].is_muted {
@@ -1863,7 +1866,7 @@ test "a wiggle as the button goes off doesn't send the relays back to the old ga
   expect show.rack.preamps[0].relay_moves == moves + 1
 }
 
-test "a button that went on during a cut's mute doesn't bring back that gain" {
+test "a button that went on during a cut's mute doesn't bring back a gain that was turned down" {
   var show = Show.grooving(100, the_roll)
   show.set_gain(0, 80)
   _ = show.groove_until(each(2990..=3040), the_roll)
@@ -1875,7 +1878,7 @@ test "a button that went on during a cut's mute doesn't bring back that gain" {
   expect show.groove_until(10_500, the_roll).is_between(10, 10)
 }
 
-test "nor does one whose mute went unanswered" {
+test "a button whose mute went unanswered doesn't bring back a gain that was turned down" {
   var show = Show.grooving(100, the_roll)
   show.set_button(0, true)
   _ = show.groove_until(2005, the_roll, :answer_lost)
@@ -1951,7 +1954,7 @@ test "a wiggle as a power switch ends moves the relays once" {
   if at == 2279 { expect mutes == 0 }
 }
 
-test "so does one as a set-up ends" {
+test "a wiggle as a set-up ends moves the relays once at most" {
   var show = Show.grooving(96, no_drum), requests: List<(Int, HalfDb)> = [(2150, 90)]
   show.driver.set_up_again(0)
   start = each(2160..=2360)
@@ -2006,7 +2009,7 @@ test "a channel that's turned down as its set-up ends comes back between the two
   expect show.is_settled() and show.is_heard_at(0, 44)
 }
 
-test "so does one that's faded, and no later than from a power switch" {
+test "a channel that's faded during its set-up comes back in time, between the two settings" {
   var show = Show.opening(100), drummers = [Drummer.new(:caixa)]
   _ = show.drum(edit drummers, 2000)
   show.driver.set_up_again(0)
