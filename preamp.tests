@@ -6,8 +6,8 @@ import ./drums { Drummer, Instrument }
 import ./simulator { Block, Fate, Rack }
 import ./tests/show { PowerSilence, Show, Watch, offset, powered_show, quick_power, slow_hardware }
 import ./tests/sounds {
-  Groove, band, clicks, draw_beat, draw_breaks, draw_groove, draw_phrase, eight_hits, next_blocks,
-  no_drum, plain_beat, the_roll,
+  Groove, band, clicks, draw_beat, draw_groove, draw_phrase, gapless, next_blocks, no_drum,
+  plain_beat, the_roll,
 }
 
 // Only this file may write a private field, so the tests in tests/ call this.
@@ -75,31 +75,6 @@ test "a hit that came just after a cut in gain is still expected in the next phr
   expect show.groove_for(groove.bar + 90, groove).cut == 0
   show.set_gain(0, 64)
   expect show.groove_for(1200, groove).cut == 0 and show.is_settled()
-}
-
-test "no hit of a steady phrase is cut by patience that runs out near it" (seed: u16) {
-  var show = Show.new(1, 47, quick_power), rng = random.new(seed)
-  groove = if rng.chance(0.7) { draw_breaks(edit rng) } else { draw_phrase(edit rng) }
-  _ = show.groove_for(2 * groove.bar + 100, groove)
-  for (hit, _) in groove.strokes {
-    show.groove_round_to(hit - 1180, groove)
-    for _ in 0..10 {
-      _ = show.groove_for(10 + rng.below(25), groove)
-      var asked = copy show
-      asked.set_gain(0, 64)
-      (waited, _) = asked.finish_between_hits(groove)
-      expect waited <= 1200
-    }
-  }
-}
-
-test "with no patience, a change doesn't wait for the end of a break" {
-  var show = Show.new(1, 56)
-  show.set_patience(0s)
-  _ = show.groove_until(5 * 1780 - 10, eight_hits())
-  show.set_gain(0, 92)
-  _ = show.groove_for(1, eight_hits())
-  expect show.rack.preamps[0].is_muted
 }
 
 test "a change that follows a mute which a loose cable drew out doesn't cut a hit" {
@@ -314,60 +289,6 @@ test "a steady sound that's turned down and up again is still changed at once" {
 
   show.set_gain(0, 30)
   expect show.settle() == 33ms  // The mute takes 15 ms, and the fine stage then finishes.
-}
-
-// Patience is tried in the roll, and in fast clicks with and without a sound between them.
-const gapless = [the_roll, clicks(50), Groove { ..clicks(40), offset: 0.0 }]
-
-test "during a roll, a cut starts at once, and is finished after a second" {
-  var show = Show.new(1, 96, quick_power)
-  roll = each(gapless)
-  _ = show.groove_for(200, roll)
-  show.set_gain(0, 40)
-  _ = show.groove_for(1000, roll)
-  expect show.rack.preamps[0].half_db() == 90 and show.watches[0].longest_mute == 0
-  _ = show.groove_for(25, roll)
-  expect show.is_settled()
-}
-
-test "a request that was withdrawn doesn't use up the next one's patience" {
-  var show = Show.new(1, 96, quick_power)
-  roll = each(gapless)
-  _ = show.groove_for(200, roll)
-  show.set_gain(0, 40)
-  _ = show.groove_for(900, roll)
-  show.set_gain(0, each(96, 90))  // The fine stage has already reached the second.
-  _ = show.groove_for(200, roll)
-  show.set_gain(0, 40)
-  _ = show.groove_for(1000, roll)
-  expect show.watches[0].longest_mute == 0
-  _ = show.groove_for(25, roll)
-  expect show.is_settled()
-}
-
-test "during a roll, a mute starts exactly when the caller's patience runs out" {
-  patience = each(3s, 100ms, 1020ms, 10s)
-  var show = Show.new(1, 92)
-  roll = each(gapless)
-  show.set_patience(patience)
-  _ = show.groove_until(4000, roll)
-  show.set_gain(0, 40)
-  _ = show.groove_for(20, roll)
-  expect show.rack.preamps[0].half_db() == 74
-  _ = show.groove_for(patience.ms() - 20, roll)
-  expect show.rack.now == 4s + patience and show.watches[0].longest_mute == 0
-  _ = show.groove_for(1, roll)
-  expect show.rack.preamps[0].is_muted
-}
-
-test "with no patience, a change doesn't wait for a gap" {
-  var show = Show.new(1, 96, quick_power)
-  roll = each(gapless)
-  show.set_patience(0s)
-  _ = show.groove_for(200, roll)
-  show.set_gain(0, 40)
-  _ = show.groove_for(25, roll)
-  expect show.is_settled()
 }
 
 test "a board that restarted isn't noticed, and is back within 400 ms of being set up again" {

@@ -52,6 +52,9 @@ pub fn clicks(bar: Int, hits: [Int] = [0]) -> Groove {
 // Its strokes are too close together to leave a gap.
 pub const the_roll = Groove { strokes: [(0, 0.003)], bar: 50, offset: 0.0001 }
 
+// Sounds that leave no gap: the roll, and fast clicks with and without a level between them.
+pub const gapless = [the_roll, clicks(50), Groove { ..clicks(40), offset: 0.0 }]
+
 pub const plain_beat = Groove { strokes: [(0, 0.003)], bar: 100 }
 
 pub const no_drum = Groove { strokes: [(0, 0.0)], bar: 1 }
