@@ -16,6 +16,11 @@ test "a gain that the hardware doesn't have is refused" {
   expect Gain.from_db(db) fails GainOutOfRange { .. }
 }
 
+test "a request is refused just when it would round to a gain that's out of range" {
+  expect Gain.from_db(63.75).half_db == 127 and Gain.from_db(-0.24).half_db == 0
+  expect Gain.from_db(each(63.76, -0.25)) fails GainOutOfRange { .. }
+}
+
 test "every gain can be made exactly, wherever the relays were" {
   for current in 0..=7 {
     for wanted in 0..=127 {

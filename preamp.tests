@@ -48,26 +48,52 @@ test "only one frame is on the bus at a time" {
   expect empty.next_frame(0s) is none
 }
 
-test "setting up a channel that doesn't exist panics" {
-  sim.allow_panics(1)
-  expect tasks.isolated(() => {
-    var driver = Driver.new(2)
-    driver.set_up_again(2)
-  }) fails tasks.StopReport { .. }
-}
+type Misuse =
+  | set_gain
+  | set_power
+  | set_mute_button
+  | set_up_again
+  | guard(List<Size>)
+  | release
+  | status
+  | is_settled
+  | listen
 
-type Misuse = guard(List<Size>) | release | status | button
-
-test "guarding, releasing, muting or reading back a channel that doesn't exist panics" {
+test "naming a channel that doesn't exist panics" {
   sim.allow_panics(1)
-  misuse: Misuse = each(:guard([2]), :guard([0, 2]), :guard([0, 0, 2]), :release, :status, :button)
+  misuse: Misuse = each(
+    :set_gain,
+    :set_power,
+    :set_mute_button,
+    :set_up_again,
+    :guard([2]),
+    :guard([0, 2]),
+    :guard([0, 0, 2]),
+    :release,
+    :status,
+    :is_settled,
+    :listen,
+  )
   expect tasks.isolated(() => {
     var driver = Driver.new(2)
     match misuse {
+      :set_gain => driver.set_gain(channel: 2, wanted: Gain { half_db: 0 })
+      :set_power => driver.set_power(2, true)
+      :set_mute_button => driver.set_mute_button(2, false)
+      :set_up_again => driver.set_up_again(2)
       :guard(section) => driver.guard(section, Gain.from_db(18.0)) catch _ {}
       :release => driver.release(2, :keep)
       :status => _ = driver.status(2, 0s)
-      :button => driver.set_mute_button(2, false)
+      :is_settled => _ = driver.is_settled(2, 0s)
+      :listen => driver.listen(2, [0.0], 0s)
     }
+  }) fails tasks.StopReport { .. }
+}
+
+test "reporting a frame when there's none on the bus panics" {
+  sim.allow_panics(1)
+  expect tasks.isolated(() => {
+    var driver = Driver.new(2)
+    driver.frame_done(0s, true)
   }) fails tasks.StopReport { .. }
 }

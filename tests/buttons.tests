@@ -1,8 +1,7 @@
 // A button silences its channel at once, and brings it back at once.
 import ../drums { Drummer, Instrument }
-import ../preamp { Driver, Gain }
-import ../simulator { Rack }
-import ./show { Show, Watch, powered_show, quick_power }
+import ../preamp { Gain }
+import ./show { Show, powered_show, quick_power }
 import ./sounds { band, clicks, the_roll }
 
 test "a button silences a roll at once, and brings it back as it was" {
@@ -41,12 +40,8 @@ test "a gain that's asked for under the button is ready when it goes off" {
 }
 
 test "a channel whose button is on from the start is set up, and never makes a sound" {
-  var show = Show { driver: Driver.new(2), rack: Rack.new(2), watches: List.filled(2, Watch {}) }
-  for index in 0..2 {
-    show.set_gain(index, 60)
-    show.set_power(index, true)
-  }
-
+  var show = Show.opening(60, channels: 2)
+  for index in 0..2 { show.set_power(index, true) }
   show.set_button(0, true)
   for _ in 0..1000 {
     show.wait(1)

@@ -168,14 +168,14 @@ test "a board whose mute goes unanswered is never left silent" (drumming: Drummi
     asked.set_gain(0, (show.watches[0].wanted + 30 + rng.below(68)) % 128)
     if rng.chance(0.2) { asked.set_power(0, true) }
     if drumming is :playing and rng.chance(0.3) {
-      _ = asked.groove_until(asked.rack.now.ms() + 1, groove)
+      _ = asked.groove_for(1, groove)
       if asked.rack.preamps[0].is_muted { continue }
     }
 
-    _ = asked.groove_until(asked.rack.now.ms() + rng.below(10), groove, :answer_lost)
+    _ = asked.groove_for(rng.below(10), groove, :answer_lost)
     if rng.chance(0.3) { asked.set_gain(0, rng.below(128)) }
-    _ = asked.groove_until(asked.rack.now.ms() + 120, groove, :answer_lost)
+    _ = asked.groove_for(120, groove, :answer_lost)
     expect asked.watches[0].longest_mute <= 20
-    _ = show.groove_until(show.rack.now.ms() + 1, groove)
+    _ = show.groove_for(1, groove)
   }
 }

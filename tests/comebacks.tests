@@ -4,7 +4,7 @@ import ../drums { Drummer }
 import ../preamp { HalfDb, Timing }
 import ../simulator { Fate }
 import ./show { PowerSilence, Show, quick_power }
-import ./sounds { the_roll }
+import ./sounds { steady_level, the_roll }
 
 test "a button that went on during a cut's mute doesn't bring back a gain that was turned down" {
   var show = Show.grooving(100, the_roll)
@@ -103,7 +103,7 @@ test "a new driver that's turned down as its set-up ends comes out no more than 
   show.set_gain(0, 98)
   expect show.groove_until(290, the_roll).gains.is_empty()
   show.set_gain(0, 88)
-  while show.rack.preamps[0].is_muted { _ = show.groove_until(show.rack.now.ms() + 1, the_roll) }
+  while show.rack.preamps[0].is_muted { _ = show.groove_for(1, the_roll) }
   (show.watches[0].muted_for, show.watches[0].longest_mute) = (0, 0)
   expect show.groove_until(400, the_roll).is_between(30, 44) and show.is_settled()
   expect show.groove_until(2000, the_roll).is_between(44, 44) and show.watches[0].longest_mute == 0
@@ -173,8 +173,9 @@ test "a set-up isn't too loud after frames went to a board that had restarted" (
   }
 }
 
+// These are fades of 50, 29 and 25 dB a second.
 test "a set-up that can't be sure of the old setting waits for a fast fade, but not a slow one" {
-  (pace, back_by) = each((10, 2720), (20, 2330))
+  (pace, back_after, back_by) = each((10, 2680, 2720), (17, 2953, 2990), (20, 2290, 2330))
   var show = Show.grooving(101, the_roll)
   show.set_gain(0, 100)
   _ = show.groove_until(2001, the_roll)
@@ -186,5 +187,42 @@ test "a set-up that can't be sure of the old setting waits for a fast fade, but 
     expect show.groove_until(ms + 1, the_roll).gains.is_empty() and ms < back_by
   }
 
+  expect show.rack.now.ms() > back_after
   expect show.rack.preamps[0].half_db() == show.watches[0].wanted
+}
+
+test "a wiggling knob doesn't keep silent a set-up that can't be sure of the old setting" {
+  var show = Show.opening(100), mutes = 0
+  _ = show.groove_until(1000, the_roll)
+  show.set_gain(0, 102)
+  _ = show.groove_until(1500, the_roll)
+  show.set_gain(0, 100)
+  _ = show.groove_until(2000, the_roll)
+  show.driver.set_up_again(0)
+  for step in 0..400 {
+    show.set_gain(0, 99 + step % 2)
+    heard = show.groove_for(5, the_roll)
+    mutes += heard.mutes
+    expect heard.gains.all(gain => 99 <= gain <= 100)
+    expect show.rack.now < 2310ms or show.rack.preamps[0].is_fully_open()
+  }
+
+  expect mutes == 1
+}
+
+test "a power switch that loses the frames of a cut which is taken back comes back as asked" {
+  var show = Show.grooving(20, steady_level)
+  show.set_power(0, true)
+  _ = show.groove_until(2005, steady_level)
+  expect show.groove_until(2050, steady_level).gains.is_empty()
+  show.set_gain(0, 100)
+  expect show.groove_until(2290, steady_level).gains.is_empty()
+  show.set_gain(0, 40)
+  expect show.groove_until(2300, steady_level, :lost).gains.is_empty()
+  show.set_gain(0, 100)
+  expect show.groove_until(2310, steady_level, :lost).gains.is_empty()
+  heard = show.groove_until(2330, steady_level)
+  expect heard.is_between(50, 50) and heard.mutes == 0 and show.is_settled()
+  later = show.groove_until(4000, steady_level)
+  expect later.is_between(50, 50) and later.mutes == 0 and show.is_heard_at(0, 50)
 }

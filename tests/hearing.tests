@@ -1,9 +1,9 @@
 // The driver's own changes aren't taken for hits and don't hide them, and soft strokes are heard.
 import random
-import ../drums { Drummer }
+import ../drums { Drummer, Instrument }
 import ../preamp { Driver, Gain, HalfDb, Timing }
-import ../simulator { Block, Fate }
-import ./show { Show, quick_power, slow_hardware }
+import ../simulator { Block, Fate, Preamp }
+import ./show { Show, is_cut, quick_power, slow_hardware }
 import ./sounds { Groove, clicks, draw_groove, plain_beat }
 
 // What the driver expects of the coming second, in which nothing is played.
@@ -174,7 +174,7 @@ test "no stroke that stands 18 dB above the last one's ring is cut" (seed: u8) {
       var asked = copy show
       asked.set_gain(0, 70 + rng.below(16))
       while not asked.is_settled() or not asked.rack.preamps[0].is_fully_open() {
-        expect asked.groove_until(asked.rack.now.ms() + 10, groove).cut == 0
+        expect asked.groove_for(10, groove).cut == 0
         expect asked.rack.now.ms() < ms + 1300
       }
     }
@@ -189,4 +189,45 @@ test "soft strokes are still spared when a cable has been loose for a long time"
   back = 14_000 + each(0..10) * 20
   _ = show.groove_until(back, groove, each(Fate.lost, Fate.answer_lost))
   expect show.groove_until(back + 1200, groove).cut == 0 and show.is_settled()
+}
+
+// One channel whose sound reaches the driver 30 ms late. A rack passes it on at once.
+type LateFeed {
+  driver: Driver = Driver.new(1),
+  preamp: Preamp = Preamp.new(),
+  drummer: Drummer,
+  on_the_way: Deque<Block> = Deque(),
+  now: Duration = 0s,
+}
+
+// Plays for a millisecond, and returns whether that cut a hit.
+fn LateFeed.play(edit self) -> Bool {
+  frame = @driver.next_frame(@now)
+  was_open = @preamp.is_fully_open()
+  var block = @drummer.play()
+  @preamp.amplify(edit block)
+  @now += 1ms
+  @on_the_way.push_back(block)
+  if @on_the_way.size > 30 and @on_the_way.pop_front() is some(late) {
+    @driver.listen(0, late, @now - 30ms)
+  }
+
+  if frame is some(sent) {
+    @preamp.receive(sent.command)
+    @driver.frame_done(@now, true)
+  }
+
+  is_cut(@drummer.since_hit, was_open, @preamp)
+}
+
+test "no hit is cut when the sound reaches the driver 30 ms late" {
+  var feed = LateFeed { drummer: Drummer.new(each(Instrument.all)) }
+  feed.driver.set_gain(0, Gain.from_db(28.0))
+  for at in 5000..=6708 by 14 {
+    while feed.now < at * 1ms { _ = feed.play() }
+    var asked = copy feed
+    asked.driver.set_gain(0, Gain.from_db(46.0))
+    for _ in 0..1300 { expect not asked.play() }
+    expect asked.driver.is_settled(0, asked.now) and asked.preamp.half_db() == 92
+  }
 }

@@ -1,7 +1,7 @@
 // If no gap comes, a change goes ahead when the caller's patience runs out.
 import random
 import ./show { Show, quick_power }
-import ./sounds { draw_breaks, draw_phrase, eight_hits, gapless }
+import ./sounds { Groove, draw_breaks, draw_phrase, eight_hits, gapless, steady_level, the_roll }
 
 test "during a roll, a cut starts at once, and is finished after a second" {
   var show = Show.new(1, 96, quick_power)
@@ -77,4 +77,32 @@ test "no hit of a steady phrase is cut by patience that runs out near it" (seed:
       expect waited <= 1200
     }
   }
+}
+
+test "on a crowded bus, a mute can start more than 1.2 s after its request" {
+  phrase = Groove { ..eight_hits(), shape: the_roll.shape }
+  var show = Show.opening(56, channels: 48), last_mute = 0
+  _ = show.groove_until(9580, phrase)
+  expect show.is_settled()
+  for index in 0..48 { show.set_gain(index, 92) }
+  for ms in 9580..10_900 {
+    sent = show.rack.frames_sent
+    _ = show.groove_for(1, phrase)
+    if show.rack.frames_sent > sent and show.rack.latest_frame?.command == :mute { last_mute = ms }
+  }
+
+  expect last_mute == 10_852 and show.is_settled()
+}
+
+test "a cut that follows a button waits for a second, in case the button hid a drum" {
+  var show = Show.grooving(100, steady_level)
+  show.set_button(0, true)
+  _ = show.groove_until(6000, steady_level)
+  show.set_button(0, false)
+  _ = show.groove_until(6050, steady_level)
+  show.set_gain(0, 20)
+  expect show.groove_until(6070, steady_level).mutes == 0 and show.is_heard_at(0, 45)
+  expect show.groove_until(7000, steady_level).mutes == 0
+  _ = show.groove_until(7030, steady_level)
+  expect show.is_heard_at(0, 10) and show.is_settled()
 }

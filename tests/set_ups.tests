@@ -3,7 +3,7 @@ import random
 import ../preamp { Driver, Frame, Gain, HalfDb, Timing }
 import ../simulator { Fate }
 import ./show { Show, powered_show, quick_power }
-import ./sounds { band, gapless }
+import ./sounds { band, gapless, steady_level }
 
 test "a board that restarted isn't noticed, and is back within 400 ms of being set up again" {
   var show = powered_show()
@@ -41,6 +41,23 @@ test "a board that never restarted can be set up twice running" {
   show.wait(each(0, 1, 100, 304))
   show.driver.set_up_again(0)
   expect show.settle() <= 400ms
+}
+
+test "a board that restarts in the middle of its set-up needs to be set up once more" {
+  var show = Show.opening(100)
+  show.set_power(0, true)
+  _ = show.groove_until(2000, steady_level)
+  show.rack.restart(0)
+  show.driver.set_up_again(0)
+  _ = show.groove_until(2100, steady_level)
+  show.rack.restart(0)
+  _ = show.groove_until(2310, steady_level)
+  expect show.is_heard_at(0, 0) and show.is_settled()
+
+  _ = show.groove_until(3000, steady_level)
+  show.driver.set_up_again(0)
+  _ = show.groove_until(3310, steady_level)
+  expect show.is_heard_at(0, 50) and show.rack.preamps[0].is_powered and show.is_settled()
 }
 
 test "setting up again sends what a new driver would, even in a roll" (half_db: HalfDb) {

@@ -81,7 +81,17 @@ pub const offset: Block = [0.0001; 48]
 // millisecond.
 pub data Show { driver: Driver, rack: Rack, watches: List<Watch>, outputs: List<Block> = [] }
 
+// A show whose channels have all settled at this gain.
 pub fn Show.new(channels: Size, half_db: HalfDb, timing: Timing = Timing {}) -> Show {
+  var show = Show.opening(half_db, channels, timing)
+  _ = show.settle()
+  show.wait(timing.fade.ms() + 50)  // From here on, each channel may be muted at once.
+  for edit watch in show.watches { watch.longest_mute = 0 }
+  show
+}
+
+// A new driver, whose channels are asked for this gain before any frame has left.
+pub fn Show.opening(half_db: HalfDb, channels: Size = 1, timing: Timing = Timing {}) -> Show {
   var show = Show {
     driver: Driver.new(channels, timing),
     rack: Rack.new(channels, timing),
@@ -89,16 +99,6 @@ pub fn Show.new(channels: Size, half_db: HalfDb, timing: Timing = Timing {}) -> 
   }
 
   for index in 0..channels { show.set_gain(index, half_db) }
-  _ = show.settle()
-  show.wait(timing.fade.ms() + 50)  // From here on, each channel may be muted at once.
-  for edit watch in show.watches { watch.longest_mute = 0 }
-  show
-}
-
-// A new driver with one channel, which is asked for this gain before any frame has left.
-pub fn Show.opening(half_db: HalfDb) -> Show {
-  var show = Show { driver: Driver.new(1), rack: Rack.new(1), watches: [Watch {}] }
-  show.set_gain(0, half_db)
   show
 }
 
@@ -222,11 +222,15 @@ pub fn powered_show() -> Show {
   show
 }
 
-// Whether the latest millisecond cut a hit that came this many samples before its end. It did if
-// any of it was in the hit's first 20 ms, and any of it was muted or fading.
-pub fn Show.has_cut(self, index: Size, since_hit: Size?) -> Bool {
+// Whether a millisecond cut a hit that came this many samples before its end. It did if any of it
+// was in the hit's first 20 ms, and any of it was muted or fading.
+pub fn is_cut(since_hit: Size?, was_open: Bool, preamp: Preamp) -> Bool {
   is_attack = since_hit is some(age) and age < 21 * 48
-  is_attack and not (@watches[index].was_open and @rack.preamps[index].is_fully_open())
+  is_attack and not (was_open and preamp.is_fully_open())
+}
+
+pub fn Show.has_cut(self, index: Size, since_hit: Size?) -> Bool {
+  is_cut(since_hit, @watches[index].was_open, @rack.preamps[index])
 }
 
 // How many of these drummers, one to a channel, had a hit cut in the latest millisecond.
@@ -250,20 +254,22 @@ pub fn Show.drum(edit self, edit drummers: [Drummer], ms: Int, fate: Fate = :ack
   cut
 }
 
-// What the audience got of a channel: each gain that it was heard at, in half-decibels, and for how
-// many milliseconds its strokes were cut.
-pub data Heard { gains: Set<Int> = Set(), cut: Int = 0 }
+// What the audience got of a channel: each gain that it was heard at, in half-decibels, for how
+// many milliseconds its strokes were cut, and how many times it was muted.
+pub data Heard { gains: Set<Int> = Set(), cut: Int = 0, mutes: Int = 0 }
 
 pub fn Heard.is_between(self, low_db: Int, high_db: Int) -> Bool {
   @gains.all(gain => 2 * low_db <= gain <= 2 * high_db)
 }
 
-// Plays into the only channel for this many milliseconds.
+// Plays into every microphone for this many milliseconds, and returns what channel 0 made of it.
 pub fn Show.groove_for(edit self, ms: Int, groove: Groove, fate: Fate = :acknowledged) -> Heard {
   expect ms >= 0
   var heard = Heard {}
   for now in @rack.now.ms()..@rack.now.ms() + ms {
-    @play([groove.block(now)], fate)
+    was_muted = @rack.preamps[0].is_muted
+    @play(List.filled(@watches.size, groove.block(now)), fate)
+    if @rack.preamps[0].is_muted and not was_muted { heard.mutes += 1 }
     if @rack.preamps[0].loudest is some(gain) { _ = heard.gains.add(gain) }
     (age, height) = groove.latest(now)
     if height > 0.0 and @has_cut(0, (age + 1) * 48) { heard.cut += 1 }
@@ -272,12 +278,12 @@ pub fn Show.groove_for(edit self, ms: Int, groove: Groove, fate: Fate = :acknowl
   heard
 }
 
-// Plays into the only channel until this many milliseconds on the rack's clock.
+// The same, until this many milliseconds on the rack's clock.
 pub fn Show.groove_until(edit self, end: Int, groove: Groove, fate: Fate = :acknowledged) -> Heard {
   @groove_for(end - @rack.now.ms(), groove, fate)
 }
 
-// Plays into the only channel until it next comes to this time in the bar.
+// Plays on until the groove next comes to this time in the bar.
 pub fn Show.groove_round_to(edit self, time: Int, groove: Groove) {
   _ = @groove_for((time - @rack.now.ms()).floor_mod(groove.bar), groove)
 }

@@ -59,6 +59,8 @@ pub const plain_beat = Groove { strokes: [(0, 0.003)], bar: 100 }
 
 pub const no_drum = Groove { strokes: [(0, 0.0)], bar: 1 }
 
+pub const steady_level = Groove { ..no_drum, offset: 0.0001 }
+
 // Eight clicks 100 ms apart, and then a break for the rest of the bar.
 pub fn eight_hits(bar: Int = 1780, shift: Int = 0) -> Groove {
   clicks(bar, List.filled_by(8, hit => 100 * hit + shift))

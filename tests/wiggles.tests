@@ -57,10 +57,9 @@ fn Show.turn_knob(edit self, requests: [(Int, HalfDb)]) -> (List<Relays>, Int) {
   _ = @groove_until(requests[0].0, no_drum)
   for ms in requests[0].0..requests[requests.size - 1].0 + 1000 {
     if requests.first_where(((at, _)) => at == ms) is some((_, half_db)) { @set_gain(0, half_db) }
-    (relays, was_muted) = (@rack.preamps[0].relays, @rack.preamps[0].is_muted)
-    _ = @groove_until(ms + 1, no_drum)
+    relays = @rack.preamps[0].relays
+    mutes += @groove_for(1, no_drum).mutes
     if @rack.preamps[0].relays != relays { positions.push(@rack.preamps[0].relays) }
-    if @rack.preamps[0].is_muted and not was_muted { mutes += 1 }
   }
 
   expect @settle() == 1ms
