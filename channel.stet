@@ -1,5 +1,5 @@
 // Orders the steps for one preamplifier. There's no queue: each step is worked out afresh from the
-// latest request and what's known of the hardware, so a request that was replaced leaves no trace.
+// latest target and what's known of the hardware, so a target that was replaced leaves no trace.
 import ./clock { long_ago }
 import ./gain {
   Fine, HalfDb, Relays, Total, choose_relays, highest_relays, max_half_db, min_fine, nearest_fine,
@@ -10,9 +10,9 @@ import ./hardware { Command, Timing }
 // How far a mute has got. The relays and the fine stage each take a while to settle, so a mute that
 // followed the knob all the way would last for as long as the knob was turning.
 pub type Stage =
-  // Each step goes for the latest request.
+  // Each step goes for the latest target.
   | following
-  // The same, but the relays are next even if the request is withdrawn, so they can't be left late.
+  // The same, but the relays are next even if the change is withdrawn, so they can't be left late.
   | moving_relays
   // The relays have moved, and the fine stage is next.
   | trimming
@@ -20,8 +20,8 @@ pub type Stage =
   | ending
 
 pub type Channel {
-  // The gain to reach. What's called the request here has had any guard's trim taken off.
-  pub wanted: HalfDb = 0,
+  // The gain to reach, which is the crew's request less any guard's trim.
+  pub target: HalfDb = 0,
   pub wants_power: Bool = false,
   // Its mute button, which holds it in a mute that follows the knob, whatever the stage.
   pub is_button_on: Bool = false,
@@ -66,10 +66,11 @@ pub type Channel {
 
 pub fn Channel.new() -> Channel { Channel {} }
 
-// Forgets the state of the hardware. It keeps the requests, and the gains that it may come back at.
+// Forgets the state of the hardware. It keeps what's asked of it, and the gains that it may come
+// back at.
 pub fn Channel.forget(edit self) {
   self = Channel {
-    wanted: @wanted,
+    target: @target,
     wants_power: @wants_power,
     is_button_on: @is_button_on,
     is_in_power_mute: true,
@@ -83,15 +84,15 @@ pub fn Channel.forget(edit self) {
 
 // Whether the relays or the power have to be switched.
 pub fn Channel.needs_mute(self) -> Bool {
-  @is_powered != @wants_power or @relays != choose_relays(@planned_relays, @wanted)
+  @is_powered != @wants_power or @relays != choose_relays(@planned_relays, @target)
 }
 
-// Whether the hardware has reached the latest requests, and is unmuted.
+// Whether the hardware has reached its target and the power last asked for, and is unmuted.
 pub fn Channel.is_settled(self, now: Duration) -> Bool {
   @is_muted == false
     and not @is_button_on
     and not @needs_mute()
-    and @known_gain() == @wanted
+    and @known_gain() == @target
     and now >= @calm_at
 }
 
@@ -107,15 +108,15 @@ pub fn Channel.is_idle(self) -> Bool {
     and not @is_button_on
     and @is_powered == @wants_power
     and @relays == @planned_relays
-    and @known_gain() == @wanted
+    and @known_gain() == @target
 }
 
 pub fn Channel.known_gain(self) -> Total? { total(try @relays, try @fine) }
 
-// The closest that the fine stage can come to the request by itself.
+// The closest that the fine stage can come to the target by itself.
 pub fn Channel.nearest_gain(self) -> Total? {
   relays = try @relays
-  total(relays, nearest_fine(relays, @wanted))
+  total(relays, nearest_fine(relays, @target))
 }
 
 // Whether it's coming out of a mute that its board may have ended already, or never have begun.
@@ -164,16 +165,16 @@ pub fn Channel.after_noticing(self) -> Channel {
 }
 
 // The channel with another gain to reach, for claims.
-pub fn Channel.with_target(self, wanted: HalfDb) -> Channel { Channel { ..self, wanted } }
+pub fn Channel.with_target(self, target: HalfDb) -> Channel { Channel { ..self, target } }
 
 fn Channel.record_leaving(edit self, command: Command) {
-  if @is_in_button_mute and not @is_button_on { @comeback_gain = @comeback_gain else @wanted }
+  if @is_in_button_mute and not @is_button_on { @comeback_gain = @comeback_gain else @target }
   if @set_up_limit is none or command is :unmute { @sure_gain = 0 }
   match command {
     :mute => {
       @is_muted = none
       @stage = :following
-      if @set_up_limit is none { @planned_relays = choose_relays(@planned_relays, @wanted) }
+      if @set_up_limit is none { @planned_relays = choose_relays(@planned_relays, @target) }
     }
     :unmute => {
       @is_muted = none
@@ -202,7 +203,7 @@ fn Channel.lower_old_gain(edit self, audible: Fine?) {
 // While a relay change waits for its moment, the fine stage goes as far as it can by itself.
 fn Channel.audible_step(self, may_mute: Bool) -> Command? {
   if may_mute and @needs_mute() { return :mute }
-  fine = nearest_fine(try @relays, @wanted)
+  fine = nearest_fine(try @relays, @target)
   if @fine == fine { none } else { :fine(fine) }
 }
 
@@ -218,7 +219,7 @@ fn Channel.muted_step(self, now: Duration, timing: Timing) -> Command? {
   }
 
   if @fine is none or @stage is :trimming or (@is_following() and @needs_trim(now, timing)) {
-    return :fine(nearest_fine(relays, @wanted))
+    return :fine(nearest_fine(relays, @target))
   }
 
   // This goes for the old gain where that's allowed, so that it isn't needed twice.
@@ -231,10 +232,10 @@ fn Channel.muted_step(self, now: Duration, timing: Timing) -> Command? {
 
 // The highest gain at which it may come out of its mute.
 fn Channel.ceiling(self) -> Total {
-  if @is_button_on { return @wanted }
+  if @is_button_on { return @target }
   var limit = min(@old_gain, @set_up_limit else @old_gain)
-  if @is_in_button_mute { limit = min(limit, @comeback_gain else @wanted) }
-  max(limit, @wanted)
+  if @is_in_button_mute { limit = min(limit, @comeback_gain else @target) }
+  max(limit, @target)
 }
 
 pub fn Channel.is_in_long_mute(self) -> Bool {
@@ -248,28 +249,28 @@ fn Channel.next_relays(self) -> Relays {
   if @is_following() or @stage is :moving_relays {
     // A plan that was made as a long mute began may leave the knob no room to wiggle by now.
     is_outdated = @is_in_long_mute() and @relays is not none and @relays != @planned_relays
-    return choose_relays(if is_outdated { none } else { @planned_relays }, @wanted)
+    return choose_relays(if is_outdated { none } else { @planned_relays }, @target)
   }
 
-  relays = (@relays else @planned_relays) else return choose_relays(none, @wanted)
+  relays = (@relays else @planned_relays) else return choose_relays(none, @target)
   if total(relays, min_fine) <= @ceiling() { return relays }
 
   // In a long mute, the old gain may be from long ago, and a mere wiggle mustn't go back to it.
-  if @is_in_long_mute() { return choose_relays(relays, @wanted) }
+  if @is_in_long_mute() { return choose_relays(relays, @target) }
 
   // A rise has been taken back, further than the fine stage can follow. The relays go back to no
   // more than the old gain, so that they don't have to chase a knob that's still on its way down.
   highest = highest_relays(@fine else min_fine, @old_gain)
-  min(highest, choose_relays(highest, @wanted))
+  min(highest, choose_relays(highest, @target))
 }
 
 // Any gain between the old and the new will do for unmuting. To insist on the new one would keep
 // the channel silent for longer, unless it's waiting for something slower anyway.
 fn Channel.needs_trim(self, now: Duration, timing: Timing) -> Bool {
   gain = @known_gain() else return true
-  is_between = min(@old_gain, @wanted) <= gain <= @ceiling()
+  is_between = min(@old_gain, @target) <= gain <= @ceiling()
   has_spare_time = @is_button_on or now + timing.frame + timing.zero_crossing < @calm_at
-  not is_between or (has_spare_time and gain != @wanted)
+  not is_between or (has_spare_time and gain != @target)
 }
 
 // Calls off a mute that has gone unanswered, unless the board has yet to be set up. An unmute ends

@@ -42,12 +42,12 @@ pub fn Gain.from_db(db: F64) -> Gain fails GainOutOfRange {
 pub fn total(relays: Relays, fine: Fine) -> Total { relays * relay_step + fine }
 
 // Returns the fine setting that comes closest to a gain without moving the relays.
-pub fn nearest_fine(relays: Relays, wanted: HalfDb) -> Fine {
+pub fn nearest_fine(relays: Relays, target: HalfDb) -> Fine {
   claim every other: Fine {
-    (total(relays, result) - wanted).abs() <= (total(relays, other) - wanted).abs()
+    (total(relays, result) - target).abs() <= (total(relays, other) - target).abs()
   }
 
-  (wanted - relays * relay_step).clamp(min_fine, max_fine)
+  (target - relays * relay_step).clamp(min_fine, max_fine)
 }
 
 // Returns the highest relays that keep this fine setting within a limit, or the lowest if none do.
@@ -58,27 +58,27 @@ pub fn highest_relays(fine: Fine, limit: Total) -> Relays {
 // The fine stage amplifies the first stage's output and adds noise of its own, so the more of the
 // gain that comes from the relays, the less noise there is. But relays that can reach the gain from
 // where they are stay there, since moving them takes a mute.
-pub fn choose_relays(current: Relays?, wanted: HalfDb) -> Relays {
-  claim reaches(result, wanted)
-  claim if current is some(relays) and reaches(relays, wanted) { result == relays }
+pub fn choose_relays(current: Relays?, target: HalfDb) -> Relays {
+  claim reaches(result, target)
+  claim if current is some(relays) and reaches(relays, target) { result == relays }
 
   // The choice is never more than one step from the one with the least noise.
   claim every other: Relays {
-    if reaches(other, wanted) { other <= result + 1 }
+    if reaches(other, target) { other <= result + 1 }
   }
 
   // Relays that move go to the highest step that leaves 3 dB to wiggle in, either way.
   claim if current != some(result) {
-    reaches(result, wanted - 6)
-      and reaches(result, wanted + 6)
-      and not reaches(result + 1, wanted - 6)
+    reaches(result, target - 6)
+      and reaches(result, target + 6)
+      and not reaches(result + 1, target - 6)
   }
 
-  if current is some(relays) and total(relays, nearest_fine(relays, wanted)) == wanted {
+  if current is some(relays) and total(relays, nearest_fine(relays, target)) == target {
     return relays
   }
 
-  wanted / relay_step
+  target / relay_step
 }
 
 // Whether some fine setting makes up this gain, by the hardware's own figures.

@@ -23,9 +23,9 @@ test "a request is refused just when it would round to a gain that's out of rang
 
 test "every gain can be made exactly, wherever the relays were" {
   for current in 0..=7 {
-    for wanted in 0..=127 {
-      relays = choose_relays(current, wanted)
-      expect 16 * relays + nearest_fine(relays, wanted) == wanted
+    for target in 0..=127 {
+      relays = choose_relays(current, target)
+      expect 16 * relays + nearest_fine(relays, target) == target
     }
   }
 }

@@ -112,10 +112,10 @@ internal type Strip {
   // How many frames in a row its board hasn't acknowledged.
   internal readonly misses: Size = 0,
 }
-  claim @channel.wanted == max(@request - (@guard?.trim else 0), 0)
+  claim @channel.target == max(@request - (@guard?.trim else 0), 0)
 
 fn Strip.aim(edit self, request: HalfDb, guard: Guard?) {
-  (@request, @guard, @channel.wanted) = (request, guard, target(request, guard))
+  (@request, @guard, @channel.target) = (request, guard, target(request, guard))
 }
 
 pub type Driver {
@@ -151,7 +151,8 @@ pub fn Driver.new(channels: Size, timing: Timing = Timing {}, patience: Delay = 
 
 pub fn Driver.channels(self) -> Size { @strips.size }
 
-// Asks for a gain, in place of any that was asked for earlier. A guard's trim still comes off it.
+// Makes `wanted` the channel's request, in place of any earlier one. Its target is that less any
+// guard's trim.
 pub fn Driver.set_gain(edit self, channel: Size, wanted: Gain) {
   require channel < @channels()
   claim never allocates
@@ -253,7 +254,7 @@ pub fn Driver.release(edit self, channel: Size, way: Release) {
   for edit strip in @strips {
     if strip.guard != held { continue }
     match way {
-      :keep => strip.aim(strip.channel.wanted, none)
+      :keep => strip.aim(strip.channel.target, none)
       :restore => strip.aim(strip.request, none)
     }
   }
@@ -290,7 +291,7 @@ fn Driver.answer_hot_block(edit self, channel: Size, began: Duration, now: Durat
   spell = after_hot_block(strip.spell, now)
   strip.spell = spell
   held = strip.guard else return
-  if spell.is_more_than_a_knock() and strip.is_settled_since(began) and strip.channel.wanted > 0 {
+  if spell.is_more_than_a_knock() and strip.is_settled_since(began) and strip.channel.target > 0 {
     @take_step(held, now)
   }
 }
@@ -397,7 +398,7 @@ pub fn Driver.status(self, channel: Size, now: Duration) -> Status {
   strip = @strips[channel]
   Status {
     request: Gain { half_db: strip.request },
-    target: Gain { half_db: strip.channel.wanted },
+    target: Gain { half_db: strip.channel.target },
     trim: strip.guard.map(held => Gain { half_db: held.trim }),
     is_in_spell: strip.spell is some(spell) and spell.is_going_on(now),
     is_dead: strip.is_dead(),

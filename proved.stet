@@ -158,7 +158,7 @@ spec fn only_has_new_request(
 }
 
 spec fn has_request(strip: Strip, request: Request) -> Bool {
-  request_of(strip) == request and strip.channel.wanted == request.target()
+  request_of(strip) == request and strip.channel.target == request.target()
 }
 
 fn forgotten(channel: Channel) -> Channel {
@@ -169,7 +169,7 @@ fn forgotten(channel: Channel) -> Channel {
 
 fn with_request(channel: Channel, request: Request) -> Channel {
   var changed = channel
-  (changed.wanted, changed.wants_power) = (request.target(), request.is_powered)
+  (changed.target, changed.wants_power) = (request.target(), request.is_powered)
   changed.is_button_on = request.is_button_on
   changed
 }
@@ -375,7 +375,7 @@ spec fn knows_old_setting(channel: Channel, board: Board, phase: Phase) -> Bool 
 pub fn always_settles(edit channel: Channel, start: Duration, timing: Timing) -> Bool {
   require not channel.is_button_on
   claim result
-  claim channel.wanted == old channel.wanted and channel.wants_power == old channel.wants_power
+  claim channel.target == old channel.target and channel.wants_power == old channel.wants_power
 
   var now = start
   finish_mute(edit channel, edit now, timing)
@@ -385,7 +385,7 @@ pub fn always_settles(edit channel: Channel, start: Duration, timing: Timing) ->
 fn finish_mute(edit channel: Channel, edit now: Duration, timing: Timing) {
   proved require not channel.is_button_on
   claim not is_past_following(channel) and not channel.is_button_on
-  claim channel.wanted == old channel.wanted and channel.wants_power == old channel.wants_power
+  claim channel.target == old channel.target and channel.wants_power == old channel.wants_power
 
   if is_past_following(channel) { send_when_ready(edit channel, edit now, timing) }
   if is_past_following(channel) { send_when_ready(edit channel, edit now, timing) }
@@ -399,7 +399,7 @@ fn is_past_following(channel: Channel) -> Bool {
 fn settles_in_five(edit channel: Channel, edit now: Duration, timing: Timing) -> Bool {
   proved require not is_past_following(channel) and not channel.is_button_on
   claim result
-  claim channel.wanted == old channel.wanted and channel.wants_power == old channel.wants_power
+  claim channel.target == old channel.target and channel.wants_power == old channel.wants_power
 
   send_when_ready(edit channel, edit now, timing)
   send_when_ready(edit channel, edit now, timing)

@@ -7,7 +7,7 @@ part of proved
 pub fn gets_ready_in_silence(edit channel: Channel, start: Duration, timing: Timing) -> Bool {
   require channel.is_button_on
   claim result
-  claim channel.wanted == old channel.wanted and channel.wants_power == old channel.wants_power
+  claim channel.target == old channel.target and channel.wants_power == old channel.wants_power
 
   var now = start
   send_when_ready(edit channel, edit now, timing, may_mute: false)

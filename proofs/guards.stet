@@ -85,5 +85,5 @@ pub fn never_runs_down(edit driver: Driver, watched: Size, events: [Event]) -> B
 }
 
 spec fn is_above_target(channel: Channel) -> Bool {
-  if channel.known_gain() is some(gain) { gain > channel.wanted }
+  if channel.known_gain() is some(gain) { gain > channel.target }
 }

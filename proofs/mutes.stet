@@ -156,7 +156,7 @@ spec fn has_time_to_finish(strip: Strip, mute: Mute, now: Duration, timing: Timi
   relays_spent = if may_lower_relays or not mute.is_taken_back { 0 } else { 2 * frame + bounce }
   fine_spent = if may_lower_fine or not mute.is_taken_back { 0 } else { 2 * frame + crossing }
   corrections = (if may_lower_relays { 1 } else { 0 }) + (if may_lower_fine { 1 } else { 0 })
-  ceiling = max(channel.old_gain, channel.wanted)
+  ceiling = max(channel.old_gain, channel.target)
 
   channel.is_muted == true
     and channel.is_powered == channel.wants_power

@@ -11,7 +11,7 @@ spec fn Driver.has_only_aimed(self, before: Driver) -> Bool {
     and @total_priority() == before.total_priority()
     and every index in 0..@strips.size {
       @strips[index].channel
-          == before.strips[index].channel.with_target(@strips[index].channel.wanted)
+          == before.strips[index].channel.with_target(@strips[index].channel.target)
         and @strips[index].misses == before.strips[index].misses
         and @strips[index].priority_left == before.strips[index].priority_left
         and @strips[index].button_priority == before.strips[index].button_priority
@@ -36,7 +36,7 @@ spec fn Strip.calls_for_step(self, now: Duration) -> Bool {
     and now - spell.began >= 250ms
     and @channel.is_settled(began)
     and @changed_at <= began
-    and @channel.wanted > 0
+    and @channel.target > 0
 }
 
 // Its trim has grown by 3 dB, or by what was left of the limit, if it had this guard.
@@ -51,7 +51,7 @@ spec fn Strip.has_followed(self, before: Strip, stepping: Guard?) -> Bool {
 // It's unguarded, with its gain kept or restored, if it had this guard.
 spec fn Strip.has_left(self, before: Strip, ending: Guard?, way: Release) -> Bool {
   if before.guard is some(held) and ending == held {
-    @guard is none and @request == if way is :keep { before.channel.wanted } else { before.request }
+    @guard is none and @request == if way is :keep { before.channel.target } else { before.request }
   } else {
     @has_aim_of(before)
   }

@@ -47,8 +47,8 @@ test "a knob that overshoots and is swept back doesn't hold its mute" {
   show.set_gain(0, each(113, 127))
   show.wait(each(1..=22))
   pace = each(1, 3)
-  while show.watches[0].wanted > 20 {
-    show.set_gain(0, show.watches[0].wanted - 1)
+  while show.watches[0].target > 20 {
+    show.set_gain(0, show.watches[0].target - 1)
     show.wait(pace)
   }
 

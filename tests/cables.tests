@@ -165,7 +165,7 @@ test "a board whose mute goes unanswered is never left silent" (drumming: Drummi
   _ = show.groove_until(if drumming is :playing { 1000 } else { 5000 }, groove)
   for _ in 0..100 {
     var asked = copy show
-    asked.set_gain(0, (show.watches[0].wanted + 30 + rng.below(68)) % 128)
+    asked.set_gain(0, (show.watches[0].target + 30 + rng.below(68)) % 128)
     if rng.chance(0.2) { asked.set_power(0, true) }
     if drumming is :playing and rng.chance(0.3) {
       _ = asked.groove_for(1, groove)

@@ -57,7 +57,7 @@ test "no scene brings back a gain that was turned down under the button" (seed: 
     show.set_button(0, true)
     fate = if rng.chance(0.5) { Fate.all[rng.below(3)] } else { :acknowledged }
     for _ in 0..=rng.below(20) { show.crowd(0, fate) }
-    show.set_gain(0, rng.below(show.watches[0].wanted + 1))
+    show.set_gain(0, rng.below(show.watches[0].target + 1))
     for _ in 0..rng.below(2) * rng.below(20) { show.crowd(0, fate) }
     show.set_button(0, false)
     if rng.chance(0.2) { show.driver.set_up_again(0) }
@@ -113,12 +113,12 @@ test "a new driver that's turned down as its set-up ends comes out no more than 
 // it comes back at, and the lowest target that it had meanwhile.
 fn Show.come_back(edit self, edit rng: random.Rng) -> (Int, Int) {
   (pace, fall) = (1 + rng.below(20), if rng.chance(0.5) { 2 } else { 30 })
-  var lowest = @watches[0].wanted
+  var lowest = @watches[0].target
   for ms in 0..3000 {
     if ms < 150 and rng.below(pace) == 0 {
-      lower = max(@watches[0].wanted - rng.below(fall), 0)
+      lower = max(@watches[0].target - rng.below(fall), 0)
       @set_gain(0, if rng.chance(0.05) { rng.below(128) } else { lower })
-      lowest = min(lowest, @watches[0].wanted)
+      lowest = min(lowest, @watches[0].target)
     }
 
     @wait(1, if ms > 0 and rng.chance(0.05) { Fate.all[rng.below(3)] } else { :acknowledged })
@@ -136,7 +136,7 @@ test "a channel comes back from any long mute no quieter than its old setting an
 ) {
   var show = Show.new(1, start, Timing { power: 60ms }), rng = random.new(seed)
   if rng.chance(0.5) { show.follow([:gain(0, rng.below(128))]) }
-  old_setting = show.watches[0].wanted
+  old_setting = show.watches[0].target
   show.wait(60)
   if rng.chance(0.5) { show.set_gain(0, rng.below(128)) }
   show.begin_silence(silence)
@@ -188,7 +188,7 @@ test "a set-up that can't be sure of the old setting waits for a fast fade, but 
   }
 
   expect show.rack.now.ms() > back_after
-  expect show.rack.preamps[0].half_db() == show.watches[0].wanted
+  expect show.rack.preamps[0].half_db() == show.watches[0].target
 }
 
 test "a wiggling knob doesn't keep silent a set-up that can't be sure of the old setting" {

@@ -63,7 +63,7 @@ test "no hit of a steady phrase is cut by any change that comes just before anot
     for _ in 0..10 {
       _ = show.groove_for(rng.below(9), groove)
       var asked = copy show
-      asked.set_gain(0, (show.watches[0].wanted + 24 + rng.below(49)) % 96)
+      asked.set_gain(0, (show.watches[0].target + 24 + rng.below(49)) % 96)
       (waited, _) = asked.finish_between_hits(groove)
       expect waited <= 1200
     }

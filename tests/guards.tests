@@ -98,7 +98,7 @@ fn Parade.compare(edit self) {
     expect status.is_in_spell == (@show.rack.now.ms() - member.last_hot < 4000)
     expect status.is_button_on == @show.watches[index].is_button_on
     expect not (status.is_button_on and @show.driver.is_settled(index, @show.rack.now))
-    @show.watches[index].wanted = @target(index)
+    @show.watches[index].target = @target(index)
   }
 }
 
@@ -420,7 +420,7 @@ test "buttons keep every rule in a guarded show, and go off with their channels 
   for index in 0..4 {
     (watch, preamp) = (show.watches[index], show.rack.preamps[index])
     expect watch.is_silenced == watch.is_button_on
-    expect preamp.half_db() == watch.wanted and preamp.is_powered == watch.wants_power
+    expect preamp.half_db() == watch.target and preamp.is_powered == watch.wants_power
     show.set_button(index, false)
   }
 
@@ -468,7 +468,7 @@ test "a long hot block causes no trim if the channel settled in the middle of it
 test "a hot member at 0 dB takes nothing off the others" {
   var show = hot_pair(80, each(0, 1))
   show.driver.listen(1, [1.0], show.rack.now + 1ms)
-  expect show.driver.trims()[0] == 6 * show.watches[1].wanted
+  expect show.driver.trims()[0] == 6 * show.watches[1].target
 }
 
 test "a hot member whose button is on causes no step, even before it's silent" {

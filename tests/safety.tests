@@ -68,7 +68,7 @@ test "a change between any two relay steps stays under the larger setting" {
 
 test "a slip that's corrected at any point in its mute is never heard" {
   var show = Show.new(1, each(0, 40, 47), quick_power)
-  before = show.watches[0].wanted
+  before = show.watches[0].target
   show.set_gain(0, each(112, 127))
   show.wait(each(1..=14))
   show.set_gain(0, before + 1)

@@ -6,7 +6,7 @@ import ./sounds { Groove, next_blocks }
 
 // What the audience and the crew know of a channel. It takes nothing from the driver.
 pub data Watch {
-  wanted: Int = 0,
+  target: Int = 0,
   wants_power: Bool = false,
   is_button_on: Bool = false,
   // Whether it has been silent since its button went on, with no unmute left on the bus.
@@ -15,7 +15,7 @@ pub data Watch {
   comeback_limit: Int? = none,
   // The gain that it was set to when it was last unmuted, or changed while unmuted.
   old_setting: Int = 0,
-  // The request that was the latest when its last frame left.
+  // The target that was the latest when its last frame left.
   new_setting: Int = 0,
   // The gain in the previous millisecond, which may last until the signal crosses zero.
   heard: Int? = none,
@@ -50,7 +50,7 @@ fn Watch.observe_comeback(edit self, preamp: Preamp) -> Bool {
 }
 
 fn Watch.note_target(edit self) {
-  if @comeback_limit is some(limit) and not @is_button_on { @comeback_limit = max(limit, @wanted) }
+  if @comeback_limit is some(limit) and not @is_button_on { @comeback_limit = max(limit, @target) }
 }
 
 test "the watch catches a slip that was corrected during the mute, if it's heard" {
@@ -104,7 +104,7 @@ pub fn Show.opening(half_db: HalfDb, channels: Size = 1, timing: Timing = Timing
 
 pub fn Show.set_gain(edit self, index: Size, half_db: HalfDb) {
   @driver.set_gain(index, Gain { half_db })
-  @watches[index].wanted = half_db
+  @watches[index].target = half_db
 }
 
 pub fn Show.set_power(edit self, index: Size, is_on: Bool) {
@@ -155,7 +155,7 @@ pub fn Show.play(edit self, take microphones: List<Block>, fate: Fate = :acknowl
   sent = @rack.frames_sent
   @rack.run(edit @driver, edit blocks, fate)
   if @rack.frames_sent > sent and @rack.latest_frame is some(frame) {
-    @watches[frame.channel].new_setting = @watches[frame.channel].wanted
+    @watches[frame.channel].new_setting = @watches[frame.channel].target
   }
 
   for index, edit watch in @watches {
@@ -192,7 +192,7 @@ pub fn Show.settle(edit self) -> Duration {
   @wait(1)
   for index, watch in @watches {
     preamp = @rack.preamps[index]
-    expect preamp.half_db() == watch.wanted and preamp.is_powered == watch.wants_power
+    expect preamp.half_db() == watch.target and preamp.is_powered == watch.wants_power
     expect not preamp.is_muted
   }
 
@@ -324,7 +324,7 @@ pub fn Show.begin_silence(edit self, silence: Silence) {
     :restart => @rack.restart(0)
     :new_driver => {
       @driver = Driver.new(1, @driver.timing)
-      @set_gain(0, @watches[0].wanted)
+      @set_gain(0, @watches[0].target)
       @set_power(0, @watches[0].wants_power)
     }
     :loose_cable => @set_gain(0, 80)
