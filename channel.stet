@@ -6,6 +6,7 @@ import ./gain {
   total,
 }
 import ./hardware { Command, Timing }
+import ./mute_kind { MuteKind }
 
 // How far a mute has got. The relays and the fine stage each take a while to settle, so a mute that
 // followed the knob all the way would last for as long as the knob was turning.
@@ -40,14 +41,7 @@ pub type Channel {
   // This means nothing while the channel is audible.
   pub readonly stage: Stage = :following,
 
-  // Whether the mute that it's in switches the power, and so is a long one anyway.
-  pub readonly is_in_power_mute: Bool = false,
-
-  // Whether its button has been on during the mute that it's in.
-  pub readonly is_in_button_mute: Bool = false,
-  // Its target when the first frame left after that button went off. It's fixed then, so that a
-  // knob which is still on its way down can't keep the channel silent.
-  pub readonly comeback_gain: HalfDb? = none,
+  pub readonly mute: MuteKind = MuteKind { work: :start_up },
 
   // The gain that it was set to when it was last audible, or the lowest that this may have been.
   pub readonly old_gain: Total = 0,
@@ -56,7 +50,7 @@ pub type Channel {
   // settings than these, so it's 0 once the driver has sent any but those of a set-up.
   pub readonly sure_gain: Total = 0,
   // While it's being set up, its sure gain from when that was asked for.
-  pub readonly set_up_limit: Total? = 0,
+  pub readonly set_up_limit: Total = 0,
 
   // When the mute will have faded out.
   pub readonly silent_at: Duration = long_ago,
@@ -73,9 +67,7 @@ pub fn Channel.forget(edit self) {
     target: @target,
     wants_power: @wants_power,
     is_button_on: @is_button_on,
-    is_in_power_mute: true,
-    is_in_button_mute: @is_in_button_mute,
-    comeback_gain: @comeback_gain,
+    mute: MuteKind { ..@mute, work: :set_up },
     old_gain: @old_gain,
     sure_gain: @sure_gain,
     set_up_limit: @sure_gain,
@@ -146,7 +138,7 @@ pub fn Channel.start(edit self, now: Duration, may_mute: Bool, timing: Timing) -
 // frame could leave, so a button that's switched back before then has no effect.
 pub fn Channel.notice_button(edit self) {
   if not @is_button_on or @is_muted == false { return }
-  (@is_in_button_mute, @comeback_gain) = (true, none)
+  @mute.hold = :held
   if @is_muted == true and @stage is :ending { @stage = :following }
 }
 
@@ -168,13 +160,13 @@ pub fn Channel.after_noticing(self) -> Channel {
 pub fn Channel.with_target(self, target: HalfDb) -> Channel { Channel { ..self, target } }
 
 fn Channel.record_leaving(edit self, command: Command) {
-  if @is_in_button_mute and not @is_button_on { @comeback_gain = @comeback_gain else @target }
-  if @set_up_limit is none or command is :unmute { @sure_gain = 0 }
+  if not @is_button_on { @mute.let_go(@target) }
+  if not @mute.is_set_up() or command is :unmute { @sure_gain = 0 }
   match command {
     :mute => {
       @is_muted = none
       @stage = :following
-      if @set_up_limit is none { @planned_relays = choose_relays(@planned_relays, @target) }
+      if not @mute.is_set_up() { @planned_relays = choose_relays(@planned_relays, @target) }
     }
     :unmute => {
       @is_muted = none
@@ -232,14 +224,10 @@ fn Channel.muted_step(self, now: Duration, timing: Timing) -> Command? {
 
 // The highest gain at which it may come out of its mute.
 fn Channel.ceiling(self) -> Total {
-  if @is_button_on { return @target }
-  var limit = min(@old_gain, @set_up_limit else @old_gain)
-  if @is_in_button_mute { limit = min(limit, @comeback_gain else @target) }
+  if @is_button_on or @mute.hold is :held { return @target }
+  var limit = if @mute.is_set_up() { min(@old_gain, @set_up_limit) } else { @old_gain }
+  if @mute.hold is :let_go(target_then) { limit = min(limit, target_then) }
   max(limit, @target)
-}
-
-pub fn Channel.is_in_long_mute(self) -> Bool {
-  @is_in_power_mute or @is_in_button_mute or @set_up_limit is not none
 }
 
 fn Channel.is_following(self) -> Bool { @stage is :following or @is_button_on }
@@ -248,7 +236,7 @@ fn Channel.is_following(self) -> Bool { @stage is :following or @is_button_on }
 fn Channel.next_relays(self) -> Relays {
   if @is_following() or @stage is :moving_relays {
     // A plan that was made as a long mute began may leave the knob no room to wiggle by now.
-    is_outdated = @is_in_long_mute() and @relays is not none and @relays != @planned_relays
+    is_outdated = @mute.is_long() and @relays is not none and @relays != @planned_relays
     return choose_relays(if is_outdated { none } else { @planned_relays }, @target)
   }
 
@@ -256,7 +244,7 @@ fn Channel.next_relays(self) -> Relays {
   if total(relays, min_fine) <= @ceiling() { return relays }
 
   // In a long mute, the old gain may be from long ago, and a mere wiggle mustn't go back to it.
-  if @is_in_long_mute() { return choose_relays(relays, @target) }
+  if @mute.is_long() { return choose_relays(relays, @target) }
 
   // A rise has been taken back, further than the fine stage can follow. The relays go back to no
   // more than the old gain, so that they don't have to chase a knob that's still on its way down.
@@ -291,15 +279,15 @@ pub fn Channel.confirm(edit self, command: Command, now: Duration, timing: Timin
       if @relays != @planned_relays { @stage = :moving_relays }
     }
     :unmute => {
-      (@is_muted, @is_in_power_mute) = (false, false)
-      (@is_in_button_mute, @comeback_gain) = (false, none)
+      @is_muted = false
       @planned_relays = @relays
-      if @set_up_limit.take() is not none { @sure_gain = @known_gain() else 0 }
+      if @mute.is_set_up() { @sure_gain = @known_gain() else 0 }
+      @mute = MuteKind {}
     }
     :relays(relays) => {
       @relays = relays
       @calm_at = max(@calm_at, now + timing.bounce)
-      needs_trim = (@stage is not :ending or @is_in_long_mute()) and @needs_trim(now, timing)
+      needs_trim = (@stage is not :ending or @mute.is_long()) and @needs_trim(now, timing)
       @move_on(if needs_trim { :trimming } else { :ending }, now, timing)
     }
     :fine(fine) => {
@@ -308,7 +296,8 @@ pub fn Channel.confirm(edit self, command: Command, now: Duration, timing: Timin
       @move_on(:ending, now, timing)
     }
     :power(is_on) => {
-      (@is_powered, @is_in_power_mute) = (is_on, true)
+      @is_powered = is_on
+      @mute.note_power_switched()
       @calm_at = max(@calm_at, now + timing.power)
       @stage = :following
     }

@@ -327,7 +327,7 @@ inline fn Strip.find_hits(edit self, samples: [F32], block_peak: F32, now: Durat
   if not is_steady { @rhythm.stop_measuring() }
   if not @is_playing() {
     @rhythm.ring.forget()
-    if @channel.is_in_button_mute { @rhythm.suspect_beat(now) } else { @rhythm.skip(now) }
+    if @channel.mute.is_for_button() { @rhythm.suspect_beat(now) } else { @rhythm.skip(now) }
     return
   }
 
@@ -457,7 +457,7 @@ pub fn Driver.frame_done(edit self, now: Duration, is_acknowledged: Bool) {
 
     // A button's mute has no gap, so it's only tried again for as long as the button is on. A dead
     // board may be obeying frames all the same, and a drum that's resting may start at any moment.
-    if frame.command is :mute and (strip.channel.is_in_button_mute or strip.is_dead()) {
+    if frame.command is :mute and (strip.channel.mute.is_for_button() or strip.is_dead()) {
       strip.channel.call_off_mute(now, @timing)
     }
   }
@@ -528,7 +528,7 @@ fn Strip.has_urgent_step(self, now: Duration, timing: Timing, patience: Delay) -
 
   if @is_dead() { return false }
   if @channel.is_button_on { return @button_priority > 0 and @channel.needs_silencing() }
-  priority = if @channel.is_in_button_mute { @button_priority } else { @priority_left }
+  priority = if @channel.mute.is_for_button() { @button_priority } else { @priority_left }
   priority > 0 and @channel.next_command(now, false, timing) is not none
 }
 
@@ -548,8 +548,8 @@ fn Strip.is_left_playing(self) -> Bool { @is_audible() and not @channel.is_butto
 
 fn Strip.errand(self) -> Errand {
   if @channel.is_button_on { return :silencing }
-  if @channel.is_in_button_mute { return :bringing_back }
-  if @channel.is_in_power_mute { :power_switch } else { :gain_change }
+  if @channel.mute.is_for_button() { return :bringing_back }
+  if @channel.mute.makes_way() { :power_switch } else { :gain_change }
 }
 
 fn Driver.start_in_turn(edit self, now: Duration) -> Frame? {

@@ -336,7 +336,7 @@ spec fn is_in_step(
     })
     // So it and mutes_are_brief can start from any channel that's audible.
     and (if channel.is_muted == false {
-      has_relays_at_rest(channel) and not channel.is_in_long_mute()
+      has_relays_at_rest(channel) and not channel.mute.is_long()
     })
 }
 
@@ -360,8 +360,11 @@ spec fn knows(channel: Channel, board: Board) -> Bool {
 
 // The old gain that it goes by is no higher than the real one, and a restart can't make it so.
 spec fn knows_old_setting(channel: Channel, board: Board, phase: Phase) -> Bool {
-  min(channel.old_gain, channel.set_up_limit else channel.old_gain) <= max(board.old_setting, 0)
-    and (channel.set_up_limit is none) == (phase is :untouched | :in_use)
+  min(
+    channel.old_gain,
+    if channel.mute.is_set_up() { channel.set_up_limit } else { channel.old_gain },
+  ) <= max(board.old_setting, 0)
+    and channel.mute.is_set_up() == (phase is :setting_up | :setting_up_untouched)
     and if channel.sure_gain > 0 {
       channel.sure_gain <= board.old_setting
         and (phase is :untouched
@@ -473,7 +476,7 @@ spec fn holds_position(channel: Channel, position: Relays?, low: HalfDb) -> Bool
 // In a long mute, relays that have yet to leave are chosen afresh.
 spec fn has_no_move_under_way(channel: Channel) -> Bool {
   has_relays_at_rest(channel)
-    or (channel.is_in_long_mute()
+    or (channel.mute.is_long()
       and channel.is_muted != false
       and (channel.planned_relays is none
         or (channel.relays is not none and channel.relays != channel.planned_relays)))
@@ -487,6 +490,6 @@ spec fn has_relays_at_rest(channel: Channel) -> Bool {
 
 // The relays needn't go back to keep the gain within its limit.
 spec fn can_stay(channel: Channel) -> Bool {
-  channel.is_in_long_mute()
+  channel.mute.is_long()
     or if channel.relays is some(relays) { 16 * relays - 6 <= channel.old_gain }
 }

@@ -42,9 +42,11 @@ pub fn never_brings_back_a_cut(edit driver: Driver, watched: Size, turns: [Turn]
 }
 
 spec fn is_held_to(channel: Channel, highest: HalfDb) -> Bool {
-  channel.is_in_button_mute
-    and channel.is_muted != false
-    and (channel.comeback_gain else 0) <= highest
+  channel.is_muted != false and match channel.mute.hold {
+    :never_held => false
+    :held => true
+    :let_go(target) => target <= highest
+  }
 }
 
 // A channel that's set up again is unmuted at no less than its old setting or one of its targets
@@ -111,7 +113,7 @@ fn ends_set_up_loud_enough(
 
 // The relays reach the lowest target, and a mute that has stopped following the knob has the gain.
 spec fn is_loud_enough(channel: Channel, old_setting: Int, lowest: HalfDb) -> Bool {
-  channel.set_up_limit is not none
+  channel.mute.is_set_up()
     and channel.old_gain == old_setting
     and (channel.is_muted == true
       or (channel.is_muted is none and channel.relays is none and channel.stage is :following))

@@ -34,7 +34,7 @@ pub proof fn default_limits() {
 pub fn mutes_are_brief(edit driver: Driver, watched: Size, start: Duration, turns: [Turn]) -> Bool {
   require watched < driver.channels(), not driver.is_bus_busy()
   proved require is_audible(driver.strips[watched].channel, start, driver.timing)
-  proved require not driver.strips[watched].channel.is_in_long_mute()
+  proved require not driver.strips[watched].channel.mute.is_long()
   proved require has_bus_to_itself(driver, watched)
   claim result
 
@@ -114,7 +114,7 @@ spec fn is_on_schedule(
     and driver.on_the_bus is none
     and has_bus_to_itself(driver, watched)
     and has_request(driver.strips[watched], request)
-    and not driver.strips[watched].channel.is_in_long_mute()
+    and not driver.strips[watched].channel.mute.is_long()
     and if mute is some(current) {
       has_time_to_finish(driver.strips[watched], current, now, driver.timing)
     } else {

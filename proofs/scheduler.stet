@@ -65,12 +65,12 @@ internal spec fn Strip.place(self) -> Int? {
   }
 
   if @channel.is_muted == false { return none }
-  if @channel.is_in_button_mute {
+  if @channel.mute.hold is not :never_held {
     return if @button_priority > 0 { 3 } else { none }
   }
 
   if @priority_left == 0 { return none }
-  if @channel.is_in_power_mute { 4 } else { 1 }
+  if @channel.mute.work is :power_switch | :set_up { 4 } else { 1 }
 }
 
 // Its button may be on, since switching that off again can leave the mute as it was.
