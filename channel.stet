@@ -7,6 +7,7 @@ import ./gain {
 }
 import ./hardware { Command, Timing }
 import ./mute_kind { MuteKind }
+import ./old_setting { OldSetting }
 
 // How far a mute has got. The relays and the fine stage each take a while to settle, so a mute that
 // followed the knob all the way would last for as long as the knob was turning.
@@ -42,15 +43,7 @@ pub type Channel {
   pub readonly stage: Stage = :following,
 
   pub readonly mute: MuteKind = MuteKind { work: :start_up },
-
-  // The gain that it was set to when it was last audible, or the lowest that this may have been.
-  pub readonly old_gain: Total = 0,
-
-  // The same, but allowing for a restart that went unnoticed. Such a board obeys frames from other
-  // settings than these, so it's 0 once the driver has sent any but those of a set-up.
-  pub readonly sure_gain: Total = 0,
-  // While it's being set up, its sure gain from when that was asked for.
-  pub readonly set_up_limit: Total = 0,
+  pub readonly old_setting: OldSetting = OldSetting.new(),
 
   // When the mute will have faded out.
   pub readonly silent_at: Duration = long_ago,
@@ -60,17 +53,17 @@ pub type Channel {
 
 pub fn Channel.new() -> Channel { Channel {} }
 
-// Forgets the state of the hardware. It keeps what's asked of it, and the gains that it may come
-// back at.
+// Forgets the state of the hardware, so that it's set up as a new channel is. It keeps what's asked
+// of it, and what limits the gain that it comes back at. Its mute is a `set_up` and not a
+// `start_up`, since other channels may be in gain mutes that have to go first.
 pub fn Channel.forget(edit self) {
+  @old_setting.begin_set_up()
   self = Channel {
     target: @target,
     wants_power: @wants_power,
     is_button_on: @is_button_on,
     mute: MuteKind { ..@mute, work: :set_up },
-    old_gain: @old_gain,
-    sure_gain: @sure_gain,
-    set_up_limit: @sure_gain,
+    old_setting: @old_setting,
   }
 }
 
@@ -161,7 +154,7 @@ pub fn Channel.with_target(self, target: HalfDb) -> Channel { Channel { ..self, 
 
 fn Channel.record_leaving(edit self, command: Command) {
   if not @is_button_on { @mute.let_go(@target) }
-  if not @mute.is_set_up() or command is :unmute { @sure_gain = 0 }
+  if not @mute.is_set_up() or command is :unmute { @old_setting.stop_being_sure() }
   match command {
     :mute => {
       @is_muted = none
@@ -171,7 +164,7 @@ fn Channel.record_leaving(edit self, command: Command) {
     :unmute => {
       @is_muted = none
       @stage = :ending
-      @lower_old_gain(@fine)
+      @note_perhaps_audible(@fine)
     }
     :relays(relays) => {
       @relays = none
@@ -179,16 +172,16 @@ fn Channel.record_leaving(edit self, command: Command) {
     }
     :fine(fine) => {
       @fine = none
-      if @is_muted != true { @lower_old_gain(fine) }
+      if @is_muted != true { @note_perhaps_audible(fine) }
     }
     :power(_) => @is_powered = none
   }
 }
 
 // Until it's acknowledged, a command may or may not have made this fine setting audible.
-fn Channel.lower_old_gain(edit self, audible: Fine?) {
+fn Channel.note_perhaps_audible(edit self, audible: Fine?) {
   if @relays is some(relays) and audible is some(fine) {
-    @old_gain = min(@old_gain, total(relays, fine))
+    @old_setting.note_perhaps_heard_at(total(relays, fine))
   }
 }
 
@@ -216,7 +209,7 @@ fn Channel.muted_step(self, now: Duration, timing: Timing) -> Command? {
 
   // This goes for the old gain where that's allowed, so that it isn't needed twice.
   if @known_gain() is some(gain) and gain > @ceiling() {
-    return :fine(nearest_fine(relays, min(@old_gain, @ceiling()).clamp(0, max_half_db)))
+    return :fine(nearest_fine(relays, min(@old_setting.gain, @ceiling()).clamp(0, max_half_db)))
   }
 
   if now >= @calm_at and not @is_button_on { :unmute } else { none }
@@ -225,7 +218,7 @@ fn Channel.muted_step(self, now: Duration, timing: Timing) -> Command? {
 // The highest gain at which it may come out of its mute.
 fn Channel.ceiling(self) -> Total {
   if @is_button_on or @mute.hold is :held { return @target }
-  var limit = if @mute.is_set_up() { min(@old_gain, @set_up_limit) } else { @old_gain }
+  var limit = @old_setting.limit()
   if @mute.hold is :let_go(target_then) { limit = min(limit, target_then) }
   max(limit, @target)
 }
@@ -248,7 +241,7 @@ fn Channel.next_relays(self) -> Relays {
 
   // A rise has been taken back, further than the fine stage can follow. The relays go back to no
   // more than the old gain, so that they don't have to chase a knob that's still on its way down.
-  highest = highest_relays(@fine else min_fine, @old_gain)
+  highest = highest_relays(@fine else min_fine, @old_setting.gain)
   min(highest, choose_relays(highest, @target))
 }
 
@@ -256,7 +249,7 @@ fn Channel.next_relays(self) -> Relays {
 // the channel silent for longer, unless it's waiting for something slower anyway.
 fn Channel.needs_trim(self, now: Duration, timing: Timing) -> Bool {
   gain = @known_gain() else return true
-  is_between = min(@old_gain, @target) <= gain <= @ceiling()
+  is_between = min(@old_setting.gain, @target) <= gain <= @ceiling()
   has_spare_time = @is_button_on or now + timing.frame + timing.zero_crossing < @calm_at
   not is_between or (has_spare_time and gain != @target)
 }
@@ -281,7 +274,7 @@ pub fn Channel.confirm(edit self, command: Command, now: Duration, timing: Timin
     :unmute => {
       @is_muted = false
       @planned_relays = @relays
-      if @mute.is_set_up() { @sure_gain = @known_gain() else 0 }
+      if @mute.is_set_up() { @old_setting.end_set_up() }
       @mute = MuteKind {}
     }
     :relays(relays) => {
@@ -303,7 +296,7 @@ pub fn Channel.confirm(edit self, command: Command, now: Duration, timing: Timin
     }
   }
 
-  if @is_muted == false and @known_gain() is some(gain) { @old_gain = gain }
+  if @is_muted == false and @known_gain() is some(gain) { @old_setting.note_heard_at(gain) }
 }
 
 // While the button is on, or a thump has longer to go than a whole relay change takes, following

@@ -85,7 +85,7 @@ test "a rise that's partly taken back is corrected once by each stage" {
   expect bench.aim_for(103, 5) == [(0, :fine(-6))]
   expect bench.aim_for(90, 12) == []
   expect bench.aim_for(89, 5) == [(0, :relays(3))]
-  expect bench.aim_for(70, 7) == [(6, :unmute)] and bench.channel.old_gain == 42
+  expect bench.aim_for(70, 7) == [(6, :unmute)] and bench.channel.old_setting.gain == 42
 }
 
 test "relays that go back leave the fine stage alone, since it's the slower" {

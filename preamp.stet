@@ -359,8 +359,8 @@ fn Strip.has_switched(self, samples: [F32], began: Duration) -> Bool {
 // dead.
 fn Strip.likely_gain(self) -> gain.Total {
   if @channel.known_gain() is some(known) { return known }
-  if @misses == 0 or @is_dead() { return @channel.old_gain }
-  max(@channel.old_gain, @channel.nearest_gain() else 0)
+  if @misses == 0 or @is_dead() { return @channel.old_setting.gain }
+  max(@channel.old_setting.gain, @channel.nearest_gain() else 0)
 }
 
 // Whether the fine stage has surely switched, and the sound has faded in.

@@ -345,7 +345,7 @@ spec fn knows(channel: Channel, board: Board) -> Bool {
   (if channel.is_muted == true { board.is_muted and board.fading_until <= channel.silent_at })
     and (if channel.is_muted == false { not board.is_muted and board.old_setting == board.gain() })
     and (if channel.is_muted == false and channel.known_gain() is some(gain) {
-      channel.old_gain == gain
+      channel.old_setting.gain == gain
     })
     and (if channel.is_powered is some(is_on) {
       board.is_powered == is_on and board.thumping_until <= channel.calm_at
@@ -360,13 +360,12 @@ spec fn knows(channel: Channel, board: Board) -> Bool {
 
 // The old gain that it goes by is no higher than the real one, and a restart can't make it so.
 spec fn knows_old_setting(channel: Channel, board: Board, phase: Phase) -> Bool {
-  min(
-    channel.old_gain,
-    if channel.mute.is_set_up() { channel.set_up_limit } else { channel.old_gain },
-  ) <= max(board.old_setting, 0)
-    and channel.mute.is_set_up() == (phase is :setting_up | :setting_up_untouched)
-    and if channel.sure_gain > 0 {
-      channel.sure_gain <= board.old_setting
+  record = channel.old_setting
+  channel.mute.is_set_up() == (phase is :setting_up | :setting_up_untouched)
+    and match record.trust {
+      :doubted => true
+      :assumed => record.gain <= max(board.old_setting, 0)
+      :sure => record.gain <= max(board.old_setting, 0)
         and (phase is :untouched
           or (phase is :setting_up_untouched
             and (channel.is_muted == true or channel.relays is none)))
@@ -491,5 +490,5 @@ spec fn has_relays_at_rest(channel: Channel) -> Bool {
 // The relays needn't go back to keep the gain within its limit.
 spec fn can_stay(channel: Channel) -> Bool {
   channel.mute.is_long()
-    or if channel.relays is some(relays) { 16 * relays - 6 <= channel.old_gain }
+    or if channel.relays is some(relays) { 16 * relays - 6 <= channel.old_setting.gain }
 }

@@ -56,7 +56,7 @@ pub fn comes_back_loud_enough(edit driver: Driver, watched: Size, turns: [Turn])
   require watched < driver.channels(), not driver.is_bus_busy()
   claim result
 
-  old_setting = driver.strips[watched].channel.old_gain
+  old_setting = driver.strips[watched].channel.old_setting.gain
   driver.set_up_again(watched)
   ends_set_up_loud_enough(edit driver, watched, old_setting, turns)
 }
@@ -114,7 +114,7 @@ fn ends_set_up_loud_enough(
 // The relays reach the lowest target, and a mute that has stopped following the knob has the gain.
 spec fn is_loud_enough(channel: Channel, old_setting: Int, lowest: HalfDb) -> Bool {
   channel.mute.is_set_up()
-    and channel.old_gain == old_setting
+    and channel.old_setting.gain == old_setting
     and (channel.is_muted == true
       or (channel.is_muted is none and channel.relays is none and channel.stage is :following))
     and (channel.relays is none or channel.relays == channel.planned_relays)

@@ -73,7 +73,7 @@ fn take_timed_turn(
   if request.is_powered != earlier.is_powered or request.is_button_on { return :long_mute }
   if edit mute is some(current) { current.note_request(earlier.target(), request.target()) }
 
-  old_setting = driver.strips[watched].channel.old_gain
+  old_setting = driver.strips[watched].channel.old_setting.gain
   prove is_on_schedule(driver, watched, request, mute, now)
   spec before = driver.strips[watched]
   frame = driver.next_frame(now)
@@ -151,16 +151,16 @@ spec fn has_time_to_finish(strip: Strip, mute: Mute, now: Duration, timing: Timi
   // Each correction can be needed once, while the channel could still come out too loud.
   floor = 16 * (channel.relays else 0) - 6
   gain = floor + 6 + (channel.fine else 0)
-  may_lower_relays = floor > max(channel.old_gain, 0)
-  may_lower_fine = gain > max(max(channel.old_gain, 0), floor)
+  may_lower_relays = floor > max(channel.old_setting.gain, 0)
+  may_lower_fine = gain > max(max(channel.old_setting.gain, 0), floor)
   relays_spent = if may_lower_relays or not mute.is_taken_back { 0 } else { 2 * frame + bounce }
   fine_spent = if may_lower_fine or not mute.is_taken_back { 0 } else { 2 * frame + crossing }
   corrections = (if may_lower_relays { 1 } else { 0 }) + (if may_lower_fine { 1 } else { 0 })
-  ceiling = max(channel.old_gain, channel.target)
+  ceiling = max(channel.old_setting.gain, channel.target)
 
   channel.is_muted == true
     and channel.is_powered == channel.wants_power
-    and channel.old_gain == mute.old_setting
+    and channel.old_setting.gain == mute.old_setting
     and strip.misses == 0
     and mute.began <= now
     and calm <= elapsed + settling
