@@ -192,57 +192,72 @@ fn Channel.audible_step(self, may_mute: Bool) -> Command? {
   if @fine == fine { none } else { :fine(fine) }
 }
 
-// The step for a channel that's muted, or may be. The parts settle side by side, so the power,
-// which is by far the slowest, goes first.
+// The step for a channel that's muted, or may be: the power, the relays, the fine stage and then
+// the unmute. The parts settle side by side, so the power, which is by far the slowest, goes first.
 fn Channel.muted_step(self, now: Duration, timing: Timing) -> Command? {
+  if @needs_power() { return @once_silent(:power(@wants_power), now) }
+
   relays = @next_relays()
-  needs_power = @is_powered != @wants_power and not @may_be_playing()
-  if needs_power or @relays != relays or @stage is :moving_relays {
-    if @is_muted is none { return :mute }
-    if now < @silent_at { return none }
-    return if needs_power { :power(@wants_power) } else { :relays(relays) }
-  }
-
-  if @fine is none or @stage is :trimming or (@is_following() and @needs_trim(now, timing)) {
-    return :fine(nearest_fine(relays, @target))
-  }
-
-  // This goes for the old gain where that's allowed, so that it isn't needed twice.
-  if @known_gain() is some(gain) and gain > @ceiling() {
-    return :fine(nearest_fine(relays, min(@old_setting.gain, @ceiling()).clamp(0, max_half_db)))
-  }
-
+  if @relays != relays or @stage is :moving_relays { return @once_silent(:relays(relays), now) }
+  if @fine_stage_goal(now, timing) is some(goal) { return :fine(nearest_fine(relays, goal)) }
   if now >= @calm_at and not @is_button_on { :unmute } else { none }
+}
+
+// A board that may be playing has to finish this mute, and switch its power in another.
+fn Channel.needs_power(self) -> Bool { @is_powered != @wants_power and not @may_be_playing() }
+
+// Holds a noisy command back until the board has answered its mute, and that has faded out.
+fn Channel.once_silent(self, command: Command, now: Duration) -> Command? {
+  if @is_muted is none { return :mute }
+  if now < @silent_at { none } else { command }
 }
 
 // The highest gain at which it may come out of its mute.
 fn Channel.ceiling(self) -> Total {
-  if @is_button_on or @mute.hold is :held { return @target }
-  var limit = @old_setting.limit()
-  if @mute.hold is :let_go(target_then) { limit = min(limit, target_then) }
-  max(limit, @target)
+  if @is_button_on { return @target }
+  match @mute.hold {
+    :never_held => max(@old_setting.limit(), @target)
+    :held => @target
+    :let_go(target_then) => max(min(@old_setting.limit(), target_then), @target)
+  }
 }
 
 fn Channel.is_following(self) -> Bool { @stage is :following or @is_button_on }
 
-// Where the relays should be when this mute ends.
+// Where the relays should be when this mute ends. They follow the knob until they've moved, and
+// after that they stay, unless no fine setting would keep the channel under its ceiling.
 fn Channel.next_relays(self) -> Relays {
-  if @is_following() or @stage is :moving_relays {
-    // A plan that was made as a long mute began may leave the knob no room to wiggle by now.
-    is_outdated = @mute.is_long() and @relays is not none and @relays != @planned_relays
-    return choose_relays(if is_outdated { none } else { @planned_relays }, @target)
-  }
+  if @is_following() or @stage is :moving_relays { return choose_relays(@standing_plan(), @target) }
 
   relays = (@relays else @planned_relays) else return choose_relays(none, @target)
-  if total(relays, min_fine) <= @ceiling() { return relays }
+  if total(relays, min_fine) <= @ceiling() { relays } else { @relays_below(relays) }
+}
 
-  // In a long mute, the old gain may be from long ago, and a mere wiggle mustn't go back to it.
-  if @mute.is_long() { return choose_relays(relays, @target) }
+// A plan that was made as a long mute began may leave the knob no room to wiggle by now. So it only
+// stands once its frame has left.
+fn Channel.standing_plan(self) -> Relays? {
+  is_unsent = @relays is not none and @relays != @planned_relays
+  if @mute.is_long() and is_unsent { none } else { @planned_relays }
+}
 
-  // A rise has been taken back, further than the fine stage can follow. The relays go back to no
-  // more than the old gain, so that they don't have to chase a knob that's still on its way down.
+// Where relays that are too high go, when a rise is taken back further than the fine stage can
+// follow. In a gain mute that's no more than the old gain, so that they needn't chase a knob that's
+// still on its way down. In a long one the old gain may be from long ago, and a mere wiggle mustn't
+// go back to it.
+fn Channel.relays_below(self, too_high: Relays) -> Relays {
+  if @mute.is_long() { return choose_relays(too_high, @target) }
   highest = highest_relays(@fine else min_fine, @old_setting.gain)
   min(highest, choose_relays(highest, @target))
+}
+
+// The gain that the fine stage should go for in this mute, if it has to move. To get under the
+// ceiling, it goes for the old gain where that's allowed, so that it isn't needed twice.
+fn Channel.fine_stage_goal(self, now: Duration, timing: Timing) -> HalfDb? {
+  is_due = @fine is none or @stage is :trimming or (@is_following() and @needs_trim(now, timing))
+  if is_due { return @target }
+
+  is_too_loud = @known_gain() is some(gain) and gain > @ceiling()
+  if is_too_loud { min(@old_setting.gain, @ceiling()).clamp(0, max_half_db) } else { none }
 }
 
 // Any gain between the old and the new will do for unmuting. To insist on the new one would keep
