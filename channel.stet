@@ -74,8 +74,7 @@ pub fn Channel.needs_mute(self) -> Bool {
 
 // Whether the hardware has reached its target and the power last asked for, and is unmuted.
 pub fn Channel.is_settled(self, now: Duration) -> Bool {
-  @is_muted == false
-    and not @is_button_on
+  @is_unmuted_with_button_off()
     and not @needs_mute()
     and @known_gain() == @target
     and now >= @calm_at
@@ -89,8 +88,7 @@ pub fn Channel.is_idle(self) -> Bool {
     }
   }
 
-  @is_muted == false
-    and not @is_button_on
+  @is_unmuted_with_button_off()
     and @is_powered == @wants_power
     and @relays == @planned_relays
     and @known_gain() == @target
@@ -104,8 +102,15 @@ pub fn Channel.nearest_gain(self) -> Total? {
   total(relays, nearest_fine(relays, @target))
 }
 
+// Whether its board has answered an unmute, and has been sent no mute since.
+pub fn Channel.has_answered_unmute(self) -> Bool { @is_muted == false }
+
+pub fn Channel.is_unmuted_with_button_off(self) -> Bool {
+  @has_answered_unmute() and not @is_button_on
+}
+
 // Whether it's coming out of a mute that its board may have ended already, or never have begun.
-pub fn Channel.may_be_playing(self) -> Bool {
+pub fn Channel.is_ending_doubtful_mute(self) -> Bool {
   @is_muted is none and @stage is :ending and @is_powered is not none
 }
 
@@ -116,7 +121,7 @@ pub fn Channel.needs_silencing(self) -> Bool { @is_button_on and @is_muted != tr
 // interrupt the sound.
 pub fn Channel.next_command(self, now: Duration, may_mute: Bool, timing: Timing) -> Command? {
   if @needs_silencing() { return :mute }
-  if @is_muted == false { @audible_step(may_mute) } else { @muted_step(now, timing) }
+  if @has_answered_unmute() { @audible_step(may_mute) } else { @muted_step(now, timing) }
 }
 
 // Returns the next command, and records that it's leaving. It has to have left the bus before the
@@ -204,7 +209,9 @@ fn Channel.muted_step(self, now: Duration, timing: Timing) -> Command? {
 }
 
 // A board that may be playing has to finish this mute, and switch its power in another.
-fn Channel.needs_power(self) -> Bool { @is_powered != @wants_power and not @may_be_playing() }
+fn Channel.needs_power(self) -> Bool {
+  @is_powered != @wants_power and not @is_ending_doubtful_mute()
+}
 
 // Holds a noisy command back until the board has answered its mute, and that has faded out.
 fn Channel.once_silent(self, command: Command, now: Duration) -> Command? {

@@ -325,7 +325,7 @@ inline fn Strip.find_hits(edit self, samples: [F32], block_peak: F32, now: Durat
   // The driver's own mutes and rises in gain mustn't be taken for hits, nor its cuts hide them.
   is_steady = @has_steady_gain(now)
   if not is_steady { @rhythm.stop_measuring() }
-  if not @is_playing() {
+  if not @can_hear_drum() {
     @rhythm.ring.forget()
     if @channel.mute.is_for_button() { @rhythm.suspect_beat(now) } else { @rhythm.skip(now) }
     return
@@ -370,13 +370,13 @@ fn Strip.has_steady_gain(self, now: Duration) -> Bool {
 
 // The same, but leaving out a step that has yet to be acknowledged.
 fn Strip.is_calm(self, now: Duration) -> Bool {
-  @is_playing() and now >= max(@channel.calm_at, @faded_in_at)
+  @can_hear_drum() and now >= max(@channel.calm_at, @faded_in_at)
 }
 
 // Whether its board has said that it's unmuted, or has been heard since it was last told to mute.
 // The sound only ever decides when a step is taken, and never whether it's safe.
-fn Strip.is_playing(self) -> Bool {
-  @is_audible() or (@channel.may_be_playing() and @is_heard_since_mute())
+fn Strip.can_hear_drum(self) -> Bool {
+  @channel.has_answered_unmute() or (@channel.is_ending_doubtful_mute() and @is_heard_since_mute())
 }
 
 fn Strip.is_heard_since_mute(self) -> Bool {
@@ -441,7 +441,7 @@ pub fn Driver.frame_done(edit self, now: Duration, is_acknowledged: Bool) {
   edit strip = @strips[frame.channel]
   if frame.command is :fine(_) { strip.note_fine_step(now, is_acknowledged) }
   if is_acknowledged {
-    is_back_in_silence = strip.is_dead() and not strip.has_been_playing(now)
+    is_back_in_silence = strip.is_dead() and not strip.has_heard_drum_lately(now)
     strip.misses = 0
     if is_stale { return }  // The board may have restarted since it answered.
     strip.channel.confirm(frame.command, now, @timing)
@@ -463,7 +463,7 @@ pub fn Driver.frame_done(edit self, now: Duration, is_acknowledged: Bool) {
   }
 }
 
-fn Strip.has_been_playing(self, now: Duration) -> Bool {
+fn Strip.has_heard_drum_lately(self, now: Duration) -> Bool {
   @is_heard_since_mute() or @rhythm.has_beat(now)
 }
 
@@ -491,10 +491,10 @@ fn Driver.start_with_priority(edit self, now: Duration) -> Frame? {
 
     invariant every earlier in 0..index {
       if @strips[earlier].has_urgent_step(now, @timing, @patience)
-          and not @strips[earlier].is_left_playing()
+          and not @strips[earlier].channel.is_unmuted_with_button_off()
           and @strips[earlier].misses == 0 {
         first is some(best)
-          and not @strips[best].is_left_playing()
+          and not @strips[best].channel.is_unmuted_with_button_off()
           and @strips[best].misses == 0
           and Int(@strips[best].errand()) <= Int(@strips[earlier].errand())
       }
@@ -519,10 +519,8 @@ fn Strip.spend_priority(edit self) {
 
 internal fn Strip.is_dead(self) -> Bool { @misses > max_retries }
 
-fn Strip.is_audible(self) -> Bool { @channel.is_muted == false }
-
 fn Strip.has_urgent_step(self, now: Duration, timing: Timing, patience: Delay) -> Bool {
-  if @is_left_playing() {
+  if @channel.is_unmuted_with_button_off() {
     return @priority_left == kept_turn and not @is_dead() and @may_mute(now, timing, patience)
   }
 
@@ -537,14 +535,15 @@ fn Strip.has_urgent_step(self, now: Duration, timing: Timing, patience: Delay) -
 // goes after the more urgent ones. Mutes whose gap has come go last, starting with the one that has
 // waited longest.
 fn Strip.goes_before(self, other: Strip) -> Bool {
-  if @is_left_playing() != other.is_left_playing() { return other.is_left_playing() }
+  if @channel.is_unmuted_with_button_off() != other.channel.is_unmuted_with_button_off() {
+    return other.channel.is_unmuted_with_button_off()
+  }
+
   if @misses != other.misses { return @misses < other.misses }
   if @errand() != other.errand() { return Int(@errand()) < Int(other.errand()) }
   if @waiting_since is some(since) and other.waiting_since is some(rival) { return since < rival }
   @channel.silent_at < other.channel.silent_at
 }
-
-fn Strip.is_left_playing(self) -> Bool { @is_audible() and not @channel.is_button_on }
 
 fn Strip.errand(self) -> Errand {
   if @channel.is_button_on { return :silencing }
@@ -654,8 +653,11 @@ inline fn Driver.start_channel(edit self, index: Size, now: Duration) -> Frame? 
 // went unanswered. It's tried with a mute, which needs a gap for as long as it's making a sound.
 fn Strip.needs_gap(self, now: Duration, timing: Timing) -> Bool {
   if @channel.is_button_on { return false }
-  if not @is_dead() { return @is_audible() and @channel.needs_mute() }
-  @channel.may_be_playing()
+  if not @is_dead() {
+    return @channel.has_answered_unmute() and @channel.needs_mute()
+  }
+
+  @channel.is_ending_doubtful_mute()
     and @sound_at is some(sound)
     and @heard_at - sound < sound_hold
     and @channel.next_command(now, false, timing) == :mute
@@ -668,7 +670,7 @@ fn Strip.may_mute(self, now: Duration, timing: Timing, patience: Delay) -> Bool 
   if not @channel.needs_mute() or now < @rested_at { return false }
 
   // A mute couldn't be called off without knowing the gain, so an unanswered step is retried first.
-  if @is_audible() and @channel.fine is none { return false }
+  if @channel.has_answered_unmute() and @channel.fine is none { return false }
   length = timing.relay_mute() + gap_margin
   if @rhythm.is_gap(now, length) { return true }
 

@@ -15,7 +15,8 @@ internal spec fn Driver.has_started(self, before: Driver, frame: Frame?, now: Du
         is_perhaps_noticed(@strips[index].channel, before.strips[index].channel)
           and @strips[index].misses == before.strips[index].misses
           and (@strips[index].priority_left == before.strips[index].priority_left
-            or (@strips[index].is_audible() and @strips[index].priority_left == kept_turn))
+            or (@strips[index].channel.is_muted == false
+              and @strips[index].priority_left == kept_turn))
       }
     }
 }
