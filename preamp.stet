@@ -14,7 +14,9 @@ import ./clock { long_ago }
 import ./gain
 import ./guard { Guard, target }
 import ./hardware
-import ./rhythm { Rhythm, crosses_zero, is_silence, peak }
+import ./link { Link }
+import ./listener { Listener }
+import ./rhythm { peak }
 import ./spell { Spell, after_hot_block, is_hot }
 
 pub type Gain = gain.Gain
@@ -57,10 +59,6 @@ const kept_turn = 1 + priority_frames
 
 internal type Priority = Int where 0 <= it <= kept_turn
 
-// A board that misses a frame and then this many retries is taken to be dead. Until it answers
-// again it has no priority, and no turn of its own.
-const max_retries = 2
-
 // A gap needs this much to spare, since hits are noticed late, drummers come in early, and a step
 // may have to wait for the bus.
 const gap_margin = 16ms
@@ -72,10 +70,6 @@ const max_overtime = 180ms
 // A channel is heard for this long between two mutes. Otherwise a sweep's mutes would run together.
 const min_audible = 50ms
 
-// Sound has stopped once there has been none for this long. It's a block, and a half-cycle of the
-// lowest surdo.
-const sound_hold = 15ms
-
 // What a step with priority is for, starting with the most urgent. A gain change has to fit in its
 // gap, and a power switch is slow anyway.
 type Errand = gain_change | silencing | bringing_back | power_switch
@@ -83,34 +77,22 @@ type Errand = gain_change | silencing | bringing_back | power_switch
 // A channel, and what its guard and the bus's scheduler know about it.
 internal type Strip {
   internal readonly channel: Channel = Channel.new(),
+  internal readonly link: Link = Link.new(),
+  listener: Listener = Listener.new(),
   internal readonly request: HalfDb = 0,
   internal readonly guard: Guard? = none,
   // When it was last unmuted or trimmed. Either can leave it settled at once, in mid-block.
   changed_at: Duration = long_ago,
-  rhythm: Rhythm = Rhythm.new(),
   // Its latest spell of hot sound, which may be over.
   spell: Spell? = none,
-  // When the latest block of sound ended, and the highest gain that it may have had.
-  heard_at: Duration = long_ago,
-  heard_gain: gain.Total = 0,
-  // When its latest step of the fine stage left the bus.
-  stepped_at: Duration = long_ago,
-  // Whether the rhythm's level is still the one from before a cut in gain.
-  has_unmeasured_cut: Bool = false,
-  // When the latest block with sound in it began, of those heard while its mute was in doubt.
-  sound_at: Duration? = none,
   // When it began to need a mute, or its board came back.
   waiting_since: Duration? = none,
-  // When the sound will have faded back in from its last mute.
-  faded_in_at: Duration = long_ago,
   // When it will have been heard for long enough to be muted again.
   rested_at: Duration = long_ago,
   internal readonly priority_left: Priority = 0,
   // The priority that its button has in place of `priority_left`. Each turn restores it, so a
   // button can act at once, and one that's being flicked still can't take the whole bus.
   internal readonly button_priority: Priority = priority_frames,
-  // How many frames in a row its board hasn't acknowledged.
-  internal readonly misses: Size = 0,
 }
   claim @channel.target == max(@request - (@guard?.trim else 0), 0)
 
@@ -194,7 +176,7 @@ pub fn Driver.set_up_again(edit self, channel: Size) {
   if @on_the_bus?.channel == channel { @is_frame_stale = true }
   edit strip = @strips[channel]
   strip.channel.forget()
-  strip.rhythm.lose_beat(strip.heard_at)  // A board that restarted has been silent ever since.
+  strip.listener.note_set_up()
 
   // It waits for its turn, and then lets the other channels' gain changes go first.
   strip.priority_left = 0
@@ -278,10 +260,11 @@ pub fn Driver.listen(edit self, channel: Size, samples: [F32], now: Duration) {
 
   block_peak = peak(samples)
   if is_hot(block_peak) {
-    @answer_hot_block(channel, min(@strips[channel].heard_at, now), now)
+    @answer_hot_block(channel, min(@strips[channel].listener.heard_at, now), now)
   }
 
-  @strips[channel].find_hits(samples, block_peak, now)
+  edit strip = @strips[channel]
+  strip.listener.hear(samples, block_peak, now, strip.channel, strip.link)
 }
 
 fn Driver.answer_hot_block(edit self, channel: Size, began: Duration, now: Duration) {
@@ -314,75 +297,6 @@ fn Driver.take_step(edit self, held: Guard, now: Duration) {
   }
 }
 
-// It's inlined since it runs for every block of every channel.
-inline fn Strip.find_hits(edit self, samples: [F32], block_peak: F32, now: Duration) {
-  length = max(now - replace(edit @heard_at, now), 0s)
-
-  if @misses > 0 and @channel.is_muted is none and not is_silence(block_peak) {
-    @sound_at = now - length
-  }
-
-  // The driver's own mutes and rises in gain mustn't be taken for hits, nor its cuts hide them.
-  is_steady = @has_steady_gain(now)
-  if not is_steady { @rhythm.stop_measuring() }
-  if not @can_hear_drum() {
-    @rhythm.ring.forget()
-    if @channel.mute.is_for_button() { @rhythm.suspect_beat(now) } else { @rhythm.skip(now) }
-    return
-  }
-
-  half_db = @likely_gain()
-  rise = half_db - @heard_gain
-  if rise > 0 { @rhythm.expect_louder(rise) }
-  if rise < 0 { @has_unmeasured_cut = true }
-  if rise > 0 or now >= @channel.calm_at { @heard_gain = half_db }
-
-  // A dead board's step isn't waited for, since its soft strokes would be forgotten meanwhile.
-  is_changing = not is_steady and not @is_dead()
-  if not is_changing or @has_switched(samples, now - length) { @rhythm.ring.end_rise() }
-  @rhythm.listen(block_peak, length, now, may_have_risen: @channel.fine is none and @misses == 0)
-  if is_changing and (@has_unmeasured_cut or now < @faded_in_at) { @rhythm.ring.forget() }
-
-  // This block may have begun before the cut took effect, so only the next is sure to be quieter.
-  if @has_unmeasured_cut and is_steady {
-    @has_unmeasured_cut = false
-    @rhythm.start_measuring(now)
-  }
-}
-
-// Whether the fine stage has met a zero crossing in this block, and so has surely switched.
-fn Strip.has_switched(self, samples: [F32], began: Duration) -> Bool {
-  @channel.fine is not none and began >= @stepped_at and crosses_zero(samples)
-}
-
-// A rise that's being retried has probably been obeyed, or is about to be, unless the board is
-// dead.
-fn Strip.likely_gain(self) -> gain.Total {
-  if @channel.known_gain() is some(known) { return known }
-  if @misses == 0 or @is_dead() { return @channel.old_setting.gain }
-  max(@channel.old_setting.gain, @channel.nearest_gain() else 0)
-}
-
-// Whether the fine stage has surely switched, and the sound has faded in.
-fn Strip.has_steady_gain(self, now: Duration) -> Bool {
-  @channel.fine is not none and @is_calm(now)
-}
-
-// The same, but leaving out a step that has yet to be acknowledged.
-fn Strip.is_calm(self, now: Duration) -> Bool {
-  @can_hear_drum() and now >= max(@channel.calm_at, @faded_in_at)
-}
-
-// Whether its board has said that it's unmuted, or has been heard since it was last told to mute.
-// The sound only ever decides when a step is taken, and never whether it's safe.
-fn Strip.can_hear_drum(self) -> Bool {
-  @channel.has_answered_unmute() or (@channel.is_ending_doubtful_mute() and @is_heard_since_mute())
-}
-
-fn Strip.is_heard_since_mute(self) -> Bool {
-  @sound_at is some(sound) and sound >= @channel.silent_at
-}
-
 // Whether a channel is unmuted, with its button off, at its target and the power last asked for.
 pub fn Driver.is_settled(self, channel: Size, now: Duration) -> Bool {
   require channel < @channels()
@@ -401,7 +315,7 @@ pub fn Driver.status(self, channel: Size, now: Duration) -> Status {
     target: Gain { half_db: strip.channel.target },
     trim: strip.guard.map(held => Gain { half_db: held.trim }),
     is_in_spell: strip.spell is some(spell) and spell.is_going_on(now),
-    is_dead: strip.is_dead(),
+    is_dead: strip.link.is_dead(),
     is_button_on: strip.channel.is_button_on,
   }
 }
@@ -439,41 +353,32 @@ pub fn Driver.frame_done(edit self, now: Duration, is_acknowledged: Bool) {
   frame = @on_the_bus.take() else panic("the bus is busy")
   is_stale = replace(edit @is_frame_stale, false)
   edit strip = @strips[frame.channel]
-  if frame.command is :fine(_) { strip.note_fine_step(now, is_acknowledged) }
+  if frame.command is :fine(_) {
+    strip.listener.note_fine_step(now, is_acknowledged, strip.channel, strip.link)
+  }
+
   if is_acknowledged {
-    is_back_in_silence = strip.is_dead() and not strip.has_heard_drum_lately(now)
-    strip.misses = 0
+    is_back_in_silence =
+      strip.link.is_dead() and not strip.listener.has_heard_drum_lately(now, strip.channel)
+    strip.link.note_answer()
     if is_stale { return }  // The board may have restarted since it answered.
     strip.channel.confirm(frame.command, now, @timing)
     if frame.command is :unmute {
-      strip.faded_in_at = now + @timing.fade
+      strip.listener.note_unmute(now + @timing.fade)
       strip.changed_at = now
 
       // A drum may have started unheard, so a mute that came a little later could cut a hit.
-      strip.rested_at = if is_back_in_silence { now } else { strip.faded_in_at + min_audible }
+      strip.rested_at = if is_back_in_silence { now } else { now + @timing.fade + min_audible }
     }
   } else {
-    if not strip.is_dead() { strip.misses += 1 }
+    strip.link.note_miss()
 
     // A button's mute has no gap, so it's only tried again for as long as the button is on. A dead
     // board may be obeying frames all the same, and a drum that's resting may start at any moment.
-    if frame.command is :mute and (strip.channel.mute.is_for_button() or strip.is_dead()) {
+    if frame.command is :mute and (strip.channel.mute.is_for_button() or strip.link.is_dead()) {
       strip.channel.call_off_mute(now, @timing)
     }
   }
-}
-
-fn Strip.has_heard_drum_lately(self, now: Duration) -> Bool {
-  @is_heard_since_mute() or @rhythm.has_beat(now)
-}
-
-// The fine stage moves on the first try, or else when a dead board comes back. But that board may
-// have obeyed a rise at any time since it died, which could have been taken for a hit.
-fn Strip.note_fine_step(edit self, now: Duration, is_acknowledged: Bool) {
-  @stepped_at = now
-  is_back = is_acknowledged and @is_dead()
-  if (@misses == 0 or is_back) and @is_calm(now) { @rhythm.expect_change() }
-  if is_back and @rhythm.has_beat(now) { @rhythm.lose_beat(now) }
 }
 
 // Finishing a mute and obeying a button come before anything else, and then starting a mute whose
@@ -492,10 +397,10 @@ fn Driver.start_with_priority(edit self, now: Duration) -> Frame? {
     invariant every earlier in 0..index {
       if @strips[earlier].has_urgent_step(now, @timing, @patience)
           and not @strips[earlier].channel.is_unmuted_with_button_off()
-          and @strips[earlier].misses == 0 {
+          and @strips[earlier].link.misses == 0 {
         first is some(best)
           and not @strips[best].channel.is_unmuted_with_button_off()
-          and @strips[best].misses == 0
+          and @strips[best].link.misses == 0
           and Int(@strips[best].errand()) <= Int(@strips[earlier].errand())
       }
     }
@@ -517,14 +422,12 @@ fn Strip.spend_priority(edit self) {
   (@priority_left, @button_priority) = (max(@priority_left - 1, 0), max(@button_priority - 1, 0))
 }
 
-internal fn Strip.is_dead(self) -> Bool { @misses > max_retries }
-
 fn Strip.has_urgent_step(self, now: Duration, timing: Timing, patience: Delay) -> Bool {
   if @channel.is_unmuted_with_button_off() {
-    return @priority_left == kept_turn and not @is_dead() and @may_mute(now, timing, patience)
+    return @priority_left == kept_turn and not @link.is_dead() and @may_mute(now, timing, patience)
   }
 
-  if @is_dead() { return false }
+  if @link.is_dead() { return false }
   if @channel.is_button_on { return @button_priority > 0 and @channel.needs_silencing() }
   priority = if @channel.mute.is_for_button() { @button_priority } else { @priority_left }
   priority > 0 and @channel.next_command(now, false, timing) is not none
@@ -539,7 +442,7 @@ fn Strip.goes_before(self, other: Strip) -> Bool {
     return other.channel.is_unmuted_with_button_off()
   }
 
-  if @misses != other.misses { return @misses < other.misses }
+  if @link.misses != other.link.misses { return @link.misses < other.link.misses }
   if @errand() != other.errand() { return Int(@errand()) < Int(other.errand()) }
   if @waiting_since is some(since) and other.waiting_since is some(rival) { return since < rival }
   @channel.silent_at < other.channel.silent_at
@@ -569,7 +472,7 @@ fn Driver.start_in_turn(edit self, now: Duration) -> Frame? {
     if index > @strips.size { index = 0 }
     frame = if index == @strips.size {
       @start_dead_board(now)
-    } else if @strips[index].is_dead() {
+    } else if @strips[index].link.is_dead() {
       none
     } else {
       @start_channel(index, now)
@@ -597,7 +500,7 @@ fn Driver.start_dead_board(edit self, now: Duration) -> Frame? {
     invariant @total_priority() <= (old self).total_priority()
 
     if index >= @strips.size { index = 0 }
-    if @strips[index].is_dead() and @start_channel(index, now) is some(frame) {
+    if @strips[index].link.is_dead() and @start_channel(index, now) is some(frame) {
       @next_dead_turn = index + 1
       return frame
     }
@@ -622,21 +525,21 @@ inline fn Driver.start_channel(edit self, index: Size, now: Duration) -> Frame? 
   claim @total_priority() - (old self).total_priority()
     <= if result is not none {
       priority_frames
-    } else if @strips[index].is_dead() {
+    } else if @strips[index].link.is_dead() {
       0
     } else {
       kept_turn
     }
 
   edit strip = @strips[index]
-  if not strip.is_dead() { strip.button_priority = priority_frames }
+  if not strip.link.is_dead() { strip.button_priority = priority_frames }
   if strip.waiting_since is none and strip.channel.is_idle() { return none }
   is_waiting = strip.needs_gap(now, @timing)
   strip.waiting_since = if is_waiting { strip.waiting_since else now } else { none }
   may_mute = strip.may_mute(now, @timing, @patience)
-  if strip.is_dead() and is_waiting and not may_mute { return none }
+  if strip.link.is_dead() and is_waiting and not may_mute { return none }
   command = strip.channel.start(now, may_mute, @timing) else {
-    if is_waiting and not strip.is_dead() { strip.priority_left = kept_turn }
+    if is_waiting and not strip.link.is_dead() { strip.priority_left = kept_turn }
     return none
   }
 
@@ -653,13 +556,12 @@ inline fn Driver.start_channel(edit self, index: Size, now: Duration) -> Frame? 
 // went unanswered. It's tried with a mute, which needs a gap for as long as it's making a sound.
 fn Strip.needs_gap(self, now: Duration, timing: Timing) -> Bool {
   if @channel.is_button_on { return false }
-  if not @is_dead() {
+  if not @link.is_dead() {
     return @channel.has_answered_unmute() and @channel.needs_mute()
   }
 
   @channel.is_ending_doubtful_mute()
-    and @sound_at is some(sound)
-    and @heard_at - sound < sound_hold
+    and @listener.is_hearing_through_mute()
     and @channel.next_command(now, false, timing) == :mute
 }
 
@@ -672,9 +574,9 @@ fn Strip.may_mute(self, now: Duration, timing: Timing, patience: Delay) -> Bool 
   // A mute couldn't be called off without knowing the gain, so an unanswered step is retried first.
   if @channel.has_answered_unmute() and @channel.fine is none { return false }
   length = timing.relay_mute() + gap_margin
-  if @rhythm.is_gap(now, length) { return true }
+  if @listener.rhythm.is_gap(now, length) { return true }
 
   overtime = now - since - patience
   time_left = min(patience, max_overtime) - overtime
-  overtime >= 0s and (time_left <= 0s or not @rhythm.is_hit_near(now, length, time_left))
+  overtime >= 0s and (time_left <= 0s or not @listener.rhythm.is_hit_near(now, length, time_left))
 }

@@ -47,14 +47,26 @@ const phrase = 4s
 // The highest peak since a cut in gain.
 type Measurement { ends_at: Duration, highest: F32 = noise_floor }
 
+// What the driver's own changes were doing to a block of sound.
+pub type GainState =
+  | steady
+  // The fine stage may switch at any moment.
+  | switching
+  // The sound is coming back from a mute.
+  | fading_in
+  // A dead board has a step to take. It isn't waited for, or soft strokes would be forgotten.
+  | stalled
+
 pub type Rhythm {
   level: F32 = noise_floor,
   // This falls twice as fast, which only just bridges a surdo's half-cycles.
   quick_level: F32 = noise_floor,
   background: F32 = noise_floor,
+  // Whether the level is still the one from before a cut in gain.
+  has_unmeasured_cut: Bool = false,
   measurement: Measurement? = none,
   // This finds the strokes that are too soft to raise the level.
-  pub ring: Ring = Ring.new(),
+  ring: Ring = Ring.new(),
   last_hit: Duration? = none,
   last_roll: Duration? = none,
   // When a hit may last have come without being heard.
@@ -76,9 +88,15 @@ pub fn Rhythm.listen(
   block_peak: F32,
   length: Duration,
   now: Duration,
+  gain: GainState = :steady,
   may_have_risen: Bool = false,
 ) {
   highest = louder(block_peak, lowest_level)
+  @find_hit(highest, length, now, may_have_risen)
+  if gain is :steady { @measure(highest, now) } else { @allow_for_change(gain) }
+}
+
+fn Rhythm.find_hit(edit self, highest: F32, length: Duration, now: Duration, may_have_risen: Bool) {
   fall = decay(level_release, length)
   @level = louder(highest, @level * fall)
   @quick_level = louder(highest, @quick_level * fall * fall)
@@ -92,8 +110,6 @@ pub fn Rhythm.listen(
   } else {
     @background = @level + (@background - @level) * decay(background_lag, length)
   }
-
-  @measure(highest, now)
 }
 
 // A soft stroke this soon after a hit isn't part of the pattern, and may just be that hit's ring.
@@ -101,16 +117,24 @@ fn Rhythm.is_drag(self, now: Duration) -> Bool { @last_hit is some(hit) and now 
 
 // Lets time pass in which the drum couldn't be heard. That's no loss unless a hit was due.
 pub fn Rhythm.skip(edit self, now: Duration) {
+  @forget_sound()
   if @is_lost(now) or @is_hit_due(now) { @lose_beat(now) }
 }
 
 // Takes it that hits may have gone unheard until now. The pattern is kept for another whole phrase.
 pub fn Rhythm.lose_beat(edit self, now: Duration) { (@lost_at, @phrase_start) = (now, now) }
 
-// The same, after a silence that's long enough to hide even the first hits that there have been.
+// Lets time pass in a silence that's long enough to hide even the first hits that there have been.
 pub fn Rhythm.suspect_beat(edit self, now: Duration) {
+  @forget_sound()
   @last_hit = @last_hit else now
   @lose_beat(now)
+}
+
+// A measurement that a mute has spoiled may be too low, and the ring will have moved on.
+fn Rhythm.forget_sound(edit self) {
+  @measurement = none
+  @ring.forget()
 }
 
 fn Rhythm.is_hit_due(self, now: Duration) -> Bool {
@@ -146,23 +170,38 @@ pub fn Rhythm.expect_louder(edit self, half_db: Int) {
   @background = min(@background * factor, 1.0)
 }
 
-// Measures the level afresh, so that the sound from before a cut in gain doesn't hide the next hit.
-// It can't be worked out from the size of the cut, since the sound may have been clipping.
-pub fn Rhythm.start_measuring(edit self, now: Duration) {
-  @measurement = Measurement { ends_at: now + measuring_time }
-  @ring.forget()
+// Takes it that any rise in gain that was expected has come.
+pub fn Rhythm.end_rise(edit self) { @ring.end_rise() }
+
+// Has the level measured afresh once the gain is steady, so that the sound from before a cut
+// doesn't hide the next hit. It can't be worked out from the cut's size, since it may have been
+// clipping.
+pub fn Rhythm.expect_quieter(edit self) { @has_unmeasured_cut = true }
+
+// Any change spoils a measurement. A fade or a cut spoils the ring too, which only allows for
+// rises.
+fn Rhythm.allow_for_change(edit self, gain: GainState) {
+  @measurement = none
+  if gain is :fading_in or (gain is :switching and @has_unmeasured_cut) { @ring.forget() }
 }
 
-// Gives up a measurement that a mute or a change of gain has spoiled. It may be too low.
-pub fn Rhythm.stop_measuring(edit self) { @measurement = none }
-
+// Measures the level after a cut, from a block whose gain was steady.
 fn Rhythm.measure(edit self, highest: F32, now: Duration) {
-  edit measurement = @measurement else return
-  measurement.highest = max(measurement.highest, highest)
-  if now < measurement.ends_at { return }
-  @level = min(@level, measurement.highest)
-  @background = min(@background, measurement.highest)
-  @measurement = none
+  if edit @measurement is some(measurement) {
+    measurement.highest = max(measurement.highest, highest)
+    if now >= measurement.ends_at {
+      @level = min(@level, measurement.highest)
+      @background = min(@background, measurement.highest)
+      @measurement = none
+    }
+  }
+
+  // This block may have begun before the cut took effect, so only the next is sure to be quieter.
+  if @has_unmeasured_cut {
+    @has_unmeasured_cut = false
+    @measurement = Measurement { ends_at: now + measuring_time }
+    @ring.forget()
+  }
 }
 
 fn Rhythm.add_hit(edit self, now: Duration) {

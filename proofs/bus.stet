@@ -43,7 +43,7 @@ pub fn never_starves(edit driver: Driver, watched: Size, start: Duration, turns:
     now += turn.wait
     _ = make_calls(edit driver, watched, edit request, turn.calls)
     strip = driver.strips[watched]
-    if strip.is_dead() or strip.channel.next_command(now, false, driver.timing) is none {
+    if strip.link.is_dead() or strip.channel.next_command(now, false, driver.timing) is none {
       return true
     }
 

@@ -161,7 +161,7 @@ spec fn has_time_to_finish(strip: Strip, mute: Mute, now: Duration, timing: Timi
   channel.is_muted == true
     and channel.is_powered == channel.wants_power
     and channel.old_setting.gain == mute.old_setting
-    and strip.misses == 0
+    and strip.link.misses == 0
     and mute.began <= now
     and calm <= elapsed + settling
     and match channel.stage {

@@ -13,7 +13,7 @@ internal spec fn Driver.has_started(self, before: Driver, frame: Frame?, now: Du
         @strips[index].has_sent(before.strips[index], sent.command, now, @timing)
       } else {
         is_perhaps_noticed(@strips[index].channel, before.strips[index].channel)
-          and @strips[index].misses == before.strips[index].misses
+          and @strips[index].link.misses == before.strips[index].link.misses
           and (@strips[index].priority_left == before.strips[index].priority_left
             or (@strips[index].channel.is_muted == false
               and @strips[index].priority_left == kept_turn))
@@ -35,7 +35,7 @@ internal spec fn Strip.has_sent(
   (before.channel.next_command(now, false, timing) == command
       or before.channel.next_command(now, true, timing) == command)
     and is_perhaps_noticed(@channel, before.channel.after_sending(command))
-    and @misses == before.misses
+    and @link.misses == before.link.misses
     and @priority_left >= before.priority_left - 1
     and (if command is :mute
         and before.channel.is_muted == false
@@ -60,7 +60,7 @@ internal spec fn Driver.puts_mutes_first(self, frame: Frame?, now: Duration) -> 
 
 // Where it stands among the boards that are answering and have priority left, if it's one of them.
 internal spec fn Strip.place(self) -> Int? {
-  if @misses > 0 { return none }
+  if @link.misses > 0 { return none }
   if @channel.is_button_on {
     return if @channel.is_muted != true and @button_priority > 0 { 2 } else { none }
   }
@@ -76,7 +76,7 @@ internal spec fn Strip.place(self) -> Int? {
 
 // Its button may be on, since switching that off again can leave the mute as it was.
 internal spec fn Strip.is_in_live_mute(self) -> Bool {
-  @channel.is_muted != false and @misses == 0 and @priority_left > 0
+  @channel.is_muted != false and @link.misses == 0 and @priority_left > 0
 }
 
 // Each channel that has a step ready either gets the frame, or has fewer frames ahead of it.
@@ -90,7 +90,7 @@ internal spec fn Driver.is_fair(self, before: Driver, frame: Frame?, now: Durati
 }
 
 internal spec fn Strip.is_ready(self, now: Duration, timing: Timing) -> Bool {
-  not @is_dead() and @channel.next_command(now, false, timing) is not none
+  not @link.is_dead() and @channel.next_command(now, false, timing) is not none
 }
 
 // The most that can go before a channel's turn, if each turn before it starts a mute.

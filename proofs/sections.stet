@@ -12,7 +12,7 @@ spec fn Driver.has_only_aimed(self, before: Driver) -> Bool {
     and every index in 0..@strips.size {
       @strips[index].channel
           == before.strips[index].channel.with_target(@strips[index].channel.target)
-        and @strips[index].misses == before.strips[index].misses
+        and @strips[index].link.misses == before.strips[index].link.misses
         and @strips[index].priority_left == before.strips[index].priority_left
         and @strips[index].button_priority == before.strips[index].button_priority
     }
@@ -30,7 +30,7 @@ spec fn Driver.can_guard(self, section: [Size]) -> Bool {
 
 // Whether a hot block that ends now is to grow its section's trim.
 spec fn Strip.calls_for_step(self, now: Duration) -> Bool {
-  began = min(@heard_at, now)
+  began = min(@listener.heard_at, now)
   @spell is some(spell)
     and now - spell.last_hot < 4s
     and now - spell.began >= 250ms

@@ -8,7 +8,7 @@ import ./sounds { Groove, clicks, draw_groove, plain_beat }
 
 // What the driver expects of the coming second, in which nothing is played.
 fn Show.gaps(self) -> List<Bool> {
-  List.filled_by(1000, ms => @driver.strips[0].rhythm.is_gap(@rack.now + ms * 1ms, 40ms))
+  List.filled_by(1000, ms => @driver.strips[0].listener.rhythm.is_gap(@rack.now + ms * 1ms, 40ms))
 }
 
 test "the end of a mute isn't taken for a hit" {
@@ -101,7 +101,7 @@ test "a rise that's heard before it's answered isn't taken for a soft stroke" {
   // The beat's gaps are from 30 to 60 ms after a stroke.
   expect List
     .filled_by(60, ms => (asked_at + 5 + ms) * 1ms)
-    .all(now => { not driver.strips[0].rhythm.is_gap(now, 40ms) })
+    .all(now => { not driver.strips[0].listener.rhythm.is_gap(now, 40ms) })
 }
 
 // Any higher, and the clicks clip, which flattens them.
