@@ -14,9 +14,6 @@ pub data Guard {
 
 pub fn Guard.after_step(self) -> Guard { Guard { ..self, trim: min(@trim + step, @limit) } }
 
-// The gain that a channel should have.
-pub fn target(request: HalfDb, guard: Guard?) -> HalfDb { max(request - (guard?.trim else 0), 0) }
-
 // What becomes of the members' gains when their guard ends.
 pub type Release =
   // Each one's target becomes its request, so nothing changes.

@@ -12,12 +12,13 @@ part proofs/scheduler, proofs/sections
 import ./channel { Channel }
 import ./clock { long_ago }
 import ./gain
-import ./guard { Guard, target }
+import ./guard { Guard }
 import ./hardware
 import ./link { Link }
 import ./listener { Listener }
 import ./rhythm { peak }
-import ./spell { Spell, after_hot_block, is_hot }
+import ./spell { is_hot }
+import ./trimmer { Trimmer }
 
 pub type Gain = gain.Gain
 pub type GainOutOfRange = gain.GainOutOfRange
@@ -79,12 +80,7 @@ internal type Strip {
   internal readonly channel: Channel = Channel.new(),
   internal readonly link: Link = Link.new(),
   listener: Listener = Listener.new(),
-  internal readonly request: HalfDb = 0,
-  internal readonly guard: Guard? = none,
-  // When it was last unmuted or trimmed. Either can leave it settled at once, in mid-block.
-  changed_at: Duration = long_ago,
-  // Its latest spell of hot sound, which may be over.
-  spell: Spell? = none,
+  internal readonly trimmer: Trimmer = Trimmer {},
   // When it began to need a mute, or its board came back.
   waiting_since: Duration? = none,
   // When it will have been heard for long enough to be muted again.
@@ -94,10 +90,11 @@ internal type Strip {
   // button can act at once, and one that's being flicked still can't take the whole bus.
   internal readonly button_priority: Priority = priority_frames,
 }
-  claim @channel.target == max(@request - (@guard?.trim else 0), 0)
+  claim @channel.target == max(@trimmer.request - (@trimmer.guard?.trim else 0), 0)
 
 fn Strip.aim(edit self, request: HalfDb, guard: Guard?) {
-  (@request, @guard, @channel.target) = (request, guard, target(request, guard))
+  (@trimmer.request, @trimmer.guard) = (request, guard)
+  @channel.target = @trimmer.target()
 }
 
 pub type Driver {
@@ -118,8 +115,8 @@ pub type Driver {
   claim @next_turn <= @strips.size + 1
   // So no two sections have the same guard.
   claim every strip in @strips {
-    if strip.guard is some(held) {
-      held.first_member < @strips.size and @strips[held.first_member].guard == held
+    if strip.trimmer.guard is some(held) {
+      held.first_member < @strips.size and @strips[held.first_member].trimmer.guard == held
     }
   }
 
@@ -138,10 +135,10 @@ pub fn Driver.channels(self) -> Size { @strips.size }
 pub fn Driver.set_gain(edit self, channel: Size, wanted: Gain) {
   require channel < @channels()
   claim never allocates
-  claim @strips[channel].request == wanted.half_db
+  claim @strips[channel].trimmer.request == wanted.half_db
 
   edit strip = @strips[channel]
-  strip.aim(wanted.half_db, strip.guard)
+  strip.aim(wanted.half_db, strip.trimmer.guard)
 }
 
 // Asks for the microphone's power to be on or off, in place of any earlier request.
@@ -191,35 +188,35 @@ pub fn Driver.guard(edit self, section: [Size], limit: Gain) fails GuardError {
   claim if fails { identical(self, old self) }
   claim @has_only_aimed(old self)
   claim every index, strip in @strips {
-    strip.request == (old @strips)[index].request
-      and strip.guard
+    strip.trimmer.request == (old @strips)[index].trimmer.request
+      and strip.trimmer.guard
         == if succeeds and section.has(index) {
           Guard { first_member: section[0], limit: limit.half_db, trim: 0 }
         } else {
-          (old @strips)[index].guard
+          (old @strips)[index].trimmer.guard
         }
   }
 
   first_member = section.first() else fail :empty_section
   for at, member in section {
     if section[..at].has(member) { fail :named_twice(member) }
-    if @strips[member].guard is not none { fail :already_guarded(member) }
+    if @strips[member].trimmer.guard is not none { fail :already_guarded(member) }
   }
 
   for at, member in section {
     // Only the guards change, and only those of the members that have been passed.
     invariant @has_only_aimed(old self)
     invariant every index, strip in @strips {
-      strip.request == (old @strips)[index].request
-        and strip.guard
+      strip.trimmer.request == (old @strips)[index].trimmer.request
+        and strip.trimmer.guard
           == if section[..at].has(index) {
             Guard { first_member, limit: limit.half_db }
           } else {
-            (old @strips)[index].guard
+            (old @strips)[index].trimmer.guard
           }
     }
 
-    @strips[member].guard = Guard { first_member, limit: limit.half_db }
+    @strips[member].trimmer.guard = Guard { first_member, limit: limit.half_db }
   }
 }
 
@@ -229,15 +226,15 @@ pub fn Driver.release(edit self, channel: Size, way: Release) {
   claim never allocates
   claim @has_only_aimed(old self)
   claim every index, strip in @strips {
-    strip.has_left((old @strips)[index], (old @strips)[channel].guard, way)
+    strip.has_left((old @strips)[index], (old @strips)[channel].trimmer.guard, way)
   }
 
-  held = @strips[channel].guard else return
+  held = @strips[channel].trimmer.guard else return
   for edit strip in @strips {
-    if strip.guard != held { continue }
+    if strip.trimmer.guard != held { continue }
     match way {
       :keep => strip.aim(strip.channel.target, none)
-      :restore => strip.aim(strip.request, none)
+      :restore => strip.aim(strip.trimmer.request, none)
     }
   }
 }
@@ -251,7 +248,7 @@ pub fn Driver.listen(edit self, channel: Size, samples: [F32], now: Duration) {
   claim @has_only_aimed(old self)
   spec heard = (old @strips)[channel]
   spec stepping = if peak(samples) >= 0.9 and heard.calls_for_step(now) {
-    heard.guard
+    heard.trimmer.guard
   } else {
     none
   }
@@ -271,18 +268,9 @@ fn Driver.answer_hot_block(edit self, channel: Size, began: Duration, now: Durat
   require channel < @channels()
 
   edit strip = @strips[channel]
-  spell = after_hot_block(strip.spell, now)
-  strip.spell = spell
-  held = strip.guard else return
-  if spell.is_more_than_a_knock() and strip.is_settled_since(began) and strip.channel.target > 0 {
-    @take_step(held, now)
-  }
-}
-
-// Whether it has been settled at its present target from that time on. Sound from before then may
-// have been made at a gain that the guard has already answered.
-fn Strip.is_settled_since(self, time: Duration) -> Bool {
-  time >= @changed_at and @channel.is_settled(time)
+  strip.trimmer.note_hot_block(now)
+  held = strip.trimmer.guard else return
+  if strip.trimmer.is_step_due(began, strip.channel) { @take_step(held, now) }
 }
 
 fn Driver.take_step(edit self, held: Guard, now: Duration) {
@@ -291,9 +279,9 @@ fn Driver.take_step(edit self, held: Guard, now: Duration) {
 
   if held.trim == held.limit { return }
   for edit strip in @strips {
-    if strip.guard != held { continue }
-    strip.aim(strip.request, held.after_step())
-    strip.changed_at = now
+    if strip.trimmer.guard != held { continue }
+    strip.aim(strip.trimmer.request, held.after_step())
+    strip.trimmer.changed_at = now
   }
 }
 
@@ -311,10 +299,10 @@ pub fn Driver.status(self, channel: Size, now: Duration) -> Status {
 
   strip = @strips[channel]
   Status {
-    request: Gain { half_db: strip.request },
+    request: Gain { half_db: strip.trimmer.request },
     target: Gain { half_db: strip.channel.target },
-    trim: strip.guard.map(held => Gain { half_db: held.trim }),
-    is_in_spell: strip.spell is some(spell) and spell.is_going_on(now),
+    trim: strip.trimmer.guard.map(held => Gain { half_db: held.trim }),
+    is_in_spell: strip.trimmer.is_in_spell(now),
     is_dead: strip.link.is_dead(),
     is_button_on: strip.channel.is_button_on,
   }
@@ -365,7 +353,7 @@ pub fn Driver.frame_done(edit self, now: Duration, is_acknowledged: Bool) {
     strip.channel.confirm(frame.command, now, @timing)
     if frame.command is :unmute {
       strip.listener.note_unmute(now + @timing.fade)
-      strip.changed_at = now
+      strip.trimmer.changed_at = now
 
       // A drum may have started unheard, so a mute that came a little later could cut a hit.
       strip.rested_at = if is_back_in_silence { now } else { now + @timing.fade + min_audible }

@@ -84,10 +84,10 @@ fn Request.target(self) -> HalfDb { max(@half_db - (@trim else 0), 0) }
 
 fn request_of(strip: Strip) -> Request {
   Request {
-    half_db: strip.request,
+    half_db: strip.trimmer.request,
     is_powered: strip.channel.wants_power,
     is_button_on: strip.channel.is_button_on,
-    trim: strip.guard?.trim,
+    trim: strip.trimmer.guard?.trim,
   }
 }
 

@@ -31,9 +31,9 @@ pub fn keeps_its_balance(
     invariant is_one_section(driver, section, limit, trim)
 
     if event is :call(:release(named, _)) and section.has(named) { return true }
-    prove section.has(section[0]) and driver.strips[section[0]].guard is not none
+    prove section.has(section[0]) and driver.strips[section[0]].trimmer.guard is not none
     deliver(edit driver, event)
-    prove driver.strips[section[0]].guard is not none
+    prove driver.strips[section[0]].trimmer.guard is not none
     before = replace(edit trim, driver.status(section[0], 0s).trim?.half_db else return false)
     is_member_heard = event is :call(:listen(heard, _, _)) and section.has(heard)
     if trim < before or trim > limit or (trim > before and not is_member_heard) { return false }
@@ -50,9 +50,9 @@ spec fn is_one_section(driver: Driver, section: [Size], limit: HalfDb, trim: Hal
     and every member in section { member < driver.strips.size }
     and every index, strip in driver.strips {
       if section.has(index) {
-        strip.guard == Guard { first_member: section[0], limit, trim }
+        strip.trimmer.guard == Guard { first_member: section[0], limit, trim }
       } else {
-        strip.guard?.first_member != section[0]
+        strip.trimmer.guard?.first_member != section[0]
       }
     }
 }

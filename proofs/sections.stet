@@ -19,30 +19,31 @@ spec fn Driver.has_only_aimed(self, before: Driver) -> Bool {
 }
 
 internal spec fn Strip.has_aim_of(self, before: Strip) -> Bool {
-  @request == before.request and @guard == before.guard
+  @trimmer.request == before.trimmer.request and @trimmer.guard == before.trimmer.guard
 }
 
 spec fn Driver.can_guard(self, section: [Size]) -> Bool {
   section.size > 0 and every at in 0..section.size {
-    @strips[section[at]].guard is none and not section[..at].has(section[at])
+    @strips[section[at]].trimmer.guard is none and not section[..at].has(section[at])
   }
 }
 
 // Whether a hot block that ends now is to grow its section's trim.
 spec fn Strip.calls_for_step(self, now: Duration) -> Bool {
   began = min(@listener.heard_at, now)
-  @spell is some(spell)
+  @trimmer.spell is some(spell)
     and now - spell.last_hot < 4s
     and now - spell.began >= 250ms
     and @channel.is_settled(began)
-    and @changed_at <= began
+    and @trimmer.changed_at <= began
     and @channel.target > 0
 }
 
 // Its trim has grown by 3 dB, or by what was left of the limit, if it had this guard.
 spec fn Strip.has_followed(self, before: Strip, stepping: Guard?) -> Bool {
-  if before.guard is some(held) and stepping == held {
-    @request == before.request and @guard == Guard { ..held, trim: min(held.trim + 6, held.limit) }
+  if before.trimmer.guard is some(held) and stepping == held {
+    @trimmer.request == before.trimmer.request
+      and @trimmer.guard == Guard { ..held, trim: min(held.trim + 6, held.limit) }
   } else {
     @has_aim_of(before)
   }
@@ -50,8 +51,10 @@ spec fn Strip.has_followed(self, before: Strip, stepping: Guard?) -> Bool {
 
 // It's unguarded, with its gain kept or restored, if it had this guard.
 spec fn Strip.has_left(self, before: Strip, ending: Guard?, way: Release) -> Bool {
-  if before.guard is some(held) and ending == held {
-    @guard is none and @request == if way is :keep { before.channel.target } else { before.request }
+  if before.trimmer.guard is some(held) and ending == held {
+    @trimmer.guard is none
+      and @trimmer.request
+        == if way is :keep { before.channel.target } else { before.trimmer.request }
   } else {
     @has_aim_of(before)
   }
