@@ -10,13 +10,13 @@ must only panic explicitly
 part proofs/scheduler, proofs/sections
 
 import ./channel { Channel }
-import ./clock { long_ago }
 import ./gain
 import ./guard { Guard }
 import ./hardware
 import ./link { Link }
 import ./listener { Listener }
 import ./rhythm { peak }
+import ./schedule { Schedule, priority_frames }
 import ./spell { is_hot }
 import ./trimmer { Trimmer }
 
@@ -49,17 +49,6 @@ pub data Status {
   is_button_on: Bool = false,
 }
 
-// After its mute, a channel gets this many frames ahead of the others. That's enough for the power,
-// the relays, the fine stage, the unmute and two retries or corrections. Without a limit, a switch
-// that was being flicked would take the whole bus.
-const priority_frames = 6
-
-// A channel that's waiting for a gap keeps its turn, which is worth the mute and those frames. On a
-// busy bus, its next turn would seldom fall in a gap.
-const kept_turn = 1 + priority_frames
-
-internal type Priority = Int where 0 <= it <= kept_turn
-
 // A gap needs this much to spare, since hits are noticed late, drummers come in early, and a step
 // may have to wait for the bus.
 const gap_margin = 16ms
@@ -68,27 +57,19 @@ const gap_margin = 16ms
 // never more than the patience itself. With the default, the mute still starts within 1.2 s.
 const max_overtime = 180ms
 
-// A channel is heard for this long between two mutes. Otherwise a sweep's mutes would run together.
-const min_audible = 50ms
-
 // What a step with priority is for, starting with the most urgent. A gain change has to fit in its
 // gap, and a power switch is slow anyway.
 type Errand = gain_change | silencing | bringing_back | power_switch
 
-// A channel, and what its guard and the bus's scheduler know about it.
+// All that the driver keeps for one channel.
 internal type Strip {
+  // The steps that its board needs, and whether that board is answering.
   internal readonly channel: Channel = Channel.new(),
   internal readonly link: Link = Link.new(),
+  // These hear its drum, serve its guard, and keep its place on the bus.
   listener: Listener = Listener.new(),
   internal readonly trimmer: Trimmer = Trimmer {},
-  // When it began to need a mute, or its board came back.
-  waiting_since: Duration? = none,
-  // When it will have been heard for long enough to be muted again.
-  rested_at: Duration = long_ago,
-  internal readonly priority_left: Priority = 0,
-  // The priority that its button has in place of `priority_left`. Each turn restores it, so a
-  // button can act at once, and one that's being flicked still can't take the whole bus.
-  internal readonly button_priority: Priority = priority_frames,
+  internal readonly schedule: Schedule = Schedule.new(),
 }
   claim @channel.target == max(@trimmer.request - (@trimmer.guard?.trim else 0), 0)
 
@@ -176,7 +157,7 @@ pub fn Driver.set_up_again(edit self, channel: Size) {
   strip.listener.note_set_up()
 
   // It waits for its turn, and then lets the other channels' gain changes go first.
-  strip.priority_left = 0
+  strip.schedule.give_up_priority()
 }
 
 // Puts a section of channels under one guard. While a member's sound stays hot, the guard takes
@@ -345,27 +326,35 @@ pub fn Driver.frame_done(edit self, now: Duration, is_acknowledged: Bool) {
     strip.listener.note_fine_step(now, is_acknowledged, strip.channel, strip.link)
   }
 
-  if is_acknowledged {
-    is_back_in_silence =
-      strip.link.is_dead() and not strip.listener.has_heard_drum_lately(now, strip.channel)
-    strip.link.note_answer()
-    if is_stale { return }  // The board may have restarted since it answered.
-    strip.channel.confirm(frame.command, now, @timing)
-    if frame.command is :unmute {
-      strip.listener.note_unmute(now + @timing.fade)
-      strip.trimmer.changed_at = now
+  if not is_acknowledged {
+    strip.take_miss(frame.command, now, @timing)
+    return
+  }
 
-      // A drum may have started unheard, so a mute that came a little later could cut a hit.
-      strip.rested_at = if is_back_in_silence { now } else { now + @timing.fade + min_audible }
-    }
-  } else {
-    strip.link.note_miss()
+  // A stale answer only shows that the board is there, since it may have restarted since.
+  if not is_stale { strip.take_answer(frame.command, now, @timing) }
+  strip.link.note_answer()
+}
 
-    // A button's mute has no gap, so it's only tried again for as long as the button is on. A dead
-    // board may be obeying frames all the same, and a drum that's resting may start at any moment.
-    if frame.command is :mute and (strip.channel.mute.is_for_button() or strip.link.is_dead()) {
-      strip.channel.call_off_mute(now, @timing)
-    }
+fn Strip.take_answer(edit self, command: Command, now: Duration, timing: Timing) {
+  @channel.confirm(command, now, timing)
+  if command is not :unmute { return }
+
+  @listener.note_unmute(faded_in_at: now + timing.fade)
+  @trimmer.changed_at = now
+
+  // A dead board's drum may have started unheard, so a mute that came later could cut a hit.
+  is_back_in_silence = @link.is_dead() and not @listener.has_heard_drum_lately(now, @channel)
+  if is_back_in_silence { @schedule.skip_rest(now) } else { @schedule.rest_from(now + timing.fade) }
+}
+
+fn Strip.take_miss(edit self, command: Command, now: Duration, timing: Timing) {
+  @link.note_miss()
+
+  // A button's mute has no gap, so it's only tried again for as long as the button is on. A dead
+  // board may be obeying frames all the same, and a drum that's resting may start at any moment.
+  if command is :mute and (@channel.mute.is_for_button() or @link.is_dead()) {
+    @channel.call_off_mute(now, timing)
   }
 }
 
@@ -400,25 +389,29 @@ fn Driver.start_with_priority(edit self, now: Duration) -> Frame? {
 
   index = try first
   edit strip = @strips[index]
-  strip.spend_priority()
-  strip.waiting_since = none
+  strip.schedule.spend_priority()
   Frame { channel: index, command: try strip.channel.start(now, true, @timing) }
-}
-
-// A frame counts against both kinds, so a button adds nothing to the most that a turn is worth.
-fn Strip.spend_priority(edit self) {
-  (@priority_left, @button_priority) = (max(@priority_left - 1, 0), max(@button_priority - 1, 0))
 }
 
 fn Strip.has_urgent_step(self, now: Duration, timing: Timing, patience: Delay) -> Bool {
   if @channel.is_unmuted_with_button_off() {
-    return @priority_left == kept_turn and not @link.is_dead() and @may_mute(now, timing, patience)
+    return @schedule.priority is :kept_turn
+      and not @link.is_dead()
+      and @may_mute(now, timing, patience)
   }
 
   if @link.is_dead() { return false }
-  if @channel.is_button_on { return @button_priority > 0 and @channel.needs_silencing() }
-  priority = if @channel.mute.is_for_button() { @button_priority } else { @priority_left }
-  priority > 0 and @channel.next_command(now, false, timing) is not none
+  if @channel.is_button_on {
+    return @schedule.button_priority > 0 and @channel.needs_silencing()
+  }
+
+  has_priority = if @channel.mute.is_for_button() {
+    @schedule.button_priority > 0
+  } else {
+    @schedule.has_priority()
+  }
+
+  has_priority and @channel.next_command(now, false, timing) is not none
 }
 
 // The oldest mute goes first, but a retry goes after every board that's answering. Otherwise a
@@ -432,7 +425,10 @@ fn Strip.goes_before(self, other: Strip) -> Bool {
 
   if @link.misses != other.link.misses { return @link.misses < other.link.misses }
   if @errand() != other.errand() { return Int(@errand()) < Int(other.errand()) }
-  if @waiting_since is some(since) and other.waiting_since is some(rival) { return since < rival }
+  if @schedule.waiting_since is some(since) and other.schedule.waiting_since is some(rival) {
+    return since < rival
+  }
+
   @channel.silent_at < other.channel.silent_at
 }
 
@@ -448,7 +444,7 @@ fn Driver.start_in_turn(edit self, now: Duration) -> Frame? {
   var index = @next_turn
   for turn in 0..@strips.size + 1 {
     invariant @has_started(old self, none, now) and @next_turn == old @next_turn
-    invariant @total_priority() <= (old self).total_priority() + kept_turn * turn
+    invariant @total_priority() <= (old self).total_priority() + frames_in_a_turn * turn
     invariant 0 <= index <= @strips.size + 1
     invariant index == @next_turn + turn or index == @next_turn + turn - (@strips.size + 1)
     invariant every passed in 0..@strips.size {
@@ -516,26 +512,22 @@ inline fn Driver.start_channel(edit self, index: Size, now: Duration) -> Frame? 
     } else if @strips[index].link.is_dead() {
       0
     } else {
-      kept_turn
+      frames_in_a_turn
     }
 
   edit strip = @strips[index]
-  if not strip.link.is_dead() { strip.button_priority = priority_frames }
-  if strip.waiting_since is none and strip.channel.is_idle() { return none }
+  if not strip.link.is_dead() { strip.schedule.restore_button_priority() }
+  if strip.schedule.waiting_since is none and strip.channel.is_idle() { return none }
   is_waiting = strip.needs_gap(now, @timing)
-  strip.waiting_since = if is_waiting { strip.waiting_since else now } else { none }
+  strip.schedule.set_waiting(is_waiting, now)
   may_mute = strip.may_mute(now, @timing, @patience)
   if strip.link.is_dead() and is_waiting and not may_mute { return none }
   command = strip.channel.start(now, may_mute, @timing) else {
-    if is_waiting and not strip.link.is_dead() { strip.priority_left = kept_turn }
+    if is_waiting and not strip.link.is_dead() { strip.schedule.keep_turn() }
     return none
   }
 
-  if command is :mute {
-    strip.priority_left = priority_frames
-    strip.waiting_since = none
-  }
-
+  if command is :mute { strip.schedule.start_mute() }
   Frame { channel: index, command }
 }
 
@@ -556,8 +548,8 @@ fn Strip.needs_gap(self, now: Duration, timing: Timing) -> Bool {
 // Whether a channel that's waiting for a mute has rested from its last one, and has come to a gap
 // or waited long enough.
 fn Strip.may_mute(self, now: Duration, timing: Timing, patience: Delay) -> Bool {
-  since = @waiting_since else return false
-  if not @channel.needs_mute() or now < @rested_at { return false }
+  since = @schedule.waiting_since else return false
+  if not @channel.needs_mute() or now < @schedule.rested_at { return false }
 
   // A mute couldn't be called off without knowing the gain, so an unanswered step is retried first.
   if @channel.has_answered_unmute() and @channel.fine is none { return false }

@@ -152,8 +152,8 @@ spec fn only_has_new_request(
     and every index in 0..after.strips.size {
       after.strips[index].link.misses == before.strips[index].link.misses
         and ((after.strips[index].channel.is_muted == before.strips[index].channel.is_muted
-            and after.strips[index].priority_left == before.strips[index].priority_left)
-          or (after.strips[index].priority_left == 0 and (index != watched or is_set_up)))
+            and after.strips[index].priority_left() == before.strips[index].priority_left())
+          or (after.strips[index].priority_left() == 0 and (index != watched or is_set_up)))
     }
 }
 

@@ -167,17 +167,17 @@ spec fn has_time_to_finish(strip: Strip, mute: Mute, now: Duration, timing: Timi
     and match channel.stage {
       :following => false
       :moving_relays =>
-        channel.silent_at.micros() <= faded and elapsed <= frame and strip.priority_left >= 5
+        channel.silent_at.micros() <= faded and elapsed <= frame and strip.priority_left() >= 5
       :trimming => channel.relays is not none
         and channel.silent_at <= now
         and elapsed <= 2 * frame + relays_spent
         and (mute.is_taken_back or floor <= ceiling)
-        and strip.priority_left >= if may_lower_relays { 4 } else { 3 }
+        and strip.priority_left() >= if may_lower_relays { 4 } else { 3 }
       :ending => channel.relays is not none
         and channel.fine is not none
         and channel.silent_at <= now
         and max(calm, elapsed - frame) <= 3 * frame + settling + relays_spent + fine_spent
         and (mute.is_taken_back or gain <= ceiling)
-        and strip.priority_left > corrections
+        and strip.priority_left() > corrections
     }
 }

@@ -1,6 +1,17 @@
 // The terms that the scheduler's claims use. The laws in proved.stet follow from those claims.
 part of preamp
 
+// A turn is worth a mute and the frames that follow it.
+const frames_in_a_turn = 1 + priority_frames
+
+// How many of its frames may yet go ahead of the others, leaving out its button's.
+internal spec fn Strip.priority_left(self) -> Int {
+  match @schedule.priority {
+    :kept_turn => frames_in_a_turn
+    :frames(left) => left
+  }
+}
+
 // The frame is its own channel's next step, and no other channel has changed, except that an
 // audible one may have kept its turn, and a button that's on may have been noticed.
 internal spec fn Driver.has_started(self, before: Driver, frame: Frame?, now: Duration) -> Bool {
@@ -14,9 +25,9 @@ internal spec fn Driver.has_started(self, before: Driver, frame: Frame?, now: Du
       } else {
         is_perhaps_noticed(@strips[index].channel, before.strips[index].channel)
           and @strips[index].link.misses == before.strips[index].link.misses
-          and (@strips[index].priority_left == before.strips[index].priority_left
+          and (@strips[index].priority_left() == before.strips[index].priority_left()
             or (@strips[index].channel.is_muted == false
-              and @strips[index].priority_left == kept_turn))
+              and @strips[index].priority_left() == frames_in_a_turn))
       }
     }
 }
@@ -36,11 +47,11 @@ internal spec fn Strip.has_sent(
       or before.channel.next_command(now, true, timing) == command)
     and is_perhaps_noticed(@channel, before.channel.after_sending(command))
     and @link.misses == before.link.misses
-    and @priority_left >= before.priority_left - 1
+    and @priority_left() >= before.priority_left() - 1
     and (if command is :mute
         and before.channel.is_muted == false
         and not before.channel.is_button_on {
-          @priority_left == priority_frames
+          @priority_left() == priority_frames
         })
 }
 
@@ -62,21 +73,21 @@ internal spec fn Driver.puts_mutes_first(self, frame: Frame?, now: Duration) -> 
 internal spec fn Strip.place(self) -> Int? {
   if @link.misses > 0 { return none }
   if @channel.is_button_on {
-    return if @channel.is_muted != true and @button_priority > 0 { 2 } else { none }
+    return if @channel.is_muted != true and @schedule.button_priority > 0 { 2 } else { none }
   }
 
   if @channel.is_muted == false { return none }
   if @channel.mute.hold is not :never_held {
-    return if @button_priority > 0 { 3 } else { none }
+    return if @schedule.button_priority > 0 { 3 } else { none }
   }
 
-  if @priority_left == 0 { return none }
+  if @priority_left() == 0 { return none }
   if @channel.mute.work is :power_switch | :set_up { 4 } else { 1 }
 }
 
 // Its button may be on, since switching that off again can leave the mute as it was.
 internal spec fn Strip.is_in_live_mute(self) -> Bool {
-  @channel.is_muted != false and @link.misses == 0 and @priority_left > 0
+  @channel.is_muted != false and @link.misses == 0 and @priority_left() > 0
 }
 
 // Each channel that has a step ready either gets the frame, or has fewer frames ahead of it.
@@ -95,11 +106,11 @@ internal spec fn Strip.is_ready(self, now: Duration, timing: Timing) -> Bool {
 
 // The most that can go before a channel's turn, if each turn before it starts a mute.
 internal spec fn Driver.frames_ahead_of(self, index: Int) -> Int {
-  kept_turn * turns_between(@next_turn, index, @strips.size) + @total_priority()
+  frames_in_a_turn * turns_between(@next_turn, index, @strips.size) + @total_priority()
 }
 
 internal spec fn Driver.total_priority(self) -> Int {
-  @strips.sum(strip => max(strip.priority_left, strip.button_priority))
+  @strips.sum(strip => max(strip.priority_left(), strip.schedule.button_priority))
 }
 
 internal spec fn turns_between(from: Int, to: Int, channels: Int) -> Int {

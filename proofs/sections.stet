@@ -13,8 +13,8 @@ spec fn Driver.has_only_aimed(self, before: Driver) -> Bool {
       @strips[index].channel
           == before.strips[index].channel.with_target(@strips[index].channel.target)
         and @strips[index].link.misses == before.strips[index].link.misses
-        and @strips[index].priority_left == before.strips[index].priority_left
-        and @strips[index].button_priority == before.strips[index].button_priority
+        and @strips[index].priority_left() == before.strips[index].priority_left()
+        and @strips[index].schedule.button_priority == before.strips[index].schedule.button_priority
     }
 }
 
