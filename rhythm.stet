@@ -83,7 +83,8 @@ pub fn Rhythm.new() -> Rhythm { Rhythm {} }
 
 // Takes in the peak of a block of sound that lasted for `length` and ended at `now`. If the gain
 // may have risen without warning, that would pass for a soft hit, so none is taken from this block.
-pub fn Rhythm.listen(
+// It's inlined since it runs for every block of every channel.
+pub inline fn Rhythm.listen(
   edit self,
   block_peak: F32,
   length: Duration,
