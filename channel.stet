@@ -1,5 +1,8 @@
 // Orders the steps for one preamplifier. There's no queue: each step is worked out afresh from the
 // latest target and what's known of the hardware, so a target that was replaced leaves no trace.
+
+part proofs/channels
+
 import ./clock { long_ago }
 import ./gain {
   Fine, HalfDb, Relays, Total, choose_relays, highest_relays, max_half_db, min_fine, nearest_fine,
@@ -139,23 +142,6 @@ pub fn Channel.notice_button(edit self) {
   @mute.hold = :held
   if @is_muted == true and @stage is :ending { @stage = :following }
 }
-
-// The channel as it is once this command has left, for claims.
-pub fn Channel.after_sending(self, command: Command) -> Channel {
-  var channel = self
-  channel.record_leaving(command)
-  channel
-}
-
-// The channel as it is once its button has been noticed, for claims.
-pub fn Channel.after_noticing(self) -> Channel {
-  var channel = self
-  channel.notice_button()
-  channel
-}
-
-// The channel with another gain to reach, for claims.
-pub fn Channel.with_target(self, target: HalfDb) -> Channel { Channel { ..self, target } }
 
 fn Channel.record_leaving(edit self, command: Command) {
   if not @is_button_on { @mute.let_go(@target) }

@@ -141,14 +141,8 @@ spec fn only_has_new_request(
     and after.frames_ahead_of(watched) <= before.frames_ahead_of(watched)
     and watched < after.strips.size == before.strips.size
     and has_request(after.strips[watched], request)
-    and after.strips[watched].channel == with_request(
-      if is_set_up {
-        forgotten(before.strips[watched].channel)
-      } else {
-        before.strips[watched].channel
-      },
-      request,
-    )
+    and after.strips[watched].channel
+      == after_calls(before.strips[watched].channel, request, is_set_up)
     and every index in 0..after.strips.size {
       after.strips[index].link.misses == before.strips[index].link.misses
         and ((after.strips[index].channel.is_muted == before.strips[index].channel.is_muted
@@ -157,21 +151,13 @@ spec fn only_has_new_request(
     }
 }
 
+spec fn after_calls(channel: Channel, request: Request, is_set_up: Bool) -> Channel {
+  known = if is_set_up { channel.after_forgetting() } else { channel }
+  known.with_target(request.target()).with_switches(request.is_powered, request.is_button_on)
+}
+
 spec fn has_request(strip: Strip, request: Request) -> Bool {
   request_of(strip) == request and strip.channel.target == request.target()
-}
-
-fn forgotten(channel: Channel) -> Channel {
-  var changed = channel
-  changed.forget()
-  changed
-}
-
-fn with_request(channel: Channel, request: Request) -> Channel {
-  var changed = channel
-  (changed.target, changed.wants_power) = (request.target(), request.is_powered)
-  changed.is_button_on = request.is_button_on
-  changed
 }
 
 // One chance to send a frame, with all that the crew, the drums and the bus can do to it.
