@@ -1,6 +1,128 @@
 // No frame does harm, and what the driver says of a channel is true.
 part of proved
 
+// Whichever frames and answers are lost:
+// - No frame arrives that could cause a click, a thump or too high a gain (`Board.is_harmless`).
+// - A channel that's said to be settled is unmuted and calm, with its button off, at exactly its
+//   target and the power last asked for. It's never said to be while its own frame is on the bus.
+// - A frame for the power carries what was last asked for.
+// - When an unmute leaves, the gain that the driver has on record is the board's own.
+// - The button reads back as it was last switched. While it's on, no unmute leaves, and until the
+//   board is muted, a mute is ready without a gap and nothing else is sent.
+//
+// The board may start in any state, and be in any state when it's set up again, with one exception.
+// If it has been sent nothing since its last set-up, it's taken to have kept its old setting.
+// That's untrue of a board that restarted in the middle of that set-up.
+pub fn is_always_safe(
+  channels: Size,
+  timing: Timing,
+  patience: Delay,
+  watched: Size,
+  edit board: Board,
+  turns: [Turn],
+) -> Bool {
+  require watched < channels
+  claim result
+
+  var driver = Driver.new(channels, timing, patience), now = 0s, phase = Phase.setting_up
+  var request = Request { half_db: 0, is_powered: false, is_button_on: false, trim: none }
+  for turn in turns {
+    // This holds at first because a new driver believes nothing, and every turn keeps it true.
+    invariant is_in_step(driver, watched, board, phase, request, timing)
+
+    now += turn.wait
+    if make_calls(edit driver, watched, edit request, turn.calls) {
+      set_up_again(edit board, edit phase, turn.restarted)
+    }
+
+    if driver.is_settled(watched, now) and not is_as_asked(board, request, now) { return false }
+    if driver.status(watched, now).is_button_on != request.is_button_on { return false }
+    next = driver.strips[watched].channel.next_command(now, false, timing)
+    if not mutes_for_button(next, board, request) { return false }
+    if not carry_frame(
+      edit driver,
+      watched,
+      edit board,
+      edit phase,
+      edit request,
+      edit now,
+      timing,
+      turn,
+    ) {
+      return false
+    }
+  }
+
+  true
+}
+
+// Lets one frame leave, arrive and be answered, or be lost. Returns false if that broke a promise.
+fn carry_frame(
+  edit driver: Driver,
+  watched: Size,
+  edit board: Board,
+  edit phase: Phase,
+  edit request: Request,
+  edit now: Duration,
+  timing: Timing,
+  turn: Turn,
+) -> Bool {
+  proved require is_in_step(driver, watched, board, phase, request, timing)
+  claim result and is_in_step(driver, watched, board, phase, request, timing)
+
+  frame = driver.next_frame(now) else return true
+  is_watched = frame.channel == watched
+  new_setting = request.target()
+  if is_watched {
+    if not may_leave(frame.command, driver.strips[watched].channel, board, request) { return false }
+    phase = phase.after_sending(frame.command)
+  }
+
+  is_set_up = make_calls(edit driver, watched, edit request, turn.later_calls)
+  if is_watched and driver.is_settled(watched, now) { return false }
+  if turn.travel is some(travel) {
+    now += travel
+    if is_watched {
+      if not board.is_harmless(frame.command, now, new_setting) { return false }
+      board.receive(frame.command, now, timing)
+    }
+  }
+
+  // The answer may be from before the restart.
+  is_answered = turn.travel is not none and turn.answer is not none
+  if is_set_up {
+    set_up_again(edit board, edit phase, turn.restarted)
+  } else if is_watched and is_answered and frame.command is :unmute and phase is :setting_up {
+    phase = :untouched
+  }
+
+  now += turn.answer else 0s
+  driver.frame_done(now, is_answered)
+  true
+}
+
+fn is_as_asked(board: Board, request: Request, now: Duration) -> Bool {
+  board.gain() == request.target()
+    and board.is_powered == request.is_powered
+    and board.is_calm(now)
+    and not board.is_muted
+    and not request.is_button_on
+}
+
+// Whether this command is a mute, if the button is on and the board is playing.
+fn mutes_for_button(command: Command?, board: Board, request: Request) -> Bool {
+  not request.is_button_on or board.is_muted or command == :mute
+}
+
+// Whether a command that's leaving keeps the promises on the button, the power and the record.
+fn may_leave(command: Command, channel: Channel, board: Board, request: Request) -> Bool {
+  mutes_for_button(command, board, request) and match command {
+    :power(is_on) => is_on == request.is_powered
+    :unmute => not request.is_button_on and channel.known_gain() == board.gain()
+    :mute | :relays(_) | :fine(_) => true
+  }
+}
+
 // What the watched board has been sent, as far as that bears on its old setting.
 type Phase =
   // It's being set up, and has been sent nothing else since its last set-up ended.
@@ -27,107 +149,7 @@ fn set_up_again(edit board: Board, edit phase: Phase, restarted: Board?) {
   phase = if is_untouched { :setting_up_untouched } else { :setting_up }
 }
 
-// Whatever state a board starts in, or is in when it's set up again, no frame does it harm, and a
-// channel that's said to be settled is unmuted, with its button off, at exactly its target and the
-// power last asked for.
-// While its button is on, it's never sent an unmute, and until its board is muted, a mute is ready
-// without a gap and nothing else is sent.
-pub fn is_always_safe(
-  channels: Size,
-  timing: Timing,
-  patience: Delay,
-  watched: Size,
-  edit board: Board,
-  turns: [Turn],
-) -> Bool {
-  require watched < channels
-  claim result
-
-  var driver = Driver.new(channels, timing, patience), now = 0s, phase = Phase.setting_up
-  var request = Request { half_db: 0, is_powered: false, is_button_on: false, trim: none }
-  for turn in turns {
-    // This holds at first because a new driver believes nothing, and every turn keeps it true.
-    invariant is_in_step(driver, watched, board, phase, request, timing)
-
-    now += turn.wait
-    if make_calls(edit driver, watched, edit request, turn.calls) {
-      set_up_again(edit board, edit phase, turn.restarted)
-    }
-
-    is_as_asked = board.gain() == request.target() and board.is_powered == request.is_powered
-    is_done = is_as_asked and board.is_calm(now) and not board.is_muted and not request.is_button_on
-    if driver.is_settled(watched, now) and not is_done { return false }
-    if driver.status(watched, now).is_button_on != request.is_button_on { return false }
-    next = driver.strips[watched].channel.next_command(now, false, timing)
-    if request.is_button_on and not board.is_muted and next != :mute { return false }
-    if not carry_frame(
-      edit driver,
-      watched,
-      edit board,
-      edit phase,
-      edit request,
-      edit now,
-      timing,
-      turn,
-    ) {
-      return false
-    }
-  }
-
-  true
-}
-
-fn carry_frame(
-  edit driver: Driver,
-  watched: Size,
-  edit board: Board,
-  edit phase: Phase,
-  edit request: Request,
-  edit now: Duration,
-  timing: Timing,
-  turn: Turn,
-) -> Bool {
-  proved require is_in_step(driver, watched, board, phase, request, timing)
-  claim result and is_in_step(driver, watched, board, phase, request, timing)
-
-  frame = driver.next_frame(now) else return true
-  is_watched = frame.channel == watched
-  new_setting = request.target()
-  if is_watched and frame.command is :power(is_on) and is_on != request.is_powered { return false }
-  if is_watched and frame.command is :unmute {
-    if driver.strips[watched].channel.known_gain() != board.gain() { return false }
-  }
-
-  if is_watched and request.is_button_on {
-    if frame.command is :unmute or (not board.is_muted and frame.command is not :mute) {
-      return false
-    }
-  }
-
-  if is_watched { phase = phase.after_sending(frame.command) }
-  is_set_up = make_calls(edit driver, watched, edit request, turn.later_calls)
-  if is_watched and driver.is_settled(watched, now) { return false }
-  if turn.travel is some(travel) {
-    now += travel
-    if is_watched {
-      if not board.is_harmless(frame.command, now, new_setting) { return false }
-      board.receive(frame.command, now, timing)
-    }
-  }
-
-  // The answer may be from before the restart.
-  is_answered = turn.travel is not none and turn.answer is not none
-  if is_set_up {
-    set_up_again(edit board, edit phase, turn.restarted)
-  } else if is_watched and is_answered and frame.command is :unmute and phase is :setting_up {
-    phase = :untouched
-  }
-
-  now += turn.answer else 0s
-  driver.frame_done(now, is_answered)
-  true
-}
-
+// The rest is the invariant, which ties the driver's records to the board.
 spec fn is_in_step(
   driver: Driver,
   watched: Size,
