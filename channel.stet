@@ -53,6 +53,8 @@ pub type Channel {
   // When the bounce, the thump and the wait for a zero crossing will all be over.
   pub readonly calm_at: Duration = long_ago,
 }
+  // Only a set-up doubts the old setting, so every other mute can go back to it.
+  claim if @old_setting.trust is :doubted { @mute.is_set_up() }
 
 pub fn Channel.new() -> Channel { Channel {} }
 

@@ -285,7 +285,7 @@ pub fn Driver.next_frame(edit self, now: Duration) -> Frame? {
     result is none and identical(self, old self)
   } else {
     @on_the_bus == result
-      and @has_started(old self, result, now)
+      and @has_moved_on(old self, result, now, is_noticed: true)
       and (old self).puts_mutes_first(result, now)
       and @is_fair(old self, result, now)
       and every strip in @strips { strip.channel == strip.channel.after_noticing() }

@@ -13,17 +13,28 @@ internal spec fn Strip.priority_left(self) -> Int {
 }
 
 // The frame is its own channel's next step, and no other channel has changed, except that an
-// audible one may have kept its turn, and a button that's on may have been noticed.
+// audible one may have kept its turn.
 internal spec fn Driver.has_started(self, before: Driver, frame: Frame?, now: Duration) -> Bool {
+  @has_moved_on(before, frame, now, is_noticed: false)
+}
+
+// The same, except that with `is_noticed`, each button that's on has then been noticed.
+internal spec fn Driver.has_moved_on(
+  self,
+  before: Driver,
+  frame: Frame?,
+  now: Duration,
+  is_noticed: Bool,
+) -> Bool {
   @timing == before.timing
     and @strips.size == before.strips.size
     and (if frame is some(sent) { sent.channel < @strips.size })
     and every index in 0..@strips.size { @strips[index].has_aim_of(before.strips[index]) }
     and every index in 0..@strips.size {
       if frame is some(sent) and sent.channel == index {
-        @strips[index].has_sent(before.strips[index], sent.command, now, @timing)
+        @strips[index].has_sent(before.strips[index], sent.command, now, @timing, is_noticed)
       } else {
-        is_perhaps_noticed(@strips[index].channel, before.strips[index].channel)
+        @strips[index].channel == noticed_if(is_noticed, before.strips[index].channel)
           and @strips[index].link.misses == before.strips[index].link.misses
           and (@strips[index].priority_left() == before.strips[index].priority_left()
             or (@strips[index].channel.is_muted == false
@@ -32,8 +43,8 @@ internal spec fn Driver.has_started(self, before: Driver, frame: Frame?, now: Du
     }
 }
 
-internal spec fn is_perhaps_noticed(channel: Channel, before: Channel) -> Bool {
-  channel == before or channel == before.after_noticing()
+internal spec fn noticed_if(is_noticed: Bool, channel: Channel) -> Channel {
+  if is_noticed { channel.after_noticing() } else { channel }
 }
 
 internal spec fn Strip.has_sent(
@@ -42,10 +53,11 @@ internal spec fn Strip.has_sent(
   command: Command,
   now: Duration,
   timing: Timing,
+  is_noticed: Bool,
 ) -> Bool {
   (before.channel.next_command(now, false, timing) == command
       or before.channel.next_command(now, true, timing) == command)
-    and is_perhaps_noticed(@channel, before.channel.after_sending(command))
+    and @channel == noticed_if(is_noticed, before.channel.after_sending(command))
     and @link.misses == before.link.misses
     and @priority_left() >= before.priority_left() - 1
     and (if command is :mute
