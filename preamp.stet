@@ -319,7 +319,7 @@ pub fn Driver.frame_done(edit self, now: Duration, is_acknowledged: Bool) {
     return
   }
 
-  // A stale answer only shows that the board is there, since it may have restarted since.
+  // A stale answer only shows that the board is there, since it may be from before a restart.
   if not is_stale { strip.take_answer(frame.command, now, @timing) }
   strip.link.note_answer()
 }
